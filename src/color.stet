@@ -1,0 +1,138 @@
+// The rules of trapping, for one pixel or one pair of pixels.
+//
+// The vector loops inline these functions, so they use narrow numbers, and `&` and `|` in place of
+// branches.
+
+// How much of each ink a pixel has, from 0 for none to 255 for solid.
+pub data Color { cyan: u8 = 0, magenta: u8 = 0, yellow: u8 = 0, black: u8 = 0 }
+
+pub const paper = Color {}
+
+// How much an ink has to change between two pixels to count as a sharp change.
+pub type Step = u8 where it >= 1
+
+// A sum of the four inks.
+pub type Total = u16 where it <= 4 * 255
+
+// Returns the neutral density, in units of 1 / (50 * 255). Solid process inks have densities of
+// about 0.60, 0.76, 0.16 and 1.70.
+pub inline fn Color.darkness(self) -> u16 {
+  30 * u16(@cyan) + 38 * u16(@magenta) + 8 * u16(@yellow) + 85 * u16(@black)
+}
+
+pub inline fn Color.total(self) -> Total { u16(@cyan) + u16(@magenta) + u16(@yellow) + u16(@black) }
+
+// Whether the color is dark enough, at a density of 1.2, to hide a trap of the full width.
+pub inline fn Color.hides_trap(self) -> Bool { @darkness() >= 60 * 255 }
+
+// Ties are broken, so that of two different colors exactly one is the lighter.
+inline fn is_lighter(a: Color, b: Color) -> Bool {
+  wins_tie = (a.black < b.black)
+    | ((a.black == b.black)
+      & ((a.magenta < b.magenta) | ((a.magenta == b.magenta) & (a.cyan < b.cyan))))
+  (a.darkness() < b.darkness()) | ((a.darkness() == b.darkness()) & wins_tie)
+}
+
+// Returns the most that any one ink falls on the way from one color to the other.
+inline fn largest_fall(from: Color, to: Color) -> u8 {
+  max(
+    max(from.cyan.saturating_sub(to.cyan), from.magenta.saturating_sub(to.magenta)),
+    max(from.yellow.saturating_sub(to.yellow), from.black.saturating_sub(to.black)),
+  )
+}
+
+// Whether a gap could open between two colors. That takes one ink that stops and another that
+// starts. If inks only start, as from yellow to red, the shared ink already runs under the edge.
+pub inline fn is_sharp(a: Color, b: Color, step: Step) -> Bool {
+  claim result == (has_more_of_an_ink(a, b, step) and has_more_of_an_ink(b, a, step))
+
+  min(largest_fall(a, b), largest_fall(b, a)) >= step
+}
+
+spec fn has_more_of_an_ink(a: Color, b: Color, step: Int) -> Bool {
+  a.cyan - b.cyan >= step
+    or a.magenta - b.magenta >= step
+    or a.yellow - b.yellow >= step
+    or a.black - b.black >= step
+}
+
+pub inline fn spreads_under(source: Color, target: Color, step: Step) -> Bool {
+  // A darker color never spreads into a lighter one.
+  claim if result { density(source) <= density(target) }
+
+  // Nothing spreads onto bare paper.
+  claim if target == paper { not result }
+
+  is_sharp(source, target, step) & is_lighter(source, target)
+}
+
+// The neutral density, in hundredths for a solid ink.
+spec fn density(color: Color) -> Int {
+  60 * color.cyan + 76 * color.magenta + 16 * color.yellow + 170 * color.black
+}
+
+// At a sharp boundary exactly one side spreads, and at any other neither does.
+pub proof fn one_side_spreads(a: Color, b: Color, step: Step) {
+  claim is_sharp(a, b, step) == (spreads_under(a, b, step) or spreads_under(b, a, step))
+  claim not (spreads_under(a, b, step) and spreads_under(b, a, step))
+}
+
+// Returns the color with another spread beneath it, which has the larger amount of each ink.
+pub inline fn Color.over(self, other: Color) -> Color {
+  claim has_all_ink_of(result, self) and has_all_ink_of(result, other)
+
+  Color {
+    cyan: max(@cyan, other.cyan),
+    magenta: max(@magenta, other.magenta),
+    yellow: max(@yellow, other.yellow),
+    black: max(@black, other.black),
+  }
+}
+
+spec fn has_all_ink_of(a: Color, b: Color) -> Bool {
+  a.cyan >= b.cyan and a.magenta >= b.magenta and a.yellow >= b.yellow and a.black >= b.black
+}
+
+spec fn ink_sum(color: Color) -> Int { color.cyan + color.magenta + color.yellow + color.black }
+
+// Spreads as much of `trap` beneath `original` as the limit allows. If it doesn't all fit, each
+// added ink is cut in the same proportion, which keeps the trap's hue.
+pub fn add_within_limit(original: Color, trap: Color, limit: Total) -> Color {
+  // Added ink never takes a pixel past the limit.
+  claim result == original or ink_sum(result) <= limit
+
+  // No ink is taken away, and none is added that the trap doesn't have.
+  claim has_all_ink_of(result, original) and has_all_ink_of(original.over(trap), result)
+
+  // A trap that fits is added whole. One that doesn't fills the room, but for rounding.
+  claim if ink_sum(original.over(trap)) <= limit {
+    result == original.over(trap)
+  } else {
+    ink_sum(result) > limit - 4
+  }
+
+  wanted = original.over(trap)
+  if wanted.total() <= limit { return wanted }
+  if original.total() >= limit { return original }
+
+  room = Int(limit - original.total())
+  needed = Int(wanted.total() - original.total())
+  cut = Color {
+    cyan: part_way(original.cyan, wanted.cyan, room, needed),
+    magenta: part_way(original.magenta, wanted.magenta, room, needed),
+    yellow: part_way(original.yellow, wanted.yellow, room, needed),
+    black: part_way(original.black, wanted.black, room, needed),
+  }
+
+  // Each of the four divisions rounds down by less than one.
+  prove (room - 4) * needed < (ink_sum(cut) - ink_sum(original)) * needed <= room * needed
+  cut
+}
+
+fn part_way(from: u8, to: u8, room: Int, needed: Int) -> u8 {
+  require from <= to, 0 < room < needed <= 4 * 255
+  claim from <= result <= to
+  claim 0 <= (to - from) * room - (result - from) * needed < needed
+
+  from + u8(Int(to - from) * room / needed)
+}
