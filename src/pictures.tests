@@ -15,6 +15,7 @@ const legend: List<(u8, Color)> = [
   ('B', Color { cyan: 255, magenta: 255 }),
   ('c', Color { cyan: 255, black: 255 }),
   ('y', Color { yellow: 255, black: 255 }),
+  ('g', Color { cyan: 255, yellow: 255, black: 255 }),
 ]
 
 pub fn color_of(letter: u8) -> Color {
