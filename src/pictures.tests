@@ -1,4 +1,5 @@
-// Helpers that let a test draw a page as text, with a letter for each pixel.
+// Pages for tests: drawn as text, with a letter for each pixel, or generated.
+import random
 import ./color { Color }
 import ./row { Row }
 
@@ -32,3 +33,26 @@ pub fn row_of(colors: [Color]) -> Row {
 }
 
 pub fn colors_of(row: Row) -> List<Color> { List.filled_by(row.width, x => row.color(x)) }
+
+// Favors no ink, solid ink, amounts around a step of 25, and colors that tie in darkness.
+pub fn random_color(edit rng: random.Rng) -> Color {
+  amounts = [0, 0, 0, 0, 255, 255, 24, 25, 60, 150, 170, 180, 190, 225, rng.below(256)]
+  inks = List.filled_by(4, _ => u8(amounts[rng.below(amounts.size)]))
+  Color { cyan: inks[0], magenta: inks[1], yellow: inks[2], black: inks[3] }
+}
+
+// Returns a page of up to three blocks' width, with boxes, hairlines and specks in these colors.
+pub fn random_page(edit rng: random.Rng, palette: [Color]) -> Page {
+  (width, height) = (1 + rng.below(80), 1 + rng.below(14))
+  var page = List.filled(height, List.filled(width, palette[0]))
+  for _ in 0..rng.below(40) {
+    color = palette[rng.below(palette.size)]
+    (left, top) = (rng.below(width), rng.below(height))
+    (right, bottom) = (left + rng.below(1 << rng.below(7)), top + rng.below(1 << rng.below(5)))
+    for y in top..=min(bottom, height - 1) {
+      for x in left..=min(right, width - 1) { page[y][x] = color }
+    }
+  }
+
+  page
+}

@@ -1,4 +1,7 @@
-import ./pictures { Page, colors_of, picture, row_of }
+import random
+import ./color { Color, paper }
+import ./model { density, inks, places_near, plain_trap }
+import ./pictures { Page, colors_of, picture, random_color, random_page, row_of }
 
 fn trap(page: Page, settings: Settings) -> (Page, Counts) {
   var trapper = Trapper(page.size, settings), trapped: Page = []
@@ -58,4 +61,64 @@ test "only a few rows are held, however tall the page is" {
   }
 
   expect trapper.next_y == 100
+}
+
+fn random_job(seed: Int) -> (Page, Settings) {
+  var rng = random.new(seed)
+  palette = List.filled_by(1 + rng.below(8), _ => random_color(edit rng)) + [paper]
+  settings = Settings {
+    trap_width: if rng.below(20) == 0 { 30 + rng.below(10) } else { rng.below(8) },
+    step: u8([25, 25, 1, 1 + rng.below(255)][rng.below(4)]),
+    ink_limit: u16([765, 1020, rng.below(1021)][rng.below(3)]),
+  }
+
+  (random_page(edit rng, palette), settings)
+}
+
+test "matches the plain version" (seed: Int) {
+  (page, settings) = random_job(seed)
+  expect trap(page, settings).0
+    == plain_trap(page, settings.trap_width, settings.step, settings.ink_limit)
+}
+
+test "a pixel changes only by gaining a nearby lighter color's ink, within the limit" (seed: Int) {
+  (page, settings) = random_job(seed)
+  (trapped, counts) = trap(page, settings)
+  var changed = 0
+  for y, row in page {
+    for x, before in row {
+      after = trapped[y][x]
+      if after == before { continue }
+
+      changed += 1
+      expect before != paper and inks(after).sum() <= settings.ink_limit
+      lighter = places_near(page, x, y, settings.trap_width)
+        .map(((u, v)) => page[v][u])
+        .filter(color => color != before and density(color) <= density(before))
+      for i, amount in inks(after) {
+        expect amount >= inks(before)[i]
+        expect amount == inks(before)[i] or lighter.any(color => inks(color)[i] >= amount)
+      }
+    }
+  }
+
+  expect counts.changed == changed
+}
+
+// Two plates that are out of line print, at one spot, two pixels that are that far apart.
+test "two inks that are out of line by the trap's reach leave no gap" (seed: Int) {
+  var rng = random.new(seed), solids = copy picture("CMYK")[0]
+  rng.shuffle(edit solids)
+  page = random_page(edit rng, solids[..2])
+  trap_width = rng.below(7)
+  trapped = trap(page, Settings { trap_width, step: 25, ink_limit: 765 }).0
+  reach = if solids[..2].has(Color { black: 255 }) { trap_width } else { trap_width.ceil_div(2) }
+  for y, row in trapped {
+    for x, here in row {
+      if here.over(solids[0]) == here { continue }
+      for (u, v) in places_near(page, x, y, reach) {
+        expect trapped[v][u].over(solids[1]) == trapped[v][u]
+      }
+    }
+  }
 }
