@@ -1,0 +1,111 @@
+// Reads and writes plates. A plate is an 8-bit binary PGM file that looks as it prints, so 0 is
+// solid ink and 255 is none.
+import io
+import ./row { Ink, Length, Row }
+
+pub data PageSize { width: Length, height: Length }
+
+pub table Problem | message: Str {
+  not_pgm         | "it isn't a binary PGM file (P5)"
+  bad_header      | "its header is damaged"
+  bad_size        | "its width and height have to be from 1 to 2,147,483,647"
+  not_8_bit       | "its maximum gray value isn't 255"
+  other_size      | "its size differs from the cyan plate's"
+  too_short       | "it ends before its last row"
+  too_long        | "it has more data after its last row"
+}
+
+pub data BadPlate { name: Text, problem: Problem }
+
+// The four plates of a page, in the order of `Ink`.
+pub type PlateReader { pub readonly size: PageSize, readers: List<io.Reader> }
+
+pub fn PlateReader.open(paths: [Path; 4]) -> PlateReader {
+  var readers = paths.map(path => io.reader(path))
+  size = read_header(edit readers[0])
+  for edit reader in readers[1..] {
+    if read_header(edit reader) != size { fail bad(reader, :other_size) }
+  }
+
+  PlateReader { size, readers }
+}
+
+pub fn PlateReader.read_row(edit self) -> Row {
+  // The row is made only once its bytes have come, so a false header can't use up the memory.
+  width = @size.width
+  for edit reader in @readers {
+    if reader.fill(width) < width { fail bad(reader, :too_short) }
+  }
+
+  var row = Row(width)
+  for ink in Ink.all {
+    edit reader = @readers[Int(ink)]
+    invert(reader.buffered()[..width], edit row.plane(ink))
+    reader.skip(width)
+  }
+
+  row
+}
+
+// Call this after the last row. More data would mean a wrong header, or a second page.
+pub fn PlateReader.expect_end(edit self) {
+  for edit reader in @readers {
+    if reader.fill(1) > 0 { fail bad(reader, :too_long) }
+  }
+}
+
+fn bad(reader: io.Reader, problem: Problem) -> BadPlate { BadPlate { name: reader.name, problem } }
+
+fn read_header(edit reader: io.Reader) -> PageSize {
+  if reader.fill(2) < 2 or not reader.buffered().starts_with("P5") { fail bad(reader, :not_pgm) }
+  reader.skip(2)
+  if not read_header_byte(edit reader).is_space() { fail bad(reader, :not_pgm) }
+
+  width = read_number(edit reader) else fail bad(reader, :bad_size)
+  height = read_number(edit reader) else fail bad(reader, :bad_size)
+  if width == 0 or height == 0 { fail bad(reader, :bad_size) }
+  if read_number(edit reader) != 255 { fail bad(reader, :not_8_bit) }
+  PageSize { width, height }
+}
+
+// Reads white space, digits and exactly one more white space, since pixels may follow that. Returns
+// none if the number is too large.
+fn read_number(edit reader: io.Reader) -> Length? {
+  var byte = read_header_byte(edit reader), number: Length = 0
+  while byte.is_space() { byte = read_header_byte(edit reader) }
+  while byte.to_digit(10) is some(digit) {
+    number = try Length.of(number * 10 + digit)
+    byte = read_header_byte(edit reader)
+  }
+
+  if not byte.is_space() { fail bad(reader, :bad_header) }
+  number
+}
+
+// A comment runs from # to the end of its line, and reads as that line break.
+fn read_header_byte(edit reader: io.Reader) -> u8 {
+  var is_comment = false
+  loop {
+    if reader.fill(1) == 0 { fail bad(reader, :bad_header) }
+    byte = reader.buffered()[0]
+    reader.skip(1)
+    is_comment = byte == '#' or (is_comment and byte is not '\n' | '\r')
+    if not is_comment { return byte }
+  }
+}
+
+pub fn file_name(ink: Ink) -> Text { "{ink.name}.pgm" }
+
+pub fn header(size: PageSize) -> Text { "P5\n{size.width} {size.height}\n255\n" }
+
+pub fn encode_row(row: Row, ink: Ink) -> List<u8> {
+  var grays = List.filled(row.width, u8(0))
+  invert(row.plane(ink), edit grays)
+  grays
+}
+
+simd fn invert(from: [u8], edit to: [u8]) {
+  require from.size == to.size
+
+  for x in 0..from.size { to[x] = 255 - from[x] }
+}
