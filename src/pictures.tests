@@ -15,7 +15,9 @@ const legend: List<(u8, Color)> = [
   ('G', Color { cyan: 255, yellow: 255 }),
   ('B', Color { cyan: 255, magenta: 255 }),
   ('c', Color { cyan: 255, black: 255 }),
+  ('m', Color { magenta: 255, black: 255 }),
   ('y', Color { yellow: 255, black: 255 }),
+  ('r', Color { magenta: 255, yellow: 255, black: 255 }),
   ('g', Color { cyan: 255, yellow: 255, black: 255 }),
 ]
 

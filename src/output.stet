@@ -1,0 +1,40 @@
+// Saves a set of files that belong together.
+//
+// A press would print a mix of old and new plates without complaint, but nobody can overlook one
+// that's missing. So the new files are finished as drafts, and all the old ones are removed before
+// the first draft takes its name.
+import io
+
+// Passes `fill` an empty file for each name. If it fails, the folder's files stay as they were.
+pub fn save_together<E>(path: Path, names: [Text], fill: fn([io.File]) fails E | io.Error) {
+  folder = io.Folder.open_or_create(path)
+  _lock = folder.lock()
+  write_drafts(folder, names, fill) catch failure {
+    // The first failure is the one to report, and the next run removes any drafts that stay.
+    remove_drafts(folder, names) catch _ {}
+    fail failure
+  }
+
+  for name in names { folder.remove(name) }
+  for name in names { folder.rename(draft_name(name), name) }
+}
+
+// Whether saving these names in the folder would replace or remove this file.
+pub fn would_replace(folder: Path, names: [Text], file: Path) -> Bool {
+  names.any(name => {
+    io.is_same_file(file, "{folder}/{name}") or io.is_same_file(file, "{folder}/{draft_name(name)}")
+  })
+}
+
+fn draft_name(name: Str) -> Text { "{name}.partial" }
+
+fn write_drafts<E>(folder: io.Folder, names: [Text], fill: fn([io.File]) fails E | io.Error) {
+  remove_drafts(folder, names)
+  files = names.map(name => folder.create_new(draft_name(name), replacing: name))
+  fill(files)
+  for file in files { file.sync() }
+}
+
+fn remove_drafts(folder: io.Folder, names: [Text]) {
+  for name in names { folder.remove(draft_name(name), durable: false) }
+}
