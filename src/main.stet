@@ -4,6 +4,7 @@ import io
 import system
 import ./output
 import ./plates { BadPlate, PlateReader }
+import ./preview { Preview }
 import ./row { Ink, Length }
 import ./spread { Counts, Settings }
 import ./trapper { Trapper }
@@ -19,6 +20,7 @@ data Options {
   width: Length = 8,        // how far ink spreads under dark colors. It's half as far under others
   limit: InkPercent = 300,  // the total ink that a trap may bring a pixel to
   step: StepPercent = 10,   // how much two inks have to change to make a sharp boundary
+  shift: Length?,           // how far apart the preview's plates are (half the width by default)
 }
 
 Command is cli.Cli
@@ -27,7 +29,8 @@ Options is cli.Cli {
   out as "-o --out FOLDER",
   width as "--width PIXELS",
   limit as "--limit PERCENT",
-  step as "--step PERCENT"
+  step as "--step PERCENT",
+  shift as "--shift PIXELS"
 }
 
 type InkPercent = Int where 0 <= it <= 400
@@ -43,18 +46,25 @@ fn Options.settings(self) -> Settings {
 type WouldReplaceInput {}
 
 fn trap_plates(inputs: [Path; 4], out: Path, options: Options) {
-  names = Ink.all.map(plates.file_name)
+  names = Ink.all.map(plates.file_name) + [preview.file_name]
   var reader = PlateReader.open(inputs)
   if inputs.any(input => output.would_replace(out, names, input)) { fail WouldReplaceInput {} }
 
   size = reader.size
-  var trapper = Trapper(size.height, options.settings())
+  settings = options.settings()
+  var trapper = Trapper(size.height, settings)
+  var shifted = Preview(size.height, options.shift else settings.narrow_width())
   output.save_together(out, names, files => {
     for ink in Ink.all { files[Int(ink)].add(plates.header(size)) }
+    preview_file = files[Ink.all.size]
+    preview_file.add(preview.header(size))
+
     for _ in 0..size.height {
       trapper.add_row(reader.read_row())
       while trapper.next_row() is some(row) {
         for ink in Ink.all { files[Int(ink)].add(plates.encode_row(row, ink)) }
+        shifted.add_row(row)
+        while shifted.next_row() is some(pixels) { preview_file.add(pixels) }
       }
     }
 

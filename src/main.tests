@@ -56,6 +56,18 @@ test "--step says how sharp a boundary has to be" with scenarios {
   })
 }
 
+test "the preview shows a sliver only if the shift is more than the trap covers" with scenarios {
+  with_page("CCCCCCCCMMMMMMMM", () => {
+    for (options, white_pixels) in [("", 0), ("--shift 5", 1), ("--width 0 --shift 4", 4)] {
+      expect run_command("plates c m y k -o o {options}").exit_code == 0
+      file = read_file_bytes("o/preview.ppm") else panic("there's no preview")
+      pixels = file.strip_prefix("P6\n16 1\n255\n") else panic("the header is wrong")
+      expect pixels.size == 3 * 16
+      expect pixels.chunks(3).list().count(pixel => pixel == [255, 255, 255]) == white_pixels
+    }
+  })
+}
+
 test "a wrong option is refused" with scenarios {
   with_page("YK", () => {
     for option in ["--width=-1", "--width 2147483648", "--limit 401", "--step 0", "extra"] {
