@@ -6,6 +6,7 @@ import ./output
 import ./plates { BadPlate, PlateReader }
 import ./preview { Preview }
 import ./row { Ink, Length }
+import ./sample
 import ./spread { Counts, Settings }
 import ./trapper { Trapper }
 
@@ -14,6 +15,8 @@ import ./trapper { Trapper }
 type Command =
   // trap a page
   | plates(cyan: cli.File, magenta: cli.File, yellow: cli.File, black: cli.File, Options)
+  // draw the plates of a cover to try it on
+  | sample(SampleOptions)
 
 data Options {
   out: cli.File,            // the folder for the results
@@ -23,7 +26,13 @@ data Options {
   shift: Length?,           // how far apart the preview's plates are (half the width by default)
 }
 
+data SampleOptions {
+  out: cli.File,          // the folder for the plates
+  dpi: sample.Dpi = 300,  // pixels for each inch of an 8.5 by 11 inch page
+}
+
 Command is cli.Cli
+SampleOptions is cli.Cli { out as "-o --out FOLDER" }
 
 Options is cli.Cli {
   out as "-o --out FOLDER",
@@ -55,14 +64,14 @@ fn trap_plates(inputs: [Path; 4], out: Path, options: Options) {
   var trapper = Trapper(size.height, settings)
   var shifted = Preview(size.height, options.shift else settings.narrow_width())
   output.save_together(out, names, files => {
-    for ink in Ink.all { files[Int(ink)].add(plates.header(size)) }
+    plates.write_headers(files, size)
     preview_file = files[Ink.all.size]
     preview_file.add(preview.header(size))
 
     for _ in 0..size.height {
       trapper.add_row(reader.read_row())
       while trapper.next_row() is some(row) {
-        for ink in Ink.all { files[Int(ink)].add(plates.encode_row(row, ink)) }
+        plates.write_row(files, row)
         shifted.add_row(row)
         while shifted.next_row() is some(pixels) { preview_file.add(pixels) }
       }
@@ -79,12 +88,21 @@ fn summary(counts: Counts, pixels: Int) -> Text {
     + "The ink limit held back {counts.limited.with_commas()}."
 }
 
+fn save_sample(out: Path, dpi: sample.Dpi) {
+  size = sample.size(dpi)
+  output.save_together(out, Ink.all.map(plates.file_name), files => {
+    plates.write_headers(files, size)
+    for y in 0..size.height { plates.write_row(files, sample.draw_row(dpi, y)) }
+  })
+}
+
 fn run(command: Command) {
   match command {
     :plates(cyan, magenta, yellow, black, options) => {
       inputs = [cyan.path(), magenta.path(), yellow.path(), black.path()]
       trap_plates(inputs, options.out.path(), options)
     }
+    :sample(options) => save_sample(options.out.path(), options.dpi)
   }
 }
 

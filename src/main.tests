@@ -68,6 +68,14 @@ test "the preview shows a sliver only if the shift is more than the trap covers"
   })
 }
 
+test "the sample cover can be trapped" with scenarios {
+  scenarios.run(main, autostart: false, () => {
+    expect run_command("sample -o s --dpi 10") == CommandResult {}
+    result = run_command("plates s/cyan.pgm s/magenta.pgm s/yellow.pgm s/black.pgm -o o --width 1")
+    expect result.stdout.contains(" of 9,350 pixels") and not result.stdout.contains(" to 0 ")
+  })
+}
+
 test "a wrong option is refused" with scenarios {
   with_page("YK", () => {
     for option in ["--width=-1", "--width 2147483648", "--limit 401", "--step 0", "extra"] {

@@ -96,9 +96,18 @@ fn read_header_byte(edit reader: io.Reader) -> u8 {
 
 pub fn file_name(ink: Ink) -> Text { "{ink.name}.pgm" }
 
-pub fn header(size: PageSize) -> Text { "P5\n{size.width} {size.height}\n255\n" }
+// The files start with the four plates, in the order of `Ink`.
+pub fn write_headers(files: [io.File], size: PageSize) {
+  for ink in Ink.all { files[Int(ink)].add(header(size)) }
+}
 
-pub fn encode_row(row: Row, ink: Ink) -> List<u8> {
+pub fn write_row(files: [io.File], row: Row) {
+  for ink in Ink.all { files[Int(ink)].add(encode_row(row, ink)) }
+}
+
+fn header(size: PageSize) -> Text { "P5\n{size.width} {size.height}\n255\n" }
+
+fn encode_row(row: Row, ink: Ink) -> List<u8> {
   var grays = List.filled(row.width, u8(0))
   invert(row.plane(ink), edit grays)
   grays
