@@ -77,11 +77,23 @@ inline fn Pending.settle(edit self, block: Block, step: Step) {
   hidden = masks.bitmask_x32(lane => block.color(lane).hides_trap())
   darker = masks.bitmask_x32(lane => spreads_under(@color, block.color(lane), step))
   accepted = darker & (@narrow | (@wide & hidden))
+
+  // Working on a copy, with a mask in place of a branch, is what lets this loop be vectorized.
+  var trap = @trap
+  color = @color
   for lane in 0..block_size {
-    is_accepted = (accepted >> lane) & 1 == 1
-    @trap.set_color(lane, @trap.color(lane).over(if is_accepted { @color } else { paper }))
+    mask: u8 = if (accepted >> lane) & 1 == 1 { 255 } else { 0 }
+    added = Color {
+      cyan: color.cyan & mask,
+      magenta: color.magenta & mask,
+      yellow: color.yellow & mask,
+      black: color.black & mask,
+    }
+
+    trap.set_color(lane, trap.color(lane).over(added))
   }
 
+  @trap = trap
   (@wide, @narrow) = (0, 0)
 }
 
