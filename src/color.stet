@@ -41,12 +41,28 @@ inline fn largest_fall(from: Color, to: Color) -> u8 {
   )
 }
 
+pub inline fn rises_sharply(from: Color, to: Color, step: Step) -> Bool {
+  largest_fall(to, from) >= step
+}
+
+// Whether a pixel is on the lighter side of a sharp boundary with its neighbor, and has ink to
+// spread. It needn't spread under that neighbor. A green hairline between yellow and cyan needs no
+// trap, but it's too thin to be one, so the yellow has to reach past it.
+pub fn is_edge(color: Color, neighbor: Color, step: Step) -> Bool {
+  // No boundary that needs a trap is missed.
+  claim if spreads_under(color, neighbor, step) { result }
+
+  rises_sharply(color, neighbor, step)
+    and is_lighter(color, neighbor)
+    and rises_sharply(paper, color, step)
+}
+
 // Whether a gap could open between two colors. That takes one ink that stops and another that
 // starts. If inks only start, as from yellow to red, the shared ink already runs under the edge.
-pub inline fn is_sharp(a: Color, b: Color, step: Step) -> Bool {
+pub inline fn can_open_gap(a: Color, b: Color, step: Step) -> Bool {
   claim result == (has_more_of_an_ink(a, b, step) and has_more_of_an_ink(b, a, step))
 
-  min(largest_fall(a, b), largest_fall(b, a)) >= step
+  rises_sharply(a, b, step) & rises_sharply(b, a, step)
 }
 
 spec fn has_more_of_an_ink(a: Color, b: Color, step: Int) -> Bool {
@@ -63,7 +79,7 @@ pub inline fn spreads_under(source: Color, target: Color, step: Step) -> Bool {
   // Nothing spreads onto bare paper.
   claim if target == paper { not result }
 
-  is_sharp(source, target, step) & is_lighter(source, target)
+  can_open_gap(source, target, step) & is_lighter(source, target)
 }
 
 // The neutral density, in hundredths for a solid ink.
@@ -71,9 +87,9 @@ spec fn density(color: Color) -> Int {
   60 * color.cyan + 76 * color.magenta + 16 * color.yellow + 170 * color.black
 }
 
-// At a sharp boundary exactly one side spreads, and at any other neither does.
+// Where a gap could open exactly one color spreads, and anywhere else neither does.
 pub proof fn one_side_spreads(a: Color, b: Color, step: Step) {
-  claim is_sharp(a, b, step) == (spreads_under(a, b, step) or spreads_under(b, a, step))
+  claim can_open_gap(a, b, step) == (spreads_under(a, b, step) or spreads_under(b, a, step))
   claim not (spreads_under(a, b, step) and spreads_under(b, a, step))
 }
 

@@ -14,11 +14,11 @@ test "a pale tint of a dark ink spreads under a solid light one" {
   expect spreads_under(Color { black: 50 }, cyan, 25)
 }
 
-test "a boundary is sharp only if one ink falls by the step and another rises by it" {
-  expect is_sharp(Color { cyan: 25 }, black, 25)
-  expect not is_sharp(Color { cyan: 24 }, black, 25)
-  expect not is_sharp(yellow, yellow.over(magenta), 25)
-  expect not is_sharp(paper, black, 1)
+test "a gap can open only if one ink falls by the step and another rises by it" {
+  expect can_open_gap(Color { cyan: 25 }, black, 25)
+  expect not can_open_gap(Color { cyan: 24 }, black, 25)
+  expect not can_open_gap(yellow, yellow.over(magenta), 25)
+  expect not can_open_gap(paper, black, 1)
 }
 
 test "of two colors that are equally dark, the one with less black, magenta or cyan spreads" {

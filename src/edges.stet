@@ -1,6 +1,6 @@
 // Finds the pixels that spread: those on the lighter side of a sharp boundary.
 import masks
-import ./color { Color, Step, is_sharp, spreads_under }
+import ./color { Color, Step, is_edge, rises_sharply }
 import ./row { Row, block_size }
 
 // The pixels `start..end` of one row, which have one color, and each of which touches a darker
@@ -25,7 +25,7 @@ pub simd fn find_edges(above: Row, row: Row, below: Row, step: Step) -> List<Edg
       sharp = masks.clear_first_set_bit(sharp)
       color = row.color(x)
       neighbors = [row.color(x - 1), row.color(x + 1), above.color(x), below.color(x)]
-      if neighbors.any(neighbor => spreads_under(color, neighbor, step)) {
+      if neighbors.any(neighbor => is_edge(color, neighbor, step)) {
         add_pixel(edit edges, x, color)
       }
     }
@@ -34,11 +34,11 @@ pub simd fn find_edges(above: Row, row: Row, below: Row, step: Step) -> List<Edg
   edges
 }
 
-// Compares a block of one row with a block of another, and returns a bit for each sharp pair.
+// Compares a block of one row with a block of another, and returns a bit for each sharp rise.
 inline fn sharp_lanes(row: Row, x: Int, other_row: Row, other_x: Int, step: Step) -> u32 {
   block = row.block(x)
   other = other_row.block(other_x)
-  masks.bitmask_x32(lane => is_sharp(block.color(lane), other.color(lane), step))
+  masks.bitmask_x32(lane => rises_sharply(block.color(lane), other.color(lane), step))
 }
 
 fn add_pixel(edit edges: List<Edge>, x: Int, color: Color) {

@@ -17,9 +17,12 @@ test "a boundary above or below makes one edge for each color" {
   expect edges_in("KK.... YYYCCC ..KKK.") == [edge(0, 3, 'Y'), edge(3, 5, 'C')]
 }
 
-test "paper, a shared ink and a corner make no edge" {
+test "a darker neighbor makes an edge even if it shares the ink" {
+  expect edges_in("RRR RYR RRR") == [edge(1, 2, 'Y')]
+}
+
+test "paper and a corner make no edge" {
   expect edges_in("..... .Y.K. .....").is_empty()
-  expect edges_in("RRR RYR RRR").is_empty()
   expect edges_in("K.K .Y. K.K").is_empty()
 }
 

@@ -13,12 +13,18 @@ pub fn density(color: Color) -> Int {
   60 * c + 76 * m + 16 * y + 170 * k
 }
 
+fn has_more_of_an_ink(a: Color, b: Color, step: Int) -> Bool {
+  [0, 1, 2, 3].any(i => inks(a)[i] - inks(b)[i] >= step)
+}
+
+fn is_boundary(light: Color, dark: Color, step: Int) -> Bool {
+  has_more_of_an_ink(dark, light, step)
+    and (density(light), light.black, light.magenta, light.cyan)
+      < (density(dark), dark.black, dark.magenta, dark.cyan)
+}
+
 fn should_spread(source: Color, target: Color, step: Int) -> Bool {
-  changes = List.filled_by(4, i => inks(target)[i] - inks(source)[i])
-  changes.any(change => change >= step)
-    and changes.any(change => change <= -step)
-    and (density(source), source.black, source.magenta, source.cyan)
-      < (density(target), target.black, target.magenta, target.cyan)
+  is_boundary(source, target, step) and has_more_of_an_ink(source, target, step)
 }
 
 // Returns the places on the page that are no farther than `radius` from (x, y).
@@ -35,7 +41,7 @@ pub fn places_near(page: Page, x: Int, y: Int, radius: Int) -> List<(Int, Int)> 
 
 pub fn plain_trap(page: Page, width: Int, step: Int, limit: Int) -> Page {
   is_edge = List.filled_by(page.size, y => List.filled_by(page[y].size, x => {
-    places_near(page, x, y, 1).any(((u, v)) => should_spread(page[y][x], page[v][u], step))
+    places_near(page, x, y, 1).any(((u, v)) => is_boundary(page[y][x], page[v][u], step))
   }))
 
   List.filled_by(page.size, y => List.filled_by(page[y].size, x => {

@@ -1,5 +1,7 @@
 import random
 import ./pictures { Page, picture, random_color, random_page, row_of }
+import ./spread { Settings }
+import ./trapper { Trapper }
 
 fn preview_of(page: Page, shift: Length) -> List<u8> {
   var preview = Preview(page.size, shift), pixels = List<u8>()
@@ -48,4 +50,20 @@ test "matches a plain version" (seed: Int) {
   }
 
   expect preview_of(page, shift) == expected
+}
+
+test "once it's trapped, a page of solid inks shows no white at the default shift" (seed: Int) {
+  var rng = random.new(seed), palette = copy picture("CMYKRGB")[0]
+  rng.shuffle(edit palette)
+  page = random_page(edit rng, palette[..2 + rng.below(6)])
+  settings = Settings { trap_width: rng.below(12), step: 25, ink_limit: 765 }
+  var trapper = Trapper(page.size, settings), preview = Preview(page.size, settings.narrow_width())
+  for colors in page {
+    trapper.add_row(row_of(colors))
+    while trapper.next_row() is some(row) { preview.add_row(row) }
+  }
+
+  while preview.next_row() is some(pixels) {
+    for pixel in pixels.chunks(3) { expect pixel != [255, 255, 255] }
+  }
 }

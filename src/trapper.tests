@@ -37,10 +37,35 @@ test "colors with paper between them aren't trapped" {
   expect trap_picture("YY.KK", 4) == picture("YY.KK")
 }
 
+test "colors that share an ink need no trap" {
+  expect trap_picture("YYRRRMM", 4) == picture("YYRRRMM")
+}
+
+test "a hairline that shares the lighter ink is widened into a full trap" {
+  expect trap_picture("YYGCCCC", 6) == picture("YYGGGCC")
+}
+
 test "a width of 0 changes nothing" { expect trap_picture("YK KY CM", 0) == picture("YK KY CM") }
 
 test "a color passes on its own ink, and not what has spread under it" {
   expect trap_picture("YY CC KK KK", 2) == picture("YY GG gg cc")
+}
+
+test "an edge that's smoothed by a blended pixel still spreads the solid ink" {
+  (cyan, magenta) = (Color { cyan: 255 }, Color { magenta: 255 })
+  page: Page = [[cyan, Color { cyan: 128, magenta: 127 }, magenta, magenta, magenta]]
+  expect trap(page, Settings { trap_width: 4, step: 25, ink_limit: 765 }).0[0] == [
+    cyan,
+    Color { cyan: 255, magenta: 127 },
+    cyan.over(magenta),
+    Color { cyan: 128, magenta: 255 },
+    magenta,
+  ]
+}
+
+test "a gradual blend isn't a boundary" {
+  page: Page = [List.filled_by(16, x => Color { cyan: u8(17 * x), magenta: u8(255 - 17 * x) })]
+  expect trap(page, Settings { trap_width: 4, step: 25, ink_limit: 765 }).0 == page
 }
 
 test "a width far beyond the page fills it" {
