@@ -20,3 +20,21 @@ SPEC.md is a brief. These answers are ours, and the owner may want others.
    than the trap's reach show no white between them.
 6. However tall the page is, it takes only a few rows of memory.
 7. A run never harms my input, and never leaves me half a plate, or plates from two different runs.
+
+## Other rules
+- Distances are between pixel centers, in a straight line, from the lighter pixel of a boundary.
+- A trap can reach across a line or a gap of paper that's thinner than it is, to a darker color on
+  the other side. The paper stays bare.
+- A trap comes only from the artwork. Ink that has spread doesn't spread again, but trapping a page
+  twice can widen its traps.
+- Percentages are rounded down to 255ths, so a step of 10% is 25, and a limit of 300% is 765.
+- In the preview, cyan moves left, magenta right, yellow up and black down, each by half the shift.
+  Magenta takes the odd pixel. A plate's outermost pixels are repeated, as if the page had bleed.
+- The preview's colors are an approximation, with no color profile.
+- The four plates have to be the same size, from 1 to 2,147,483,647 pixels each way. A plate with
+  anything after its last row, such as a second page, is refused.
+- A run replaces the results that are in its output folder, and creates the folder if it's missing.
+  It refuses to replace one of its own inputs. Two runs into one folder take turns.
+- Results are written as NAME.partial, and take their names once all are finished. A bad plate or a
+  full disk leaves the old results alone. A crash may leave .partial files, which the next run
+  removes, or a set with some files missing.
