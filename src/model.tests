@@ -1,5 +1,4 @@
 // A slow, plain version of trapping, written from README.md. It calls none of the program's code.
-import arrays
 import ./color { Color }
 import ./pictures { Page }
 
@@ -58,10 +57,10 @@ pub fn plain_trap(page: Page, width: Int, step: Int, limit: Int) -> Page {
 
     room = max(limit - inks(target).sum(), 0)
     needed = added.sum()
-    [c, m, ye, k] = arrays.map([0, 1, 2, 3], i => {
+    mixed = List.filled_by(4, i => {
       u8(inks(target)[i] + if needed > room { added[i] * room / needed } else { added[i] })
     })
 
-    Color { cyan: c, magenta: m, yellow: ye, black: k }
+    Color { cyan: mixed[0], magenta: mixed[1], yellow: mixed[2], black: mixed[3] }
   }))
 }
