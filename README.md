@@ -20,7 +20,7 @@ A plate is an 8-bit binary PGM file (P5) of tints, in which black is solid ink. 
 | `--width PIXELS` | 8 | The trap width. Half a point is about 8 pixels at 1,200 dpi |
 | `--limit PERCENT` | 300 | The total ink limit |
 | `--step PERCENT` | 10 | How much an ink has to change to count as a sharp change |
-| `--shift PIXELS` | half the width | How far apart the preview's plates are |
+| `--shift PIXELS` | half the width, rounded up | How far apart the preview's plates are |
 
 The exit code is 1 if a plate is damaged or a file can't be read or written, and 2 for a wrong
 command line.

@@ -40,6 +40,40 @@ test "the default width is 8" with scenarios {
   })
 }
 
+test "the default limit is 300%" with scenarios {
+  // The dark color has 200% of ink and one 255th, so all but a 255th of the yellow fits.
+  with_page("YB", () => {
+    write_file("k", concat(["P5\n2 1\n255\n", [255, 254]]))
+    expect run_command("plates c m y k -o o").stdout.ends_with("held back 1.\n")
+    expect read_file_bytes("o/yellow.pgm") == concat(["P5\n2 1\n255\n", [0, 1]])
+  })
+}
+
+test "the default step is 10%, which is 25 of 255" with scenarios {
+  with_page("YK", () => {
+    for (gray, changed) in [(u8(230), 1), (u8(231), 0)] {
+      write_file("y", concat(["P5\n2 1\n255\n", [gray, 255]]))
+      expect run_command("plates c m y k -o o").stdout.starts_with("Added ink to {changed} ")
+    }
+  })
+}
+
+fn preview_with(options: Str) -> List<u8> {
+  expect run_command("plates c m y k -o o {options}").exit_code == 0
+  read_file_bytes("o/preview.ppm") else panic("there's no preview")
+}
+
+test "the default shift is half the width, rounded up" with scenarios {
+  with_page("....CCCCCCCC........MMMMMMMM....", () => {
+    for (width, default_shift) in [("", 4), ("--width 5", 3), ("--width 0", 0)] {
+      default = preview_with(width)
+      for shift in 0..6 {
+        expect (preview_with("{width} --shift {shift}") == default) == (shift == default_shift)
+      }
+    }
+  })
+}
+
 test "--limit holds ink back" with scenarios {
   with_page("YK", () => {
     expect run_command("plates c m y k -o o --limit 150").stdout
@@ -59,8 +93,7 @@ test "--step says how sharp a boundary has to be" with scenarios {
 test "the preview shows a sliver only if the shift is more than the trap covers" with scenarios {
   with_page("CCCCCCCCMMMMMMMM", () => {
     for (options, white_pixels) in [("", 0), ("--shift 5", 1), ("--width 0 --shift 4", 4)] {
-      expect run_command("plates c m y k -o o {options}").exit_code == 0
-      file = read_file_bytes("o/preview.ppm") else panic("there's no preview")
+      file = preview_with(options)
       pixels = file.strip_prefix("P6\n16 1\n255\n") else panic("the header is wrong")
       expect pixels.size == 3 * 16
       expect pixels.chunks(3).list().count(pixel => pixel == [255, 255, 255]) == white_pixels
