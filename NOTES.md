@@ -17,7 +17,9 @@ SPEC.md is a brief. These answers are ours, and the owner may want others.
 3. Added ink never takes a pixel past the total ink limit, and none of my ink is taken away.
 4. A pixel farther than the trap width from a boundary stays exactly as it was.
 5. Where two colors meet sharply and the limit leaves room, plates that are out of line by no more
-   than the trap's reach show no white between them.
+   than the trap's reach show no white between them. That covers any two colors that touch, if each
+   has at least a step of some ink. It doesn't cover a paler one: at a step of 10%, 8% cyan beside
+   solid magenta is a boundary, but gets no trap, and can show white.
 6. However tall the page is, it takes only a few rows of memory.
 7. A run never harms my input, and never leaves me half a plate, or plates from two different runs.
 

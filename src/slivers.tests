@@ -1,0 +1,112 @@
+// Rule 5 of NOTES.md, from the artwork to the preview: which colors show no white between them.
+import random
+import ./color { Color }
+import ./model { density, inks, places_near }
+import ./pictures { Page, colors_of, random_color, random_page, row_of }
+import ./preview { Preview }
+import ./row { Length }
+import ./spread { Settings }
+import ./trapper { Trapper }
+
+const magenta = Color { magenta: 255 }
+const rich_black = Color { cyan: 153, magenta: 102, yellow: 102, black: 255 }
+
+// Whether any white shows on the trapped page, when its plates are out of line by the shift.
+fn shows_white(page: Page, settings: Settings, shift: Length) -> Bool {
+  var trapper = Trapper(page.size, settings)
+  var preview = Preview(page.size, shift)
+  var trapped: Page = []
+  for colors in page {
+    trapper.add_row(row_of(colors))
+    while trapper.next_row() is some(row) {
+      trapped.push(colors_of(row))
+      preview.add_row(row)
+    }
+  }
+
+  while preview.next_row() is some(pixels) {
+    if pixels.chunks(3).any(pixel => pixel == [255, 255, 255]) { return true }
+  }
+
+  // The preview tries one direction for each plate. In any other, some plates could print one pixel
+  // while the rest print another, which is white unless the two share an ink.
+  for y, row in trapped {
+    for x, here in row {
+      if places_near(page, x, y, shift).any(((u, v)) => not share_an_ink(here, trapped[v][u])) {
+        return true
+      }
+    }
+  }
+
+  false
+}
+
+fn share_an_ink(a: Color, b: Color) -> Bool {
+  (a.cyan > 0 and b.cyan > 0)
+    or (a.magenta > 0 and b.magenta > 0)
+    or (a.yellow > 0 and b.yellow > 0)
+    or (a.black > 0 and b.black > 0)
+}
+
+// Returns two colors that each have at least this much of some ink, and often just that much.
+// Colors that share an ink can't show white, so most of these pairs don't.
+fn random_pair(edit rng: random.Rng, least: u8) -> (Color, Color) {
+  var order = [0, 1, 2, 3]
+  rng.shuffle(edit order)
+  (split, may_share) = (1 + rng.below(3), rng.below(4) == 0)
+  colors = [order[..split], order[split..]].map(own => {
+    var amounts = inks(random_color(edit rng))
+    for ink in 0..4 {
+      if not may_share and not own.has(ink) { amounts[ink] = 0 }
+    }
+
+    amounts[own[0]] = max(amounts[own[0]], least)
+    [cyan, red, yellow, black] = amounts
+    Color { cyan: u8(cyan), magenta: u8(red), yellow: u8(yellow), black: u8(black) }
+  })
+
+  (colors[0], colors[1])
+}
+
+fn reach(a: Color, b: Color, trap_width: Length) -> Length {
+  if max(density(a), density(b)) >= 120 * 255 { trap_width } else { (trap_width + 1) / 2 }
+}
+
+test "two tints that each have a step of some ink show no white" (seed: Int) {
+  var rng = random.new(seed)
+  step = u8([25, 25, 1, 1 + rng.below(255)][rng.below(4)])
+  (a, b) = random_pair(edit rng, step)
+
+  // This limit leaves just enough room.
+  settings = Settings { trap_width: rng.below(7), step, ink_limit: a.over(b).total() }
+  page = random_page(edit rng, [a, b])
+  expect not shows_white(page, settings, reach(a, b, settings.trap_width))
+}
+
+test "nor does a tint beside a rich black, at the default limit" (seed: Int) {
+  var rng = random.new(seed)
+  black = [
+    rich_black,
+    Color { cyan: 153, black: 255 },
+    Color { cyan: 255, magenta: 200, black: 255 },
+  ][rng.below(3)]
+  tint = random_pair(edit rng, 25).0
+  settings = Settings { trap_width: rng.below(7), step: 25, ink_limit: 765 }
+  expect not shows_white(random_page(edit rng, [black, tint]), settings, settings.trap_width)
+}
+
+fn side_by_side(colors: [Color]) -> Page { [copy colors] }
+
+test "a color with less than a step of every ink isn't trapped, unless the step is lowered" {
+  pale = Color { cyan: 20 }  // 8%
+  page = side_by_side([pale, pale, pale, magenta, magenta, magenta])
+  expect shows_white(page, Settings { trap_width: 4, step: 25, ink_limit: 765 }, 2)
+  expect not shows_white(page, Settings { trap_width: 4, step: 20, ink_limit: 765 }, 2)
+}
+
+test "white shows where the limit leaves no room" {
+  (yellow, dark) = (Color { yellow: 255 }, Color { cyan: 255, magenta: 255, black: 255 })
+  page = side_by_side([yellow, yellow, dark, dark])
+  expect shows_white(page, Settings { trap_width: 2, step: 25, ink_limit: 765 }, 2)
+  expect not shows_white(page, Settings { trap_width: 2, step: 25, ink_limit: 766 }, 2)
+}
