@@ -10,6 +10,10 @@ SPEC.md is a brief. These answers are ours, and the owner may want others.
   anyway: the one with less black, then less magenta, then less cyan.
 - **What if a pixel is over the ink limit as it comes in?** It's left as it is. The brief limits
   added ink, and taking ink away would change the artwork.
+- **What if a smoothed edge's blend is darker than both of its sides?** Rounding does that between
+  colors that are about equally dark, and then the lighter color has no boundary to spread from. So
+  the blend spreads it, and the trap width is measured from the blend, which may be its boundary's
+  darker pixel.
 
 ## Rules that must always hold
 1. My lighter color spreads under my darker one, and never the other way.
@@ -19,12 +23,14 @@ SPEC.md is a brief. These answers are ours, and the owner may want others.
 5. Where two colors meet sharply and the limit leaves room, plates that are out of line by no more
    than the trap's reach show no white between them. That covers any two colors that touch, if each
    has at least a step of some ink. It doesn't cover a paler one: at a step of 10%, 8% cyan beside
-   solid magenta is a boundary, but gets no trap, and can show white.
+   solid magenta is a boundary, but gets no trap, and can show white. Smoothing splits an edge into
+   smaller changes, so one that's smoothed over a pixel is covered if each color has three steps.
 6. However tall the page is, it takes only a few rows of memory.
 7. A run never harms my input, and never leaves me half a plate, or plates from two different runs.
 
 ## Other rules
-- Distances are between pixel centers, in a straight line, from the lighter pixel of a boundary.
+- Distances are between pixel centers, in a straight line, from the lighter pixel of a boundary, or
+  from a blend that stands in for a lighter one.
 - A trap can reach across a line or a gap of paper that's thinner than it is, to a darker color on
   the other side. The paper stays bare.
 - A trap comes only from the artwork. Ink that has spread doesn't spread again, but trapping a page

@@ -33,6 +33,10 @@ command line.
 - **The lighter pixel spreads** in a circle, under darker pixels wherever a gap could open between
   the two. That takes an ink that falls by a step and another that rises by one. So yellow spreads
   under magenta, but not under red, which has yellow already, and nothing spreads onto bare paper.
+- **A blended pixel can stand in for its neighbor.** On a smoothed edge between colors that are
+  about equally dark, rounding can make the blend darker than both. So where a gap could open
+  between two pixels that are within 0.04 in density, each also spreads any neighbor of its own
+  that's lighter than both, unless it makes a boundary with that neighbor.
 - **It spreads the whole width** under a color with a density of 1.2 or more, such as black or deep
   blue, which hides it. Under any other it spreads half as far, rounded up.
 - **The darker pixel takes the larger amount of each ink.** If that would pass the limit, the added

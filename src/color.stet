@@ -57,6 +57,17 @@ pub fn is_edge(color: Color, neighbor: Color, step: Step) -> Bool {
     and rises_sharply(paper, color, step)
 }
 
+// Whether a pixel spreads its neighbor `light` in that neighbor's place, because it lies between
+// that and `dark`. On a smoothed edge between colors that are about equally dark, rounding can make
+// the blend the darkest of the three. Then `light` has no boundary, and the blend can't spread.
+pub inline fn stands_in(blend: Color, light: Color, dark: Color, step: Step) -> Bool {
+  is_lighter(light, blend)
+    and not rises_sharply(light, blend, step)
+    and is_lighter(light, dark)
+    and can_open_gap(blend, dark, step)
+    and (Int(blend.darkness()) - Int(dark.darkness())).abs() <= 2 * 255  // a density of 0.04
+}
+
 // Whether a gap could open between two colors. That takes one ink that stops and another that
 // starts. If inks only start, as from yellow to red, the shared ink already runs under the edge.
 pub inline fn can_open_gap(a: Color, b: Color, step: Step) -> Bool {

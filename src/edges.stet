@@ -1,10 +1,9 @@
 // Finds the pixels that spread: those on the lighter side of a sharp boundary.
 import masks
-import ./color { Color, Step, is_edge, rises_sharply }
+import ./color { Color, Step, is_edge, rises_sharply, stands_in }
 import ./row { Row, block_size }
 
-// The pixels `start..end` of one row, which have one color, and each of which touches a darker
-// color across a sharp boundary.
+// The pixels `start..end` of one row, each of which is at a sharp boundary and spreads this color.
 pub data Edge { start: Int, end: Int, color: Color }
 
 // Returns the row's edges from left to right. Pixels touch by their sides, and not by corners.
@@ -27,6 +26,12 @@ pub simd fn find_edges(above: Row, row: Row, below: Row, step: Step) -> List<Edg
       neighbors = [row.color(x - 1), row.color(x + 1), above.color(x), below.color(x)]
       if neighbors.any(neighbor => is_edge(color, neighbor, step)) {
         add_pixel(edit edges, x, color)
+      }
+
+      for light in neighbors {
+        if neighbors.any(dark => stands_in(color, light, dark, step)) {
+          add_pixel(edit edges, x, light)
+        }
       }
     }
   }

@@ -16,10 +16,12 @@ fn has_more_of_an_ink(a: Color, b: Color, step: Int) -> Bool {
   [0, 1, 2, 3].any(i => inks(a)[i] - inks(b)[i] >= step)
 }
 
+fn is_lighter(a: Color, b: Color) -> Bool {
+  (density(a), a.black, a.magenta, a.cyan) < (density(b), b.black, b.magenta, b.cyan)
+}
+
 fn is_boundary(light: Color, dark: Color, step: Int) -> Bool {
-  has_more_of_an_ink(dark, light, step)
-    and (density(light), light.black, light.magenta, light.cyan)
-      < (density(dark), dark.black, dark.magenta, dark.cyan)
+  has_more_of_an_ink(dark, light, step) and is_lighter(light, dark)
 }
 
 fn should_spread(source: Color, target: Color, step: Int) -> Bool {
@@ -38,20 +40,38 @@ pub fn places_near(page: Page, x: Int, y: Int, radius: Int) -> List<(Int, Int)> 
   places
 }
 
+// Returns the colors that spread from (x, y): its own, and any that it stands in for.
+pub fn sources_at(page: Page, x: Int, y: Int, step: Int) -> List<Color> {
+  here = page[y][x]
+  neighbors = places_near(page, x, y, 1).map(((u, v)) => page[v][u])
+  close_calls = neighbors.filter(other => {
+    (should_spread(here, other, step) or should_spread(other, here, step))
+      and (density(here) - density(other)).abs() <= 4 * 255
+  })
+
+  var sources = neighbors.filter(light => {
+    close_calls.any(other => is_lighter(light, other))
+      and is_lighter(light, here)
+      and not is_boundary(light, here, step)
+  })
+
+  if neighbors.any(other => is_boundary(here, other, step)) { sources.push(here) }
+  sources
+}
+
 pub fn plain_trap(page: Page, width: Int, step: Int, limit: Int) -> Page {
-  is_edge = List.filled_by(page.size, y => List.filled_by(page[y].size, x => {
-    places_near(page, x, y, 1).any(((u, v)) => is_boundary(page[y][x], page[v][u], step))
-  }))
+  sources = List.filled_by(page.size, y => {
+    List.filled_by(page[y].size, x => sources_at(page, x, y, step))
+  })
 
   List.filled_by(page.size, y => List.filled_by(page[y].size, x => {
     target = page[y][x]
     reach = if density(target) >= 120 * 255 { width } else { (width + 1) / 2 }
     var added = [0; 4]
     for (u, v) in places_near(page, x, y, reach) {
-      if is_edge[v][u] and should_spread(page[v][u], target, step) {
-        for i in 0..4 {
-          added[i] = max(added[i], inks(page[v][u])[i] - inks(target)[i])
-        }
+      for source in sources[v][u] {
+        if not should_spread(source, target, step) { continue }
+        for i in 0..4 { added[i] = max(added[i], inks(source)[i] - inks(target)[i]) }
       }
     }
 

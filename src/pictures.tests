@@ -58,3 +58,31 @@ pub fn random_page(edit rng: random.Rng, palette: [Color]) -> Page {
 
   page
 }
+
+// Returns a page of discs in two colors. Each pixel is the average of 16 points, so the edges are
+// smoothed, and run at every angle.
+pub fn smoothed_page(edit rng: random.Rng, a: Color, b: Color) -> Page {
+  (width, height) = (1 + rng.below(40), 1 + rng.below(14))
+  discs = List.filled_by(1 + rng.below(3), _ => {
+    (rng.below(4 * width), rng.below(4 * height), 1 + rng.below(60))
+  })
+
+  List.filled_by(height, y => List.filled_by(width, x => {
+    var share = 0
+    for point in 0..16 {
+      (u, v) = (4 * x + point % 4, 4 * y + point / 4)
+      share += discs.count(((s, t, r)) => (u - s) * (u - s) + (v - t) * (v - t) <= r * r) % 2
+    }
+
+    Color {
+      cyan: blend(a.cyan, b.cyan, share),
+      magenta: blend(a.magenta, b.magenta, share),
+      yellow: blend(a.yellow, b.yellow, share),
+      black: blend(a.black, b.black, share),
+    }
+  }))
+}
+
+fn blend(a: u8, b: u8, sixteenths: Int) -> u8 {
+  u8((Int(a) * (16 - sixteenths) + Int(b) * sixteenths + 8) / 16)
+}

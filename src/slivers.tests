@@ -2,7 +2,7 @@
 import random
 import ./color { Color }
 import ./model { density, inks, places_near }
-import ./pictures { Page, colors_of, random_color, random_page, row_of }
+import ./pictures { Page, colors_of, random_color, random_page, row_of, smoothed_page }
 import ./preview { Preview }
 import ./row { Length }
 import ./spread { Settings }
@@ -95,13 +95,52 @@ test "nor does a tint beside a rich black, at the default limit" (seed: Int) {
   expect not shows_white(random_page(edit rng, [black, tint]), settings, settings.trap_width)
 }
 
+test "nor does a smoothed edge, if each color has three steps of some ink" (seed: Int) {
+  var rng = random.new(seed)
+  step = u8([25, 25, 1, 1 + rng.below(85)][rng.below(4)])
+  (a, b) = random_pair(edit rng, 3 * step)
+  settings = Settings { trap_width: rng.below(7), step, ink_limit: 1020 }
+  expect not shows_white(smoothed_page(edit rng, a, b), settings, reach(a, b, settings.trap_width))
+}
+
+test "nor does one between colors that are about equally dark" (seed: Int) {
+  var rng = random.new(seed), (a, b) = random_pair(edit rng, 75)
+  while (density(a) - density(b)).abs() > 2 * 255 { (a, b) = random_pair(edit rng, 75) }
+  settings = Settings { trap_width: rng.below(7), step: 25, ink_limit: 1020 }
+  expect not shows_white(smoothed_page(edit rng, a, b), settings, reach(a, b, settings.trap_width))
+}
+
 fn side_by_side(colors: [Color]) -> Page { [copy colors] }
+
+test "a blend that's rounded darker than both its sides doesn't stop the trap" {
+  for (a, blend, b, step) in [
+    (Color { cyan: 190 }, Color { cyan: 178, magenta: 10 }, Color { magenta: 150 }, u8(25)),
+    (
+      Color { magenta: 252 },
+      Color { cyan: 16, magenta: 236, black: 2 },
+      Color { cyan: 252, black: 24 },
+      u8(84),
+    ),
+  ] {
+    colors = [a, a, a, blend, b, b, b]
+    for page in [side_by_side(colors), colors.map(color => List.filled(1, color))] {
+      expect not shows_white(page, Settings { trap_width: 5, step, ink_limit: 765 }, 3)
+    }
+  }
+}
 
 test "a color with less than a step of every ink isn't trapped, unless the step is lowered" {
   pale = Color { cyan: 20 }  // 8%
   page = side_by_side([pale, pale, pale, magenta, magenta, magenta])
   expect shows_white(page, Settings { trap_width: 4, step: 25, ink_limit: 765 }, 2)
   expect not shows_white(page, Settings { trap_width: 4, step: 20, ink_limit: 765 }, 2)
+}
+
+test "smoothing can split a pale tint's edge into changes of less than a step" {
+  (a, blend, b) = (Color { cyan: 40 }, Color { cyan: 20, magenta: 20 }, Color { magenta: 40 })
+  settings = Settings { trap_width: 4, step: 25, ink_limit: 765 }
+  expect not shows_white(side_by_side([a, a, b, b]), settings, 2)
+  expect shows_white(side_by_side([a, a, blend, b, b]), settings, 2)
 }
 
 test "white shows where the limit leaves no room" {

@@ -1,6 +1,6 @@
 import random
 import ./color { Color, paper }
-import ./model { density, inks, places_near, plain_trap }
+import ./model { density, inks, places_near, plain_trap, sources_at }
 import ./pictures { Page, colors_of, picture, random_color, random_page, row_of }
 
 fn trap(page: Page, settings: Settings) -> (Page, Counts) {
@@ -63,6 +63,19 @@ test "an edge that's smoothed by a blended pixel still spreads the solid ink" {
   ]
 }
 
+test "a blend that's about as dark as the far side stands in for its lighter neighbor" {
+  (cyan, blend) = (Color { cyan: 190 }, Color { cyan: 178, magenta: 10 })
+  settings = Settings { trap_width: 4, step: 25, ink_limit: 765 }
+
+  // Of these magentas, only the first is lighter than the blend, and the last isn't within 0.04.
+  for (amount, spread) in [(u8(150), u8(190)), (163, 190), (164, 178)] {
+    magenta = Color { magenta: amount }
+    trapped = magenta.over(Color { cyan: spread })
+    expect trap([[cyan, blend, magenta, magenta, magenta]], settings).0[0]
+      == [cyan, if amount == 150 { blend.over(magenta) } else { blend }, trapped, trapped, magenta]
+  }
+}
+
 test "a gradual blend isn't a boundary" {
   page: Page = [List.filled_by(16, x => Color { cyan: u8(17 * x), magenta: u8(255 - 17 * x) })]
   expect trap(page, Settings { trap_width: 4, step: 25, ink_limit: 765 }).0 == page
@@ -106,9 +119,13 @@ test "matches the plain version" (seed: Int) {
     == plain_trap(page, settings.trap_width, settings.step, settings.ink_limit)
 }
 
-test "a pixel changes only by gaining a nearby lighter color's ink, within the limit" (seed: Int) {
+test "a pixel only gains lighter ink from a nearby boundary, within the limit" (seed: Int) {
   (page, settings) = random_job(seed)
   (trapped, counts) = trap(page, settings)
+  sources = List.filled_by(page.size, y => {
+    List.filled_by(page[y].size, x => sources_at(page, x, y, settings.step))
+  })
+
   var changed = 0
   for y, row in page {
     for x, before in row {
@@ -118,7 +135,7 @@ test "a pixel changes only by gaining a nearby lighter color's ink, within the l
       changed += 1
       expect before != paper and inks(after).sum() <= settings.ink_limit
       lighter = places_near(page, x, y, settings.trap_width)
-        .map(((u, v)) => page[v][u])
+        .flat_map(((u, v)) => sources[v][u])
         .filter(color => color != before and density(color) <= density(before))
       for i, amount in inks(after) {
         expect amount >= inks(before)[i]
@@ -128,6 +145,28 @@ test "a pixel changes only by gaining a nearby lighter color's ink, within the l
   }
 
   expect counts.changed == changed
+}
+
+// This asks only what a reader would call a boundary, so it shares no rule with the plain version.
+test "a pixel that's farther than the width from any sharp change stays as it was" (seed: Int) {
+  (page, settings) = random_job(seed)
+  trapped = trap(page, settings).0
+  is_sharp = List.filled_by(page.size, y => List.filled_by(page[y].size, x => {
+    places_near(page, x, y, 1).any(((u, v)) => {
+      page[v][u] != paper
+        and page[y][x] != paper
+        and [0, 1, 2, 3].any(
+          i => (inks(page[v][u])[i] - inks(page[y][x])[i]).abs() >= settings.step
+        )
+    })
+  }))
+
+  for y, row in page {
+    for x, before in row {
+      if trapped[y][x] == before { continue }
+      expect places_near(page, x, y, settings.trap_width).any(((u, v)) => is_sharp[v][u])
+    }
+  }
 }
 
 // Two plates that are out of line print, at one spot, two pixels that are that far apart.
