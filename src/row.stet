@@ -1,5 +1,5 @@
 // One row of the page, kept as four planes so that vector code can work on a block of it at once.
-import ./color { Color }
+import ./color { Color, paper }
 
 pub type Ink = cyan | magenta | yellow | black
 
@@ -32,9 +32,34 @@ pub inline fn Block.set_color(edit self, lane: Lane, color: Color) {
 // Each plane is filled out to whole blocks, and has a block of margin on both sides. All of that is
 // bare paper, which makes no boundary and takes no ink, so the page's edges need no special code.
 pub type Row { pub readonly width: Length, samples: List<u8> }
+  claim @samples.size == 4 * stride(@width)
+  claim every at, amount in @samples { amount == 0 or is_on_page(@width, at) }
+
+spec fn is_on_page(width: Length, at: Int) -> Bool {
+  x = at - block_size
+  0 <= x < width
+    or 0 <= x - stride(width) < width
+    or 0 <= x - 2 * stride(width) < width
+    or 0 <= x - 3 * stride(width) < width
+}
+
+// The color at any x. Beyond the page's sides, that's bare paper.
+pub spec fn Row.pixel(self, x: Int) -> Color {
+  opaque
+
+  if x < 0 or x >= @width { return paper }
+  Color {
+    cyan: @samples[block_size + x],
+    magenta: @samples[stride(@width) + block_size + x],
+    yellow: @samples[2 * stride(@width) + block_size + x],
+    black: @samples[3 * stride(@width) + block_size + x],
+  }
+}
 
 // Returns a row of bare paper.
 pub fn Row.new(width: Length) -> Row {
+  claim result.width == width and every x in 0..width { result.pixel(x) == paper }
+
   Row { width, samples: List.filled(4 * stride(width), u8(0)) }
 }
 
@@ -50,6 +75,8 @@ pub fn Row.plane(self, ink: Ink) -> edit [u8] {
 }
 
 pub inline fn Row.color(self, x: Int) -> Color {
+  claim if -block_size <= x < @width + block_size { result == @pixel(x) }
+
   Color {
     cyan: @samples[@position(:cyan, x)],
     magenta: @samples[@position(:magenta, x)],
@@ -60,6 +87,9 @@ pub inline fn Row.color(self, x: Int) -> Color {
 
 pub inline fn Row.set_color(edit self, x: Int, color: Color) {
   require 0 <= x < @width
+  claim every u in 0..@width {
+    @pixel(u) == if u == x { color } else { (old self).pixel(u) }
+  }
 
   @samples[@position(:cyan, x)] = color.cyan
   @samples[@position(:magenta, x)] = color.magenta
@@ -69,6 +99,10 @@ pub inline fn Row.set_color(edit self, x: Int, color: Color) {
 
 // Returns the block that starts at pixel x. It may reach into a margin.
 pub inline fn Row.block(self, x: Int) -> Block {
+  claim if -block_size <= x <= @width {
+    every lane in 0..block_size { result.color(lane) == @pixel(x + lane) }
+  }
+
   Block {
     cyan: @load(:cyan, x),
     magenta: @load(:magenta, x),
