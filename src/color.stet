@@ -2,6 +2,7 @@
 //
 // The vector loops inline these functions, so they use narrow numbers, and `&` and `|` in place of
 // branches.
+import ./rules { density, has_all_ink_of, has_more_of_an_ink, ink_sum }
 
 // How much of each ink a pixel has, from 0 for none to 255 for solid.
 pub data Color { cyan: u8 = 0, magenta: u8 = 0, yellow: u8 = 0, black: u8 = 0 }
@@ -27,6 +28,8 @@ pub inline fn Color.hides_trap(self) -> Bool { @darkness() >= 60 * 255 }
 
 // Ties are broken, so that of two different colors exactly one is the lighter.
 inline fn is_lighter(a: Color, b: Color) -> Bool {
+  claim result == rules.is_lighter(a, b)
+
   wins_tie = (a.black < b.black)
     | ((a.black == b.black)
       & ((a.magenta < b.magenta) | ((a.magenta == b.magenta) & (a.cyan < b.cyan))))
@@ -42,6 +45,8 @@ inline fn largest_fall(from: Color, to: Color) -> u8 {
 }
 
 pub inline fn rises_sharply(from: Color, to: Color, step: Step) -> Bool {
+  claim result == has_more_of_an_ink(to, from, step)
+
   largest_fall(to, from) >= step
 }
 
@@ -51,6 +56,7 @@ pub inline fn rises_sharply(from: Color, to: Color, step: Step) -> Bool {
 pub fn is_edge(color: Color, neighbor: Color, step: Step) -> Bool {
   // No boundary that needs a trap is missed.
   claim if spreads_under(color, neighbor, step) { result }
+  claim result == rules.spreads_itself(color, neighbor, step)
 
   rises_sharply(color, neighbor, step)
     and is_lighter(color, neighbor)
@@ -61,6 +67,8 @@ pub fn is_edge(color: Color, neighbor: Color, step: Step) -> Bool {
 // that and `dark`. On a smoothed edge between colors that are about equally dark, rounding can make
 // the blend the darkest of the three. Then `light` has no boundary, and the blend can't spread.
 pub inline fn stands_in(blend: Color, light: Color, dark: Color, step: Step) -> Bool {
+  claim result == rules.spreads_neighbor(blend, light, dark, step)
+
   is_lighter(light, blend)
     and not rises_sharply(light, blend, step)
     and is_lighter(light, dark)
@@ -76,14 +84,9 @@ pub inline fn can_open_gap(a: Color, b: Color, step: Step) -> Bool {
   rises_sharply(a, b, step) & rises_sharply(b, a, step)
 }
 
-spec fn has_more_of_an_ink(a: Color, b: Color, step: Int) -> Bool {
-  a.cyan - b.cyan >= step
-    or a.magenta - b.magenta >= step
-    or a.yellow - b.yellow >= step
-    or a.black - b.black >= step
-}
-
 pub inline fn spreads_under(source: Color, target: Color, step: Step) -> Bool {
+  claim result == rules.needs_trap(source, target, step)
+
   // A darker color never spreads into a lighter one.
   claim if result { density(source) <= density(target) }
 
@@ -91,11 +94,6 @@ pub inline fn spreads_under(source: Color, target: Color, step: Step) -> Bool {
   claim if target == paper { not result }
 
   can_open_gap(source, target, step) & is_lighter(source, target)
-}
-
-// The neutral density, in hundredths for a solid ink.
-spec fn density(color: Color) -> Int {
-  60 * color.cyan + 76 * color.magenta + 16 * color.yellow + 170 * color.black
 }
 
 // Where a gap could open exactly one color spreads, and anywhere else neither does.
@@ -115,12 +113,6 @@ pub inline fn Color.over(self, other: Color) -> Color {
     black: max(@black, other.black),
   }
 }
-
-spec fn has_all_ink_of(a: Color, b: Color) -> Bool {
-  a.cyan >= b.cyan and a.magenta >= b.magenta and a.yellow >= b.yellow and a.black >= b.black
-}
-
-spec fn ink_sum(color: Color) -> Int { color.cyan + color.magenta + color.yellow + color.black }
 
 // Spreads as much of `trap` beneath `original` as the limit allows. If it doesn't all fit, each
 // added ink is cut in the same proportion, which keeps the trap's hue.
