@@ -73,3 +73,15 @@ pub spec fn spreads_from(
       or (neighbors.has(color) and spreads_neighbor(here, color, other, step))
   }
 }
+
+// Whether a place that's this far across and down is within the radius.
+pub spec fn is_within(across: Int, down: Int, radius: Int) -> Bool {
+  opaque
+
+  across * across + down * down <= radius * radius
+}
+
+// How far a trap reaches under this color.
+pub spec fn reach_under(color: Color, trap_width: Int) -> Int {
+  if density(color) >= 120 * 255 { trap_width } else { (trap_width + 1) / 2 }
+}

@@ -5,8 +5,11 @@
 // bit masks, and only looks at its pixels when the color changes or the row is finished.
 import masks
 import ./color { Color, Step, Total, add_within_limit, paper, spreads_under }
-import ./edges { Edge }
-import ./row { Block, Length, Row, block_size }
+import ./edges { Edge, are_within }
+import ./row { Block, Lane, Length, Row, block_size }
+import ./rules { density, is_within, needs_trap, reach_under }
+
+part proofs/spread
 
 pub data Settings { trap_width: Length, step: Step, ink_limit: Total }
 
@@ -20,68 +23,253 @@ pub data Counts { changed: Int = 0, limited: Int = 0 }
 // reaches at those widths. `trap` has the colors that came before it, where they were accepted.
 data Pending { trap: Block = Block {}, color: Color = paper, wide: u32 = 0, narrow: u32 = 0 }
 
-pub type Spreader { settings: Settings, blocks: List<Pending> = [], pub readonly counts: Counts }
+pub type Spreader {
+  pub readonly settings: Settings,
+  blocks: List<Pending> = [],
+  pub readonly counts: Counts,
+}
+  claim every pending in @blocks { pending.is_valid() }
 
 pub fn Spreader.new(settings: Settings) -> Spreader { Spreader { settings, counts: Counts {} } }
 
 // Notes the edges of a row that's `distance` rows above or below `row`.
 pub simd fn Spreader.add_edges(edit self, row: Row, edges: [Edge], distance: Length) {
+  proved require are_within(edges, row.width)
+  claim @settings == old @settings
+  claim every x in 0..row.width {
+    @trap_at(row, x)
+      == with_edges((old self).trap_at(row, x), edges, distance, x, row.pixel(x), @settings)
+  }
+
+  prove every x in 0..row.width {
+    if distance > @settings.trap_width {
+      with_edges(@trap_at(row, x), edges, distance, x, row.pixel(x), @settings) == @trap_at(row, x)
+    }
+  } by {
+    far_edges_add_nothing(@trap_at(row, x), edges, distance, x, row.pixel(x), @settings)
+  }
+
   wide = half_chord(@settings.trap_width, distance) else return
   narrow = half_chord(@settings.narrow_width(), distance)
   @blocks.grow_to(row.block_count(), Pending {})
 
-  for edge in edges {
-    first = max(edge.start - wide, 0) / block_size
-    last = (min(edge.end + wide, row.width) - 1) / block_size
-    for index in first..=last {
-      x = index * block_size
-      edit pending = @blocks[index]
-      if pending.color != edge.color {
-        if pending.wide != 0 { pending.settle(row.block(x), @settings.step) }
-        pending.color = edge.color
-      }
-
-      pending.wide |= lanes_between(edge.start - wide - x, edge.end + wide - x)
-      if narrow is some(reach) {
-        pending.narrow |= lanes_between(edge.start - reach - x, edge.end + reach - x)
-      }
+  for at, edge in edges {
+    invariant @blocks.size >= row.block_count()
+    invariant every pending in @blocks { pending.is_valid() }
+    invariant every x in 0..row.width {
+      @trap_at(row, x)
+        == with_edges((old self).trap_at(row, x), edges[..at], distance, x, row.pixel(x), @settings)
     }
+
+    @add_edge(row, edge, wide, narrow, proof_only(distance))
+  }
+}
+
+// Notes an edge that reaches this far sideways at each width.
+inline fn Spreader.add_edge(
+  edit self,
+  row: Row,
+  edge: Edge,
+  wide: Int,
+  narrow: Int?,
+  distance: ProofOnly<Length>,
+) {
+  proved require 0 <= edge.start < edge.end <= row.width, @blocks.size >= row.block_count()
+  proved require is_half_chord(wide, @settings.trap_width, distance)
+  proved require is_half_chord(narrow, (@settings.trap_width + 1) / 2, distance)
+  claim @settings == old @settings and @blocks.size == old @blocks.size
+  claim every x in 0..row.width {
+    @trap_at(row, x)
+      == with_edge((old self).trap_at(row, x), edge, distance, x, row.pixel(x), @settings)
+  }
+
+  first = max(edge.start - wide, 0) / block_size
+  last = (min(edge.end + wide, row.width) - 1) / block_size
+  prove every x in 0..row.width {
+    if x / block_size < first or x / block_size > last {
+      with_edge(@trap_at(row, x), edge, distance, x, row.pixel(x), @settings) == @trap_at(row, x)
+    }
+  } by {
+    prove not is_within(gap_to(edge, x), distance, @settings.trap_width)
+    prove not is_within(gap_to(edge, x), distance, (@settings.trap_width + 1) / 2)
+  }
+
+  for index in first..last + 1 {
+    invariant @blocks.size == old @blocks.size
+    invariant every pending in @blocks { pending.is_valid() }
+    invariant every x in 0..row.width {
+      before = (old self).trap_at(row, x)
+      @trap_at(row, x)
+        == if x / block_size < index {
+          with_edge(before, edge, distance, x, row.pixel(x), @settings)
+        } else {
+          before
+        }
+    }
+
+    @blocks[index].add_edge(row, index * block_size, edge, wide, narrow, @settings, distance)
+  }
+}
+
+// The same, for the block that starts at pixel `start`.
+inline fn Pending.add_edge(
+  edit self,
+  row: Row,
+  start: Int,
+  edge: Edge,
+  wide: Int,
+  narrow: Int?,
+  settings: Settings,
+  distance: ProofOnly<Length>,
+) {
+  proved require @is_valid(), 0 <= start < row.width, 0 <= edge.start < edge.end <= row.width
+  proved require edge.start - wide < start + block_size, start < edge.end + wide
+  proved require is_half_chord(wide, settings.trap_width, distance)
+  proved require is_half_chord(narrow, (settings.trap_width + 1) / 2, distance)
+  claim @is_valid()
+  claim every x in start..start + block_size {
+    before = (old self).trap_at(x - start, row.pixel(x), settings.step)
+    @trap_at(x - start, row.pixel(x), settings.step)
+      == with_edge(before, edge, distance, x, row.pixel(x), settings)
+  }
+
+  if @color != edge.color {
+    if @wide != 0 { @settle(row.block(start), settings.step) }
+    @color = edge.color
+  }
+
+  prove every x in start..start + block_size {
+    @trap_at(x - start, row.pixel(x), settings.step)
+      == (old self).trap_at(x - start, row.pixel(x), settings.step)
+  }
+
+  @wide = with_lanes(@wide, edge.start - wide - start, edge.end + wide - start)
+  if narrow is some(reach) {
+    @narrow = with_lanes(@narrow, edge.start - reach - start, edge.end + reach - start)
   }
 }
 
 // Adds all the noted ink to the row, and leaves the spreader ready for the next.
 pub simd fn Spreader.apply(edit self, edit row: Row) {
-  for index in 0..@blocks.size {
-    edit pending = @blocks[index]
-    if pending.wide == 0 { continue }
+  claim @is_empty() and @settings == old @settings and row.width == old row.width
+  claim every x in 0..row.width {
+    row.pixel(x)
+      == add_within_limit((old row).pixel(x), (old self).trap_at(old row, x), @settings.ink_limit)
+  }
 
-    block = row.block(index * block_size)
-    pending.settle(block, @settings.step)
-    var trapped = u64(masks.bitmask_x32(lane => pending.trap.color(lane).total() > 0))
-    while trapped != 0 {
-      lane = masks.first_set_bit(trapped)
-      trapped = masks.clear_first_set_bit(trapped)
-      (original, trap) = (block.color(lane), pending.trap.color(lane))
-      color = add_within_limit(original, trap, @settings.ink_limit)
-      row.set_color(index * block_size + lane, color)
-      @counts.changed += Int(color != original)
-      @counts.limited += Int(color != original.over(trap))
+  for index in 0..@blocks.size {
+    invariant row.width == old row.width and @blocks.size == old @blocks.size
+    invariant every at, pending in @blocks {
+      pending.is_valid()
+        and if at < index { pending.wide == 0 } else { pending == (old @blocks)[at] }
     }
 
-    pending = Pending {}
+    invariant every x in 0..row.width {
+      before = (old row).pixel(x)
+      row.pixel(x)
+        == if x / block_size < index {
+          add_within_limit(before, (old self).trap_at(old row, x), @settings.ink_limit)
+        } else {
+          before
+        }
+    }
+
+    @blocks[index].apply(edit row, index * block_size, @settings, edit @counts)
   }
+}
+
+// The same, for the block that starts at pixel `start`.
+inline fn Pending.apply(
+  edit self,
+  edit row: Row,
+  start: Int,
+  settings: Settings,
+  edit counts: Counts,
+) {
+  proved require @is_valid(), start >= 0
+  claim @is_valid() and @wide == 0 and row.width == old row.width
+  claim every x in 0..row.width {
+    before = (old row).pixel(x)
+    row.pixel(x)
+      == if start <= x < start + block_size {
+        add_within_limit(
+          before,
+          (old self).trap_at(x - start, before, settings.step),
+          settings.ink_limit,
+        )
+      } else {
+        before
+      }
+  }
+
+  if @wide == 0 { return }
+
+  block = row.block(start)
+  @settle(block, settings.step)
+  var trapped = u64(masks.bitmask_x32(lane => @trap.color(lane).total() > 0))
+  while trapped != 0 {
+    invariant row.width == old row.width
+    invariant every lane in 0..64 {
+      if has_bit(trapped, lane) { lane < block_size }
+    }
+
+    invariant every x in 0..row.width {
+      before = (old row).pixel(x)
+      is_done = start <= x < start + block_size and not has_bit(trapped, x - start)
+      row.pixel(x)
+        == if is_done {
+          add_within_limit(before, @trap.color(x - start), settings.ink_limit)
+        } else {
+          before
+        }
+    }
+
+    lane = masks.first_set_bit(trapped)
+    trapped = masks.clear_first_set_bit(trapped)
+    (original, trap) = (block.color(lane), @trap.color(lane))
+    color = add_within_limit(original, trap, settings.ink_limit)
+    row.set_color(start + lane, color)
+    counts.changed += Int(color != original)
+    counts.limited += Int(color != original.over(trap))
+  }
+
+  self = Pending {}
 }
 
 // Moves the pending color into `trap`, at the pixels that it reaches and spreads under.
 inline fn Pending.settle(edit self, block: Block, step: Step) {
+  claim @wide == 0 and @narrow == 0
+  claim every lane in 0..block_size {
+    @trap.color(lane) == (old self).trap_at(lane, block.color(lane), step)
+  }
+
   hidden = masks.bitmask_x32(lane => block.color(lane).hides_trap())
   darker = masks.bitmask_x32(lane => spreads_under(@color, block.color(lane), step))
   accepted = darker & (@narrow | (@wide & hidden))
+  prove every lane in 0..block_size {
+    has_bit32(hidden, lane) == (density(block.color(lane)) >= 120 * 255)
+  }
+
+  prove every lane in 0..block_size {
+    has_bit32(darker, lane) == needs_trap(@color, block.color(lane), step)
+  }
+
+  prove every lane in 0..block_size {
+    has_bit32(accepted, lane)
+      == (has_bit32(darker, lane)
+        and (has_bit32(@narrow, lane) or (has_bit32(@wide, lane) and has_bit32(hidden, lane))))
+  }
 
   // Working on a copy, with a mask in place of a branch, is what lets this loop be vectorized.
   var trap = @trap
   color = @color
   for lane in 0..block_size {
+    invariant every at in 0..block_size {
+      before = @trap.color(at)
+      trap.color(at)
+        == if at < lane and has_bit32(accepted, at) { before.over(color) } else { before }
+    }
+
     mask: u8 = if (accepted >> lane) & 1 == 1 { 255 } else { 0 }
     added = Color {
       cyan: color.cyan & mask,
@@ -106,11 +294,21 @@ fn half_chord(radius: Length, distance: Length) -> Int? {
       and (reach + 1) * (reach + 1) + distance * distance > radius * radius
   }
 
+  claim is_half_chord(result, radius, distance)
+
   if distance > radius { return none }
   (radius * radius - distance * distance).isqrt()
 }
 
-// Returns a bit for each of a block's lanes that's in `start..end`.
-inline fn lanes_between(start: Int, end: Int) -> u32 { lanes_before(end) & ~lanes_before(start) }
+// Returns the mask with a bit set for each of a block's lanes that's in `start..end`.
+inline fn with_lanes(mask: u32, start: Int, end: Int) -> u32 {
+  claim every lane in 0..block_size {
+    has_bit32(result, lane) == (has_bit32(mask, lane) or start <= lane < end)
+  }
+
+  claim if max(start, 0) < min(end, block_size) { result != 0 }
+
+  mask | (lanes_before(end) & ~lanes_before(start))
+}
 
 inline fn lanes_before(end: Int) -> u32 { u32((u64(1) << end.clamp(0, block_size)) - 1) }

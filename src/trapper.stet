@@ -1,5 +1,6 @@
 // Traps a page as it streams past, holding only the rows within the trap width.
-import ./edges { Edge, find_edges }
+import ./color { Step }
+import ./edges { Edge, are_edges_of, find_edges }
 import ./row { Length, Row }
 import ./spread { Counts, Settings, Spreader }
 
@@ -8,10 +9,26 @@ pub type Trapper {
   height: Length,
   settings: Settings,
   spreader: Spreader,
-  next_y: Int = 0,                     // the next row to trap
-  rows: Deque<Row> = Deque(),          // the rows from `next_y` on, as they were read
-  edges_end: Int = 0,                  // the first row whose edges haven't been found
+  next_y: Int = 0,  // the next row to trap
+  rows: Deque<Row> = Deque(),  // the rows from `next_y` on, as they were read
+  edges_end: Int = 0,  // the first row whose edges haven't been found
   edges: Deque<List<Edge>> = Deque(),  // the edges of the last few rows before `edges_end`
+  pub readonly page: ProofOnly<List<Row>> = proof_only([]),  // every row that has been added
+}
+  claim @spreader.settings == @settings and @spreader.is_empty()
+  claim 0 <= @next_y and @next_y + @rows.size == @page.size and @page.size <= @height
+  claim every at, row in @rows { row == @page[@next_y + at] }
+  claim every row in @page { row.width == @page[0].width }
+  claim @edges_end == if @page.size == @height { @height } else { max(@page.size - 1, 0) }
+  claim @next_y == 0 or @next_y < @edges_end or @edges_end == @height
+  claim @edges_end - @edges.size == max(@next_y - 1 - @settings.trap_width, 0)
+  claim every at, edges in @edges {
+    are_edges_at(edges, @page, @edges_end - @edges.size + at, @settings.step)
+  }
+
+spec fn are_edges_at(edges: [Edge], page: [Row], y: Int, step: Int) -> Bool {
+  0 <= y < page.size
+    and are_edges_of(edges, page[max(y - 1, 0)], page[y], page[min(y + 1, page.size - 1)], step)
 }
 
 pub fn Trapper.new(height: Length, settings: Settings) -> Trapper {
@@ -22,19 +39,26 @@ pub fn Trapper.counts(self) -> Counts { @spreader.counts }
 
 pub fn Trapper.add_row(edit self, take row: Row) {
   require @next_y + @rows.size < @height
+  proved require every earlier in @page { earlier.width == row.width }
+  claim @page == old @page + [row]
 
+  @page = proof_only(@page + [row])
   @rows.push_back(row)
   rows_added = @next_y + @rows.size
-  if rows_added > 1 { @find_next_edges() }
-  if rows_added == @height { @find_next_edges() }
+  if rows_added > 1 {
+    @edges.push_back(edges_at(@rows, @rows.size - 2, @settings.step))
+    @edges_end += 1
+  }
+
+  if rows_added == @height {
+    @edges.push_back(edges_at(@rows, @rows.size - 1, @settings.step))
+    @edges_end += 1
+  }
 }
 
 // At the top or the bottom, a row stands in for its missing neighbor, and so makes no boundary.
-fn Trapper.find_next_edges(edit self) {
-  at = @edges_end - @next_y
-  (above, below) = (max(at - 1, 0), min(at + 1, @rows.size - 1))
-  @edges.push_back(find_edges(@rows[above], @rows[at], @rows[below], @settings.step))
-  @edges_end += 1
+fn edges_at(rows: Deque<Row>, at: Int, step: Step) -> List<Edge> {
+  find_edges(rows[max(at - 1, 0)], rows[at], rows[min(at + 1, rows.size - 1)], step)
 }
 
 // Returns the next trapped row, or none if that needs more input or the page is finished.
