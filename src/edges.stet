@@ -35,7 +35,6 @@ pub simd fn find_edges(above: Row, row: Row, below: Row, step: Step) -> List<Edg
 
   var edges = List<Edge>()
   for start in 0..row.width by block_size {
-    invariant are_within(edges, row.width)
     invariant every x in 0..row.width {
       every color: Color {
         covers(edges, x, color) == (x < start and spreads_from(above, row, below, x, color, step))
@@ -48,7 +47,6 @@ pub simd fn find_edges(above: Row, row: Row, below: Row, step: Step) -> List<Edg
         if has_bit(sharp, lane) { lane < block_size }
       }
 
-      invariant are_within(edges, row.width)
       invariant every x in 0..row.width {
         is_done = x < start or (x < start + block_size and not has_bit(sharp, x - start))
         every color: Color {

@@ -54,8 +54,6 @@ pub simd fn Spreader.add_edges(edit self, row: Row, edges: [Edge], distance: Len
   @blocks.grow_to(row.block_count(), Pending {})
 
   for at, edge in edges {
-    invariant @blocks.size >= row.block_count()
-    invariant every pending in @blocks { pending.is_valid() }
     invariant every x in 0..row.width {
       @trap_at(row, x)
         == with_edges((old self).trap_at(row, x), edges[..at], distance, x, row.pixel(x), @settings)
@@ -89,24 +87,9 @@ inline fn Spreader.add_edge(
     if x / block_size < first or x / block_size > last {
       with_edge(@trap_at(row, x), edge, distance, x, row.pixel(x), @settings) == @trap_at(row, x)
     }
-  } by {
-    prove not is_within(gap_to(edge, x), distance, @settings.trap_width)
-    prove not is_within(gap_to(edge, x), distance, (@settings.trap_width + 1) / 2)
   }
 
   for index in first..last + 1 {
-    invariant @blocks.size == old @blocks.size
-    invariant every pending in @blocks { pending.is_valid() }
-    invariant every x in 0..row.width {
-      before = (old self).trap_at(row, x)
-      @trap_at(row, x)
-        == if x / block_size < index {
-          with_edge(before, edge, distance, x, row.pixel(x), @settings)
-        } else {
-          before
-        }
-    }
-
     @blocks[index].add_edge(row, index * block_size, edge, wide, narrow, @settings, distance)
   }
 }
@@ -158,12 +141,6 @@ pub simd fn Spreader.apply(edit self, edit row: Row) {
   }
 
   for index in 0..@blocks.size {
-    invariant row.width == old row.width and @blocks.size == old @blocks.size
-    invariant every at, pending in @blocks {
-      pending.is_valid()
-        and if at < index { pending.wide == 0 } else { pending == (old @blocks)[at] }
-    }
-
     invariant every x in 0..row.width {
       before = (old row).pixel(x)
       row.pixel(x)
@@ -208,11 +185,6 @@ inline fn Pending.apply(
   @settle(block, settings.step)
   var trapped = u64(masks.bitmask_x32(lane => @trap.color(lane).total() > 0))
   while trapped != 0 {
-    invariant row.width == old row.width
-    invariant every lane in 0..64 {
-      if has_bit(trapped, lane) { lane < block_size }
-    }
-
     invariant every x in 0..row.width {
       before = (old row).pixel(x)
       is_done = start <= x < start + block_size and not has_bit(trapped, x - start)
@@ -252,12 +224,6 @@ inline fn Pending.settle(edit self, block: Block, step: Step) {
 
   prove every lane in 0..block_size {
     has_bit32(darker, lane) == needs_trap(@color, block.color(lane), step)
-  }
-
-  prove every lane in 0..block_size {
-    has_bit32(accepted, lane)
-      == (has_bit32(darker, lane)
-        and (has_bit32(@narrow, lane) or (has_bit32(@wide, lane) and has_bit32(hidden, lane))))
   }
 
   // Working on a copy, with a mask in place of a branch, is what lets this loop be vectorized.

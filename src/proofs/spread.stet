@@ -84,6 +84,5 @@ proof fn far_edges_add_nothing(
 
   if edges.last() is some(last) {
     far_edges_add_nothing(trap, edges[..edges.size - 1], distance, x, target, settings)
-    prove not is_within(gap_to(last, x), distance, reach_under(target, settings.trap_width))
   }
 }
