@@ -1,7 +1,8 @@
 // The terms that the claims use, written from README.md and NOTES.md. None of this is compiled, and
 // it calls none of the code that traps.
 import ./color { Color, paper }
-import ./row { Row }
+import ./row { Ink, Row }
+import ./spread { Settings }
 
 // The neutral density, in hundredths for a solid ink.
 pub spec fn density(color: Color) -> Int {
@@ -84,4 +85,97 @@ pub spec fn is_within(across: Int, down: Int, radius: Int) -> Bool {
 // How far a trap reaches under this color.
 pub spec fn reach_under(color: Color, trap_width: Int) -> Int {
   if density(color) >= 120 * 255 { trap_width } else { (trap_width + 1) / 2 }
+}
+
+// A place on the page, and a color that might spread from it.
+pub spec data Source { x: Int, y: Int, color: Color }
+
+// Whether the source spreads under the pixel at (x, y).
+pub spec fn spreads_to(page: [Row], from: Source, x: Int, y: Int, settings: Settings) -> Bool {
+  opaque
+
+  if from.y < 0 or from.y >= page.size { return false }
+  (above, below) = (page[max(from.y - 1, 0)], page[min(from.y + 1, page.size - 1)])
+  target = pixel(page, x, y)
+  0 <= from.x < page[from.y].width
+    and spreads_from(above, page[from.y], below, from.x, from.color, settings.step)
+    and is_within(from.x - x, from.y - y, reach_under(target, settings.trap_width))
+    and needs_trap(from.color, target, settings.step)
+}
+
+// The color at any place. Off the page, that's bare paper.
+pub spec fn pixel(page: [Row], x: Int, y: Int) -> Color {
+  if 0 <= y < page.size { page[y].pixel(x) } else { paper }
+}
+
+pub spec fn amount(color: Color, ink: Ink) -> Int {
+  match ink {
+    :cyan => color.cyan
+    :magenta => color.magenta
+    :yellow => color.yellow
+    :black => color.black
+  }
+}
+
+// Whether the pixel is on either side of a boundary between two colors. Paper makes none.
+pub spec fn is_at_boundary(page: [Row], x: Int, y: Int, step: Int) -> Bool {
+  opaque
+
+  here = pixel(page, x, y)
+  neighbors = [
+    pixel(page, x - 1, y),
+    pixel(page, x + 1, y),
+    pixel(page, x, y - 1),
+    pixel(page, x, y + 1),
+  ]
+  here != paper and any other in neighbors {
+    other != paper and (is_boundary(here, other, step) or is_boundary(other, here, step))
+  }
+}
+
+// Whether the pixel at (x, y) may become `after`. The numbers are those of NOTES.md's rules.
+pub spec fn keeps_the_rules(after: Color, page: [Row], x: Int, y: Int, settings: Settings) -> Bool {
+  opaque
+
+  before = pixel(page, x, y)
+
+  // 1. It gains an ink only from a lighter color that spreads to it, and that has that much.
+  only_lighter_spreads = every ink: Ink {
+    amount(after, ink) == amount(before, ink) or any from: Source {
+      spreads_to(page, from, x, y, settings)
+        and is_lighter(from.color, before)
+        and amount(from.color, ink) >= amount(after, ink)
+    }
+  }
+
+  // 2. Bare paper stays bare.
+  paper_is_bare = before != paper or after == paper
+
+  // 3. No ink is taken away, and added ink doesn't pass the limit.
+  is_within_limit =
+    has_all_ink_of(after, before) and (after == before or ink_sum(after) <= settings.ink_limit)
+
+  // 4. It changes only within the trap width of a boundary.
+  is_near_boundary = after == before or any from: Source {
+    is_at_boundary(page, from.x, from.y, settings.step)
+      and is_within(from.x - x, from.y - y, settings.trap_width)
+  }
+
+  // Toward 5. It gets all of each color that spreads to it, or is at the limit but for rounding.
+  misses_no_trap = ink_sum(after) > settings.ink_limit - 4 or every from: Source {
+    if spreads_to(page, from, x, y, settings) { has_all_ink_of(after, from.color) }
+  }
+
+  only_lighter_spreads and paper_is_bare and is_within_limit and is_near_boundary and misses_no_trap
+}
+
+// Whether `row` is row y of the page, trapped. The page has `height` rows in all. `page` is the
+// first of them, and has to have every one that could make a boundary within the trap width.
+pub spec fn is_trapped(row: Row, page: [Row], y: Int, height: Int, settings: Settings) -> Bool {
+  opaque
+
+  0 <= y < page.size
+    and min(y + settings.trap_width + 2, height) <= page.size <= height
+    and row.width == page[y].width
+    and every x in 0..row.width { keeps_the_rules(row.pixel(x), page, x, y, settings) }
 }

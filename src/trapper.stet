@@ -1,15 +1,21 @@
 // Traps a page as it streams past, holding only the rows within the trap width.
-import ./color { Step }
-import ./edges { Edge, are_edges_of, find_edges }
-import ./row { Length, Row }
-import ./spread { Counts, Settings, Spreader }
+import ./color { Color, Step, add_within_limit, paper }
+import ./edges { Edge, are_edges_of, covers, find_edges }
+import ./row { Ink, Length, Row }
+import ./rules {
+  Source, amount, has_all_ink_of, is_at_boundary, is_lighter, is_trapped, is_within,
+  keeps_the_rules, pixel, spreads_to,
+}
+import ./spread { Counts, Settings, Spreader, is_accepted, with_edges }
+
+part proofs/trapper
 
 // Add the page's rows from the top, and after each one, take all the trapped rows that are ready.
 pub type Trapper {
-  height: Length,
-  settings: Settings,
+  pub readonly height: Length,
+  pub readonly settings: Settings,
   spreader: Spreader,
-  next_y: Int = 0,  // the next row to trap
+  pub readonly next_y: Int = 0,  // the next row to trap
   rows: Deque<Row> = Deque(),  // the rows from `next_y` on, as they were read
   edges_end: Int = 0,  // the first row whose edges haven't been found
   edges: Deque<List<Edge>> = Deque(),  // the edges of the last few rows before `edges_end`
@@ -63,6 +69,9 @@ fn edges_at(rows: Deque<Row>, at: Int, step: Step) -> List<Edge> {
 
 // Returns the next trapped row, or none if that needs more input or the page is finished.
 pub fn Trapper.next_row(edit self) -> Row? {
+  claim @page == old @page and @next_y == old @next_y + Int(result is not none)
+  claim if result is some(row) { is_trapped(row, @page, old @next_y, @height, @settings) }
+
   // Even at a width of 0, a row has to stay until the edges of the row below have been found.
   lookahead = max(@settings.trap_width, 1)
   if @edges_end < min(@next_y + lookahead + 1, @height) { return none }
@@ -70,11 +79,37 @@ pub fn Trapper.next_row(edit self) -> Row? {
   var row = try @rows.pop_front()
   if @edges_end - @edges.size < @next_y - @settings.trap_width { @edges.pop_front() }
   first_y = @edges_end - @edges.size
-  for i, edges in @edges {
-    @spreader.add_edges(row, edges, (first_y + i - @next_y).abs())
+  prove every x in 0..row.width { is_trap(paper, @page, first_y, x, @next_y, @settings) } by {
+    far_rows_do_not_spread(@page, x, @next_y, @settings)
   }
 
+  for i, edges in @edges {
+    invariant every x in 0..row.width {
+      is_trap(@spreader.trap_at(row, x), @page, first_y + i, x, @next_y, @settings)
+    }
+
+    spec before = @spreader
+    @spreader.add_edges(row, edges, (first_y + i - @next_y).abs())
+    prove every x in 0..row.width {
+      is_trap(@spreader.trap_at(row, x), @page, first_y + i + 1, x, @next_y, @settings)
+    } by {
+      one_more_row(before.trap_at(row, x), edges, @page, first_y + i, x, @next_y, @settings)
+    }
+  }
+
+  spec noted = @spreader
   @spreader.apply(edit row)
+  prove every x in 0..row.width { keeps_the_rules(row.pixel(x), @page, x, @next_y, @settings) } by {
+    whole_trap_keeps_the_rules(
+      noted.trap_at(@page[@next_y], x),
+      @page,
+      @edges_end,
+      x,
+      @next_y,
+      @settings,
+    )
+  }
+
   @next_y += 1
   row
 }

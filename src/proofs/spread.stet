@@ -40,12 +40,18 @@ pub spec fn with_edge(
 ) -> Color {
   opaque
 
-  is_reached = is_within(gap_to(edge, x), distance, reach_under(target, settings.trap_width))
-  if is_reached and needs_trap(edge.color, target, settings.step) {
-    trap.over(edge.color)
-  } else {
-    trap
-  }
+  if is_accepted(edge, distance, x, target, settings) { trap.over(edge.color) } else { trap }
+}
+
+pub spec fn is_accepted(
+  edge: Edge,
+  distance: Int,
+  x: Int,
+  target: Color,
+  settings: Settings,
+) -> Bool {
+  is_within(gap_to(edge, x), distance, reach_under(target, settings.trap_width))
+    and needs_trap(edge.color, target, settings.step)
 }
 
 pub spec fn with_edges(
