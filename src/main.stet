@@ -5,7 +5,8 @@ import system
 import ./output
 import ./plates { BadPlate, PlateReader }
 import ./preview { Preview }
-import ./row { Ink, Length }
+import ./row { Ink, Length, Row }
+import ./rules { is_trapped }
 import ./sample
 import ./spread { Counts, Settings }
 import ./trapper { Trapper }
@@ -55,32 +56,66 @@ fn Options.settings(self) -> Settings {
 type WouldReplaceInput {}
 
 fn trap_plates(inputs: [Path; 4], out: Path, options: Options) {
+  claim before stream_page(_, _, used, _) { used == options.settings() }
+  claim if succeeds { stream_page returned _ }
+
   names = Ink.all.map(plates.file_name) + [preview.file_name]
   var reader = PlateReader.open(inputs)
   if inputs.any(input => output.would_replace(out, names, input)) { fail WouldReplaceInput {} }
 
-  size = reader.size
   settings = options.settings()
-  var trapper = Trapper(size.height, settings)
-  var shifted = Preview(size.height, options.shift else settings.narrow_width())
+  shift = options.shift else settings.narrow_width()
+  var counts = Counts {}
   output.save_together(out, names, files => {
-    plates.write_headers(files, size)
-    preview_file = files[Ink.all.size]
-    preview_file.add(preview.header(size))
-
-    for _ in 0..size.height {
-      trapper.add_row(reader.read_row())
-      while trapper.next_row() is some(row) {
-        plates.write_row(files, row)
-        shifted.add_row(row)
-        while shifted.next_row() is some(pixels) { preview_file.add(pixels) }
-      }
-    }
-
-    reader.expect_end()
+    counts = stream_page(edit reader, files, settings, shift)
   })
 
-  Console.print(summary(trapper.counts(), size.width * size.height))
+  Console.print(summary(counts, reader.size.width * reader.size.height))
+}
+
+// No other code writes a row of a plate, so the claims below cover them all.
+claim never uses plates.write_row except [stream_page, save_sample]
+
+spec fn rows_read() -> [Row] { PlateReader.read_row.calls.filter_map(call => call.result) }
+spec fn count_written() -> Int { plates.write_row.calls.size }
+
+fn stream_page(
+  edit reader: PlateReader,
+  files: [io.File],
+  settings: Settings,
+  shift: Length,
+) -> Counts {
+  // Each row that's written is the next of those that were read, trapped by the rules.
+  claim before plates.write_row(_, row) {
+    is_trapped(row, rows_read(), count_written(), (old reader).size.height, settings)
+  }
+
+  // No row is left out.
+  claim if succeeds { count_written() == reader.size.height }
+
+  size = reader.size
+  var trapper = Trapper(size.height, settings), shifted = Preview(size.height, shift)
+  plates.write_headers(files, size)
+  preview_file = files[Ink.all.size]
+  preview_file.add(preview.header(size))
+
+  for y in 0..size.height {
+    invariant trapper.page == rows_read() and trapper.next_y == count_written()
+    invariant trapper.page.size == y and not trapper.has_row_ready()
+    invariant every row in trapper.page { row.width == size.width }
+
+    trapper.add_row(reader.read_row())
+    while trapper.next_row() is some(row) {
+      invariant trapper.page == rows_read() and trapper.next_y == count_written()
+
+      plates.write_row(files, row)
+      shifted.add_row(row)
+      while shifted.next_row() is some(pixels) { preview_file.add(pixels) }
+    }
+  }
+
+  reader.expect_end()
+  trapper.counts()
 }
 
 fn summary(counts: Counts, pixels: Int) -> Text {

@@ -31,6 +31,8 @@ pub fn PlateReader.open(paths: [Path; 4]) -> PlateReader {
 }
 
 pub fn PlateReader.read_row(edit self) -> Row {
+  claim if succeeds { result.width == @size.width }
+
   // The row is made only once its bytes have come, so a false header can't use up the memory.
   width = @size.width
   for edit reader in @readers {

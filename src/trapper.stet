@@ -37,6 +37,11 @@ spec fn are_edges_at(edges: [Edge], page: [Row], y: Int, step: Int) -> Bool {
     and are_edges_of(edges, page[max(y - 1, 0)], page[y], page[min(y + 1, page.size - 1)], step)
 }
 
+// A row is ready once the page has ended, or has come a row past the trap width below it.
+pub spec fn Trapper.has_row_ready(self) -> Bool {
+  @next_y < @height and @page.size >= min(@next_y + max(@settings.trap_width, 1) + 2, @height)
+}
+
 pub fn Trapper.new(height: Length, settings: Settings) -> Trapper {
   Trapper { height, settings, spreader: Spreader(settings) }
 }
@@ -70,6 +75,7 @@ fn edges_at(rows: Deque<Row>, at: Int, step: Step) -> List<Edge> {
 // Returns the next trapped row, or none if that needs more input or the page is finished.
 pub fn Trapper.next_row(edit self) -> Row? {
   claim @page == old @page and @next_y == old @next_y + Int(result is not none)
+  claim (result is not none) == (old self).has_row_ready()
   claim if result is some(row) { is_trapped(row, @page, old @next_y, @height, @settings) }
 
   // Even at a width of 0, a row has to stay until the edges of the row below have been found.
