@@ -2,6 +2,7 @@
 // solid ink and 255 is none.
 import io
 import ./row { Ink, Length, Row }
+import ./rules { amount }
 
 pub data PageSize { width: Length, height: Length }
 
@@ -19,6 +20,12 @@ pub data BadPlate { name: Text, problem: Problem }
 
 // The four plates of a page, in the order of `Ink`.
 pub type PlateReader { pub readonly size: PageSize, readers: List<io.Reader> }
+  claim @readers.size == 4
+
+// Whether these are the bytes of one ink of a row, as a plate has them.
+spec fn are_grays_of(grays: [u8], row: Row, ink: Ink) -> Bool {
+  grays.size == row.width and every x, gray in grays { gray == 255 - amount(row.pixel(x), ink) }
+}
 
 pub fn PlateReader.open(paths: [Path; 4]) -> PlateReader {
   var readers = paths.map(path => io.reader(path))
@@ -33,12 +40,54 @@ pub fn PlateReader.open(paths: [Path; 4]) -> PlateReader {
 pub fn PlateReader.read_row(edit self) -> Row {
   claim if succeeds { result.width == @size.width }
 
+  // Each ink is made from the next bytes of its own plate, if nothing changes that meanwhile.
+  claim never uses files except [files.read]
+  claim every ink: Ink {
+    (name, start) = ((old @readers)[Int(ink)].name, (old @readers)[Int(ink)].position())
+    end = start + @size.width
+    every contents: List<u8> {
+      if succeeds and io.holds(name, contents) and start < end {
+        @readers[Int(ink)].position() == end
+          and end <= contents.size
+          and are_grays_of(contents[start..end], result, ink)
+      }
+    }
+  }
+
   // The row is made only once its bytes have come, so a false header can't use up the memory.
   width = @size.width
   for edit reader in @readers {
     if reader.fill(width) < width { fail bad(reader, :too_short) }
   }
 
+  prove every at, reader in @readers {
+    reader.name == (old @readers)[at].name
+      and reader.position() == (old @readers)[at].position()
+      and reader.buffered().size >= width
+  }
+
+  prove every reader in @readers {
+    every contents: List<u8> {
+      if io.holds(reader.name, contents) and width > 0 {
+        appears_at(contents, reader.buffered(), reader.position())
+      }
+    }
+  }
+
+  @take_row()
+}
+
+// Makes a row of the bytes that each reader has buffered.
+fn PlateReader.take_row(edit self) -> Row {
+  claim result.width == @size.width
+  claim every ink: Ink {
+    reader = (old @readers)[Int(ink)]
+    reader.buffered().size >= @size.width
+      and are_grays_of(reader.buffered()[..@size.width], result, ink)
+      and @readers[Int(ink)].position() == reader.position() + @size.width
+  }
+
+  width = @size.width
   var row = Row(width)
   for ink in Ink.all {
     edit reader = @readers[Int(ink)]
@@ -104,12 +153,25 @@ pub fn write_headers(files: [io.File], size: PageSize) {
 }
 
 pub fn write_row(files: [io.File], row: Row) {
+  // Each ink is added once, to its own plate.
+  claim before io.File.add(file, grays) {
+    at = io.File.add.calls.size
+    at < 4
+      and at < files.size
+      and file.name == files[at].name
+      and are_grays_of(grays, row, Ink.all[at])
+  }
+
+  claim if succeeds { io.File.add.calls.size == 4 and io.File.add never failed }
+
   for ink in Ink.all { files[Int(ink)].add(encode_row(row, ink)) }
 }
 
 fn header(size: PageSize) -> Text { "P5\n{size.width} {size.height}\n255\n" }
 
 fn encode_row(row: Row, ink: Ink) -> List<u8> {
+  claim are_grays_of(result, row, ink)
+
   var grays = List.filled(row.width, u8(0))
   invert(row.plane(ink), edit grays)
   grays
@@ -117,6 +179,7 @@ fn encode_row(row: Row, ink: Ink) -> List<u8> {
 
 simd fn invert(from: [u8], edit to: [u8]) {
   require from.size == to.size
+  claim every x in 0..from.size { to[x] == 255 - from[x] }
 
   for x in 0..from.size { to[x] = 255 - from[x] }
 }
