@@ -101,21 +101,35 @@ fn stream_page(
 
   for y in 0..size.height {
     invariant trapper.page == rows_read() and trapper.next_y == count_written()
+    invariant trapper.height == size.height and trapper.settings == settings
     invariant trapper.page.size == y and not trapper.has_row_ready()
     invariant every row in trapper.page { row.width == size.width }
+    invariant shifted.rows_to_come() == size.height - trapper.next_y and not shifted.has_row_ready()
 
     trapper.add_row(reader.read_row())
     while trapper.next_row() is some(row) {
       invariant trapper.page == rows_read() and trapper.next_y == count_written()
+      invariant trapper.height == size.height and trapper.settings == settings
+      invariant shifted.rows_to_come() == size.height - trapper.next_y
+        and not shifted.has_row_ready()
 
       plates.write_row(files, row)
-      shifted.add_row(row)
-      while shifted.next_row() is some(pixels) { preview_file.add(pixels) }
+      write_preview(edit shifted, row, preview_file)
     }
   }
 
   reader.expect_end()
   trapper.counts()
+}
+
+// Adds a row to the preview, and writes all of the preview's rows that are then ready.
+fn write_preview(edit shifted: Preview, take row: Row, file: io.File) {
+  proved require shifted.rows_to_come() > 0 and not shifted.has_row_ready()
+  claim shifted.rows_to_come() == (old shifted).rows_to_come() - 1
+  claim if succeeds { not shifted.has_row_ready() }
+
+  shifted.add_row(row)
+  while shifted.next_row() is some(pixels) { file.add(pixels) }
 }
 
 fn summary(counts: Counts, pixels: Int) -> Text {

@@ -28,14 +28,33 @@ pub type Preview {
   first_y: Int = 0,            // the first row that a plate may still need
   rows: Deque<Row> = Deque(),  // the rows from `first_y` on
 }
+  // What it holds depends on the shift, and not on the page's height.
+  claim @rows.size <= @shift + 1
+
+  claim 0 <= @first_y <= @next_y <= @first_y + @rows.size and @first_y + @rows.size <= @height
+  claim @next_y == @height or @first_y == max(@next_y - @shift / 2, 0)
+
+pub spec fn Preview.rows_to_come(self) -> Int { @height - @first_y - @rows.size }
+
+pub spec fn Preview.has_row_ready(self) -> Bool {
+  @next_y < @height and @first_y + @rows.size > min(@next_y + @shift / 2, @height - 1)
+}
 
 pub fn Preview.new(height: Length, shift: Length) -> Preview { Preview { height, shift } }
 
-pub fn Preview.add_row(edit self, take row: Row) { @rows.push_back(row) }
+pub fn Preview.add_row(edit self, take row: Row) {
+  proved require @rows_to_come() > 0 and not @has_row_ready()
+  claim @rows_to_come() == (old self).rows_to_come() - 1
+
+  @rows.push_back(row)
+}
 
 // Returns the next row's red, green and blue bytes, or none if that needs more input or the page is
 // finished.
 pub fn Preview.next_row(edit self) -> List<u8>? {
+  claim (result is not none) == (old self).has_row_ready()
+  claim @rows_to_come() == (old self).rows_to_come()
+
   if @next_y == @height { return none }
   if Ink.all.any(ink => @source_y(ink) >= @first_y + @rows.size) { return none }
 
@@ -45,8 +64,9 @@ pub fn Preview.next_row(edit self) -> List<u8>? {
     move_right(plane, offset(ink, @shift).right, edit printed.plane(ink))
   }
 
+  // No plate moves down by more than half the shift.
   @next_y += 1
-  if Ink.all.all(ink => @source_y(ink) > @first_y) {
+  if @first_y < @next_y - @shift / 2 {
     @rows.pop_front()
     @first_y += 1
   }

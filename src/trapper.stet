@@ -21,6 +21,9 @@ pub type Trapper {
   edges: Deque<List<Edge>> = Deque(),  // the edges of the last few rows before `edges_end`
   pub readonly page: ProofOnly<List<Row>> = proof_only([]),  // every row that has been added
 }
+  // What it holds depends on the trap width, and not on the page's height.
+  claim @rows.size <= @settings.trap_width + 3 and @edges.size <= 2 * @settings.trap_width + 4
+
   claim @spreader.settings == @settings and @spreader.is_empty()
   claim 0 <= @next_y and @next_y + @rows.size == @page.size and @page.size <= @height
   claim every at, row in @rows { row == @page[@next_y + at] }
@@ -50,7 +53,9 @@ pub fn Trapper.counts(self) -> Counts { @spreader.counts }
 
 pub fn Trapper.add_row(edit self, take row: Row) {
   require @next_y + @rows.size < @height
+  proved require not @has_row_ready()
   proved require every earlier in @page { earlier.width == row.width }
+  claim @height == old @height and @settings == old @settings and @next_y == old @next_y
   claim @page == old @page + [row]
 
   @page = proof_only(@page + [row])
@@ -74,7 +79,8 @@ fn edges_at(rows: Deque<Row>, at: Int, step: Step) -> List<Edge> {
 
 // Returns the next trapped row, or none if that needs more input or the page is finished.
 pub fn Trapper.next_row(edit self) -> Row? {
-  claim @page == old @page and @next_y == old @next_y + Int(result is not none)
+  claim @height == old @height and @settings == old @settings and @page == old @page
+  claim @next_y == old @next_y + Int(result is not none)
   claim (result is not none) == (old self).has_row_ready()
   claim if result is some(row) { is_trapped(row, @page, old @next_y, @height, @settings) }
 
