@@ -56,6 +56,17 @@ fn Options.settings(self) -> Settings {
 type WouldReplaceInput {}
 
 fn trap_plates(inputs: [Path; 4], out: Path, options: Options) {
+  // Nothing is saved until each input is known not to be among the files that would be replaced.
+  claim before output.save_together(folder, saved, _) {
+    every input in inputs {
+      any output.would_replace(place, checked, file) returned false {
+        place == folder and checked == saved and file == input
+      }
+    }
+  }
+
+  claim never uses files except [files.read, output.save_together, io.File.add]
+
   claim before stream_page(_, _, used, _) { used == options.settings() }
   claim if succeeds { stream_page returned _ }
 

@@ -7,6 +7,17 @@ import io
 
 // Passes `fill` an empty file for each name. If it fails, the folder's files stay as they were.
 pub fn save_together<E>(path: Path, names: [Text], fill: fn([io.File]) fails E | io.Error) {
+  // No old file is removed until the drafts are finished.
+  claim before io.Folder.remove(_, removed, _) {
+    write_drafts returned _ or any name in names { removed == draft_name(name) }
+  }
+
+  // No draft takes its name until they're all finished, and all the old files are gone for good.
+  claim before io.Folder.rename(_, _, _, _, _) {
+    write_drafts returned _
+      and every name in names { io.Folder.remove(path: name, durable: true) returned _ }
+  }
+
   folder = io.Folder.open_or_create(path)
   _lock = folder.lock()
   write_drafts(folder, names, fill) catch failure {
