@@ -117,18 +117,16 @@ pub spec fn amount(color: Color, ink: Ink) -> Int {
   }
 }
 
+spec fn neighbors_of(page: [Row], x: Int, y: Int) -> [Color; 4] {
+  [pixel(page, x - 1, y), pixel(page, x + 1, y), pixel(page, x, y - 1), pixel(page, x, y + 1)]
+}
+
 // Whether the pixel is on either side of a boundary between two colors. Paper makes none.
 pub spec fn is_at_boundary(page: [Row], x: Int, y: Int, step: Int) -> Bool {
   opaque
 
   here = pixel(page, x, y)
-  neighbors = [
-    pixel(page, x - 1, y),
-    pixel(page, x + 1, y),
-    pixel(page, x, y - 1),
-    pixel(page, x, y + 1),
-  ]
-  here != paper and any other in neighbors {
+  here != paper and any other in neighbors_of(page, x, y) {
     other != paper and (is_boundary(here, other, step) or is_boundary(other, here, step))
   }
 }
@@ -178,4 +176,40 @@ pub spec fn is_trapped(row: Row, page: [Row], y: Int, height: Int, settings: Set
     and min(y + settings.trap_width + 2, height) <= page.size <= height
     and row.width == page[y].width
     and every x in 0..row.width { keeps_the_rules(row.pixel(x), page, x, y, settings) }
+}
+
+// Rule 5, for two pixels that touch, and each have a step of some ink. Either they share an ink, or
+// wherever the darker color is within the lighter pixel's reach, it gets all of that pixel's ink,
+// unless it's at the limit.
+pub proof fn touching_colors_overlap(
+  page: [Row],
+  from: Source,
+  x: Int,
+  y: Int,
+  after: Color,
+  settings: Settings,
+) {
+  spec light = from.color
+  spec dark = pixel(page, x, y)
+
+  require light == pixel(page, from.x, from.y), neighbors_of(page, from.x, from.y).has(dark)
+  require has_more_of_an_ink(light, paper, settings.step),
+    has_more_of_an_ink(dark, paper, settings.step)
+  require is_lighter(light, dark)
+  require is_within(from.x - x, from.y - y, reach_under(dark, settings.trap_width))
+  require keeps_the_rules(after, page, x, y, settings)
+
+  claim share_an_ink(light, dark)
+    or has_all_ink_of(after, light)
+    or ink_sum(after) > settings.ink_limit - 4
+
+  prove share_an_ink(light, dark) or needs_trap(light, dark, settings.step)
+  prove share_an_ink(light, dark) or spreads_to(page, from, x, y, settings)
+}
+
+spec fn share_an_ink(a: Color, b: Color) -> Bool {
+  min(a.cyan, b.cyan) > 0
+    or min(a.magenta, b.magenta) > 0
+    or min(a.yellow, b.yellow) > 0
+    or min(a.black, b.black) > 0
 }
