@@ -49,6 +49,8 @@ type StepPercent = Int where 1 <= it <= 100
 fn Options.settings(self) -> Settings {
   // The limit is rounded down, so it's never more than was asked for.
   claim result.ink_limit * 100 <= @limit * 255 < (result.ink_limit + 1) * 100
+  claim result.step * 100 <= @step * 255 < (result.step + 1) * 100
+  claim result.trap_width == @width
 
   Settings { trap_width: @width, step: u8(@step * 255 / 100), ink_limit: u16(@limit * 255 / 100) }
 }

@@ -1,12 +1,14 @@
 // These tests run the real main on a simulated machine.
+import random
 import server/scenarios {
   CommandResult, check_concurrent, read_file_bytes, run_command, write_file,
 }
-import ./model { inks }
-import ./pictures { picture }
+import ./model { inks, plain_trap }
+import ./pictures { Page, picture, random_color, random_page, smoothed_page }
 
-fn plate_of(text: Str, ink: Ink) -> List<u8> {
-  page = picture(text)
+fn plate_of(text: Str, ink: Ink) -> List<u8> { encode(picture(text), ink) }
+
+fn encode(page: Page, ink: Ink) -> List<u8> {
   grays = page.flat_map(row => row.map(color => u8(255 - inks(color)[Int(ink)])))
   concat(["P5\n{page[0].size} {page.size}\n255\n", grays])
 }
@@ -30,6 +32,27 @@ test "writes the trapped plates" with scenarios {
     expect run_command("plates c m y k --out o --width 1")
       == CommandResult { stdout: "Added ink to 5 of 10 pixels. The ink limit held back 0.\n" }
     expect_plates("o", "Yrmm. GBMM.")
+  })
+}
+
+test "the plates match the plain version's, for any options" (seed: Int) with scenarios {
+  var rng = random.new(seed)
+  palette = List.filled_by(4, _ => random_color(edit rng))
+  page = if rng.below(2) == 0 {
+    random_page(edit rng, palette)
+  } else {
+    smoothed_page(edit rng, palette[0], palette[1])
+  }
+
+  (width, step, limit) = (rng.below(7), 1 + rng.below(30), rng.below(401))
+  expected = plain_trap(page, width, step * 255 / 100, limit * 255 / 100)
+  scenarios.run(main, autostart: false, () => {
+    for i, name in ["c", "m", "y", "k"] { write_file(name, encode(page, Ink.all[i])) }
+    options = "--width {width} --step {step} --limit {limit}"
+    expect run_command("plates c m y k -o o {options}").exit_code == 0
+    for ink in Ink.all {
+      expect read_file_bytes("o/{ink.name}.pgm") == encode(expected, ink)
+    }
   })
 }
 
@@ -98,6 +121,14 @@ test "the preview shows a sliver only if the shift is more than the trap covers"
       expect pixels.size == 3 * 16
       expect pixels.chunks(3).list().count(pixel => pixel == [255, 255, 255]) == white_pixels
     }
+  })
+}
+
+test "the preview has every row, when the plates move up and down" with scenarios {
+  with_page("Y Y Y K K K", () => {
+    rows: List<List<u8>> = [[255, 242, 0], [255, 255, 255], [35, 31, 32]]
+    expect preview_with("--width 0 --shift 2")
+      == concat(["P6\n1 6\n255\n", rows.flat_map(row => row + row)])
   })
 }
 
