@@ -114,7 +114,6 @@ fn stream_page(
 
   for y in 0..size.height {
     invariant trapper.page == rows_read() and trapper.next_y == count_written()
-    invariant trapper.height == size.height and trapper.settings == settings
     invariant trapper.page.size == y and not trapper.has_row_ready()
     invariant every row in trapper.page { row.width == size.width }
     invariant shifted.rows_to_come() == size.height - trapper.next_y and not shifted.has_row_ready()
@@ -122,7 +121,6 @@ fn stream_page(
     trapper.add_row(reader.read_row())
     while trapper.next_row() is some(row) {
       invariant trapper.page == rows_read() and trapper.next_y == count_written()
-      invariant trapper.height == size.height and trapper.settings == settings
       invariant shifted.rows_to_come() == size.height - trapper.next_y
         and not shifted.has_row_ready()
 

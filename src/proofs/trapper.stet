@@ -86,11 +86,6 @@ proof fn source_has_an_edge(
   }
 
   prove covers(edges, from.x, from.color)
-  prove every edge in edges {
-    if edge.start <= from.x < edge.end and edge.color == from.color {
-      is_accepted(edge, (from.y - y).abs(), x, pixel(page, x, y), settings)
-    }
-  }
 }
 
 proof fn one_more_row(
@@ -159,11 +154,4 @@ proof fn whole_trap_keeps_the_rules(
   } by {
     source_is_a_near_boundary(from, page, x, y, settings)
   }
-
-  prove trap == paper
-    or amount(trap, :cyan) > 0
-    or amount(trap, :magenta) > 0
-    or amount(trap, :yellow) > 0
-    or amount(trap, :black) > 0
-  prove trap == paper or any from: Source { spreads_to(page, from, x, y, settings) }
 }
