@@ -46,19 +46,35 @@ command line.
 The sample at 2,400 dpi is 539 million pixels, or 2.2 GB. At a width of 16 it took about a second of
 computing and 4 MB of memory, and about 15 seconds with the disk's work. Memory grows with the
 page's width, the trap width and the shift, but not with the page's height. Time grows with the
-number of boundaries and the trap width: pure noise ran at 1.6 million pixels a second.
+number of boundaries and the trap width: pure noise ran at 1.5 million pixels a second.
 
 ## What's proved, and what's tested
-Proved, for every color and setting:
-- In choosing between two colors, a darker one is never spread into a lighter one, and none is
-  spread onto bare paper. Where a gap could open, exactly one of the two spreads.
-- In adding a trap to a pixel, no ink is taken away, and added ink never passes the limit. A trap
-  that fits is added whole. The limit's percentage is rounded down.
-- No two of the preview's plates are moved more than the shift apart, and only a pixel with no ink
-  is drawn white.
+The rules are numbered as in NOTES.md. src/rules.stet has the terms that the claims use.
 
-Applying those rules across a page is only tested. Generated pages are compared with a slow, plain
-version, and checked for slivers and for any change beyond the trap width. Also only tested are
-reading plates, drawing the preview, the memory used at 2,400 dpi, and saving through a power cut,
-a failing disk or a second run. Indexes and arithmetic are checked at run time where the compiler
-can't show that they're safe.
+**Proved of every row that `plates` writes,** for any page and options:
+- A pixel gains an ink only from a lighter color that spreads to it, and never ends up with more
+  than that color has (rule 1).
+- Bare paper stays bare (rule 2).
+- No ink is taken away, and a pixel that changes is within the limit (rule 3).
+- A pixel changes only within the trap width of a boundary between two colors (rule 4).
+- No trap is missed. A pixel gets all the ink of each color that spreads to it, unless it came in
+  over the limit, or ends up within three 255ths of it.
+- The rows are written in the order they were read, and a run that succeeds writes them all. Each
+  ink is read from the next bytes of its plate, if nothing changes that plate meanwhile, and its
+  bytes are added to its own file. The limit and the step are the options', rounded down.
+
+That proof starts after the plates' headers, and stops at the call that adds bytes to a file.
+Reading and writing headers, the options' defaults, and which file gets which name are only tested.
+
+**Proved in part:**
+
+| Rule | Proved | Only tested |
+|-|-|-|
+| 5. No white | Of two colors that touch, and each have a step of some ink, either they share an ink, or the lighter spreads under the darker for the trap's whole reach, as far as the limit allows. No two of the preview's offsets are more than the shift apart, and no color but bare paper is shown as white | That a shifted page then has no white: on solid inks, pairs of tints, rich black and smoothed edges. Moving the preview's plates by their offsets, and drawing them |
+| 6. A few rows | The queue for trapping holds at most the trap width plus 3 rows, and the edges of twice the width plus 4. The preview's holds at most the shift plus 1 | The whole command's memory, by test/memory.py. test/large.py also tries 2,400 dpi, if there's 6.5 GB of free disk |
+| 7. Safe saving | Nothing is saved until every input has passed the check that it wouldn't be replaced. Only drafts are removed until the new ones are written, and none takes its name until all the old results are gone | That check itself, and saving through a power cut, a failing disk or a second run |
+
+Generated pages are also compared with a slow, plain version, both in the trapper and through the
+whole command. The counts that it prints, refusing damaged plates, and `sample` are only tested.
+Nothing proves that a run finishes: indexes and arithmetic are checked at run time where the
+compiler can't show that they're safe.
