@@ -76,6 +76,20 @@ test "a blend that's about as dark as the far side stands in for its lighter nei
   }
 }
 
+test "the smoothed edge of a black shape puts no black in a lighter color nearby" {
+  [yellow, cyan, red, black] = picture("YCRK")[0] else panic("there are four")
+  settings = Settings { trap_width: 8, step: 25, ink_limit: 765 }
+
+  // Black type has a thin white outline, on cyan.
+  outlined: Page = [[black, Color { black: 77 }, paper, cyan, cyan]]
+  expect trap(outlined, settings).0 == outlined
+
+  // A red shape has a thin black outline, on yellow.
+  page: Page = [[yellow, Color { yellow: 155, black: 100 }, black, red, red]]
+  expect trap(page, settings).0[0]
+    == [yellow, Color { yellow: 255, black: 100 }, black.over(red), red, red]
+}
+
 test "a gradual blend isn't a boundary" {
   page: Page = [List.filled_by(16, x => Color { cyan: u8(17 * x), magenta: u8(255 - 17 * x) })]
   expect trap(page, Settings { trap_width: 4, step: 25, ink_limit: 765 }).0 == page
