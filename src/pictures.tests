@@ -59,30 +59,40 @@ pub fn random_page(edit rng: random.Rng, palette: [Color]) -> Page {
   page
 }
 
-// Returns a page of discs in two colors. Each pixel is the average of 16 points, so the edges are
-// smoothed, and run at every angle.
+// Returns a page of discs in two colors, whose edges are smoothed, and run at every angle.
 pub fn smoothed_page(edit rng: random.Rng, a: Color, b: Color) -> Page {
   (width, height) = (1 + rng.below(40), 1 + rng.below(14))
   discs = List.filled_by(1 + rng.below(3), _ => {
     (rng.below(4 * width), rng.below(4 * height), 1 + rng.below(60))
   })
 
-  List.filled_by(height, y => List.filled_by(width, x => {
-    var share = 0
-    for point in 0..16 {
-      (u, v) = (4 * x + point % 4, 4 * y + point / 4)
-      share += discs.count(((s, t, r)) => (u - s) * (u - s) + (v - t) * (v - t) <= r * r) % 2
-    }
-
-    Color {
-      cyan: blend(a.cyan, b.cyan, share),
-      magenta: blend(a.magenta, b.magenta, share),
-      yellow: blend(a.yellow, b.yellow, share),
-      black: blend(a.black, b.black, share),
-    }
-  }))
+  smoothed(width, height, (u, v) => {
+    covering = discs.count(((s, t, r)) => (u - s) * (u - s) + (v - t) * (v - t) <= r * r)
+    if covering % 2 == 0 { a } else { b }
+  })
 }
 
-fn blend(a: u8, b: u8, sixteenths: Int) -> u8 {
-  u8((Int(a) * (16 - sixteenths) + Int(b) * sixteenths + 8) / 16)
+// Returns a page of smoothed rings, in these colors from the middle out. Each is from 3 to 4 pixels
+// thick, and the last color fills the rest of the page.
+pub fn smoothed_rings(edit rng: random.Rng, colors: [Color]) -> Page {
+  var radii = List<Int>()
+  for _ in colors[1..] { radii.push((radii.last() else 0) + 12 + rng.below(5)) }
+  size = 8 * colors.size
+  (s, t) = (2 * size + rng.below(4), 2 * size + rng.below(4))
+  smoothed(size, size, (u, v) => {
+    colors[radii.count(r => (u - s) * (u - s) + (v - t) * (v - t) > r * r)]
+  })
+}
+
+// Each pixel is the average of 16 points, whose places are in quarters of a pixel.
+fn smoothed(width: Int, height: Int, color_at: fn(Int, Int) -> Color) -> Page {
+  List.filled_by(height, y => List.filled_by(width, x => {
+    points = List.filled_by(16, point => color_at(4 * x + point % 4, 4 * y + point / 4))
+    Color {
+      cyan: u8((points.sum(color => Int(color.cyan)) + 8) / 16),
+      magenta: u8((points.sum(color => Int(color.magenta)) + 8) / 16),
+      yellow: u8((points.sum(color => Int(color.yellow)) + 8) / 16),
+      black: u8((points.sum(color => Int(color.black)) + 8) / 16),
+    }
+  }))
 }

@@ -1,7 +1,7 @@
 import random
 import ./color { Color, paper }
 import ./model { density, inks, places_near, plain_trap, sources_at }
-import ./pictures { Page, colors_of, picture, random_color, random_page, row_of }
+import ./pictures { Page, colors_of, picture, random_color, random_page, row_of, smoothed_rings }
 
 fn trap(page: Page, settings: Settings) -> (Page, Counts) {
   var trapper = Trapper(page.size, settings), trapped: Page = []
@@ -159,6 +159,24 @@ test "a pixel only gains lighter ink from a nearby boundary, within the limit" (
   }
 
   expect counts.changed == changed
+}
+
+// This judges by the colors that the artwork was drawn in, and not by the pixels that smoothing
+// made of them. Rounding can turn a blend the wrong way between colors that are within 0.13 in
+// density.
+test "in smoothed artwork, no ink comes from a darker color" (seed: Int) {
+  var rng = random.new(seed)
+  colors = List.filled_by(4, _ => if rng.below(4) == 0 { paper } else { random_color(edit rng) })
+  page = smoothed_rings(edit rng, colors)
+  trapped = trap(page, Settings { trap_width: rng.below(17), step: 25, ink_limit: 1020 }).0
+  for y, row in page {
+    for x, before in row {
+      lighter = colors.filter(color => density(color) <= density(before) + 13 * 255)
+      for i, amount in inks(trapped[y][x]) {
+        expect amount == inks(before)[i] or lighter.any(color => inks(color)[i] >= amount)
+      }
+    }
+  }
 }
 
 // This asks only what a reader would call a boundary, so it shares no rule with the plain version.
