@@ -33,6 +33,9 @@ command line.
 - **The lighter pixel spreads** in a circle, under darker pixels wherever a gap could open between
   the two. That takes an ink that falls by a step and another that rises by one. So yellow spreads
   under magenta, but not under red, which has yellow already, and nothing spreads onto bare paper.
+- **A blended pixel doesn't spread the darker side's ink.** If an ink rises at one of a pixel's
+  boundaries and falls at none, the pixel spreads no more of it than each lighter pixel of the eight
+  around it has. So the gray edge of smoothed black type puts no black in a color nearby.
 - **A blended pixel can stand in for its neighbor.** On a smoothed edge between colors that are
   about equally dark, rounding can make the blend darker than both. So where a gap could open
   between two pixels that are within 0.04 in density, each also spreads any neighbor of its own
@@ -57,8 +60,8 @@ The rules are numbered as in NOTES.md. src/rules.stet has the terms that the cla
 - Bare paper stays bare (rule 2).
 - No ink is taken away, and a pixel that changes is within the limit (rule 3).
 - A pixel changes only within the trap width of a boundary between two colors (rule 4).
-- No trap is missed. A pixel gets all the ink of each color that spreads to it, unless it came in
-  over the limit, or ends up within three 255ths of it.
+- No trap is missed. A pixel gets all the ink that spreads to it, unless it came in over the limit,
+  or ends up within three 255ths of it.
 - The rows are written in the order they were read, and a run that succeeds writes them all. Each
   ink is read from the next bytes of its plate, if nothing changes that plate meanwhile, and its
   bytes are added to its own file. The limit and the step are the options', rounded down.

@@ -9,6 +9,9 @@ pub data Color { cyan: u8 = 0, magenta: u8 = 0, yellow: u8 = 0, black: u8 = 0 }
 
 pub const paper = Color {}
 
+// What spreads from a pixel. Each pixel that `color` spreads under gets `ink`.
+pub data Offer { color: Color, ink: Color }
+
 // How much an ink has to change between two pixels to count as a sharp change.
 pub type Step = u8 where it >= 1
 
@@ -27,7 +30,7 @@ pub inline fn Color.total(self) -> Total { u16(@cyan) + u16(@magenta) + u16(@yel
 pub inline fn Color.hides_trap(self) -> Bool { @darkness() >= 60 * 255 }
 
 // Ties are broken, so that of two different colors exactly one is the lighter.
-inline fn is_lighter(a: Color, b: Color) -> Bool {
+pub inline fn is_lighter(a: Color, b: Color) -> Bool {
   claim result == rules.is_lighter(a, b)
 
   wins_tie = (a.black < b.black)
@@ -111,6 +114,16 @@ pub inline fn Color.over(self, other: Color) -> Color {
     magenta: max(@magenta, other.magenta),
     yellow: max(@yellow, other.yellow),
     black: max(@black, other.black),
+  }
+}
+
+// Returns the smaller amount of each ink.
+pub inline fn Color.shared_with(self, other: Color) -> Color {
+  Color {
+    cyan: min(@cyan, other.cyan),
+    magenta: min(@magenta, other.magenta),
+    yellow: min(@yellow, other.yellow),
+    black: min(@black, other.black),
   }
 }
 

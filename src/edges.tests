@@ -6,7 +6,9 @@ fn edges_in(text: Str) -> List<Edge> {
   find_edges(rows[0], rows[1], rows[2], 25)
 }
 
-fn edge(start: Int, end: Int, letter: u8) -> Edge { Edge { start, end, color: color_of(letter) } }
+fn edge(start: Int, end: Int, letter: u8) -> Edge {
+  Edge { start, end, offer: Offer { color: color_of(letter), ink: color_of(letter) } }
+}
 
 test "only the lighter side of a boundary is an edge" {
   expect edges_in("...... YYKKCC ......") == [edge(1, 2, 'Y'), edge(4, 5, 'C')]

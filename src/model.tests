@@ -59,9 +59,32 @@ pub fn sources_at(page: Page, x: Int, y: Int, step: Int) -> List<Color> {
   sources
 }
 
+// Returns how much of each ink a color spreads from (x, y).
+fn inks_offered(page: Page, x: Int, y: Int, color: Color, step: Int) -> List<Int> {
+  darker = places_near(page, x, y, 1)
+    .map(((u, v)) => page[v][u])
+    .filter(other => is_boundary(color, other, step))
+  lighter = places_near(page, x, y, 2)
+    .filter(((u, v)) => (u - x).abs() <= 1 and (v - y).abs() <= 1)
+    .map(((u, v)) => page[v][u])
+    .filter(other => is_lighter(other, color))
+
+  List.filled_by(4, i => {
+    var offered = inks(color)[i]
+    changes = darker.map(other => inks(other)[i] - inks(color)[i])
+    if changes.any(change => change > 0) and changes.all(change => change >= 0) {
+      for other in lighter { offered = min(offered, inks(other)[i]) }
+    }
+
+    offered
+  })
+}
+
 pub fn plain_trap(page: Page, width: Int, step: Int, limit: Int) -> Page {
   sources = List.filled_by(page.size, y => {
-    List.filled_by(page[y].size, x => sources_at(page, x, y, step))
+    List.filled_by(page[y].size, x => {
+      sources_at(page, x, y, step).map(color => (color, inks_offered(page, x, y, color, step)))
+    })
   })
 
   List.filled_by(page.size, y => List.filled_by(page[y].size, x => {
@@ -69,9 +92,9 @@ pub fn plain_trap(page: Page, width: Int, step: Int, limit: Int) -> Page {
     reach = if density(target) >= 120 * 255 { width } else { (width + 1) / 2 }
     var added = [0; 4]
     for (u, v) in places_near(page, x, y, reach) {
-      for source in sources[v][u] {
+      for (source, offered) in sources[v][u] {
         if not should_spread(source, target, step) { continue }
-        for i in 0..4 { added[i] = max(added[i], inks(source)[i] - inks(target)[i]) }
+        for i in 0..4 { added[i] = max(added[i], offered[i] - inks(target)[i]) }
       }
     }
 

@@ -1,6 +1,6 @@
 // The terms that the claims use, written from README.md and NOTES.md. None of this is compiled, and
 // it calls none of the code that traps.
-import ./color { Color, paper }
+import ./color { Color, Offer, paper }
 import ./row { Ink, Row }
 import ./spread { Settings }
 
@@ -56,20 +56,83 @@ pub spec fn spreads_neighbor(here: Color, light: Color, other: Color, step: Int)
     and not is_boundary(light, here, step)
 }
 
-// Whether this color spreads from pixel x of a row.
-pub spec fn spreads_from(
+// The least of an ink in the color, and in the row's lighter pixels at x and beside it.
+pub spec fn least_in_lighter(color: Color, row: Row, x: Int, ink: Ink) -> Int {
+  opaque
+
+  left = lighter_of(row.pixel(max(x - 1, 0)), color)
+  middle = lighter_of(row.pixel(x), color)
+  right = lighter_of(row.pixel(min(x + 1, row.width - 1)), color)
+  min(min(amount(color, ink), amount(middle, ink)), min(amount(left, ink), amount(right, ink)))
+}
+
+spec fn lighter_of(a: Color, b: Color) -> Color {
+  if is_lighter(a, b) { a } else { b }
+}
+
+// Whether an ink falls, or rises, from the color to a darker neighbor that it makes a boundary
+// with.
+pub spec fn falls(ink: Ink, color: Color, neighbors: [Color], step: Int) -> Bool {
+  any other in neighbors {
+    is_boundary(color, other, step) and amount(other, ink) < amount(color, ink)
+  }
+}
+
+pub spec fn rises(ink: Ink, color: Color, neighbors: [Color], step: Int) -> Bool {
+  any other in neighbors {
+    is_boundary(color, other, step) and amount(other, ink) > amount(color, ink)
+  }
+}
+
+// How much of an ink a color spreads from pixel x of a row. That's all it has, unless the ink rises
+// at a boundary there and falls at none. Then it's no more than any lighter pixel around it has.
+spec fn amount_offered(
   above: Row,
   row: Row,
   below: Row,
   x: Int,
   color: Color,
+  ink: Ink,
+  step: Int,
+) -> Int {
+  neighbors = [row.pixel(x - 1), row.pixel(x + 1), above.pixel(x), below.pixel(x)]
+  if falls(ink, color, neighbors, step) or not rises(ink, color, neighbors, step) {
+    return amount(color, ink)
+  }
+
+  min(
+    least_in_lighter(color, row, x, ink),
+    min(least_in_lighter(color, above, x, ink), least_in_lighter(color, below, x, ink)),
+  )
+}
+
+pub spec fn offer_from(above: Row, row: Row, below: Row, x: Int, color: Color, step: Int) -> Offer {
+  opaque
+
+  ink = Color {
+    cyan: u8(amount_offered(above, row, below, x, color, :cyan, step)),
+    magenta: u8(amount_offered(above, row, below, x, color, :magenta, step)),
+    yellow: u8(amount_offered(above, row, below, x, color, :yellow, step)),
+    black: u8(amount_offered(above, row, below, x, color, :black, step)),
+  }
+
+  Offer { color, ink }
+}
+
+// Whether this offer spreads from pixel x of a row.
+pub spec fn spreads_from(
+  above: Row,
+  row: Row,
+  below: Row,
+  x: Int,
+  offer: Offer,
   step: Int,
 ) -> Bool {
   opaque
 
-  here = row.pixel(x)
+  (here, color) = (row.pixel(x), offer.color)
   neighbors = [row.pixel(x - 1), row.pixel(x + 1), above.pixel(x), below.pixel(x)]
-  any other in neighbors {
+  offer == offer_from(above, row, below, x, color, step) and any other in neighbors {
     (color == here and spreads_itself(here, other, step))
       or (neighbors.has(color) and spreads_neighbor(here, color, other, step))
   }
@@ -87,8 +150,8 @@ pub spec fn reach_under(color: Color, trap_width: Int) -> Int {
   if density(color) >= 120 * 255 { trap_width } else { (trap_width + 1) / 2 }
 }
 
-// A place on the page, and a color that might spread from it.
-pub spec data Source { x: Int, y: Int, color: Color }
+// A place on the page, and an offer that might spread from it.
+pub spec data Source { x: Int, y: Int, offer: Offer }
 
 // Whether the source spreads under the pixel at (x, y).
 pub spec fn spreads_to(page: [Row], from: Source, x: Int, y: Int, settings: Settings) -> Bool {
@@ -98,9 +161,9 @@ pub spec fn spreads_to(page: [Row], from: Source, x: Int, y: Int, settings: Sett
   (above, below) = (page[max(from.y - 1, 0)], page[min(from.y + 1, page.size - 1)])
   target = pixel(page, x, y)
   0 <= from.x < page[from.y].width
-    and spreads_from(above, page[from.y], below, from.x, from.color, settings.step)
+    and spreads_from(above, page[from.y], below, from.x, from.offer, settings.step)
     and is_within(from.x - x, from.y - y, reach_under(target, settings.trap_width))
-    and needs_trap(from.color, target, settings.step)
+    and needs_trap(from.offer.color, target, settings.step)
 }
 
 // The color at any place. Off the page, that's bare paper.
@@ -137,12 +200,13 @@ pub spec fn keeps_the_rules(after: Color, page: [Row], x: Int, y: Int, settings:
 
   before = pixel(page, x, y)
 
-  // 1. It gains an ink only from a lighter color that spreads to it, and that has that much.
+  // 1. It gains an ink only from a lighter color that has that much, and spreads that much to it.
   only_lighter_spreads = every ink: Ink {
     amount(after, ink) == amount(before, ink) or any from: Source {
       spreads_to(page, from, x, y, settings)
-        and is_lighter(from.color, before)
-        and amount(from.color, ink) >= amount(after, ink)
+        and is_lighter(from.offer.color, before)
+        and amount(from.offer.color, ink) >= amount(after, ink)
+        and amount(from.offer.ink, ink) >= amount(after, ink)
     }
   }
 
@@ -159,9 +223,9 @@ pub spec fn keeps_the_rules(after: Color, page: [Row], x: Int, y: Int, settings:
       and is_within(from.x - x, from.y - y, settings.trap_width)
   }
 
-  // Toward 5. It gets all of each color that spreads to it, or is at the limit but for rounding.
+  // Toward 5. It gets all the ink that spreads to it, or is at the limit but for rounding.
   misses_no_trap = ink_sum(after) > settings.ink_limit - 4 or every from: Source {
-    if spreads_to(page, from, x, y, settings) { has_all_ink_of(after, from.color) }
+    if spreads_to(page, from, x, y, settings) { has_all_ink_of(after, from.offer.ink) }
   }
 
   only_lighter_spreads and paper_is_bare and is_within_limit and is_near_boundary and misses_no_trap
@@ -183,26 +247,35 @@ pub spec fn is_trapped(row: Row, page: [Row], y: Int, height: Int, settings: Set
 // unless it's at the limit.
 pub proof fn touching_colors_overlap(
   page: [Row],
-  from: Source,
+  u: Int,
+  v: Int,
   x: Int,
   y: Int,
   after: Color,
   settings: Settings,
 ) {
-  spec light = from.color
+  spec light = pixel(page, u, v)
   spec dark = pixel(page, x, y)
 
-  require light == pixel(page, from.x, from.y), neighbors_of(page, from.x, from.y).has(dark)
+  require neighbors_of(page, u, v).has(dark)
   require has_more_of_an_ink(light, paper, settings.step),
     has_more_of_an_ink(dark, paper, settings.step)
   require is_lighter(light, dark)
-  require is_within(from.x - x, from.y - y, reach_under(dark, settings.trap_width))
+  require is_within(u - x, v - y, reach_under(dark, settings.trap_width))
   require keeps_the_rules(after, page, x, y, settings)
 
   claim share_an_ink(light, dark)
     or has_all_ink_of(after, light)
     or ink_sum(after) > settings.ink_limit - 4
 
+  spec (above, below) = (page[max(v - 1, 0)], page[min(v + 1, page.size - 1)])
+  spec from = Source {
+    x: u,
+    y: v,
+    offer: offer_from(above, page[v], below, u, light, settings.step),
+  }
+
+  prove has_all_ink_of(dark.over(from.offer.ink), light) or share_an_ink(light, dark)
   prove share_an_ink(light, dark) or needs_trap(light, dark, settings.step)
   prove share_an_ink(light, dark) or spreads_to(page, from, x, y, settings)
 }

@@ -4,7 +4,7 @@
 // a span, and the edges near a block nearly always have one color. So each block gathers spans as
 // bit masks, and only looks at its pixels when the color changes or the row is finished.
 import masks
-import ./color { Color, Step, Total, add_within_limit, paper, spreads_under }
+import ./color { Color, Offer, Step, Total, add_within_limit, paper, spreads_under }
 import ./edges { Edge, are_within }
 import ./row { Block, Lane, Length, Row, block_size }
 import ./rules { density, is_within, needs_trap, reach_under }
@@ -19,9 +19,14 @@ pub fn Settings.narrow_width(self) -> Length { @trap_width.ceil_div(2) }
 // How many pixels gained ink, and how many got less than their whole trap because of the limit.
 pub data Counts { changed: Int = 0, limited: Int = 0 }
 
-// The ink on its way into one block. `wide` and `narrow` have a bit for each pixel that `color`
-// reaches at those widths. `trap` has the colors that came before it, where they were accepted.
-data Pending { trap: Block = Block {}, color: Color = paper, wide: u32 = 0, narrow: u32 = 0 }
+// The ink on its way into one block. `wide` and `narrow` have a bit for each pixel that `offer`
+// reaches at those widths. `trap` has the ink of the offers before it, where they were accepted.
+data Pending {
+  trap: Block = Block {},
+  offer: Offer = Offer { color: paper, ink: paper },
+  wide: u32 = 0,
+  narrow: u32 = 0,
+}
 
 pub type Spreader {
   pub readonly settings: Settings,
@@ -116,9 +121,9 @@ inline fn Pending.add_edge(
       == with_edge(before, edge, distance, x, row.pixel(x), settings)
   }
 
-  if @color != edge.color {
+  if @offer != edge.offer {
     if @wide != 0 { @settle(row.block(start), settings.step) }
-    @color = edge.color
+    @offer = edge.offer
   }
 
   prove every x in start..start + block_size {
@@ -208,7 +213,7 @@ inline fn Pending.apply(
   self = Pending {}
 }
 
-// Moves the pending color into `trap`, at the pixels that it reaches and spreads under.
+// Moves the pending ink into `trap`, at the pixels that it reaches and spreads under.
 inline fn Pending.settle(edit self, block: Block, step: Step) {
   claim @wide == 0 and @narrow == 0
   claim every lane in 0..block_size {
@@ -216,32 +221,32 @@ inline fn Pending.settle(edit self, block: Block, step: Step) {
   }
 
   hidden = masks.bitmask_x32(lane => block.color(lane).hides_trap())
-  darker = masks.bitmask_x32(lane => spreads_under(@color, block.color(lane), step))
+  darker = masks.bitmask_x32(lane => spreads_under(@offer.color, block.color(lane), step))
   accepted = darker & (@narrow | (@wide & hidden))
   prove every lane in 0..block_size {
     has_bit32(hidden, lane) == (density(block.color(lane)) >= 120 * 255)
   }
 
   prove every lane in 0..block_size {
-    has_bit32(darker, lane) == needs_trap(@color, block.color(lane), step)
+    has_bit32(darker, lane) == needs_trap(@offer.color, block.color(lane), step)
   }
 
   // Working on a copy, with a mask in place of a branch, is what lets this loop be vectorized.
   var trap = @trap
-  color = @color
+  ink = @offer.ink
   for lane in 0..block_size {
     invariant every at in 0..block_size {
       before = @trap.color(at)
       trap.color(at)
-        == if at < lane and has_bit32(accepted, at) { before.over(color) } else { before }
+        == if at < lane and has_bit32(accepted, at) { before.over(ink) } else { before }
     }
 
     mask: u8 = if (accepted >> lane) & 1 == 1 { 255 } else { 0 }
     added = Color {
-      cyan: color.cyan & mask,
-      magenta: color.magenta & mask,
-      yellow: color.yellow & mask,
-      black: color.black & mask,
+      cyan: ink.cyan & mask,
+      magenta: ink.magenta & mask,
+      yellow: ink.yellow & mask,
+      black: ink.black & mask,
     }
 
     trap.set_color(lane, trap.color(lane).over(added))

@@ -162,8 +162,8 @@ test "a pixel only gains lighter ink from a nearby boundary, within the limit" (
 }
 
 // This judges by the colors that the artwork was drawn in, and not by the pixels that smoothing
-// made of them. Rounding can turn a blend the wrong way between colors that are within 0.13 in
-// density.
+// made of them. It allows for rounding, which can turn a blend the wrong way between colors that
+// are within 0.13 in density, and can hide an ink's rise at a boundary if that's under 10 in all.
 test "in smoothed artwork, no ink comes from a darker color" (seed: Int) {
   var rng = random.new(seed)
   colors = List.filled_by(4, _ => if rng.below(4) == 0 { paper } else { random_color(edit rng) })
@@ -173,7 +173,7 @@ test "in smoothed artwork, no ink comes from a darker color" (seed: Int) {
     for x, before in row {
       lighter = colors.filter(color => density(color) <= density(before) + 13 * 255)
       for i, amount in inks(trapped[y][x]) {
-        expect amount == inks(before)[i] or lighter.any(color => inks(color)[i] >= amount)
+        expect amount == inks(before)[i] or lighter.any(color => amount - inks(color)[i] < 10)
       }
     }
   }

@@ -7,7 +7,11 @@ spec fn Pending.trap_at(self, lane: Lane, target: Color, step: Int) -> Color {
 
   is_reached = has_bit32(@narrow, lane) or (has_bit32(@wide, lane) and density(target) >= 120 * 255)
   settled = @trap.color(lane)
-  if is_reached and needs_trap(@color, target, step) { settled.over(@color) } else { settled }
+  if is_reached and needs_trap(@offer.color, target, step) {
+    settled.over(@offer.ink)
+  } else {
+    settled
+  }
 }
 
 // A block is skipped if `wide` is 0, so it can't hold any ink then.
@@ -40,7 +44,7 @@ pub spec fn with_edge(
 ) -> Color {
   opaque
 
-  if is_accepted(edge, distance, x, target, settings) { trap.over(edge.color) } else { trap }
+  if is_accepted(edge, distance, x, target, settings) { trap.over(edge.offer.ink) } else { trap }
 }
 
 pub spec fn is_accepted(
@@ -51,7 +55,7 @@ pub spec fn is_accepted(
   settings: Settings,
 ) -> Bool {
   is_within(gap_to(edge, x), distance, reach_under(target, settings.trap_width))
-    and needs_trap(edge.color, target, settings.step)
+    and needs_trap(edge.offer.color, target, settings.step)
 }
 
 pub spec fn with_edges(

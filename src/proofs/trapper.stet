@@ -6,12 +6,14 @@ spec fn is_trap(trap: Color, page: [Row], end: Int, x: Int, y: Int, settings: Se
   opaque
 
   has_enough = every from: Source {
-    if from.y < end and spreads_to(page, from, x, y, settings) { has_all_ink_of(trap, from.color) }
+    if from.y < end and spreads_to(page, from, x, y, settings) {
+      has_all_ink_of(trap, from.offer.ink)
+    }
   }
 
   has_enough and every ink: Ink {
     amount(trap, ink) == 0 or any from: Source {
-      spreads_to(page, from, x, y, settings) and amount(from.color, ink) == amount(trap, ink)
+      spreads_to(page, from, x, y, settings) and amount(from.offer.ink, ink) == amount(trap, ink)
     }
   }
 }
@@ -35,13 +37,13 @@ proof fn edges_add_their_colors(
   spec sum = with_edges(trap, edges, distance, x, target, settings)
   claim has_all_ink_of(sum, trap)
   claim every edge in edges {
-    if is_accepted(edge, distance, x, target, settings) { has_all_ink_of(sum, edge.color) }
+    if is_accepted(edge, distance, x, target, settings) { has_all_ink_of(sum, edge.offer.ink) }
   }
 
   claim every ink: Ink {
     amount(sum, ink) == amount(trap, ink) or any edge in edges {
       is_accepted(edge, distance, x, target, settings)
-        and amount(edge.color, ink) == amount(sum, ink)
+        and amount(edge.offer.ink, ink) == amount(sum, ink)
     }
   }
 
@@ -63,12 +65,12 @@ proof fn accepted_edge_spreads(
   require are_edges_at(edges, page, v, settings.step), edges.has(edge)
   require is_accepted(edge, (v - y).abs(), x, pixel(page, x, y), settings)
   claim any from: Source {
-    spreads_to(page, from, x, y, settings) and from.color == edge.color
+    spreads_to(page, from, x, y, settings) and from.offer == edge.offer
   }
 
   spec nearest = min(max(x, edge.start), edge.end - 1)
-  prove covers(edges, nearest, edge.color)
-  prove spreads_to(page, Source { x: nearest, y: v, color: edge.color }, x, y, settings)
+  prove covers(edges, nearest, edge.offer)
+  prove spreads_to(page, Source { x: nearest, y: v, offer: edge.offer }, x, y, settings)
 }
 
 proof fn source_has_an_edge(
@@ -81,11 +83,11 @@ proof fn source_has_an_edge(
 ) {
   require are_edges_at(edges, page, from.y, settings.step), spreads_to(page, from, x, y, settings)
   claim any edge in edges {
-    edge.color == from.color
+    edge.offer == from.offer
       and is_accepted(edge, (from.y - y).abs(), x, pixel(page, x, y), settings)
   }
 
-  prove covers(edges, from.x, from.color)
+  prove covers(edges, from.x, from.offer)
 }
 
 proof fn one_more_row(
@@ -106,7 +108,9 @@ proof fn one_more_row(
 
   edges_add_their_colors(trap, edges, distance, x, target, settings)
   prove every from: Source {
-    if from.y == v and spreads_to(page, from, x, y, settings) { has_all_ink_of(sum, from.color) }
+    if from.y == v and spreads_to(page, from, x, y, settings) {
+      has_all_ink_of(sum, from.offer.ink)
+    }
   } by {
     source_has_an_edge(from, edges, page, x, y, settings)
   }
@@ -114,7 +118,7 @@ proof fn one_more_row(
   prove every edge in edges {
     if is_accepted(edge, distance, x, target, settings) {
       any from: Source {
-        spreads_to(page, from, x, y, settings) and from.color == edge.color
+        spreads_to(page, from, x, y, settings) and from.offer == edge.offer
       }
     }
   } by {
@@ -126,7 +130,8 @@ proof fn source_is_a_near_boundary(from: Source, page: [Row], x: Int, y: Int, se
   require spreads_to(page, from, x, y, settings)
   claim is_at_boundary(page, from.x, from.y, settings.step)
   claim is_within(from.x - x, from.y - y, settings.trap_width)
-  claim is_lighter(from.color, pixel(page, x, y)) and pixel(page, x, y) != paper
+  claim has_all_ink_of(from.offer.color, from.offer.ink)
+  claim is_lighter(from.offer.color, pixel(page, x, y)) and pixel(page, x, y) != paper
 }
 
 proof fn whole_trap_keeps_the_rules(
@@ -148,7 +153,8 @@ proof fn whole_trap_keeps_the_rules(
     if spreads_to(page, from, x, y, settings) {
       is_at_boundary(page, from.x, from.y, settings.step)
         and is_within(from.x - x, from.y - y, settings.trap_width)
-        and is_lighter(from.color, pixel(page, x, y))
+        and has_all_ink_of(from.offer.color, from.offer.ink)
+        and is_lighter(from.offer.color, pixel(page, x, y))
         and pixel(page, x, y) != paper
     }
   } by {
