@@ -140,6 +140,14 @@ test "the sample cover can be trapped" with scenarios {
   })
 }
 
+test "a sample doesn't leave another page's preview beside its plates" with scenarios {
+  with_page("YK", () => {
+    expect run_command("plates c m y k -o o").exit_code == 0
+    expect run_command("sample -o o --dpi 1") == CommandResult {}
+    expect read_file_bytes("o/preview.ppm") is none
+  })
+}
+
 test "a wrong option is refused" with scenarios {
   with_page("YK", () => {
     for option in ["--width=-1", "--width 2147483648", "--limit 401", "--step 0", "extra"] {
