@@ -1,7 +1,7 @@
 // These tests run the real main on a simulated machine.
 import random
 import server/scenarios {
-  CommandResult, check_concurrent, read_file_bytes, run_command, write_file,
+  CommandResult, check_concurrent, main_host, read_file_bytes, run_command, write_file,
 }
 import ./model { inks, plain_trap }
 import ./pictures { Page, picture, random_color, random_page, smoothed_page }
@@ -145,6 +145,29 @@ test "a sample doesn't leave another page's preview beside its plates" with scen
     expect run_command("plates c m y k -o o").exit_code == 0
     expect run_command("sample -o o --dpi 1") == CommandResult {}
     expect read_file_bytes("o/preview.ppm") is none
+  })
+}
+
+// Returns the names and the bytes of a folder's files.
+fn files_in(folder: Str) -> Map<Text, List<u8>> {
+  var found = Map<Text, List<u8>>()
+  main_host().edit_disk(
+    disk => for path, bytes in disk.files {
+      if path.strip_prefix("{folder}/") is some(name) { found[name] = bytes }
+    }
+  )
+
+  found
+}
+
+test "a run leaves nothing of any earlier run, or of its drafts" with scenarios {
+  commands = ["plates c m y k", "sample --dpi 1"]
+  (earlier, later) = (commands[each(0..commands.size)], commands[each(0..commands.size)])
+  with_page("YK", () => {
+    expect run_command("{earlier} -o used").exit_code == 0
+    for name, bytes in files_in("used") { write_file("used/{name}.partial", bytes) }
+    for folder in ["used", "fresh"] { expect run_command("{later} -o {folder}").exit_code == 0 }
+    expect files_in("used") == files_in("fresh") and files_in("fresh").has("cyan.pgm")
   })
 }
 
