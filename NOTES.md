@@ -42,7 +42,8 @@ SPEC.md is a brief. These answers are ours, and the owner may want others.
 - The four plates have to be the same size, from 1 to 2,147,483,647 pixels each way. A plate with
   anything after its last row, such as a second page, is refused.
 - A run replaces the results that are in its output folder, and creates the folder if it's missing.
-  It refuses to replace one of its own inputs. Two runs into one folder take turns.
+  So `sample`, which writes no preview, removes one that's there. A run refuses to replace one of
+  its own inputs. Two runs into one folder take turns.
 - Results are written as NAME.partial, and take their names once all are finished. A bad plate or a
   full disk leaves the old results alone. A crash may leave .partial files, which the next run
   removes, or a set with some files missing.

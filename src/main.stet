@@ -55,14 +55,20 @@ fn Options.settings(self) -> Settings {
   Settings { trap_width: @width, step: u8(@step * 255 / 100), ink_limit: u16(@limit * 255 / 100) }
 }
 
+const plate_names = Ink.all.map(plates.file_name)
+const result_names = plate_names + [preview.file_name]
+
+// Every command clears its folder of all results, even those that it doesn't write.
+claim before output.save_together(_, replaced, _, _) { replaced == result_names }
+
 type WouldReplaceInput {}
 
 fn trap_plates(inputs: [Path; 4], out: Path, options: Options) {
   // Nothing is saved until each input is known not to be among the files that would be replaced.
-  claim before output.save_together(folder, saved, _) {
+  claim before output.save_together(folder, replaced, _, _) {
     every input in inputs {
       any output.would_replace(place, checked, file) returned false {
-        place == folder and checked == saved and file == input
+        place == folder and checked == replaced and file == input
       }
     }
   }
@@ -72,14 +78,15 @@ fn trap_plates(inputs: [Path; 4], out: Path, options: Options) {
   claim before stream_page(_, _, used, _) { used == options.settings() }
   claim if succeeds { stream_page returned _ }
 
-  names = Ink.all.map(plates.file_name) + [preview.file_name]
   var reader = PlateReader.open(inputs)
-  if inputs.any(input => output.would_replace(out, names, input)) { fail WouldReplaceInput {} }
+  if inputs.any(input => output.would_replace(out, result_names, input)) {
+    fail WouldReplaceInput {}
+  }
 
   settings = options.settings()
   shift = options.shift else settings.narrow_width()
   var counts = Counts {}
-  output.save_together(out, names, files => {
+  output.save_together(out, result_names, result_names, files => {
     counts = stream_page(edit reader, files, settings, shift)
   })
 
@@ -150,7 +157,7 @@ fn summary(counts: Counts, pixels: Int) -> Text {
 
 fn save_sample(out: Path, dpi: sample.Dpi) {
   size = sample.size(dpi)
-  output.save_together(out, Ink.all.map(plates.file_name), files => {
+  output.save_together(out, result_names, plate_names, files => {
     plates.write_headers(files, size)
     for y in 0..size.height { plates.write_row(files, sample.draw_row(dpi, y)) }
   })

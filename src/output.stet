@@ -5,28 +5,37 @@
 // the first draft takes its name.
 import io
 
+// Replaces the files called `old_names` with those called `names`, which are some or all of them.
 // Passes `fill` an empty file for each name. If it fails, the folder's files stay as they were.
-pub fn save_together<E>(path: Path, names: [Text], fill: fn([io.File]) fails E | io.Error) {
+pub fn save_together<E>(
+  path: Path,
+  old_names: [Text],
+  names: [Text],
+  fill: fn([io.File]) fails E | io.Error,
+) {
+  require names.all(name => old_names.has(name))
+
   // No old file is removed until the drafts are finished.
   claim before io.Folder.remove(_, removed, _) {
-    write_drafts returned _ or any name in names { removed == draft_name(name) }
+    write_drafts returned _ or any name in old_names { removed == draft_name(name) }
   }
 
   // No draft takes its name until they're all finished, and all the old files are gone for good.
   claim before io.Folder.rename(_, _, _, _, _) {
     write_drafts returned _
-      and every name in names { io.Folder.remove(path: name, durable: true) returned _ }
+      and every name in old_names { io.Folder.remove(path: name, durable: true) returned _ }
   }
 
   folder = io.Folder.open_or_create(path)
   _lock = folder.lock()
+  remove_drafts(folder, old_names)
   write_drafts(folder, names, fill) catch failure {
     // The first failure is the one to report, and the next run removes any drafts that stay.
-    remove_drafts(folder, names) catch _ {}
+    remove_drafts(folder, old_names) catch _ {}
     fail failure
   }
 
-  for name in names { folder.remove(name) }
+  for name in old_names { folder.remove(name) }
   for name in names { folder.rename(draft_name(name), name) }
 }
 
@@ -40,7 +49,6 @@ pub fn would_replace(folder: Path, names: [Text], file: Path) -> Bool {
 fn draft_name(name: Str) -> Text { "{name}.partial" }
 
 fn write_drafts<E>(folder: io.Folder, names: [Text], fill: fn([io.File]) fails E | io.Error) {
-  remove_drafts(folder, names)
   files = names.map(name => folder.create_new(draft_name(name), replacing: name))
   fill(files)
   for file in files { file.sync() }

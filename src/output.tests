@@ -8,6 +8,7 @@ fn save(version: Str) {
   save_together(
     "out",
     names,
+    names,
     files => for file in files {
       file.add(version)
       file.add(" and whole")
