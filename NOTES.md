@@ -14,6 +14,21 @@ SPEC.md is a brief. These answers are ours, and the owner may want others.
   colors that are about equally dark, and then the lighter color has no boundary to spread from. So
   the blend spreads it, and the trap width is measured from the blend, which may be its boundary's
   darker pixel.
+- **Should a thin dark outline be trapped the other way?** A black outline that's thinner than the
+  shift, with paper outside it, shows white against the color inside. That color can't spread onto
+  the paper, and the black mustn't spread under it. We keep both rules, and the sliver. The other
+  choice is to spread a thin dark line inward, which would thicken it.
+- **Should a pale color be trapped?** One with less than a step of every ink isn't, so 8% cyan can
+  show white beside magenta. Nor is one that's within a step of having all its ink in its neighbor:
+  10% cyan beside magenta with 0.4% cyan can show a sliver of that 0.4%. `--step 1` traps both, but
+  makes more of a photograph count as boundaries.
+- **Should both colors spread if they're almost equally dark?** Only the lighter does. On a smoothed
+  edge between colors within about 0.01 in density, rounding can make a pixel of the darker one the
+  lighter, and leave a white dot there. Spreading both would close it, but break rule 1.
+- **Is a speck of the darker ink acceptable where three smoothed colors meet?** A pixel that blends
+  black with paper or yellow is a color of its own, and spreads its black under a cyan that it
+  touches. A smoothed black line of about a pixel or less does that along its length. Holding that
+  ink back would leave those pixels untrapped.
 
 ## Rules that must always hold
 1. My lighter color spreads under my darker one, and never the other way.
@@ -24,7 +39,9 @@ SPEC.md is a brief. These answers are ours, and the owner may want others.
    than the trap's reach show no white between them. That covers any two colors that touch, if each
    has at least a step of some ink. It doesn't cover a paler one: at a step of 10%, 8% cyan beside
    solid magenta is a boundary, but gets no trap, and can show white. Smoothing splits an edge into
-   smaller changes, so one that's smoothed over a pixel is covered if each color has three steps.
+   smaller changes, so one that's smoothed over a pixel is covered if each color has three steps,
+   and they aren't almost equally dark. Nor does it cover a darker color that's thinner than the
+   plates are out of line, since the gap then opens beyond it.
 6. However tall the page is, it takes only a few rows of memory.
 7. A run never harms my input, and never leaves me half a plate, or plates from two different runs.
 

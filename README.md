@@ -49,14 +49,15 @@ command line.
 The sample at 2,400 dpi is 539 million pixels, or 2.2 GB. At a width of 16 it took about a second of
 computing and 4 MB of memory, and about 15 seconds with the disk's work. Memory grows with the
 page's width, the trap width and the shift, but not with the page's height. Time grows with the
-number of boundaries and the trap width: pure noise ran at 1.5 million pixels a second.
+number of boundaries and the trap width: pure noise ran at 1.2 million pixels a second.
 
 ## What's proved, and what's tested
 The rules are numbered as in NOTES.md. src/rules.stet has the terms that the claims use.
 
 **Proved of every row that `plates` writes,** for any page and options:
-- A pixel gains an ink only from a lighter color that spreads to it, and never ends up with more
-  than that color has (rule 1).
+- A pixel gains an ink only from a lighter pixel that spreads to it, and never ends up with more
+  than that one has (rule 1). A blend counts as a color of its own there. That a smoothed edge
+  doesn't pass on its darker side's ink is only tested.
 - Bare paper stays bare (rule 2).
 - No ink is taken away, and a pixel that changes is within the limit (rule 3).
 - A pixel changes only within the trap width of a boundary between two colors (rule 4).
@@ -67,13 +68,14 @@ The rules are numbered as in NOTES.md. src/rules.stet has the terms that the cla
   bytes are added to its own file. The limit and the step are the options', rounded down.
 
 That proof starts after the plates' headers, and stops at the call that adds bytes to a file.
-Reading and writing headers, the options' defaults, and which file gets which name are only tested.
+Reading and writing headers, the options' defaults, which file is taken for which ink, and that
+nothing else is written to a plate are only tested.
 
 **Proved in part:**
 
 | Rule | Proved | Only tested |
 |-|-|-|
-| 5. No white | Of two colors that touch, and each have a step of some ink, either they share an ink, or the lighter spreads under the darker for the trap's whole reach, as far as the limit allows. No two of the preview's offsets are more than the shift apart, and no color but bare paper is shown as white | That a shifted page then has no white: on solid inks, pairs of tints, rich black and smoothed edges. Moving the preview's plates by their offsets, and drawing them |
+| 5. No white | Of two colors that touch, and each have a step of some ink, either they share some of an ink, however little, or the lighter spreads under the darker for the trap's whole reach, as far as the limit allows. No two of the preview's offsets are more than the shift apart, and no color but bare paper is shown as white | That a shifted page of two colors then has no white: on solid inks, pairs of tints, rich black and smoothed edges. Moving the preview's plates by their offsets, and drawing them |
 | 6. A few rows | The queue for trapping holds at most the trap width plus 3 rows, and the edges of twice the width plus 4. The preview's holds at most the shift plus 1 | The whole command's memory, by test/memory.py. test/large.py also tries 2,400 dpi, if there's 6.5 GB of free disk |
 | 7. Safe saving | Nothing is saved until every input has passed the check that it wouldn't be replaced. Only drafts are removed until the new ones are written, and none takes its name until all the old results are gone | That check itself, and saving through a power cut, a failing disk or a second run |
 

@@ -124,6 +124,16 @@ test "the preview shows a sliver only if the shift is more than the trap covers"
   })
 }
 
+test "an outline on paper that's thinner than the shift shows a sliver inside it" with scenarios {
+  with_page("..KMMMMMMM", () => {
+    for (shift, slivers) in [(2, 0), (4, 1), (8, 3)] {
+      file = preview_with("--shift {shift}")
+      inside = file.last_items(3 * 7)
+      expect inside.chunks(3).list().count(pixel => pixel == [255, 255, 255]) == slivers
+    }
+  })
+}
+
 test "the preview has every row, when the plates move up and down" with scenarios {
   with_page("Y Y Y K K K", () => {
     rows: List<List<u8>> = [[255, 242, 0], [255, 255, 255], [35, 31, 32]]
