@@ -275,7 +275,6 @@ pub proof fn touching_colors_overlap(
     offer: offer_from(above, page[v], below, u, light, settings.step),
   }
 
-  prove has_all_ink_of(dark.over(from.offer.ink), light) or share_an_ink(light, dark)
   prove share_an_ink(light, dark) or needs_trap(light, dark, settings.step)
   prove share_an_ink(light, dark) or spreads_to(page, from, x, y, settings)
 }
