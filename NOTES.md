@@ -1,40 +1,15 @@
 # Notes
 
 ## Open questions
-SPEC.md is a brief. These answers are ours, and the owner may want others.
-- **What format do the planes come in?** We read and write one 8-bit binary PGM for each ink, in
-  which black is solid ink and white is none. They hold tints, and haven't been screened into dots.
-- **How far does a color spread?** The whole trap width under a color that's dark enough to hide
-  it, and half of that under any other.
-- **What if neither color is lighter?** Leaving them alone would leave a sliver, so one spreads
-  anyway: the one with less black, then less magenta, then less cyan.
-- **What if a pixel is over the ink limit as it comes in?** It's left as it is. The brief limits
-  added ink, and taking ink away would change the artwork.
-- **What if a smoothed edge's blend is darker than both of its sides?** Rounding does that between
-  colors that are about equally dark, and then the lighter color has no boundary to spread from. So
-  the blend spreads it, and the trap width is measured from the blend, which may be its boundary's
-  darker pixel.
-- **Should a thin dark outline be trapped the other way?** A black outline that's thinner than the
-  shift, with paper outside it, shows white against the color inside. That color can't spread onto
-  the paper, and the black mustn't spread under it. We keep both rules, and the sliver. The other
-  choice is to spread a thin dark line inward, which would thicken it.
-- **Should a pale color be trapped?** One with less than a step of every ink isn't, so 8% cyan can
-  show white beside magenta. Nor is one that's within a step of having all its ink in its neighbor:
-  10% cyan beside magenta with 0.4% cyan can show a sliver of that 0.4%. `--step 1` traps both, but
-  makes more of a photograph count as boundaries.
-- **Should both colors spread if they're almost equally dark?** Only the lighter does. On a smoothed
-  edge between colors within about 0.01 in density, rounding can make a pixel of the darker one the
-  lighter, and leave a white dot there. Spreading both would close it, but break rule 1.
-- **Is a speck of the darker ink acceptable where three smoothed colors meet?** A pixel that blends
-  black with paper or yellow is a color of its own, and spreads its black under a cyan that it
-  touches. A smoothed black line of about a pixel or less does that along its length. Holding that
-  ink back would leave those pixels untrapped.
+None.
 
 ## Rules that must always hold
 1. My lighter color spreads under my darker one, and never the other way.
 2. Bare paper stays bare.
-3. Added ink never takes a pixel past the total ink limit, and none of my ink is taken away.
-4. A pixel farther than the trap width from a boundary stays exactly as it was.
+3. Added ink never takes a pixel past the total ink limit. Without `--keep-away`, none of my ink is
+   taken away. With it, only a black or a rim loses ink, and never its black ink.
+4. A pixel farther than the trap width from a boundary stays exactly as it was. With `--keep-away`,
+   a sharp rim counts as being at a boundary, even with bare paper.
 5. Where two colors meet sharply and the limit leaves room, plates that are out of line by no more
    than the trap's reach show no white between them. That covers any two colors that touch, if each
    has at least a step of some ink. It doesn't cover a paler one: at a step of 10%, 8% cyan beside
@@ -44,6 +19,8 @@ SPEC.md is a brief. These answers are ours, and the owner may want others.
    plates are out of line, since the gap then opens beyond it.
 6. However tall the page is, it takes only a few rows of memory.
 7. A run never harms my input, and never leaves me half a plate, or plates from two different runs.
+8. Where a black meets bare paper at a sharp rim, with no other color near, plates out of line by up
+   to the trap width show no support ink outside the black, if I asked for `--keep-away`.
 
 ## Other rules
 - Distances are between pixel centers, in a straight line, from the lighter pixel of a boundary, or
@@ -64,3 +41,40 @@ SPEC.md is a brief. These answers are ours, and the owner may want others.
 - Results are written as NAME.partial, and take their names once all are finished. A bad plate or a
   full disk leaves the old results alone. A crash may leave .partial files, which the next run
   removes, or a set with some files missing.
+
+### With `--keep-away`
+All of this is judged on the artwork as it came. The support inks are cyan, magenta and yellow.
+- A **black** is a pixel with at least `--black` of black ink. A **rim** is any other pixel, even
+  bare paper, with a black among the eight around it. Nothing off the page counts.
+- A rim is **sharp** if its black ink differs by a step from that of a pixel above, below or beside
+  it.
+- Of each support ink, a rim **allows** the least found in itself and in those of the eight around
+  it that have less black ink.
+- Each black or rim within the trap width of a sharp rim keeps no more of a support ink than the
+  most that any rim within the trap width of it allows. But a rim loses no more of an ink than it
+  has black ink. At a width of 0, nothing changes.
+- The trap is chosen from the artwork, and added to what the pixel kept, within the limit.
+- "Kept ink away" counts the pixels that end with less of some ink than they came with, and "Added
+  ink" those that end with more of one. "Held back" counts those whose trap didn't all fit.
+
+### Settled by the owner
+- Each ink's plane is one 8-bit binary PGM, in which black is solid ink and white is none. It holds
+  tints, and hasn't been screened into dots.
+- A color spreads the whole trap width under one that's dark enough to hide it, and half of that
+  under any other.
+- If neither color is lighter, one spreads anyway: the one with less black, then less magenta, then
+  less cyan.
+- A pixel that comes in over the ink limit is left as it is, except that `--keep-away` may take ink
+  from it. If it's still over the limit, it gets no trap.
+- If rounding makes a smoothed edge's blend darker than both of its sides, the blend spreads the
+  lighter color. The trap width is measured from the blend, which may be its boundary's darker pixel.
+- A thin dark outline isn't trapped the other way. So a black one that's thinner than the shift,
+  with paper outside it, shows white against the color inside.
+- A color with less than a step of every ink isn't trapped, so 8% cyan can show white beside
+  magenta. Nor is one that's within a step of having all its ink in its neighbor: 10% cyan beside
+  magenta with 0.4% cyan can show a sliver of that 0.4%. `--step 1` traps both.
+- Of two colors that are almost equally dark, only the lighter spreads. On a smoothed edge between
+  colors within about 0.01 in density, rounding can leave a white dot.
+- Where three smoothed colors meet, a speck of the darker ink may remain. A pixel that blends black
+  with paper or yellow is a color of its own, and spreads its black under a cyan that it touches. A
+  smoothed black line of about a pixel or less does that along its length.

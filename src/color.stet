@@ -15,6 +15,9 @@ pub data Offer { color: Color, ink: Color }
 // How much an ink has to change between two pixels to count as a sharp change.
 pub type Step = u8 where it >= 1
 
+// How much black ink makes a pixel a black. It's at least 75%.
+pub type BlackLevel = u8 where it >= 191
+
 // A sum of the four inks.
 pub type Total = u16 where it <= 4 * 255
 
