@@ -1,0 +1,85 @@
+// Finds the rims: the pixels that aren't blacks, but have one among the eight around them.
+import masks
+import ./color { BlackLevel, Color, Step }
+import ./row { Row, block_size }
+
+// `allows` is how much of each support ink the rim lets the pixels near it keep.
+pub data Rim { is_sharp: Bool, allows: Color }
+
+// The pixels `start..end` of one row, each of which is such a rim.
+pub data RimRun { start: Int, end: Int, rim: Rim }
+
+// Returns the row's rims from left to right.
+pub simd fn find_rims(
+  above: Row,
+  row: Row,
+  below: Row,
+  level: BlackLevel,
+  step: Step,
+) -> List<RimRun> {
+  require above.width == row.width, below.width == row.width
+
+  var runs = List<RimRun>()
+  for start in 0..row.width by block_size {
+    lanes = rim_lanes(above, row, below, start, level)
+    if lanes == 0 { continue }
+
+    for x in start..min(start + block_size, row.width) {
+      if (lanes >> (x - start)) & 1 == 1 {
+        add_pixel(edit runs, x, measure_rim(above, row, below, x, step))
+      }
+    }
+  }
+
+  runs
+}
+
+// Returns a bit for each rim in the block that starts at pixel `start`.
+inline fn rim_lanes(above: Row, row: Row, below: Row, start: Int, level: BlackLevel) -> u32 {
+  near_black = lanes_near_black(above, start, level)
+    | lanes_near_black(row, start, level)
+    | lanes_near_black(below, start, level)
+  near_black & ~black_lanes(row, start, level)
+}
+
+// Returns a bit for each pixel of a block that's a black, or beside one.
+inline fn lanes_near_black(row: Row, start: Int, level: BlackLevel) -> u32 {
+  black_lanes(row, start - 1, level)
+    | black_lanes(row, start, level)
+    | black_lanes(row, start + 1, level)
+}
+
+pub inline fn black_lanes(row: Row, start: Int, level: BlackLevel) -> u32 {
+  block = row.block(start)
+  masks.bitmask_x32(lane => block.color(lane).black >= level)
+}
+
+// Nothing off the page counts, so at its sides a pixel stands in for its missing neighbor.
+inline fn measure_rim(above: Row, row: Row, below: Row, x: Int, step: Step) -> Rim {
+  (left, right) = (max(x - 1, 0), min(x + 1, row.width - 1))
+  color = row.color(x)
+  sides = [row.color(left), row.color(right), above.color(x), below.color(x)]
+  corners = [above.color(left), above.color(right), below.color(left), below.color(right)]
+  Rim {
+    is_sharp: sides.any(side => (Int(side.black) - Int(color.black)).abs() >= step),
+    allows: least_support(color, sides).shared_with(least_support(color, corners)),
+  }
+}
+
+// Returns the least of each support ink in the color, and in the others that have less black ink.
+inline fn least_support(color: Color, others: [Color; 4]) -> Color {
+  var least = Color { ..color, black: 0 }
+  for other in others {
+    if other.black < color.black { least = least.shared_with(other) }
+  }
+
+  least
+}
+
+fn add_pixel(edit runs: List<RimRun>, x: Int, rim: Rim) {
+  if edit runs.last() is some(last) and last.end == x and last.rim == rim {
+    last.end += 1
+  } else {
+    runs.push(RimRun { start: x, end: x + 1, rim })
+  }
+}
