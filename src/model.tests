@@ -40,6 +40,13 @@ pub fn places_near(page: Page, x: Int, y: Int, radius: Int) -> List<(Int, Int)> 
   places
 }
 
+// Returns the colors of the pixel and of the eight around it, as far as they're on the page.
+pub fn colors_around(page: Page, x: Int, y: Int) -> List<Color> {
+  places_near(page, x, y, 2)
+    .filter(((u, v)) => (u - x).abs() <= 1 and (v - y).abs() <= 1)
+    .map(((u, v)) => page[v][u])
+}
+
 // Returns the colors that spread from (x, y): its own, and any that it stands in for.
 pub fn sources_at(page: Page, x: Int, y: Int, step: Int) -> List<Color> {
   here = page[y][x]
@@ -64,10 +71,7 @@ fn inks_offered(page: Page, x: Int, y: Int, color: Color, step: Int) -> List<Int
   darker = places_near(page, x, y, 1)
     .map(((u, v)) => page[v][u])
     .filter(other => is_boundary(color, other, step))
-  lighter = places_near(page, x, y, 2)
-    .filter(((u, v)) => (u - x).abs() <= 1 and (v - y).abs() <= 1)
-    .map(((u, v)) => page[v][u])
-    .filter(other => is_lighter(other, color))
+  lighter = colors_around(page, x, y).filter(other => is_lighter(other, color))
 
   List.filled_by(4, i => {
     var offered = inks(color)[i]
@@ -80,7 +84,51 @@ fn inks_offered(page: Page, x: Int, y: Int, color: Color, step: Int) -> List<Int
   })
 }
 
-pub fn plain_trap(page: Page, width: Int, step: Int, limit: Int) -> Page {
+data Rim { is_sharp: Bool, allows: [Int; 4] }
+
+fn rim_at(page: Page, x: Int, y: Int, step: Int, black: Int) -> Rim? {
+  (here, around) = (page[y][x], colors_around(page, x, y))
+  if here.black >= black or around.all(other => other.black < black) { return none }
+
+  var allows = inks(here)
+  for other in around.filter(color => color.black < here.black) {
+    for i in 0..3 { allows[i] = min(allows[i], inks(other)[i]) }
+  }
+
+  is_sharp = places_near(page, x, y, 1)
+    .any(((u, v)) => { (Int(page[v][u].black) - Int(here.black)).abs() >= step })
+
+  Rim { is_sharp, allows }
+}
+
+// Returns what each pixel keeps, when a black is one with at least this much black ink.
+fn keep_away(page: Page, width: Int, step: Int, black: Int) -> Page {
+  if width == 0 { return page }
+
+  rims = List.filled_by(page.size, y => {
+    List.filled_by(page[y].size, x => rim_at(page, x, y, step, black))
+  })
+
+  List.filled_by(page.size, y => List.filled_by(page[y].size, x => {
+    (here, is_rim) = (page[y][x], rims[y][x] is not none)
+    if here.black < black and not is_rim { return here }
+
+    near = places_near(page, x, y, width).filter_map(((u, v)) => rims[v][u])
+    if not near.any(rim => rim.is_sharp) { return here }
+
+    kept = List.filled_by(3, i => {
+      allowed = near.map(rim => rim.allows[i]).max() else panic("one of them is sharp")
+      lost = max(inks(here)[i] - allowed, 0)
+      u8(inks(here)[i] - if is_rim { min(lost, Int(here.black)) } else { lost })
+    })
+
+    Color { cyan: kept[0], magenta: kept[1], yellow: kept[2], black: here.black }
+  }))
+}
+
+// Support inks are kept away if `black` is given.
+pub fn plain_trap(page: Page, width: Int, step: Int, limit: Int, black: Int? = none) -> Page {
+  kept = if black is some(level) { keep_away(page, width, step, level) } else { page }
   sources = List.filled_by(page.size, y => {
     List.filled_by(page[y].size, x => {
       sources_at(page, x, y, step).map(color => (color, inks_offered(page, x, y, color, step)))
@@ -88,20 +136,20 @@ pub fn plain_trap(page: Page, width: Int, step: Int, limit: Int) -> Page {
   })
 
   List.filled_by(page.size, y => List.filled_by(page[y].size, x => {
-    target = page[y][x]
+    (target, base) = (page[y][x], inks(kept[y][x]))
     reach = if density(target) >= 120 * 255 { width } else { (width + 1) / 2 }
     var added = [0; 4]
     for (u, v) in places_near(page, x, y, reach) {
       for (source, offered) in sources[v][u] {
         if not should_spread(source, target, step) { continue }
-        for i in 0..4 { added[i] = max(added[i], offered[i] - inks(target)[i]) }
+        for i in 0..4 { added[i] = max(added[i], offered[i] - base[i]) }
       }
     }
 
-    room = max(limit - inks(target).sum(), 0)
+    room = max(limit - base.sum(), 0)
     needed = added.sum()
     mixed = List.filled_by(4, i => {
-      u8(inks(target)[i] + if needed > room { added[i] * room / needed } else { added[i] })
+      u8(base[i] + if needed > room { added[i] * room / needed } else { added[i] })
     })
 
     Color { cyan: mixed[0], magenta: mixed[1], yellow: mixed[2], black: mixed[3] }

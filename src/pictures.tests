@@ -5,6 +5,8 @@ import ./row { Row }
 
 pub type Page = List<List<Color>>
 
+pub const rich_black = Color { cyan: 153, magenta: 102, yellow: 102, black: 255 }
+
 const legend: List<(u8, Color)> = [
   ('.', Color {}),
   ('C', Color { cyan: 255 }),
@@ -20,6 +22,10 @@ const legend: List<(u8, Color)> = [
   ('r', Color { magenta: 255, yellow: 255, black: 255 }),
   ('g', Color { cyan: 255, yellow: 255, black: 255 }),
 ]
+
+pub fn cmyk(cyan: u8, magenta: u8, yellow: u8, black: u8) -> Color {
+  Color { cyan, magenta, yellow, black }
+}
 
 pub fn color_of(letter: u8) -> Color {
   (legend.first_where(entry => entry.0 == letter) else panic("not in the legend")).1
@@ -41,6 +47,12 @@ pub fn random_color(edit rng: random.Rng) -> Color {
   amounts = [0, 0, 0, 0, 255, 255, 24, 25, 60, 150, 170, 180, 190, 225, rng.below(256)]
   inks = List.filled_by(4, _ => u8(amounts[rng.below(amounts.size)]))
   Color { cyan: inks[0], magenta: inks[1], yellow: inks[2], black: inks[3] }
+}
+
+// Returns a color with at least this much black ink, and often just that much.
+pub fn random_black(edit rng: random.Rng, level: u8) -> Color {
+  black = [255, Int(level), level + rng.below(256 - Int(level))][rng.below(3)]
+  Color { ..random_color(edit rng), black: u8(black) }
 }
 
 // Returns a page of up to three blocks' width, with boxes, hairlines and specks in these colors.

@@ -29,6 +29,35 @@ pub inline fn Block.set_color(edit self, lane: Lane, color: Color) {
   @black[lane] = color.black
 }
 
+// Spreads the ink beneath each pixel that has a bit in `lanes`.
+pub inline fn Block.add_ink(edit self, lanes: u32, ink: Color) {
+  claim every lane in 0..block_size {
+    before = (old self).color(lane)
+    @color(lane) == if has_bit32(lanes, lane) { before.over(ink) } else { before }
+  }
+
+  // Working on a copy, with a mask in place of a branch, is what lets this loop be vectorized.
+  var block = self
+  for lane in 0..block_size {
+    invariant every at in 0..block_size {
+      before = @color(at)
+      block.color(at) == if at < lane and has_bit32(lanes, at) { before.over(ink) } else { before }
+    }
+
+    mask: u8 = if (lanes >> lane) & 1 == 1 { 255 } else { 0 }
+    added = Color {
+      cyan: ink.cyan & mask,
+      magenta: ink.magenta & mask,
+      yellow: ink.yellow & mask,
+      black: ink.black & mask,
+    }
+
+    block.set_color(lane, block.color(lane).over(added))
+  }
+
+  self = block
+}
+
 // Each plane is filled out to whole blocks, and has a block of margin on both sides. All of that is
 // bare paper, which makes no boundary and takes no ink, so the page's edges need no special code.
 pub type Row { pub readonly width: Length, samples: List<u8> }

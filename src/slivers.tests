@@ -2,14 +2,13 @@
 import random
 import ./color { Color }
 import ./model { density, inks, places_near }
-import ./pictures { Page, colors_of, random_color, random_page, row_of, smoothed_page }
+import ./pictures { Page, colors_of, random_color, random_page, rich_black, row_of, smoothed_page }
 import ./preview { Preview }
 import ./row { Length }
 import ./spread { Settings }
 import ./trapper { Trapper }
 
 const magenta = Color { magenta: 255 }
-const rich_black = Color { cyan: 153, magenta: 102, yellow: 102, black: 255 }
 
 // Whether any white shows on the trapped page, when its plates are out of line by the shift.
 fn shows_white(page: Page, settings: Settings, shift: Length) -> Bool {

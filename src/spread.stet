@@ -4,20 +4,29 @@
 // a span, and the edges near a block nearly always have one color. So each block gathers spans as
 // bit masks, and only looks at its pixels when the color changes or the row is finished.
 import masks
-import ./color { Color, Offer, Step, Total, add_within_limit, paper, spreads_under }
+import ./color {
+  BlackLevel, Color, Offer, Step, Total, add_within_limit, paper, rises_sharply, spreads_under,
+}
 import ./edges { Edge, are_within }
 import ./row { Block, Lane, Length, Row, block_size }
 import ./rules { density, is_within, needs_trap, reach_under }
 
 part proofs/spread
 
-pub data Settings { trap_width: Length, step: Step, ink_limit: Total }
+// Support inks are kept away from a black's edges only if there's a `black_level`.
+pub data Settings {
+  trap_width: Length,
+  step: Step,
+  ink_limit: Total,
+  black_level: BlackLevel? = none,
+}
 
 // How far ink spreads under a color that's too light to hide a trap of the full width.
 pub fn Settings.narrow_width(self) -> Length { @trap_width.ceil_div(2) }
 
-// How many pixels gained ink, and how many got less than their whole trap because of the limit.
-pub data Counts { changed: Int = 0, limited: Int = 0 }
+// How many pixels ended with more of some ink, how many got less than their whole trap because of
+// the limit, and how many ended with less of some ink.
+pub data Counts { changed: Int = 0, limited: Int = 0, kept_away: Int = 0 }
 
 // The ink on its way into one block. `wide` and `narrow` have a bit for each pixel that `offer`
 // reaches at those widths. `trap` has the ink of the offers before it, where they were accepted.
@@ -137,8 +146,9 @@ inline fn Pending.add_edge(
   }
 }
 
-// Adds all the noted ink to the row, and leaves the spreader ready for the next.
-pub simd fn Spreader.apply(edit self, edit row: Row) {
+// Adds all the noted ink to the row, and leaves the spreader ready for the next. If ink has been
+// kept away from the row, `artwork` is the row as it came, which decides where a trap goes.
+pub simd fn Spreader.apply(edit self, edit row: Row, artwork: Row?) {
   claim @is_empty() and @settings == old @settings and row.width == old row.width
   claim every x in 0..row.width {
     row.pixel(x)
@@ -156,14 +166,17 @@ pub simd fn Spreader.apply(edit self, edit row: Row) {
         }
     }
 
-    @blocks[index].apply(edit row, index * block_size, @settings, edit @counts)
+    @blocks[index].apply(edit row, artwork, index * block_size, @settings, edit @counts)
   }
+
+  if artwork is some(drawn) { @counts.kept_away += count_with_less_ink(row, drawn) }
 }
 
 // The same, for the block that starts at pixel `start`.
 inline fn Pending.apply(
   edit self,
   edit row: Row,
+  artwork: Row?,
   start: Int,
   settings: Settings,
   edit counts: Counts,
@@ -187,7 +200,8 @@ inline fn Pending.apply(
   if @wide == 0 { return }
 
   block = row.block(start)
-  @settle(block, settings.step)
+  original = if artwork is some(drawn) { drawn.block(start) } else { block }
+  @settle(original, settings.step)
   var trapped = u64(masks.bitmask_x32(lane => @trap.color(lane).total() > 0))
   while trapped != 0 {
     invariant every x in 0..row.width {
@@ -203,14 +217,26 @@ inline fn Pending.apply(
 
     lane = masks.first_set_bit(trapped)
     trapped = masks.clear_first_set_bit(trapped)
-    (original, trap) = (block.color(lane), @trap.color(lane))
-    color = add_within_limit(original, trap, settings.ink_limit)
+    (kept, trap) = (block.color(lane), @trap.color(lane))
+    color = add_within_limit(kept, trap, settings.ink_limit)
     row.set_color(start + lane, color)
-    counts.changed += Int(color != original)
-    counts.limited += Int(color != original.over(trap))
+    counts.changed += Int(rises_sharply(original.color(lane), color, 1))
+    counts.limited += Int(color != kept.over(trap))
   }
 
   self = Pending {}
+}
+
+// Counts the pixels that have less of some ink than they have in the artwork.
+inline fn count_with_less_ink(row: Row, artwork: Row) -> Int {
+  var count = 0
+  for start in 0..row.width by block_size {
+    (block, original) = (row.block(start), artwork.block(start))
+    lanes = masks.bitmask_x32(lane => rises_sharply(block.color(lane), original.color(lane), 1))
+    count += lanes.count_ones()
+  }
+
+  count
 }
 
 // Moves the pending ink into `trap`, at the pixels that it reaches and spreads under.
@@ -231,34 +257,13 @@ inline fn Pending.settle(edit self, block: Block, step: Step) {
     has_bit32(darker, lane) == needs_trap(@offer.color, block.color(lane), step)
   }
 
-  // Working on a copy, with a mask in place of a branch, is what lets this loop be vectorized.
-  var trap = @trap
-  ink = @offer.ink
-  for lane in 0..block_size {
-    invariant every at in 0..block_size {
-      before = @trap.color(at)
-      trap.color(at)
-        == if at < lane and has_bit32(accepted, at) { before.over(ink) } else { before }
-    }
-
-    mask: u8 = if (accepted >> lane) & 1 == 1 { 255 } else { 0 }
-    added = Color {
-      cyan: ink.cyan & mask,
-      magenta: ink.magenta & mask,
-      yellow: ink.yellow & mask,
-      black: ink.black & mask,
-    }
-
-    trap.set_color(lane, trap.color(lane).over(added))
-  }
-
-  @trap = trap
+  @trap.add_ink(accepted, @offer.ink)
   (@wide, @narrow) = (0, 0)
 }
 
 // Returns how far a disc reaches sideways in a row at this distance from its center, or none if it
 // misses the row.
-fn half_chord(radius: Length, distance: Length) -> Int? {
+pub fn half_chord(radius: Length, distance: Length) -> Int? {
   claim (result is none) == (distance > radius)
   claim if result is some(reach) {
     reach * reach + distance * distance <= radius * radius
@@ -272,7 +277,7 @@ fn half_chord(radius: Length, distance: Length) -> Int? {
 }
 
 // Returns the mask with a bit set for each of a block's lanes that's in `start..end`.
-inline fn with_lanes(mask: u32, start: Int, end: Int) -> u32 {
+pub inline fn with_lanes(mask: u32, start: Int, end: Int) -> u32 {
   claim every lane in 0..block_size {
     has_bit32(result, lane) == (has_bit32(mask, lane) or start <= lane < end)
   }

@@ -1,6 +1,8 @@
 // Traps a page as it streams past, holding only the rows within the trap width.
 import ./color { Color, Step, add_within_limit, paper }
 import ./edges { Edge, are_edges_of, covers, find_edges }
+import ./keep_away { kept_row }
+import ./rims { RimRun, find_rims }
 import ./row { Ink, Length, Row }
 import ./rules {
   Source, amount, has_all_ink_of, is_at_boundary, is_lighter, is_trapped, is_within,
@@ -19,6 +21,7 @@ pub type Trapper {
   rows: Deque<Row> = Deque(),  // the rows from `next_y` on, as they were read
   edges_end: Int = 0,  // the first row whose edges haven't been found
   edges: Deque<List<Edge>> = Deque(),  // the edges of the last few rows before `edges_end`
+  rims: Deque<List<RimRun>> = Deque(),  // the rims of those same rows
   pub readonly page: ProofOnly<List<Row>> = proof_only([]),  // every row that has been added
 }
   // What it holds depends on the trap width, and not on the page's height.
@@ -63,11 +66,13 @@ pub fn Trapper.add_row(edit self, take row: Row) {
   rows_added = @next_y + @rows.size
   if rows_added > 1 {
     @edges.push_back(edges_at(@rows, @rows.size - 2, @settings.step))
+    @rims.push_back(rims_at(@rows, @rows.size - 2, @settings))
     @edges_end += 1
   }
 
   if rows_added == @height {
     @edges.push_back(edges_at(@rows, @rows.size - 1, @settings.step))
+    @rims.push_back(rims_at(@rows, @rows.size - 1, @settings))
     @edges_end += 1
   }
 }
@@ -75,6 +80,11 @@ pub fn Trapper.add_row(edit self, take row: Row) {
 // At the top or the bottom, a row stands in for its missing neighbor, and so makes no boundary.
 fn edges_at(rows: Deque<Row>, at: Int, step: Step) -> List<Edge> {
   find_edges(rows[max(at - 1, 0)], rows[at], rows[min(at + 1, rows.size - 1)], step)
+}
+
+fn rims_at(rows: Deque<Row>, at: Int, settings: Settings) -> List<RimRun> {
+  level = settings.black_level else return []
+  find_rims(rows[max(at - 1, 0)], rows[at], rows[min(at + 1, rows.size - 1)], level, settings.step)
 }
 
 // Returns the next trapped row, or none if that needs more input or the page is finished.
@@ -89,7 +99,11 @@ pub fn Trapper.next_row(edit self) -> Row? {
   if @edges_end < min(@next_y + lookahead + 1, @height) { return none }
 
   var row = try @rows.pop_front()
-  if @edges_end - @edges.size < @next_y - @settings.trap_width { @edges.pop_front() }
+  if @edges_end - @edges.size < @next_y - @settings.trap_width {
+    @edges.pop_front()
+    @rims.pop_front()
+  }
+
   first_y = @edges_end - @edges.size
   prove every x in 0..row.width { is_trap(paper, @page, first_y, x, @next_y, @settings) } by {
     far_rows_do_not_spread(@page, x, @next_y, @settings)
@@ -110,7 +124,12 @@ pub fn Trapper.next_row(edit self) -> Row? {
   }
 
   spec noted = @spreader
-  @spreader.apply(edit row)
+  var artwork: Row? = none
+  if kept_row(row, @rims, @next_y - first_y, @settings) is some(kept) {
+    artwork = replace(edit row, kept)
+  }
+
+  @spreader.apply(edit row, artwork)
   prove every x in 0..row.width { keeps_the_rules(row.pixel(x), @page, x, @next_y, @settings) } by {
     whole_trap_keeps_the_rules(
       noted.trap_at(@page[@next_y], x),

@@ -3,7 +3,7 @@ import ./color { Color, paper }
 import ./model { density, inks, places_near, plain_trap, sources_at }
 import ./pictures { Page, colors_of, picture, random_color, random_page, row_of, smoothed_rings }
 
-fn trap(page: Page, settings: Settings) -> (Page, Counts) {
+pub fn trap(page: Page, settings: Settings) -> (Page, Counts) {
   var trapper = Trapper(page.size, settings), trapped: Page = []
   for colors in page {
     trapper.add_row(row_of(colors))

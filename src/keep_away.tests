@@ -1,0 +1,151 @@
+// These tests trap whole pages, with support inks kept away.
+import random
+import ./model { colors_around, inks, places_near, plain_trap }
+import ./pictures {
+  Page, cmyk, picture, random_black, random_color, random_page, rich_black, smoothed_page,
+}
+import ./spread { Counts }
+import ./trapper { trap }
+
+const defaults = Settings { trap_width: 8, step: 25, ink_limit: 765, black_level: 229 }
+const black = Color { black: 255 }
+
+// Returns a page of one row, with so many pixels of each color.
+fn bands(parts: [(Int, Color)]) -> Page {
+  [parts.flat_map(((count, color)) => List.filled(count, color))]
+}
+
+test "a rich black loses all its support near paper" {
+  expect trap(bands([(20, paper), (20, rich_black)]), defaults)
+    == (bands([(20, paper), (8, black), (12, rich_black)]), Counts { kept_away: 8 })
+}
+
+test "so does the blend on a smoothed edge" {
+  expect trap(bands([(20, paper), (1, cmyk(76, 51, 51, 127)), (20, rich_black)]), defaults).0
+    == bands([(20, paper), (1, cmyk(0, 0, 0, 127)), (8, black), (12, rich_black)])
+}
+
+test "a rich black keeps what it shares with a tint" {
+  pink = cmyk(0, 51, 0, 0)
+  expect trap(bands([(20, pink), (20, rich_black)]), defaults).0
+    == bands([(20, pink), (8, cmyk(0, 51, 0, 255)), (12, rich_black)])
+}
+
+test "the removed ink makes room for a trap, unless the pixel is still over the limit" {
+  (yellow, full) = (cmyk(0, 0, 255, 0), cmyk(255, 255, 0, 255))
+  page = bands([(20, yellow), (20, full)])
+  expect trap(page, defaults)
+    == (
+      bands([(20, yellow), (8, black.over(yellow)), (12, full)]),
+      Counts { changed: 8, kept_away: 8 },
+    )
+  expect trap(page, Settings { ..defaults, ink_limit: 254 })
+    == (bands([(20, yellow), (8, black), (12, full)]), Counts { limited: 8, kept_away: 8 })
+}
+
+test "a rim loses no more of an ink than it has black ink" {
+  expect trap([[paper, cmyk(255, 20, 0, 30), black]], defaults).0[0][1] == cmyk(225, 0, 0, 30)
+}
+
+test "a black keeps its support where it bleeds off the page" {
+  expect trap(picture("cccc cccc ccc."), Settings { ..defaults, trap_width: 2 }).0
+    == picture("cccK ccKK cKK.")
+}
+
+test "a soft shadow is left alone" {
+  page: Page = [List.filled_by(16, x => cmyk(u8(10 * x), 0, 0, u8(17 * x)))]
+  expect trap(page, defaults).0 == page
+}
+
+test "a thin black between two colors keeps the inks of both" {
+  (pink, cream) = (cmyk(0, 20, 0, 0), cmyk(0, 0, 20, 0))
+  expect trap([[pink, rich_black, cream]], defaults).0 == [[pink, cmyk(0, 20, 20, 255), cream]]
+
+  // The yellow's trap reaches across the black, as it always has.
+  expect trap(picture("MMrrYY"), defaults).0 == picture("RRrrYY")
+}
+
+test "a width of 0 keeps nothing away, and one far beyond the page clears it" {
+  page: Page = [[paper, cmyk(76, 51, 51, 127), rich_black]]
+  expect trap(page, Settings { ..defaults, trap_width: 0 }) == (page, Counts {})
+  expect trap(picture(".cc ccc"), Settings { ..defaults, trap_width: (1 << 31) - 1 }).0
+    == picture(".KK KKK")
+}
+
+fn random_job(seed: Int) -> (Page, Settings, Int) {
+  var rng = random.new(seed)
+  level = u8([229, 191, 255, 191 + rng.below(65)][rng.below(4)])
+  var palette = List.filled_by(rng.below(5), _ => random_color(edit rng))
+    + List.filled_by(1 + rng.below(2), _ => random_black(edit rng, level - 1))
+    + [paper]
+  rng.shuffle(edit palette)
+  settings = Settings {
+    trap_width: if rng.below(20) == 0 { 30 + rng.below(10) } else { rng.below(8) },
+    step: u8([25, 25, 1, 1 + rng.below(255)][rng.below(4)]),
+    ink_limit: u16([765, 1020, rng.below(1021)][rng.below(3)]),
+    black_level: level,
+  }
+
+  page = if rng.below(4) == 0 {
+    smoothed_page(edit rng, palette[0], rich_black)
+  } else {
+    random_page(edit rng, palette)
+  }
+
+  (page, settings, Int(level))
+}
+
+test "matches the plain version, and so do the counts" (seed: Int) {
+  (page, settings, level) = random_job(seed)
+  expected = plain_trap(page, settings.trap_width, settings.step, settings.ink_limit, level)
+  unlimited = trap(page, Settings { ..settings, ink_limit: 1020 }).0
+  var counts = Counts {}
+  for y, row in expected {
+    for x, after in row {
+      most = after.over(page[y][x])
+      counts.changed += Int(most != page[y][x])
+      counts.kept_away += Int(most != after)
+      counts.limited += Int(after != unlimited[y][x])
+    }
+  }
+
+  expect trap(page, settings) == (expected, counts)
+}
+
+test "only support ink is lost, at a black, near a sharp change in black ink" (seed: Int) {
+  (page, settings, level) = random_job(seed)
+  is_sharp = List.filled_by(page.size, y => List.filled_by(page[y].size, x => {
+    places_near(page, x, y, 1).any(((u, v)) => {
+      (Int(page[v][u].black) - Int(page[y][x].black)).abs() >= settings.step
+    })
+  }))
+
+  for y, row in trap(page, settings).0 {
+    for x, after in row {
+      before = page[y][x]
+      expect after.black >= before.black
+      if after.over(before) != before {
+        expect before != paper and inks(after).sum() <= settings.ink_limit
+      }
+
+      if after.over(before) != after {
+        expect colors_around(page, x, y).any(color => color.black >= level)
+        expect places_near(page, x, y, settings.trap_width).any(((u, v)) => is_sharp[v][u])
+      }
+    }
+  }
+}
+
+// Two plates that are out of line print, at one spot, two pixels that are that far apart.
+test "no support ink shows on the paper around a black, at any shift up to the width" (seed: Int) {
+  var rng = random.new(seed), colors = [paper, random_black(edit rng, 229)]
+  rng.shuffle(edit colors)
+  (page, trap_width) = (random_page(edit rng, colors), rng.below(9))
+  for y, row in trap(page, Settings { ..defaults, trap_width }).0 {
+    for x, after in row {
+      if places_near(page, x, y, trap_width).any(((u, v)) => page[v][u] == paper) {
+        expect after == Color { black: page[y][x].black }
+      }
+    }
+  }
+}
