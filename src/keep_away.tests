@@ -2,18 +2,13 @@
 import random
 import ./model { colors_around, inks, places_near, plain_trap }
 import ./pictures {
-  Page, cmyk, picture, random_black, random_color, random_page, rich_black, smoothed_page,
+  Page, bands, cmyk, picture, random_black, random_color, random_page, rich_black, smoothed_page,
 }
 import ./spread { Counts }
 import ./trapper { trap }
 
 const defaults = Settings { trap_width: 8, step: 25, ink_limit: 765, black_level: 229 }
 const black = Color { black: 255 }
-
-// Returns a page of one row, with so many pixels of each color.
-fn bands(parts: [(Int, Color)]) -> Page {
-  [parts.flat_map(((count, color)) => List.filled(count, color))]
-}
 
 test "a rich black loses all its support near paper" {
   expect trap(bands([(20, paper), (20, rich_black)]), defaults)

@@ -25,6 +25,8 @@ data Options {
   limit: InkPercent = 300,  // the total ink that a trap may bring a pixel to
   step: StepPercent = 10,   // how much two inks have to change to make a sharp boundary
   shift: Length?,           // how far apart the preview's plates are (half the width by default)
+  keep_away: Bool,          // keep cyan, magenta and yellow away from the edges of a black
+  black: BlackPercent?,     // the black ink that makes a black, for --keep-away (90 by default)
 }
 
 data SampleOptions {
@@ -40,19 +42,32 @@ Options is cli.Cli {
   width as "--width PIXELS",
   limit as "--limit PERCENT",
   step as "--step PERCENT",
-  shift as "--shift PIXELS"
+  shift as "--shift PIXELS",
+  black as "--black PERCENT"
 }
 
 type InkPercent = Int where 0 <= it <= 400
 type StepPercent = Int where 1 <= it <= 100
+type BlackPercent = Int where 75 <= it <= 100
+
+const default_black = 90
 
 fn Options.settings(self) -> Settings {
   // The limit is rounded down, so it's never more than was asked for.
   claim result.ink_limit * 100 <= @limit * 255 < (result.ink_limit + 1) * 100
   claim result.step * 100 <= @step * 255 < (result.step + 1) * 100
   claim result.trap_width == @width
+  claim (result.black_level is not none) == @keep_away
+  claim if result.black_level is some(level) {
+    level * 100 <= (@black else 90) * 255 < (level + 1) * 100
+  }
 
-  Settings { trap_width: @width, step: u8(@step * 255 / 100), ink_limit: u16(@limit * 255 / 100) }
+  Settings {
+    trap_width: @width,
+    step: u8(@step * 255 / 100),
+    ink_limit: u16(@limit * 255 / 100),
+    black_level: if @keep_away { u8((@black else default_black) * 255 / 100) } else { none },
+  }
 }
 
 const plate_names = Ink.all.map(plates.file_name)
@@ -62,6 +77,7 @@ const result_names = plate_names + [preview.file_name]
 claim before output.save_together(_, replaced, _, _) { replaced == result_names }
 
 type WouldReplaceInput {}
+type BlackWithoutKeepAway {}
 
 fn trap_plates(inputs: [Path; 4], out: Path, options: Options) {
   // Nothing is saved until each input is known not to be among the files that would be replaced.
@@ -90,7 +106,7 @@ fn trap_plates(inputs: [Path; 4], out: Path, options: Options) {
     counts = stream_page(edit reader, files, settings, shift)
   })
 
-  Console.print(summary(counts, reader.size.width * reader.size.height))
+  Console.print(summary(counts, reader.size.width * reader.size.height, options.keep_away))
 }
 
 // No other code writes a row of a plate, so the claims below cover them all.
@@ -150,9 +166,11 @@ fn write_preview(edit shifted: Preview, take row: Row, file: io.File) {
   while shifted.next_row() is some(pixels) { file.add(pixels) }
 }
 
-fn summary(counts: Counts, pixels: Int) -> Text {
-  "Added ink to {counts.changed.with_commas()} of {pixels.with_commas()} pixels. "
+fn summary(counts: Counts, pixels: Int, keep_away: Bool) -> Text {
+  added = "Added ink to {counts.changed.with_commas()} of {pixels.with_commas()} pixels. "
     + "The ink limit held back {counts.limited.with_commas()}."
+  if not keep_away { return added }
+  "{added}\nKept ink away from {counts.kept_away.with_commas()} of {pixels.with_commas()} pixels."
 }
 
 fn save_sample(out: Path, dpi: sample.Dpi) {
@@ -166,6 +184,8 @@ fn save_sample(out: Path, dpi: sample.Dpi) {
 fn run(command: Command) {
   match command {
     :plates(cyan, magenta, yellow, black, options) => {
+      if options.black is not none and not options.keep_away { fail BlackWithoutKeepAway {} }
+
       inputs = [cyan.path(), magenta.path(), yellow.path(), black.path()]
       trap_plates(inputs, options.out.path(), options)
     }
@@ -180,6 +200,7 @@ fn main() -> u8 {
       BadPlate(e) => io.report(1, "trap: {e.name}: {system.unquoted_line(e.problem.message)}")
       io.Error(e) => io.report(1, "trap: {system.unquoted_line(e.unquoted())}")
       WouldReplaceInput(_) => cli.report(cli.invalid("trap", "--out would replace an input plate"))
+      BlackWithoutKeepAway(_) => cli.report(cli.invalid("trap", "--black needs --keep-away"))
     }
   }
 

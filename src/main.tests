@@ -3,8 +3,10 @@ import random
 import server/scenarios {
   CommandResult, check_concurrent, main_host, read_file_bytes, run_command, write_file,
 }
-import ./model { inks, plain_trap }
-import ./pictures { Page, picture, random_color, random_page, smoothed_page }
+import ./model { inks, places_near, plain_trap }
+import ./pictures {
+  Page, bands, cmyk, picture, random_black, random_color, random_page, smoothed_page,
+}
 
 fn plate_of(text: Str, ink: Ink) -> List<u8> { encode(picture(text), ink) }
 
@@ -37,21 +39,24 @@ test "writes the trapped plates" with scenarios {
 
 test "the plates match the plain version's, for any options" (seed: Int) with scenarios {
   var rng = random.new(seed)
-  palette = List.filled_by(4, _ => random_color(edit rng))
+  palette = List.filled_by(4, _ => random_color(edit rng)) + [random_black(edit rng, 191)]
   page = if rng.below(2) == 0 {
     random_page(edit rng, palette)
   } else {
-    smoothed_page(edit rng, palette[0], palette[1])
+    smoothed_page(edit rng, palette[0], palette[1 + rng.below(4)])
   }
 
   (width, step, limit) = (rng.below(7), 1 + rng.below(30), rng.below(401))
-  expected = plain_trap(page, width, step * 255 / 100, limit * 255 / 100)
+  black = 75 + rng.below(26)
   scenarios.run(main, autostart: false, () => {
     for i, name in ["c", "m", "y", "k"] { write_file(name, encode(page, Ink.all[i])) }
     options = "--width {width} --step {step} --limit {limit}"
-    expect run_command("plates c m y k -o o {options}").exit_code == 0
-    for ink in Ink.all {
-      expect read_file_bytes("o/{ink.name}.pgm") == encode(expected, ink)
+    for (more, level) in [("", none), ("--keep-away --black {black}", some(black * 255 / 100))] {
+      expected = plain_trap(page, width, step * 255 / 100, limit * 255 / 100, level)
+      expect run_command("plates c m y k -o o {options} {more}").exit_code == 0
+      for ink in Ink.all {
+        expect read_file_bytes("o/{ink.name}.pgm") == encode(expected, ink)
+      }
     }
   })
 }
@@ -139,6 +144,112 @@ test "the preview has every row, when the plates move up and down" with scenario
     rows: List<List<u8>> = [[255, 242, 0], [255, 255, 255], [35, 31, 32]]
     expect preview_with("--width 0 --shift 2")
       == concat(["P6\n1 6\n255\n", rows.flat_map(row => row + row)])
+  })
+}
+
+// Traps a page, checks the plates that are written, and returns what's printed.
+fn expect_trapped(page: Page, options: Str, expected: Page) -> Text {
+  var printed = ""
+  scenarios.run(main, autostart: false, () => {
+    for i, name in ["c", "m", "y", "k"] { write_file(name, encode(page, Ink.all[i])) }
+    result = run_command("plates c m y k -o o {options}")
+    expect result.exit_code == 0
+    for ink in Ink.all {
+      expect read_file_bytes("o/{ink.name}.pgm") == encode(expected, ink)
+    }
+
+    printed = result.stdout
+  })
+
+  printed
+}
+
+// The same, for a page that --keep-away only takes ink from.
+fn expect_kept_away(page: Page, options: Str, expected: Page, count: Int) {
+  pixels = page.size * page[0].size
+  expect expect_trapped(page, "--keep-away {options}", expected)
+    == "Added ink to 0 of {pixels} pixels. The ink limit held back 0.\n"
+      + "Kept ink away from {count} of {pixels} pixels.\n"
+}
+
+const letter = cmyk(128, 128, 128, 128)
+const panel = cmyk(200, 200, 200, 255)
+const cut_panel = cmyk(128, 128, 128, 255)
+
+test "--keep-away clears a circle around a dot" with scenarios {
+  var page = List.filled(7, List.filled(7, panel))
+  page[3][3] = letter
+  var expected = copy page
+  for (x, y) in places_near(page, 3, 3, 2) { expected[y][x] = cut_panel }
+  expected[3][3] = letter
+  expect_kept_away(page, "--width 2", expected, 12)
+}
+
+test "--keep-away makes room for a trap that the limit held back" with scenarios {
+  (light, dark) = (cmyk(128, 128, 255, 128), cmyk(255, 255, 128, 255))
+  page = bands([(3, light), (5, dark)])
+  expect expect_trapped(page, "--width 2 --limit 310", page)
+    == "Added ink to 0 of 8 pixels. The ink limit held back 2.\n"
+
+  expected = bands([(3, light), (2, cmyk(128, 128, 255, 255)), (3, dark)])
+  expect expect_trapped(page, "--width 2 --limit 310 --keep-away", expected)
+    == "Added ink to 2 of 8 pixels. The ink limit held back 0.\nKept ink away from 2 of 8 pixels.\n"
+}
+
+test "a smoothed edge allows only the letter's own color" with scenarios {
+  page = bands([(2, letter), (1, cmyk(164, 164, 164, 191)), (5, panel)])
+  expected = bands([(2, letter), (1, cmyk(128, 128, 128, 191)), (2, cut_panel), (3, panel)])
+  expect_kept_away(page, "--width 2", expected, 3)
+}
+
+test "a rim that isn't sharp still allows ink" with scenarios {
+  (soft, near) = (cmyk(200, 200, 200, 228), cmyk(200, 200, 200, 229))
+  page: Page = [[letter, panel, panel, panel, near, soft]]
+  expect_kept_away(page, "--width 3", [[letter, cut_panel, panel, panel, near, soft]], 1)
+}
+
+test "a black keeps the most that any rim near it allows" with scenarios {
+  rich = cmyk(200, 200, 200, 128)
+  page = bands([(1, letter), (4, panel), (1, rich)])
+  expect_kept_away(
+    page,
+    "--width 3",
+    bands([(1, letter), (1, cut_panel), (3, panel), (1, rich)]),
+    1,
+  )
+}
+
+test "--black is rounded down, and its default of 90% is 229 of 255" with scenarios {
+  (left, right) = (cmyk(200, 200, 200, 229), cmyk(200, 200, 200, 228))
+  page = bands([(3, left), (3, letter), (3, right)])
+  var expected = copy page
+  expected[0][1..3].fill(cmyk(128, 128, 128, 229))
+  if each(false, true) {
+    expected[0][6..8].fill(cmyk(128, 128, 128, 228))
+    expect_kept_away(page, "--width 2 --black 89", expected, 4)
+  } else {
+    expect_kept_away(page, "--width 2", expected, 2)
+  }
+}
+
+test "--black needs --keep-away, and is from 75 to 100" with scenarios {
+  with_page("YK", () => {
+    result = run_command("plates c m y k -o o --black {each(90, 95)}")
+    expect result.exit_code == 2 and result.stdout == ""
+    expect result.stderr.contains("--black needs --keep-away") and files_in("o").is_empty()
+    for (percent, exit_code) in [(74, 2), (75, 0), (100, 0), (101, 2)] {
+      expect run_command("plates c m y k -o o --keep-away --black {percent}").exit_code == exit_code
+    }
+  })
+}
+
+test "the preview shows a fringe only without --keep-away" with scenarios {
+  with_page("....cccccccccccc", () => {
+    for (options, fringe) in [("", 2), ("--keep-away", 0)] {
+      file = preview_with(options)
+      expect file.last_items(3 * 16).chunks(3).list().count(pixel => pixel == [0, 174, 239])
+        == fringe
+    }
   })
 }
 

@@ -34,6 +34,11 @@ pub fn color_of(letter: u8) -> Color {
 // The rows are separated by spaces or line breaks.
 pub fn picture(text: Str) -> Page { text.words().map(line => line.bytes.map(color_of)) }
 
+// Returns a page of one row, with so many pixels of each color.
+pub fn bands(parts: [(Int, Color)]) -> Page {
+  [parts.flat_map(((count, color)) => List.filled(count, color))]
+}
+
 pub fn row_of(colors: [Color]) -> Row {
   var row = Row.new(colors.size)
   for x, color in colors { row.set_color(x, color) }
