@@ -1,7 +1,12 @@
 # Notes
 
 ## Open questions
-None.
+- **Should "no white" win where it clashes with what a rim allows?** We let it. Run a line of 40%
+  cyan, two pixels wide, across paper and into a smoothed rich black. Each rim at its end touches
+  paper, and so allows no cyan, and the line gets no trap, since the artwork's black has its cyan.
+  By the ticket's formula alone, white would open there, which rule 5 forbids. So those pixels keep
+  the line's cyan, as they would at a hard edge, and it can fringe beside the line. That takes a rim
+  with black ink that touches two colors with less. "Strands", below, has the exact rule.
 
 ## Rules that must always hold
 1. My lighter color spreads under my darker one, and never the other way.
@@ -53,6 +58,10 @@ All of this is judged on the artwork as it came. The support inks are cyan, mage
 - Each black or rim within the trap width of a sharp rim keeps no more of a support ink than the
   most that any rim within the trap width of it allows. But a rim loses no more of an ink than it
   has black ink. At a width of 0, nothing changes.
+- A rim **strands** a pixel above, below or beside it if they share an ink, and it allows none that
+  the pixel has. The pixel has to have a step of some ink and no black, and not spread under the
+  rim. A black or a rim within the trap width of both, which would be left with no ink in common
+  with the stranded pixel, keeps what it shares with it.
 - The trap is chosen from the artwork, and added to what the pixel kept, within the limit.
 - "Kept ink away" counts the pixels that end with less of some ink than they came with, and "Added
   ink" those that end with more of one. "Held back" counts those whose trap didn't all fit.

@@ -4,7 +4,7 @@
 // their pixels are cut to that.
 import masks
 import ./color { BlackLevel, Color, paper }
-import ./rims { RimRun, black_lanes }
+import ./rims { Rim, RimRun, black_lanes, side_offsets }
 import ./row { Block, Length, Row, block_size }
 import ./spread { Settings, half_chord, with_lanes }
 
@@ -23,7 +23,18 @@ pub fn kept_row(row: Row, rims: Deque<List<RimRun>>, own: Int, settings: Setting
     add_runs(edit blocks, runs, (i - own).abs(), settings.trap_width)
   }
 
-  cut_row(row, blocks, level)
+  trimmed = cut_row(row, blocks, level)
+  var kept = copy trimmed
+  for i, runs in rims {
+    for run in runs {
+      if run.rim.stranded == [paper; 4] { continue }
+      for x in run.start..run.end {
+        give_back(edit kept, trimmed, row, run.rim, x, i - own, settings.trap_width)
+      }
+    }
+  }
+
+  kept
 }
 
 // Notes the rims of a row that's `distance` rows above or below.
@@ -75,4 +86,32 @@ inline fn cut(color: Color, allowed: Color, level: BlackLevel) -> Color {
   }
 
   color.shared_with(allowed).over(least)
+}
+
+// Keeps white from opening beside the colors that a rim strands. A pixel within the trap width of
+// both, which was trimmed of all the ink that it shared with such a color, gets that ink back. The
+// rim is at `rim_x`, in the row that's `down` rows below this one.
+fn give_back(
+  edit kept: Row,
+  trimmed: Row,
+  artwork: Row,
+  rim: Rim,
+  rim_x: Int,
+  down: Int,
+  trap_width: Length,
+) {
+  reach = half_chord(trap_width, down.abs()) else return
+  for side, color in rim.stranded {
+    if color == paper { continue }
+
+    (right, below) = side_offsets[side]
+    color_reach = half_chord(trap_width, (down + below).abs()) else continue
+    start = max(rim_x + max(-reach, right - color_reach), 0)
+    end = min(rim_x + min(reach, right + color_reach) + 1, kept.width)
+    for x in start..end {
+      if not trimmed.color(x).shares_ink_with(color) {
+        kept.set_color(x, kept.color(x).over(artwork.color(x).shared_with(color)))
+      }
+    }
+  }
 }

@@ -2,7 +2,8 @@
 import random
 import ./model { colors_around, inks, places_near, plain_trap }
 import ./pictures {
-  Page, bands, cmyk, picture, random_black, random_color, random_page, rich_black, smoothed_page,
+  Page, bands, cmyk, picture, random_black, random_color, random_page, rich_black, smoothed_boxes,
+  smoothed_page,
 }
 import ./spread { Counts }
 import ./trapper { trap }
@@ -81,10 +82,10 @@ fn random_job(seed: Int) -> (Page, Settings, Int) {
     black_level: level,
   }
 
-  page = if rng.below(4) == 0 {
-    smoothed_page(edit rng, palette[0], rich_black)
-  } else {
-    random_page(edit rng, palette)
+  page = match rng.below(5) {
+    0 => smoothed_page(edit rng, palette[0], rich_black)
+    1 | 2 => smoothed_boxes(edit rng, palette + [rich_black, cmyk(100, 0, 0, 0)])
+    else => random_page(edit rng, palette)
   }
 
   (page, settings, Int(level))

@@ -1,6 +1,6 @@
 // A slow, plain version of trapping, written from README.md. It calls none of the program's code.
 import ./color { Color }
-import ./pictures { Page }
+import ./pictures { Page, cmyk }
 
 pub fn inks(color: Color) -> [Int; 4] {
   [Int(color.cyan), Int(color.magenta), Int(color.yellow), Int(color.black)]
@@ -84,7 +84,9 @@ fn inks_offered(page: Page, x: Int, y: Int, color: Color, step: Int) -> List<Int
   })
 }
 
-data Rim { is_sharp: Bool, allows: [Int; 4] }
+fn share_support(a: [Int], b: [Int]) -> Bool { [0, 1, 2].any(i => a[i] > 0 and b[i] > 0) }
+
+data Rim { x: Int, y: Int, is_sharp: Bool, allows: [Int; 4] }
 
 fn rim_at(page: Page, x: Int, y: Int, step: Int, black: Int) -> Rim? {
   (here, around) = (page[y][x], colors_around(page, x, y))
@@ -98,7 +100,18 @@ fn rim_at(page: Page, x: Int, y: Int, step: Int, black: Int) -> Rim? {
   is_sharp = places_near(page, x, y, 1)
     .any(((u, v)) => { (Int(page[v][u].black) - Int(here.black)).abs() >= step })
 
-  Rim { is_sharp, allows }
+  Rim { x, y, is_sharp, allows }
+}
+
+fn places_stranded(page: Page, rim: Rim, step: Int) -> List<(Int, Int)> {
+  places_near(page, rim.x, rim.y, 1).filter(((u, v)) => {
+    (here, other) = (page[rim.y][rim.x], page[v][u])
+    other.black == 0
+      and inks(other).any(amount => amount >= step)
+      and share_support(inks(other), inks(here))
+      and not share_support(inks(other), rim.allows)
+      and not should_spread(other, here, step)
+  })
 }
 
 // Returns what each pixel keeps, when a black is one with at least this much black ink.
@@ -109,6 +122,9 @@ fn keep_away(page: Page, width: Int, step: Int, black: Int) -> Page {
     List.filled_by(page[y].size, x => rim_at(page, x, y, step, black))
   })
 
+  stranded =
+    rims.map(row => row.map(rim => rim.map(found => places_stranded(page, found, step)) else []))
+
   List.filled_by(page.size, y => List.filled_by(page[y].size, x => {
     (here, is_rim) = (page[y][x], rims[y][x] is not none)
     if here.black < black and not is_rim { return here }
@@ -116,13 +132,21 @@ fn keep_away(page: Page, width: Int, step: Int, black: Int) -> Page {
     near = places_near(page, x, y, width).filter_map(((u, v)) => rims[v][u])
     if not near.any(rim => rim.is_sharp) { return here }
 
-    kept = List.filled_by(3, i => {
+    trimmed = List.filled_by(3, i => {
       allowed = near.map(rim => rim.allows[i]).max() else panic("one of them is sharp")
       lost = max(inks(here)[i] - allowed, 0)
-      u8(inks(here)[i] - if is_rim { min(lost, Int(here.black)) } else { lost })
+      inks(here)[i] - if is_rim { min(lost, Int(here.black)) } else { lost }
     })
 
-    Color { cyan: kept[0], magenta: kept[1], yellow: kept[2], black: here.black }
+    var kept = copy trimmed
+    for (u, v) in near.flat_map(rim => stranded[rim.y][rim.x]) {
+      other = inks(page[v][u])
+      if (u - x) * (u - x) + (v - y) * (v - y) > width * width { continue }
+      if share_support(trimmed, other) { continue }
+      for i in 0..3 { kept[i] = max(kept[i], min(inks(here)[i], other[i])) }
+    }
+
+    cmyk(u8(kept[0]), u8(kept[1]), u8(kept[2]), here.black)
   }))
 }
 

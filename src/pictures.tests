@@ -76,6 +76,13 @@ pub fn random_page(edit rng: random.Rng, palette: [Color]) -> Page {
   page
 }
 
+// Returns a random page that has been moved by part of a pixel, which smooths its edges.
+pub fn smoothed_boxes(edit rng: random.Rng, palette: [Color]) -> Page {
+  page = random_page(edit rng, palette)
+  (right, down) = (rng.below(4), rng.below(4))
+  smoothed(page[0].size, page.size, (u, v) => page[max(v - down, 0) / 4][max(u - right, 0) / 4])
+}
+
 // Returns a page of discs in two colors, whose edges are smoothed, and run at every angle.
 pub fn smoothed_page(edit rng: random.Rng, a: Color, b: Color) -> Page {
   (width, height) = (1 + rng.below(40), 1 + rng.below(14))
@@ -102,7 +109,7 @@ pub fn smoothed_rings(edit rng: random.Rng, colors: [Color]) -> Page {
 }
 
 // Each pixel is the average of 16 points, whose places are in quarters of a pixel.
-fn smoothed(width: Int, height: Int, color_at: fn(Int, Int) -> Color) -> Page {
+pub fn smoothed(width: Int, height: Int, color_at: fn(Int, Int) -> Color) -> Page {
   List.filled_by(height, y => List.filled_by(width, x => {
     points = List.filled_by(16, point => color_at(4 * x + point % 4, 4 * y + point / 4))
     Color {

@@ -1,10 +1,15 @@
 // Finds the rims: the pixels that aren't blacks, but have one among the eight around them.
+import arrays
 import masks
-import ./color { BlackLevel, Color, Step }
+import ./color { BlackLevel, Color, Step, paper, rises_sharply, spreads_under }
 import ./row { Row, block_size }
 
-// `allows` is how much of each support ink the rim lets the pixels near it keep.
-pub data Rim { is_sharp: Bool, allows: Color }
+// `allows` is how much of each support ink the rim lets the pixels near it keep. `stranded` has
+// the color of each neighbor that the rim strands, or paper, in the order of `side_offsets`.
+pub data Rim { is_sharp: Bool, allows: Color, stranded: [Color; 4] = [paper; 4] }
+
+// How far right and down a pixel's four neighbors are.
+pub const side_offsets = [(-1, 0), (1, 0), (0, -1), (0, 1)]
 
 // The pixels `start..end` of one row, each of which is such a rim.
 pub data RimRun { start: Int, end: Int, rim: Rim }
@@ -60,9 +65,15 @@ inline fn measure_rim(above: Row, row: Row, below: Row, x: Int, step: Step) -> R
   color = row.color(x)
   sides = [row.color(left), row.color(right), above.color(x), below.color(x)]
   corners = [above.color(left), above.color(right), below.color(left), below.color(right)]
+  allows = least_support(color, sides).shared_with(least_support(color, corners))
   Rim {
     is_sharp: sides.any(side => (Int(side.black) - Int(color.black)).abs() >= step),
-    allows: least_support(color, sides).shared_with(least_support(color, corners)),
+    allows,
+    stranded: arrays.map(sides, side => if strands(color, allows, side, step) {
+      side
+    } else {
+      paper
+    }),
   }
 }
 
@@ -74,6 +85,15 @@ inline fn least_support(color: Color, others: [Color; 4]) -> Color {
   }
 
   least
+}
+
+// Whether a neighbor relies on sharing support ink with the rim, and the rim allows none of that.
+inline fn strands(rim: Color, allows: Color, neighbor: Color, step: Step) -> Bool {
+  neighbor.black == 0
+    and neighbor.shares_ink_with(rim)
+    and not neighbor.shares_ink_with(allows)
+    and rises_sharply(paper, neighbor, step)
+    and not spreads_under(neighbor, rim, step)
 }
 
 fn add_pixel(edit runs: List<RimRun>, x: Int, rim: Rim) {

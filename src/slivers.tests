@@ -1,12 +1,15 @@
 // Rule 5 of NOTES.md, from the artwork to the preview: which colors show no white between them.
 import random
-import ./color { Color }
+import ./color { Color, paper }
 import ./model { density, inks, places_near }
-import ./pictures { Page, colors_of, random_color, random_page, rich_black, row_of, smoothed_page }
+import ./pictures {
+  Page, bands, cmyk, colors_of, random_black, random_color, random_page, rich_black, row_of,
+  smoothed, smoothed_page,
+}
 import ./preview { Preview }
 import ./row { Length }
 import ./spread { Settings }
-import ./trapper { Trapper }
+import ./trapper { Trapper, trap }
 
 const magenta = Color { magenta: 255 }
 
@@ -147,4 +150,60 @@ test "white shows where the limit leaves no room" {
   page = side_by_side([yellow, yellow, dark, dark])
   expect shows_white(page, Settings { trap_width: 2, step: 25, ink_limit: 765 }, 2)
   expect not shows_white(page, Settings { trap_width: 2, step: 25, ink_limit: 766 }, 2)
+}
+
+fn keeping_away(settings: Settings) -> Settings { Settings { ..settings, black_level: 191 } }
+
+test "keeping ink away opens no white between a black and one other color" (seed: Int) {
+  var rng = random.new(seed)
+  (black, tint) = (random_black(edit rng, 191), random_pair(edit rng, 25).0)
+  page = if rng.below(2) == 0 {
+    random_page(edit rng, [black, tint])
+  } else {
+    smoothed_page(edit rng, black, tint)
+  }
+
+  settings = Settings { trap_width: rng.below(7), step: 25, ink_limit: 765 }
+  shift = reach(black, tint, settings.trap_width)
+  expect not shows_white(page, keeping_away(settings), shift) or shows_white(page, settings, shift)
+}
+
+// The tint needs no trap, since the black has its ink. But each rim at the line's end touches
+// paper.
+test "a thin tint that runs into a smoothed black keeps its ink under it" {
+  tint = cmyk(100, 0, 0, 0)
+  line = bands([(2, tint), (1, cmyk(126, 51, 51, 127)), (4, rich_black)])
+  margin = bands([(2, paper), (1, cmyk(76, 51, 51, 127)), (4, rich_black)])
+  settings = keeping_away(Settings { trap_width: 3, step: 25, ink_limit: 765 })
+  expect trap(margin + line + margin, settings).0[1] == [
+    tint,
+    tint,
+    cmyk(100, 0, 0, 127),
+    cmyk(100, 0, 0, 255),
+    cmyk(100, 0, 0, 255),
+    cmyk(0, 0, 0, 255),
+    rich_black,
+  ]
+}
+
+test "no thin line shows white where it runs into a smoothed black" (seed: Int) {
+  var rng = random.new(seed)
+  (tint, other) = random_pair(edit rng, 75)
+  ground = if rng.below(2) == 0 { paper } else { other }
+  (edge, thickness, direction) = (20 + rng.below(4), 4 + rng.below(8), rng.below(4))
+  page = smoothed(12, 12, (u, v) => {
+    (along, across) = [(u, v), (v, u), (47 - u, v), (47 - v, u)][direction]
+    if along >= edge { rich_black } else if 20 <= across < 20 + thickness { tint } else { ground }
+  })
+
+  settings = keeping_away(Settings { trap_width: rng.below(7), step: 25, ink_limit: 1020 })
+  trapped = trap(page, settings).0
+  for y, row in page {
+    for x, color in row {
+      if color != tint { continue }
+      for (u, v) in places_near(page, x, y, settings.trap_width) {
+        expect page[v][u] != rich_black or share_an_ink(trapped[y][x], trapped[v][u])
+      }
+    }
+  }
 }
