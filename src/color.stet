@@ -131,7 +131,11 @@ pub inline fn Color.shared_with(self, other: Color) -> Color {
 }
 
 // Whether two colors have an ink in common, and so can't show white between them.
-pub inline fn Color.shares_ink_with(self, other: Color) -> Bool { @shared_with(other) != paper }
+pub inline fn Color.shares_ink_with(self, other: Color) -> Bool {
+  claim result == rules.share_an_ink(self, other)
+
+  @shared_with(other) != paper
+}
 
 // Spreads as much of `trap` beneath `original` as the limit allows. If it doesn't all fit, each
 // added ink is cut in the same proportion, which keeps the trap's hue.

@@ -3,6 +3,7 @@ import arrays
 import masks
 import ./color { BlackLevel, Color, Step, paper, rises_sharply, spreads_under }
 import ./row { Row, block_size }
+import ./rules { has_black_near, is_rim_in, rim_in }
 
 // `allows` is how much of each support ink the rim lets the pixels near it keep. `stranded` has
 // the color of each neighbor that the rim strands, or paper, in the order of `side_offsets`.
@@ -14,6 +15,36 @@ pub const side_offsets = [(-1, 0), (1, 0), (0, -1), (0, 1)]
 // The pixels `start..end` of one row, each of which is such a rim.
 pub data RimRun { start: Int, end: Int, rim: Rim }
 
+pub spec fn covers(runs: [RimRun], x: Int, rim: Rim) -> Bool {
+  opaque
+
+  any run in runs { run.start <= x < run.end and run.rim == rim }
+}
+
+pub spec fn are_within(runs: [RimRun], width: Int) -> Bool {
+  every run in runs { 0 <= run.start < run.end <= width }
+}
+
+// Whether the runs have all of the row's rims that are left of `end`, and nothing else.
+pub spec fn are_rims_before(
+  end: Int,
+  runs: [RimRun],
+  above: Row,
+  row: Row,
+  below: Row,
+  level: Int,
+  step: Int,
+) -> Bool {
+  are_within(runs, row.width) and every x in 0..row.width {
+    every rim: Rim {
+      covers(runs, x, rim)
+        == (x < end
+          and is_rim_in(above, row, below, x, level)
+          and rim == rim_in(above, row, below, x, step))
+    }
+  }
+}
+
 // Returns the row's rims from left to right.
 pub simd fn find_rims(
   above: Row,
@@ -23,13 +54,18 @@ pub simd fn find_rims(
   step: Step,
 ) -> List<RimRun> {
   require above.width == row.width, below.width == row.width
+  claim are_rims_before(row.width, result, above, row, below, level, step)
 
   var runs = List<RimRun>()
   for start in 0..row.width by block_size {
+    invariant are_rims_before(start, runs, above, row, below, level, step)
+
     lanes = rim_lanes(above, row, below, start, level)
     if lanes == 0 { continue }
 
     for x in start..min(start + block_size, row.width) {
+      invariant are_rims_before(x, runs, above, row, below, level, step)
+
       if (lanes >> (x - start)) & 1 == 1 {
         add_pixel(edit runs, x, measure_rim(above, row, below, x, step))
       }
@@ -41,6 +77,11 @@ pub simd fn find_rims(
 
 // Returns a bit for each rim in the block that starts at pixel `start`.
 inline fn rim_lanes(above: Row, row: Row, below: Row, start: Int, level: BlackLevel) -> u32 {
+  proved require above.width == row.width, below.width == row.width, 0 <= start < row.width
+  claim every lane in 0..block_size {
+    has_bit32(result, lane) == is_rim_in(above, row, below, start + lane, level)
+  }
+
   near_black = lanes_near_black(above, start, level)
     | lanes_near_black(row, start, level)
     | lanes_near_black(below, start, level)
@@ -49,18 +90,31 @@ inline fn rim_lanes(above: Row, row: Row, below: Row, start: Int, level: BlackLe
 
 // Returns a bit for each pixel of a block that's a black, or beside one.
 inline fn lanes_near_black(row: Row, start: Int, level: BlackLevel) -> u32 {
+  proved require 0 <= start < row.width
+  claim every lane in 0..block_size {
+    has_bit32(result, lane) == has_black_near(row, start + lane, level)
+  }
+
   black_lanes(row, start - 1, level)
     | black_lanes(row, start, level)
     | black_lanes(row, start + 1, level)
 }
 
 pub inline fn black_lanes(row: Row, start: Int, level: BlackLevel) -> u32 {
+  proved require -1 <= start <= row.width
+  claim every lane in 0..block_size {
+    has_bit32(result, lane) == (row.pixel(start + lane).black >= level)
+  }
+
   block = row.block(start)
   masks.bitmask_x32(lane => block.color(lane).black >= level)
 }
 
 // Nothing off the page counts, so at its sides a pixel stands in for its missing neighbor.
 inline fn measure_rim(above: Row, row: Row, below: Row, x: Int, step: Step) -> Rim {
+  proved require above.width == row.width, below.width == row.width, 0 <= x < row.width
+  claim result == rim_in(above, row, below, x, step)
+
   (left, right) = (max(x - 1, 0), min(x + 1, row.width - 1))
   color = row.color(x)
   sides = [row.color(left), row.color(right), above.color(x), below.color(x)]
@@ -97,6 +151,17 @@ inline fn strands(rim: Color, allows: Color, neighbor: Color, step: Step) -> Boo
 }
 
 fn add_pixel(edit runs: List<RimRun>, x: Int, rim: Rim) {
+  proved require every run in runs { run.start < run.end }
+  claim every width: Int {
+    if are_within(old runs, width) and 0 <= x < width { are_within(runs, width) }
+  }
+
+  claim every u: Int {
+    every other: Rim {
+      covers(runs, u, other) == (covers(old runs, u, other) or (u == x and other == rim))
+    }
+  }
+
   if edit runs.last() is some(last) and last.end == x and last.rim == rim {
     last.end += 1
   } else {

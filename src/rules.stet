@@ -1,8 +1,11 @@
 // The terms that the claims use, written from README.md and NOTES.md. None of this is compiled, and
 // it calls none of the code that traps.
 import ./color { Color, Offer, paper }
+import ./rims { Rim }
 import ./row { Ink, Row }
 import ./spread { Settings }
+
+part rim_rules
 
 // The neutral density, in hundredths for a solid ink.
 pub spec fn density(color: Color) -> Int {
@@ -279,7 +282,7 @@ pub proof fn touching_colors_overlap(
   prove share_an_ink(light, dark) or spreads_to(page, from, x, y, settings)
 }
 
-spec fn share_an_ink(a: Color, b: Color) -> Bool {
+pub spec fn share_an_ink(a: Color, b: Color) -> Bool {
   min(a.cyan, b.cyan) > 0
     or min(a.magenta, b.magenta) > 0
     or min(a.yellow, b.yellow) > 0
