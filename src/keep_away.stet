@@ -4,53 +4,193 @@
 // their pixels are cut to that.
 import masks
 import ./color { BlackLevel, Color, paper }
-import ./rims { Rim, RimRun, black_lanes, side_offsets }
-import ./row { Block, Length, Row, block_size }
-import ./spread { Settings, half_chord, with_lanes }
+import ./rims { Rim, RimRun, are_rims_before, are_within, black_lanes, covers, side_offsets }
+import ./row { Block, Ink, Lane, Length, Row, block_size }
+import ./rules {
+  RimPlace, amount, has_all_ink_of, has_shared_ink, is_kept, is_near, is_rim, is_trimmed, is_within,
+  least_kept, may_lose_ink, parted_color, pixel, regains_enough, regains_no_more, rim_in,
+}
+import ./spread { Settings, half_chord, is_half_chord, with_lanes }
+
+part proofs/keep_away
 
 // What the rims within the trap width say of one block. `allowed` has the most of each ink that any
 // of them allows. The masks have a bit for each pixel that's near a sharp rim, or is itself a rim.
 data Allowance { allowed: Block = Block {}, near_sharp: u32 = 0, rims: u32 = 0 }
 
+pub spec fn are_rims_at(runs: [RimRun], page: [Row], y: Int, settings: Settings) -> Bool {
+  opaque
+
+  level = settings.black_level else return runs.is_empty()
+  if y < 0 or y >= page.size { return false }
+  (above, below) = (page[max(y - 1, 0)], page[min(y + 1, page.size - 1)])
+  are_rims_before(page[y].width, runs, above, page[y], below, level, settings.step)
+}
+
+// Whether `rims` has the rims of every row within the trap width of row y, whose own are at `own`.
+pub spec fn are_rims_around(
+  rims: Deque<List<RimRun>>,
+  own: Int,
+  page: [Row],
+  y: Int,
+  settings: Settings,
+) -> Bool {
+  first_y = y - own
+  0 <= y < page.size
+    and 0 <= first_y <= max(y - settings.trap_width, 0)
+    and min(y + settings.trap_width + 1, page.size) <= first_y + rims.size <= page.size < 1 << 31
+    and every i, runs in rims {
+      are_rims_at(runs, page, first_y + i, settings) and are_within(runs, page[y].width)
+    }
+}
+
 // Returns what a row of the artwork keeps, or none if nothing could take ink from it. `rims` has
 // the rims of the rows around it, from the top, and its own are at `own`.
-pub fn kept_row(row: Row, rims: Deque<List<RimRun>>, own: Int, settings: Settings) -> Row? {
+pub fn kept_row(
+  row: Row,
+  rims: Deque<List<RimRun>>,
+  own: Int,
+  settings: Settings,
+  page: ProofOnly<List<Row>>,
+  y: ProofOnly<Int>,
+) -> Row? {
+  proved require are_rims_around(rims, own, page, y, settings), row == page[y]
+  claim (result else row).width == row.width
+  claim every x in 0..row.width { is_kept((result else row).pixel(x), page, x, y, settings) }
+
+  prove every x in 0..row.width {
+    if may_lose_ink(page, x, y, settings) {
+      any runs in rims { runs.size > 0 }
+    }
+  } by {
+    near_rims_have_runs(rims, own, page, x, y, settings)
+  }
+
   level = try settings.black_level
   if settings.trap_width == 0 or rims.all(runs => runs.is_empty()) { return none }
 
+  trimmed = trim_row(row, rims, own, level, settings, page, y)
+  give_back(trimmed, row, rims, own, settings, page, y)
+}
+
+// Returns the row, cut to what the rims allow.
+fn trim_row(
+  row: Row,
+  rims: Deque<List<RimRun>>,
+  own: Int,
+  level: BlackLevel,
+  settings: Settings,
+  page: ProofOnly<List<Row>>,
+  y: ProofOnly<Int>,
+) -> Row {
+  proved require are_rims_around(rims, own, page, y, settings), row == page[y]
+  proved require settings.black_level == level, settings.trap_width > 0
+  claim result.width == row.width
+  claim every x in 0..row.width { is_trimmed(result.pixel(x), page, x, y, settings) }
+
   var blocks = List.filled(row.block_count(), Allowance {})
-  for i, runs in rims {
-    add_runs(edit blocks, runs, (i - own).abs(), settings.trap_width)
+  prove every x in 0..row.width { noted_at(blocks, x) == nothing_noted() }
+  prove every x in 0..row.width { is_noted(nothing_noted(), page, y - own, x, y, settings) } by {
+    far_rims_are_not_near(page, x, y, settings)
   }
 
-  trimmed = cut_row(row, blocks, level)
-  var kept = copy trimmed
   for i, runs in rims {
-    for run in runs {
-      if run.rim.stranded == [paper; 4] { continue }
-      for x in run.start..run.end {
-        give_back(edit kept, trimmed, row, run.rim, x, i - own, settings.trap_width)
-      }
+    invariant every x in 0..row.width {
+      is_noted(noted_at(blocks, x), page, y - own + i, x, y, settings)
+    }
+
+    spec before = blocks
+    add_runs(edit blocks, runs, (i - own).abs(), settings.trap_width)
+    prove every x in 0..row.width {
+      is_noted(noted_at(blocks, x), page, y - own + i + 1, x, y, settings)
+    } by {
+      one_more_row(noted_at(before, x), runs, page, y - own + i, x, y, settings)
     }
   }
 
-  kept
+  prove every x in 0..row.width {
+    is_trimmed(cut_by(row.pixel(x), noted_at(blocks, x), level), page, x, y, settings)
+  } by {
+    all_rims_trim_by_the_rules(
+      noted_at(blocks, x),
+      page,
+      y - own + rims.size,
+      x,
+      y,
+      level,
+      settings,
+    )
+  }
+
+  cut_row(row, blocks, level)
 }
 
 // Notes the rims of a row that's `distance` rows above or below.
 simd fn add_runs(edit blocks: [Allowance], runs: [RimRun], distance: Length, trap_width: Length) {
-  reach = half_chord(trap_width, distance) else return
-  for run in runs {
-    first = max(run.start - reach, 0) / block_size
-    end = min((run.end + reach).ceil_div(block_size), blocks.size)
-    for index in first..end {
-      blocks[index].add_run(index * block_size, run, distance, reach)
+  proved require are_within(runs, 1 << 31)
+  claim every x: Length {
+    if x / block_size < blocks.size {
+      noted_at(blocks, x) == with_runs(noted_at(old blocks, x), runs, distance, x, trap_width)
     }
+  }
+
+  reach = half_chord(trap_width, distance) else return
+  for at, run in runs {
+    invariant every x: Length {
+      if x / block_size < blocks.size {
+        noted_at(blocks, x)
+          == with_runs(noted_at(old blocks, x), runs[..at], distance, x, trap_width)
+      }
+    }
+
+    add_run(edit blocks, run, distance, reach, proof_only(trap_width))
   }
 }
 
-// Notes a run that reaches this far sideways, in the block that starts at pixel `start`.
-inline fn Allowance.add_run(edit self, start: Int, run: RimRun, distance: Length, reach: Int) {
+// Notes a run that reaches this far sideways.
+inline fn add_run(
+  edit blocks: [Allowance],
+  run: RimRun,
+  distance: Length,
+  reach: Int,
+  trap_width: ProofOnly<Length>,
+) {
+  proved require 0 <= run.start < run.end <= 1 << 31, is_half_chord(reach, trap_width, distance)
+  claim every x: Length {
+    if x / block_size < blocks.size {
+      noted_at(blocks, x) == with_run(noted_at(old blocks, x), run, distance, x, trap_width)
+    }
+  }
+
+  first = max(run.start - reach, 0) / block_size
+  end = min((run.end + reach).ceil_div(block_size), blocks.size)
+  prove every x: Length {
+    if x / block_size < first or end <= x / block_size < blocks.size {
+      with_run(noted_at(blocks, x), run, distance, x, trap_width) == noted_at(blocks, x)
+    }
+  }
+
+  for index in first..end {
+    blocks[index].add_run(index * block_size, run, distance, reach, trap_width)
+  }
+}
+
+// The same, for the block that starts at pixel `start`.
+inline fn Allowance.add_run(
+  edit self,
+  start: Int,
+  run: RimRun,
+  distance: Length,
+  reach: Int,
+  trap_width: ProofOnly<Length>,
+) {
+  proved require 0 <= run.start < run.end <= 1 << 31, is_half_chord(reach, trap_width, distance)
+  claim every x: Length {
+    if start <= x < start + block_size {
+      @noted_at(x - start) == with_run((old self).noted_at(x - start), run, distance, x, trap_width)
+    }
+  }
+
   reached = with_lanes(0, run.start - reach - start, run.end + reach - start)
   if run.rim.allows != paper { @allowed.add_ink(reached, run.rim.allows) }
   if run.rim.is_sharp { @near_sharp |= reached }
@@ -61,11 +201,35 @@ inline fn Allowance.add_run(edit self, start: Int, run: RimRun, distance: Length
 
 // Returns the row with each black or rim that's near a sharp rim cut to what's allowed.
 simd fn cut_row(row: Row, blocks: [Allowance], level: BlackLevel) -> Row {
+  proved require blocks.size == row.block_count()
+  claim result.width == row.width
+  claim every x in 0..row.width {
+    result.pixel(x) == cut_by(row.pixel(x), noted_at(blocks, x), level)
+  }
+
   var kept = copy row
   for index, block in blocks {
+    invariant every x in 0..row.width {
+      before = row.pixel(x)
+      kept.pixel(x)
+        == if x / block_size < index { cut_by(before, noted_at(blocks, x), level) } else { before }
+    }
+
     start = index * block_size
     var lanes = u64(block.near_sharp & (block.rims | black_lanes(row, start, level)))
     while lanes != 0 {
+      invariant every lane in 0..64 {
+        if has_bit(lanes, lane) {
+          lane < block_size and is_cut(row.pixel(start + lane), block.noted_at(lane), level)
+        }
+      }
+
+      invariant every x in 0..row.width {
+        before = row.pixel(x)
+        is_done = x < start or (x < start + block_size and not has_bit(lanes, x - start))
+        kept.pixel(x) == if is_done { cut_by(before, noted_at(blocks, x), level) } else { before }
+      }
+
       lane = masks.first_set_bit(lanes)
       lanes = masks.clear_first_set_bit(lanes)
       kept.set_color(start + lane, cut(row.color(start + lane), block.allowed.color(lane), level))
@@ -88,27 +252,164 @@ inline fn cut(color: Color, allowed: Color, level: BlackLevel) -> Color {
   color.shared_with(allowed).over(least)
 }
 
-// Keeps white from opening beside the colors that a rim strands. A pixel within the trap width of
-// both, which was trimmed of all the ink that it shared with such a color, gets that ink back. The
-// rim is at `rim_x`, in the row that's `down` rows below this one.
+// Keeps white from opening beside the colors that rims strand. A pixel within the trap width of
+// both, which was trimmed of all the ink that it shared with such a color, gets that ink back.
 fn give_back(
+  trimmed: Row,
+  artwork: Row,
+  rims: Deque<List<RimRun>>,
+  own: Int,
+  settings: Settings,
+  page: ProofOnly<List<Row>>,
+  y: ProofOnly<Int>,
+) -> Row {
+  proved require are_rims_around(rims, own, page, y, settings), artwork == page[y]
+  proved require trimmed.width == artwork.width
+  proved require every x in 0..artwork.width { is_trimmed(trimmed.pixel(x), page, x, y, settings) }
+  claim result.width == artwork.width
+  claim every x in 0..artwork.width { is_kept(result.pixel(x), page, x, y, settings) }
+
+  var kept = copy trimmed
+  for i, runs in rims {
+    invariant kept.width == artwork.width and row_regains_no_more(kept, trimmed, page, y, settings)
+    invariant every from: RimPlace {
+      if 0 <= from.y - y + own < i and covers(rims[from.y - y + own], from.x, from.rim) {
+        row_regains_enough(kept, trimmed, page, from, y, settings)
+      }
+    }
+
+    give_back_for_runs(edit kept, trimmed, artwork, runs, i - own, settings, page, y)
+  }
+
+  prove every x in 0..artwork.width { is_kept(kept.pixel(x), page, x, y, settings) } by {
+    near_rims_have_runs(rims, own, page, x, y, settings)
+  }
+
+  kept
+}
+
+// The same, for the rims of the row that's `down` rows below this one.
+fn give_back_for_runs(
+  edit kept: Row,
+  trimmed: Row,
+  artwork: Row,
+  runs: [RimRun],
+  down: Int,
+  settings: Settings,
+  page: ProofOnly<List<Row>>,
+  y: ProofOnly<Int>,
+) {
+  proved require 0 <= y < page.size,
+    artwork == page[y],
+    kept.width == trimmed.width == artwork.width
+  proved require are_rims_at(runs, page, y + down, settings), are_within(runs, artwork.width)
+  proved require row_regains_no_more(kept, trimmed, page, y, settings)
+  claim kept.width == artwork.width and row_regains_no_more(kept, trimmed, page, y, settings)
+  claim every from: RimPlace {
+    if row_regains_enough(old kept, trimmed, page, from, y, settings)
+        or (from.y == y + down and covers(runs, from.x, from.rim)) {
+      row_regains_enough(kept, trimmed, page, from, y, settings)
+    }
+  }
+
+  for at, run in runs {
+    invariant kept.width == artwork.width and row_regains_no_more(kept, trimmed, page, y, settings)
+    invariant every from: RimPlace {
+      if row_regains_enough(old kept, trimmed, page, from, y, settings)
+          or (from.y == y + down and covers(runs[..at], from.x, from.rim)) {
+        row_regains_enough(kept, trimmed, page, from, y, settings)
+      }
+    }
+
+    if run.rim.stranded == [paper; 4] { continue }
+
+    spec earlier = kept
+    for x in run.start..run.end {
+      invariant kept.width == artwork.width
+        and row_regains_no_more(kept, trimmed, page, y, settings)
+      invariant every from: RimPlace {
+        if row_regains_enough(earlier, trimmed, page, from, y, settings)
+            or (from.y == y + down and run.start <= from.x < x and from.rim == run.rim) {
+          row_regains_enough(kept, trimmed, page, from, y, settings)
+        }
+      }
+
+      spec before = kept
+      give_back_for_rim(edit kept, trimmed, artwork, run.rim, x, down, settings.trap_width)
+      proof one_more_rim(
+        before,
+        kept,
+        trimmed,
+        runs,
+        page,
+        RimPlace { x, y: y + down, rim: run.rim },
+        y,
+        settings,
+      )
+    }
+  }
+}
+
+// The same, for the rim at `rim_x`.
+fn give_back_for_rim(
   edit kept: Row,
   trimmed: Row,
   artwork: Row,
   rim: Rim,
-  rim_x: Int,
+  rim_x: Length,
   down: Int,
   trap_width: Length,
 ) {
+  proved require kept.width == trimmed.width == artwork.width
+  claim kept.width == artwork.width
+  claim every x in 0..kept.width {
+    parted = all_parted(trimmed.pixel(x), rim, 4, rim_x - x, down, trap_width)
+    kept.pixel(x) == (old kept).pixel(x).over(artwork.pixel(x).shared_with(parted))
+  }
+
   reach = half_chord(trap_width, down.abs()) else return
   for side, color in rim.stranded {
+    invariant every x in 0..kept.width {
+      parted = all_parted(trimmed.pixel(x), rim, side, rim_x - x, down, trap_width)
+      kept.pixel(x) == (old kept).pixel(x).over(artwork.pixel(x).shared_with(parted))
+    }
+
     if color == paper { continue }
 
     (right, below) = side_offsets[side]
     color_reach = half_chord(trap_width, (down + below).abs()) else continue
     start = max(rim_x + max(-reach, right - color_reach), 0)
     end = min(rim_x + min(reach, right + color_reach) + 1, kept.width)
+    prove every x in 0..kept.width {
+      (start <= x < end)
+        == (is_within(rim_x - x, down, trap_width)
+          and is_within(rim_x - x + right, down + below, trap_width))
+    } by {
+      chord_reaches_both_ways(reach, trap_width, rim_x - x, down)
+      chord_reaches_both_ways(color_reach, trap_width, rim_x - x + right, down + below)
+    }
+
+    prove every x in 0..kept.width {
+      parted_color(trimmed.pixel(x), rim, side, rim_x - x, down, trap_width)
+        == if start <= x < end and not trimmed.pixel(x).shares_ink_with(color) {
+          color
+        } else {
+          paper
+        }
+    }
+
+    spec before = kept
     for x in start..end {
+      invariant every u in 0..kept.width {
+        is_done = start <= u < x and not trimmed.pixel(u).shares_ink_with(color)
+        kept.pixel(u)
+          == if is_done {
+            before.pixel(u).over(artwork.pixel(u).shared_with(color))
+          } else {
+            before.pixel(u)
+          }
+      }
+
       if not trimmed.color(x).shares_ink_with(color) {
         kept.set_color(x, kept.color(x).over(artwork.color(x).shared_with(color)))
       }

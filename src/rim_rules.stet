@@ -77,3 +77,153 @@ pub spec fn rim_in(above: Row, row: Row, below: Row, x: Int, step: Int) -> Rim {
 
   Rim { is_sharp, allows, stranded }
 }
+
+// A place on the page, and the rim that might be there.
+pub spec data RimPlace { x: Int, y: Int, rim: Rim }
+
+// Without --keep-away, a page has no blacks and no rims.
+pub spec fn is_black(color: Color, settings: Settings) -> Bool {
+  settings.black_level is some(level) and color.black >= level
+}
+
+pub spec fn is_rim(page: [Row], x: Int, y: Int, settings: Settings) -> Bool {
+  settings.black_level is some(level)
+    and 0 <= y < page.size
+    and 0 <= x < page[y].width
+    and is_rim_in(page[max(y - 1, 0)], page[y], page[min(y + 1, page.size - 1)], x, level)
+}
+
+// Whether the place has that rim, and is within the trap width of (x, y).
+pub spec fn is_near(page: [Row], from: RimPlace, x: Int, y: Int, settings: Settings) -> Bool {
+  opaque
+
+  if not is_rim(page, from.x, from.y, settings) { return false }
+  (above, below) = (page[max(from.y - 1, 0)], page[min(from.y + 1, page.size - 1)])
+  from.rim == rim_in(above, page[from.y], below, from.x, settings.step)
+    and is_within(from.x - x, from.y - y, settings.trap_width)
+}
+
+// Whether the pixel is a black or a rim, within the trap width of a sharp rim.
+pub spec fn may_lose_ink(page: [Row], x: Int, y: Int, settings: Settings) -> Bool {
+  opaque
+
+  settings.trap_width > 0
+    and (is_black(pixel(page, x, y), settings) or is_rim(page, x, y, settings))
+    and any from: RimPlace { is_near(page, from, x, y, settings) and from.rim.is_sharp }
+}
+
+// What a black or a rim keeps even if nothing is allowed.
+pub spec fn least_kept(color: Color, settings: Settings) -> Color {
+  opaque
+
+  if is_black(color, settings) { return Color { black: color.black } }
+  Color {
+    cyan: u8(max(color.cyan - color.black, 0)),
+    magenta: u8(max(color.magenta - color.black, 0)),
+    yellow: u8(max(color.yellow - color.black, 0)),
+    black: color.black,
+  }
+}
+
+// Whether `trimmed` is the pixel, cut to the most of each ink that any rim near it allows.
+pub spec fn is_trimmed(trimmed: Color, page: [Row], x: Int, y: Int, settings: Settings) -> Bool {
+  opaque
+
+  before = pixel(page, x, y)
+  if not may_lose_ink(page, x, y, settings) { return trimmed == before }
+
+  least = least_kept(before, settings)
+  keeps_enough = has_all_ink_of(trimmed, least) and every from: RimPlace {
+    if is_near(page, from, x, y, settings) { has_shared_ink(trimmed, before, from.rim.allows) }
+  }
+
+  keeps_no_more = has_all_ink_of(before, trimmed) and every ink: Ink {
+    amount(trimmed, ink) == amount(least, ink) or any from: RimPlace {
+      is_near(page, from, x, y, settings) and amount(from.rim.allows, ink) >= amount(trimmed, ink)
+    }
+  }
+
+  keeps_enough and keeps_no_more
+}
+
+// Whether a color has all the ink that two others share.
+pub spec fn has_shared_ink(color: Color, a: Color, b: Color) -> Bool {
+  color.cyan >= min(a.cyan, b.cyan)
+    and color.magenta >= min(a.magenta, b.magenta)
+    and color.yellow >= min(a.yellow, b.yellow)
+    and color.black >= min(a.black, b.black)
+}
+
+// The color that a rim strands on one side, if that's in reach of a trimmed pixel, and has no ink
+// in common with it. Otherwise it's paper. The rim is this far across and down from the pixel.
+pub spec fn parted_color(
+  trimmed: Color,
+  rim: Rim,
+  side: Int,
+  across: Int,
+  down: Int,
+  trap_width: Int,
+) -> Color {
+  opaque
+
+  if side < 0 or side >= 4 or share_an_ink(trimmed, rim.stranded[side]) { return paper }
+  (right, below) = [(-1, 0), (1, 0), (0, -1), (0, 1)][side]
+  is_in_reach =
+    is_within(across, down, trap_width) and is_within(across + right, down + below, trap_width)
+  if is_in_reach { rim.stranded[side] } else { paper }
+}
+
+// Whether all that `kept` has beyond `trimmed` is the pixel's own, and shared with a parted color.
+pub spec fn regains_no_more(
+  kept: Color,
+  trimmed: Color,
+  page: [Row],
+  x: Int,
+  y: Int,
+  settings: Settings,
+) -> Bool {
+  opaque
+
+  has_all_ink_of(pixel(page, x, y), kept) and has_all_ink_of(kept, trimmed) and every ink: Ink {
+    amount(kept, ink) == amount(trimmed, ink) or any from: RimPlace {
+      is_near(page, from, x, y, settings) and any side in 0..4 {
+        parted = parted_color(trimmed, from.rim, side, from.x - x, from.y - y, settings.trap_width)
+        amount(parted, ink) >= amount(kept, ink)
+      }
+    }
+  }
+}
+
+// Whether `kept` has all that the pixel shares with each color that this rim parts it from.
+pub spec fn regains_enough(
+  kept: Color,
+  trimmed: Color,
+  page: [Row],
+  from: RimPlace,
+  x: Int,
+  y: Int,
+  settings: Settings,
+) -> Bool {
+  opaque
+
+  every side in 0..4 {
+    parted = parted_color(trimmed, from.rim, side, from.x - x, from.y - y, settings.trap_width)
+    has_shared_ink(kept, pixel(page, x, y), parted)
+  }
+}
+
+// Whether this is what the pixel keeps of its own ink. Only one color is.
+pub spec fn is_kept(kept: Color, page: [Row], x: Int, y: Int, settings: Settings) -> Bool {
+  opaque
+
+  if not may_lose_ink(page, x, y, settings) { return kept == pixel(page, x, y) }
+  any trimmed: Color {
+    is_trimmed(trimmed, page, x, y, settings)
+      and regains_no_more(kept, trimmed, page, x, y, settings)
+      and every from: RimPlace {
+        if is_near(page, from, x, y, settings) {
+          regains_enough(kept, trimmed, page, from, x, y, settings)
+        }
+      }
+  }
+}

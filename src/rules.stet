@@ -197,15 +197,31 @@ pub spec fn is_at_boundary(page: [Row], x: Int, y: Int, step: Int) -> Bool {
   }
 }
 
-// Whether the pixel at (x, y) may become `after`. The numbers are those of NOTES.md's rules.
+// Whether the pixel at (x, y) may become `after`. Without --keep-away, it keeps all it has.
 pub spec fn keeps_the_rules(after: Color, page: [Row], x: Int, y: Int, settings: Settings) -> Bool {
+  opaque
+
+  any kept: Color {
+    is_kept(kept, page, x, y, settings) and is_trapped_over(after, kept, page, x, y, settings)
+  }
+}
+
+// Whether `after` is what the pixel kept, with its trap. The numbers are those of NOTES.md's rules.
+pub spec fn is_trapped_over(
+  after: Color,
+  kept: Color,
+  page: [Row],
+  x: Int,
+  y: Int,
+  settings: Settings,
+) -> Bool {
   opaque
 
   before = pixel(page, x, y)
 
   // 1. It gains an ink only from a lighter color that has that much, and spreads that much to it.
   only_lighter_spreads = every ink: Ink {
-    amount(after, ink) == amount(before, ink) or any from: Source {
+    amount(after, ink) == amount(kept, ink) or any from: Source {
       spreads_to(page, from, x, y, settings)
         and is_lighter(from.offer.color, before)
         and amount(from.offer.color, ink) >= amount(after, ink)
@@ -216,12 +232,15 @@ pub spec fn keeps_the_rules(after: Color, page: [Row], x: Int, y: Int, settings:
   // 2. Bare paper stays bare.
   paper_is_bare = before != paper or after == paper
 
-  // 3. No ink is taken away, and added ink doesn't pass the limit.
+  // 3. A trap takes no ink away, and doesn't pass the limit. Only a black or a rim near a sharp rim
+  // loses ink, and never its black ink.
+  loses_only_support = has_all_ink_of(after, before)
+    or (may_lose_ink(page, x, y, settings) and after.black >= before.black)
   is_within_limit =
-    has_all_ink_of(after, before) and (after == before or ink_sum(after) <= settings.ink_limit)
+    has_all_ink_of(after, kept) and (after == kept or ink_sum(after) <= settings.ink_limit)
 
-  // 4. It changes only within the trap width of a boundary.
-  is_near_boundary = after == before or any from: Source {
+  // 4. It changes only within the trap width of a boundary, or of a sharp rim.
+  is_near_boundary = after == before or may_lose_ink(page, x, y, settings) or any from: Source {
     is_at_boundary(page, from.x, from.y, settings.step)
       and is_within(from.x - x, from.y - y, settings.trap_width)
   }
@@ -231,7 +250,12 @@ pub spec fn keeps_the_rules(after: Color, page: [Row], x: Int, y: Int, settings:
     if spreads_to(page, from, x, y, settings) { has_all_ink_of(after, from.offer.ink) }
   }
 
-  only_lighter_spreads and paper_is_bare and is_within_limit and is_near_boundary and misses_no_trap
+  only_lighter_spreads
+    and paper_is_bare
+    and loses_only_support
+    and is_within_limit
+    and is_near_boundary
+    and misses_no_trap
 }
 
 // Whether `row` is row y of the page, trapped. The page has `height` rows in all. `page` is the

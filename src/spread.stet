@@ -149,10 +149,14 @@ inline fn Pending.add_edge(
 // Adds all the noted ink to the row, and leaves the spreader ready for the next. If ink has been
 // kept away from the row, `artwork` is the row as it came, which decides where a trap goes.
 pub simd fn Spreader.apply(edit self, edit row: Row, artwork: Row?) {
+  proved require (artwork else row).width == row.width
   claim @is_empty() and @settings == old @settings and row.width == old row.width
   claim every x in 0..row.width {
-    row.pixel(x)
-      == add_within_limit((old row).pixel(x), (old self).trap_at(old row, x), @settings.ink_limit)
+    row.pixel(x) == add_within_limit(
+      (old row).pixel(x),
+      (old self).trap_at(artwork else old row, x),
+      @settings.ink_limit,
+    )
   }
 
   for index in 0..@blocks.size {
@@ -160,7 +164,7 @@ pub simd fn Spreader.apply(edit self, edit row: Row, artwork: Row?) {
       before = (old row).pixel(x)
       row.pixel(x)
         == if x / block_size < index {
-          add_within_limit(before, (old self).trap_at(old row, x), @settings.ink_limit)
+          add_within_limit(before, (old self).trap_at(artwork else old row, x), @settings.ink_limit)
         } else {
           before
         }
@@ -181,7 +185,7 @@ inline fn Pending.apply(
   settings: Settings,
   edit counts: Counts,
 ) {
-  proved require @is_valid(), start >= 0
+  proved require @is_valid(), start >= 0, (artwork else row).width == row.width
   claim @is_valid() and @wide == 0 and row.width == old row.width
   claim every x in 0..row.width {
     before = (old row).pixel(x)
@@ -189,7 +193,7 @@ inline fn Pending.apply(
       == if start <= x < start + block_size {
         add_within_limit(
           before,
-          (old self).trap_at(x - start, before, settings.step),
+          (old self).trap_at(x - start, (artwork else old row).pixel(x), settings.step),
           settings.ink_limit,
         )
       } else {

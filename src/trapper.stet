@@ -1,12 +1,12 @@
 // Traps a page as it streams past, holding only the rows within the trap width.
 import ./color { Color, Step, add_within_limit, paper }
 import ./edges { Edge, are_edges_of, covers, find_edges }
-import ./keep_away { kept_row }
+import ./keep_away { are_rims_at, kept_row }
 import ./rims { RimRun, find_rims }
 import ./row { Ink, Length, Row }
 import ./rules {
-  Source, amount, has_all_ink_of, is_at_boundary, is_lighter, is_trapped, is_within,
-  keeps_the_rules, pixel, spreads_to,
+  Source, amount, has_all_ink_of, is_at_boundary, is_kept, is_trapped_over, may_lose_ink,
+  is_lighter, is_trapped, is_within, keeps_the_rules, pixel, spreads_to,
 }
 import ./spread { Counts, Settings, Spreader, is_accepted, with_edges }
 
@@ -26,6 +26,7 @@ pub type Trapper {
 }
   // What it holds depends on the trap width, and not on the page's height.
   claim @rows.size <= @settings.trap_width + 3 and @edges.size <= 2 * @settings.trap_width + 4
+  claim @rims.size == @edges.size
 
   claim @spreader.settings == @settings and @spreader.is_empty()
   claim 0 <= @next_y and @next_y + @rows.size == @page.size and @page.size <= @height
@@ -36,6 +37,10 @@ pub type Trapper {
   claim @edges_end - @edges.size == max(@next_y - 1 - @settings.trap_width, 0)
   claim every at, edges in @edges {
     are_edges_at(edges, @page, @edges_end - @edges.size + at, @settings.step)
+  }
+
+  claim every at, runs in @rims {
+    are_rims_at(runs, @page, @edges_end - @rims.size + at, @settings)
   }
 
 spec fn are_edges_at(edges: [Edge], page: [Row], y: Int, step: Int) -> Bool {
@@ -125,13 +130,15 @@ pub fn Trapper.next_row(edit self) -> Row? {
 
   spec noted = @spreader
   var artwork: Row? = none
-  if kept_row(row, @rims, @next_y - first_y, @settings) is some(kept) {
+  if kept_row(row, @rims, @next_y - first_y, @settings, @page, proof_only(@next_y)) is some(kept) {
     artwork = replace(edit row, kept)
   }
 
+  spec untrapped = row
   @spreader.apply(edit row, artwork)
   prove every x in 0..row.width { keeps_the_rules(row.pixel(x), @page, x, @next_y, @settings) } by {
     whole_trap_keeps_the_rules(
+      untrapped.pixel(x),
       noted.trap_at(@page[@next_y], x),
       @page,
       @edges_end,

@@ -75,7 +75,7 @@ pub spec fn with_edges(
 pub spec fn gap_to(edge: Edge, x: Int) -> Int { max(max(edge.start - x, x - (edge.end - 1)), 0) }
 
 // Whether a disc reaches exactly this far sideways, in a row at this distance from its center.
-spec fn is_half_chord(chord: Int?, radius: Int, distance: Int) -> Bool {
+pub spec fn is_half_chord(chord: Int?, radius: Int, distance: Int) -> Bool {
   (chord else 0) >= 0 and every across in 0..1 << 32 {
     is_within(across, distance, radius) == (chord is some(reach) and across <= reach)
   }

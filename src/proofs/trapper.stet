@@ -135,6 +135,7 @@ proof fn source_is_a_near_boundary(from: Source, page: [Row], x: Int, y: Int, se
 }
 
 proof fn whole_trap_keeps_the_rules(
+  kept: Color,
   trap: Color,
   page: [Row],
   end: Int,
@@ -142,10 +143,11 @@ proof fn whole_trap_keeps_the_rules(
   y: Int,
   settings: Settings,
 ) {
+  require is_kept(kept, page, x, y, settings)
   require is_trap(trap, page, end, x, y, settings),
     end >= min(y + settings.trap_width + 1, page.size)
 
-  spec after = add_within_limit(pixel(page, x, y), trap, settings.ink_limit)
+  spec after = add_within_limit(kept, trap, settings.ink_limit)
   claim keeps_the_rules(after, page, x, y, settings)
 
   far_rows_do_not_spread(page, x, y, settings)
@@ -160,4 +162,8 @@ proof fn whole_trap_keeps_the_rules(
   } by {
     source_is_a_near_boundary(from, page, x, y, settings)
   }
+
+  prove has_all_ink_of(pixel(page, x, y), kept) and kept.black == pixel(page, x, y).black
+  prove kept == pixel(page, x, y) or may_lose_ink(page, x, y, settings)
+  prove is_trapped_over(after, kept, page, x, y, settings)
 }
