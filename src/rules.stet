@@ -5,7 +5,7 @@ import ./rims { Rim }
 import ./row { Ink, Row }
 import ./spread { Settings }
 
-part rim_rules
+part rim_rules, rim_promises
 
 // The neutral density, in hundredths for a solid ink.
 pub spec fn density(color: Color) -> Int {
