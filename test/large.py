@@ -30,17 +30,30 @@ def rows(path, start, end, bytes_per_pixel=1):
             yield file.read(WIDTH * bytes_per_pixel)
 
 
+def trap(*options):
+    plates = (f"cover/{ink}.pgm" for ink in INKS)
+    run("plates", *plates, "--out", "trapped", "--width", TRAP_WIDTH, *options)
+
+    # The plates hold 2 GB. This peak includes the copy of Python that started the program.
+    peak = resource.getrusage(resource.RUSAGE_CHILDREN).ru_maxrss
+    peak_bytes = peak if sys.platform == "darwin" else peak * 1024
+    assert peak_bytes < 64 << 20, peak_bytes
+
+    # The cover has no bare paper in its top nine inches, so any white there is a sliver.
+    for y, row in enumerate(rows("trapped/preview.ppm", 0, 9 * DPI, 3)):
+        assert b"\xff\xff\xff" not in row, f"a sliver in row {y}"
+
+
+# Counts the pixels that are neither white nor black, in a row through the panel's white type.
+def fringe():
+    row = next(rows("trapped/preview.ppm", DPI * 1042 // 100, HEIGHT, 3))
+    pixels = (row[at : at + 3] for at in range(0, len(row), 3))
+    return sum(pixel != b"\xff\xff\xff" and max(pixel) > 35 for pixel in pixels)
+
+
 run("sample", "--out", "cover", "--dpi", DPI)
-run("plates", *(f"cover/{ink}.pgm" for ink in INKS), "--out", "trapped", "--width", TRAP_WIDTH)
-
-# The plates hold 2 GB. This peak includes the copy of Python that started the program.
-peak = resource.getrusage(resource.RUSAGE_CHILDREN).ru_maxrss
-peak_bytes = peak if sys.platform == "darwin" else peak * 1024
-assert peak_bytes < 64 << 20, peak_bytes
-
-# The cover has no bare paper in its top nine inches, so any white there is a sliver.
-for y, row in enumerate(rows("trapped/preview.ppm", 0, 9 * DPI, 3)):
-    assert b"\xff\xff\xff" not in row, f"a sliver in row {y}"
+trap()
+assert fringe() > 0
 
 # The cyan title starts 0.6 inches down. It spreads half the trap width up into the magenta sky.
 first_trapped = DPI * 6 // 10 - TRAP_WIDTH // 2
@@ -49,6 +62,10 @@ for ink in INKS:
     after = rows(f"trapped/{ink}.pgm", 0, first_trapped + 1)
     changed = [y for y, (old, new) in enumerate(zip(before, after)) if old != new]
     assert changed == ([first_trapped] if ink == "cyan" else []), (ink, changed)
+
+shutil.rmtree("trapped")
+trap("--keep-away")
+assert fringe() == 0
 
 shutil.rmtree("cover")
 shutil.rmtree("trapped")

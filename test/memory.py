@@ -22,12 +22,12 @@ def resident_bytes(process):
 
 
 # Sends a page through pipes. Returns the memory in use after its first tenth, and near its end.
-def measure(width, height):
+def measure(width, height, options):
     pipes = [os.pipe() for _ in INKS]
     ends = [reading for reading, _ in pipes]
     plates = [f"/dev/fd/{end}" for end in ends]
     command = [os.environ["PROGRAM"], "plates", *plates, "--out", "trapped", "--width", "16"]
-    process = subprocess.Popen(command, pass_fds=ends)
+    process = subprocess.Popen(command + options, pass_fds=ends)
     for end in ends:
         os.close(end)
 
@@ -71,7 +71,8 @@ assert peak_bytes < 32 << 20, peak_bytes
 # The first page is as wide as a cover at 2,400 dpi, and its plates hold 65 MB. The second is so
 # tall that keeping 8 bytes for each row would show.
 for width, height in [(20_400, 800), (64, 250_000)]:
-    early, late = measure(width, height)
-    print(f"{width} by {height}: {early} bytes, and then {late}")
-    assert late < 16 << 20, (width, height, late)
-    assert late - early < 1 << 20, (width, height, early, late)
+    for options in [[], ["--keep-away"]]:
+        early, late = measure(width, height, options)
+        print(f"{width} by {height} {options}: {early} bytes, and then {late}")
+        assert late < 16 << 20, (width, height, options, late)
+        assert late - early < 1 << 20, (width, height, options, early, late)
