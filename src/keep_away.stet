@@ -89,10 +89,6 @@ fn trim_row(
   claim every x in 0..row.width { is_trimmed(result.pixel(x), page, x, y, settings) }
 
   var blocks = List.filled(row.block_count(), Allowance {})
-  prove every x in 0..row.width { noted_at(blocks, x) == nothing_noted() }
-  prove every x in 0..row.width { is_noted(nothing_noted(), page, y - own, x, y, settings) } by {
-    far_rims_are_not_near(page, x, y, settings)
-  }
 
   for i, runs in rims {
     invariant every x in 0..row.width {
@@ -135,14 +131,7 @@ simd fn add_runs(edit blocks: [Allowance], runs: [RimRun], distance: Length, tra
   }
 
   reach = half_chord(trap_width, distance) else return
-  for at, run in runs {
-    invariant every x: Length {
-      if x / block_size < blocks.size {
-        noted_at(blocks, x)
-          == with_runs(noted_at(old blocks, x), runs[..at], distance, x, trap_width)
-      }
-    }
-
+  for run in runs {
     add_run(edit blocks, run, distance, reach, proof_only(trap_width))
   }
 }
@@ -164,11 +153,6 @@ inline fn add_run(
 
   first = max(run.start - reach, 0) / block_size
   end = min((run.end + reach).ceil_div(block_size), blocks.size)
-  prove every x: Length {
-    if x / block_size < first or end <= x / block_size < blocks.size {
-      with_run(noted_at(blocks, x), run, distance, x, trap_width) == noted_at(blocks, x)
-    }
-  }
 
   for index in first..end {
     blocks[index].add_run(index * block_size, run, distance, reach, trap_width)
@@ -312,21 +296,11 @@ fn give_back_for_runs(
     }
   }
 
-  for at, run in runs {
-    invariant kept.width == artwork.width and row_regains_no_more(kept, trimmed, page, y, settings)
-    invariant every from: RimPlace {
-      if row_regains_enough(old kept, trimmed, page, from, y, settings)
-          or (from.y == y + down and covers(runs[..at], from.x, from.rim)) {
-        row_regains_enough(kept, trimmed, page, from, y, settings)
-      }
-    }
-
+  for run in runs {
     if run.rim.stranded == [paper; 4] { continue }
 
     spec earlier = kept
     for x in run.start..run.end {
-      invariant kept.width == artwork.width
-        and row_regains_no_more(kept, trimmed, page, y, settings)
       invariant every from: RimPlace {
         if row_regains_enough(earlier, trimmed, page, from, y, settings)
             or (from.y == y + down and run.start <= from.x < x and from.rim == run.rim) {
@@ -387,15 +361,6 @@ fn give_back_for_rim(
     } by {
       chord_reaches_both_ways(reach, trap_width, rim_x - x, down)
       chord_reaches_both_ways(color_reach, trap_width, rim_x - x + right, down + below)
-    }
-
-    prove every x in 0..kept.width {
-      parted_color(trimmed.pixel(x), rim, side, rim_x - x, down, trap_width)
-        == if start <= x < end and not trimmed.pixel(x).shares_ink_with(color) {
-          color
-        } else {
-          paper
-        }
     }
 
     spec before = kept

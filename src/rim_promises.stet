@@ -99,13 +99,10 @@ proof fn paper_leads_to_a_sharp_rim(
 
   spec (s, t) = if u != x { (u + (x - u).sign(), v) } else { (u, v + (y - v).sign()) }
   prove (u - x).abs() <= settings.trap_width and (v - y).abs() <= settings.trap_width
-  prove is_within(s - x, t - y, settings.trap_width) and is_on_page(page, s, t)
   if pixel(page, s, t) == paper {
     paper_leads_to_a_sharp_rim(page, s, t, x, y, settings)
   } else {
-    prove pixel(page, s, t) == black
     prove is_near(page, place_of(page, u, v, settings), x, y, settings)
-    prove place_of(page, u, v, settings).rim.is_sharp
   }
 }
 
@@ -115,9 +112,6 @@ proof fn nothing_spreads_on_paper(page: [Row], from: Source, x: Int, y: Int, set
 
   if spreads_to(page, from, x, y, settings) {
     prove (from.x - x).abs() <= settings.trap_width and (from.y - y).abs() <= settings.trap_width
-    prove from.offer.color == pixel(page, from.x, from.y)
-      or neighbors_of(page, from.x, from.y).has(from.offer.color)
-    prove from.offer.color == pixel(page, x, y) or from.offer.color == paper
   }
 }
 

@@ -58,8 +58,6 @@ pub simd fn find_rims(
 
   var runs = List<RimRun>()
   for start in 0..row.width by block_size {
-    invariant are_rims_before(start, runs, above, row, below, level, step)
-
     lanes = rim_lanes(above, row, below, start, level)
     if lanes == 0 { continue }
 

@@ -39,11 +39,6 @@ pub inline fn Block.add_ink(edit self, lanes: u32, ink: Color) {
   // Working on a copy, with a mask in place of a branch, is what lets this loop be vectorized.
   var block = self
   for lane in 0..block_size {
-    invariant every at in 0..block_size {
-      before = @color(at)
-      block.color(at) == if at < lane and has_bit32(lanes, at) { before.over(ink) } else { before }
-    }
-
     mask: u8 = if (lanes >> lane) & 1 == 1 { 255 } else { 0 }
     added = Color {
       cyan: ink.cyan & mask,

@@ -253,13 +253,6 @@ inline fn Pending.settle(edit self, block: Block, step: Step) {
   hidden = masks.bitmask_x32(lane => block.color(lane).hides_trap())
   darker = masks.bitmask_x32(lane => spreads_under(@offer.color, block.color(lane), step))
   accepted = darker & (@narrow | (@wide & hidden))
-  prove every lane in 0..block_size {
-    has_bit32(hidden, lane) == (density(block.color(lane)) >= 120 * 255)
-  }
-
-  prove every lane in 0..block_size {
-    has_bit32(darker, lane) == needs_trap(@offer.color, block.color(lane), step)
-  }
 
   @trap.add_ink(accepted, @offer.ink)
   (@wide, @narrow) = (0, 0)

@@ -227,10 +227,6 @@ proof fn all_rims_trim_by_the_rules(
   far_rims_are_not_near(page, x, y, settings)
   spec rim = rim_in(page[max(y - 1, 0)], page[y], page[min(y + 1, page.size - 1)], x, settings.step)
   prove if is_rim(page, x, y, settings) { is_near(page, RimPlace { x, y, rim }, x, y, settings) }
-  prove may_lose_ink(page, x, y, settings)
-    == (noted.is_near_sharp and (noted.is_rim or before.black >= level))
-  prove cut(before, noted.allowed, level)
-    == before.shared_with(noted.allowed).over(least_kept(before, settings))
 }
 
 proof fn near_rims_have_runs(
@@ -339,6 +335,4 @@ proof fn one_more_rim(
 proof fn chord_reaches_both_ways(reach: Int, radius: Int, across: Int, down: Int) {
   require is_half_chord(reach, radius, down.abs()), across.abs() < 1 << 32
   claim is_within(across, down, radius) == (across.abs() <= reach)
-
-  prove is_within(across, down, radius) == is_within(across.abs(), down.abs(), radius)
 }

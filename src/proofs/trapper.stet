@@ -163,7 +163,5 @@ proof fn whole_trap_keeps_the_rules(
     source_is_a_near_boundary(from, page, x, y, settings)
   }
 
-  prove has_all_ink_of(pixel(page, x, y), kept) and kept.black == pixel(page, x, y).black
-  prove kept == pixel(page, x, y) or may_lose_ink(page, x, y, settings)
   prove is_trapped_over(after, kept, page, x, y, settings)
 }
