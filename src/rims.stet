@@ -1,5 +1,4 @@
 // Finds the rims: the pixels that aren't blacks, but have one among the eight around them.
-import arrays
 import masks
 import ./color { BlackLevel, Color, Step, paper, rises_sharply, spreads_under }
 import ./row { Row, block_size }
@@ -118,14 +117,15 @@ inline fn measure_rim(above: Row, row: Row, below: Row, x: Int, step: Step) -> R
   sides = [row.color(left), row.color(right), above.color(x), below.color(x)]
   corners = [above.color(left), above.color(right), below.color(left), below.color(right)]
   allows = least_support(color, sides).shared_with(least_support(color, corners))
+  var stranded = [paper; 4]
+  for i, side in sides {
+    if strands(color, allows, side, step) { stranded[i] = side }
+  }
+
   Rim {
     is_sharp: sides.any(side => (Int(side.black) - Int(color.black)).abs() >= step),
     allows,
-    stranded: arrays.map(sides, side => if strands(color, allows, side, step) {
-      side
-    } else {
-      paper
-    }),
+    stranded,
   }
 }
 

@@ -15,12 +15,11 @@ spec fn Allowance.noted_at(self, lane: Lane) -> Noted {
 }
 
 spec fn noted_at(blocks: [Allowance], x: Int) -> Noted {
-  if x < 0 or x / block_size >= blocks.size { return nothing_noted() }
-  blocks[x / block_size].noted_at(x % block_size)
-}
+  if x < 0 or x / block_size >= blocks.size {
+    return Noted { allowed: paper, is_near_sharp: false, is_rim: false }
+  }
 
-spec fn nothing_noted() -> Noted {
-  Noted { allowed: paper, is_near_sharp: false, is_rim: false }
+  blocks[x / block_size].noted_at(x % block_size)
 }
 
 spec fn reaches(run: RimRun, distance: Int, x: Int, trap_width: Int) -> Bool {
