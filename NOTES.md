@@ -7,6 +7,13 @@
   By the ticket's formula alone, white would open there, which rule 5 forbids. So those pixels keep
   the line's cyan, as they would at a hard edge, and it can fringe beside the line. That takes a rim
   with black ink that touches two colors with less. "Strands", below, has the exact rule.
+- **Should that reach past the pixels that touch the rim?** It doesn't. If two or more pixels of a
+  color with black ink lie between such a line and the black, plates that are out of line by their
+  whole thickness can show white there, where none showed without `--keep-away`. We take the line
+  and the black not to touch. Reaching farther would put support back behind thin white outlines.
+- **Is a blend "another color" in rule 8?** We take it to be. So where smoothed white type thins to
+  less than a pixel, the blend touches no paper, and lets the blacks near it keep its support. And
+  a blend with more of a support ink than of black keeps the difference. Both can fringe.
 
 ## Rules that must always hold
 1. My lighter color spreads under my darker one, and never the other way.

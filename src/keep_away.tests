@@ -3,7 +3,7 @@ import random
 import ./model { colors_around, inks, places_near, plain_trap }
 import ./pictures {
   Page, bands, cmyk, picture, random_black, random_color, random_page, rich_black, smoothed_boxes,
-  smoothed_page,
+  smoothed_page, smoothed_rings,
 }
 import ./spread { Counts }
 import ./trapper { trap }
@@ -144,4 +144,28 @@ test "no support ink shows on the paper around a black, at any shift up to the w
       }
     }
   }
+}
+
+test "nor does any around a smoothed disc, or inside a smoothed hole" (seed: Int) {
+  var rng = random.new(seed), colors = [paper, rich_black]
+  rng.shuffle(edit colors)
+  (page, trap_width) = (smoothed_rings(edit rng, colors), 1 + rng.below(8))
+  for y, row in trap(page, Settings { ..defaults, trap_width }).0 {
+    for x, after in row {
+      if places_near(page, x, y, trap_width).any(((u, v)) => page[v][u] == paper) {
+        expect after == Color { black: page[y][x].black }
+      }
+    }
+  }
+}
+
+test "a blend that touches no paper lets the blacks near it keep its support" {
+  hairline = cmyk(76, 51, 51, 127)
+  expect trap([[paper, rich_black, hairline, rich_black]], defaults).0[0][1]
+    == cmyk(76, 51, 51, 255)
+}
+
+test "a blend keeps the support that it has beyond its black ink" {
+  page: Page = [[paper, cmyk(128, 0, 0, 115), cmyk(255, 0, 0, 230)]]
+  expect trap(page, defaults).0 == [[paper, cmyk(13, 0, 0, 115), cmyk(0, 0, 0, 230)]]
 }

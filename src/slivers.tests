@@ -207,3 +207,13 @@ test "no thin line shows white where it runs into a smoothed black" (seed: Int) 
     }
   }
 }
+
+// NOTES.md puts this case to the owner.
+test "a tint can part from a black if two pixels of a third color lie between them" {
+  (tint, gray) = (cmyk(100, 0, 0, 0), cmyk(100, 0, 0, 100))
+  line = bands([(2, tint), (2, gray), (2, rich_black)])
+  margin = bands([(4, paper), (2, rich_black)])
+  settings = keeping_away(Settings { trap_width: 3, step: 25, ink_limit: 765 })
+  expect trap(margin + line + margin, settings).0[1]
+    == [tint, tint, gray, cmyk(0, 0, 0, 100), cmyk(0, 0, 0, 255), cmyk(0, 0, 0, 255)]
+}
