@@ -1,5 +1,6 @@
 #!/usr/bin/env python3
 # Traps the sample cover at 2,400 dpi, which is 539 million pixels, with the built program, $PROGRAM.
+# The script's own arguments are passed on as options.
 import os
 import resource
 import shutil
@@ -9,6 +10,7 @@ import sys
 DPI, TRAP_WIDTH = 2400, 16
 WIDTH, HEIGHT = DPI * 17 // 2, DPI * 11
 INKS = ["cyan", "magenta", "yellow", "black"]
+OPTIONS = ["--width", TRAP_WIDTH, *sys.argv[1:]]
 
 if shutil.disk_usage(".").free < 12 * WIDTH * HEIGHT:
     with open(os.environ["SKIP_FILE"], "w") as reason:
@@ -30,30 +32,17 @@ def rows(path, start, end, bytes_per_pixel=1):
             yield file.read(WIDTH * bytes_per_pixel)
 
 
-def trap(*options):
-    plates = (f"cover/{ink}.pgm" for ink in INKS)
-    run("plates", *plates, "--out", "trapped", "--width", TRAP_WIDTH, *options)
-
-    # The plates hold 2 GB. This peak includes the copy of Python that started the program.
-    peak = resource.getrusage(resource.RUSAGE_CHILDREN).ru_maxrss
-    peak_bytes = peak if sys.platform == "darwin" else peak * 1024
-    assert peak_bytes < 64 << 20, peak_bytes
-
-    # The cover has no bare paper in its top nine inches, so any white there is a sliver.
-    for y, row in enumerate(rows("trapped/preview.ppm", 0, 9 * DPI, 3)):
-        assert b"\xff\xff\xff" not in row, f"a sliver in row {y}"
-
-
-# Counts the pixels that are neither white nor black, in a row through the panel's white type.
-def fringe():
-    row = next(rows("trapped/preview.ppm", DPI * 1042 // 100, HEIGHT, 3))
-    pixels = (row[at : at + 3] for at in range(0, len(row), 3))
-    return sum(pixel != b"\xff\xff\xff" and max(pixel) > 35 for pixel in pixels)
-
-
 run("sample", "--out", "cover", "--dpi", DPI)
-trap()
-assert fringe() > 0
+run("plates", *(f"cover/{ink}.pgm" for ink in INKS), "--out", "trapped", *OPTIONS)
+
+# The plates hold 2 GB. This peak includes the copy of Python that started the program.
+peak = resource.getrusage(resource.RUSAGE_CHILDREN).ru_maxrss
+peak_bytes = peak if sys.platform == "darwin" else peak * 1024
+assert peak_bytes < 64 << 20, peak_bytes
+
+# The cover has no bare paper in its top nine inches, so any white there is a sliver.
+for y, row in enumerate(rows("trapped/preview.ppm", 0, 9 * DPI, 3)):
+    assert b"\xff\xff\xff" not in row, f"a sliver in row {y}"
 
 # The cyan title starts 0.6 inches down. It spreads half the trap width up into the magenta sky.
 first_trapped = DPI * 6 // 10 - TRAP_WIDTH // 2
@@ -63,9 +52,11 @@ for ink in INKS:
     changed = [y for y, (old, new) in enumerate(zip(before, after)) if old != new]
     assert changed == ([first_trapped] if ink == "cyan" else []), (ink, changed)
 
-shutil.rmtree("trapped")
-trap("--keep-away")
-assert fringe() == 0
+# In a row through the panel's white type, anything that's neither white nor black is a fringe.
+row = next(rows("trapped/preview.ppm", DPI * 1042 // 100, HEIGHT, 3))
+pixels = (row[at : at + 3] for at in range(0, len(row), 3))
+fringe = sum(pixel != b"\xff\xff\xff" and max(pixel) > 35 for pixel in pixels)
+assert (fringe == 0) == ("--keep-away" in OPTIONS), fringe
 
 shutil.rmtree("cover")
 shutil.rmtree("trapped")
