@@ -21,6 +21,8 @@ A plate is an 8-bit binary PGM file (P5) of tints, in which black is solid ink. 
 | `--limit PERCENT` | 300 | The total ink limit |
 | `--step PERCENT` | 10 | How much an ink has to change to count as a sharp change |
 | `--shift PIXELS` | half the width, rounded up | How far apart the preview's plates are |
+| `--keep-away` | off | Keeps a rich black's support inks away from its edges |
+| `--black PERCENT` | 90 | How much black ink makes a black, from 75 to 100. It needs `--keep-away` |
 
 The exit code is 1 if a plate is damaged or a file can't be read or written, and 2 for a wrong
 command line.
@@ -45,27 +47,60 @@ command line.
 - **The darker pixel takes the larger amount of each ink.** If that would pass the limit, the added
   inks are cut in proportion. The command prints how many pixels that happened to.
 
+## Keeping support inks away
+A rich black has cyan, magenta and yellow under it, which fringe its edges when the plates slip.
+`trapped/preview.ppm` shows that around the letters in the sample's bottom panel. In
+`kept/preview.ppm` they're clean:
+
+    ./trap plates cover/cyan.pgm cover/magenta.pgm cover/yellow.pgm cover/black.pgm \
+      --out kept --keep-away
+    Added ink to 180,092 of 8,415,000 pixels. The ink limit held back 79.
+    Kept ink away from 123,823 of 8,415,000 pixels.
+
+Within the trap width of a sharp edge, a black keeps only the support that the colors along that
+edge have. So 153/102/102/255 becomes 0/0/0/255 beside paper, and 0/51/0/255 beside 0/51/0/0. Traps
+are chosen from the artwork as before, and the removed ink makes room for them under the limit.
+NOTES.md has the exact rules.
+
+It has limits:
+- An edge that's blurred over several pixels can still fringe.
+- So can a thin black between two different colors, since it keeps the inks of both.
+- So can smoothed type where it thins to less than a pixel, and the smoothed edge of a black that
+  has more of a support ink than of black.
+- Where a thin tint runs into a black, the black keeps the tint's ink so that no white opens, and
+  that ink can show beside the tint. If two or more pixels of another color with black ink lie
+  between them, the black may lose that ink, and white can show.
+
 ## Speed
 The sample at 2,400 dpi is 539 million pixels, or 2.2 GB. At a width of 16 it took about a second of
 computing and 4 MB of memory, and about 15 seconds with the disk's work. Memory grows with the
 page's width, the trap width and the shift, but not with the page's height. Time grows with the
 number of boundaries and the trap width: pure noise ran at 1.2 million pixels a second.
+`--keep-away` takes about a third more computing, and nearly twice as much at a width of 1,000.
 
 ## What's proved, and what's tested
-The rules are numbered as in NOTES.md. src/rules.stet has the terms that the claims use.
+The rules are numbered as in NOTES.md. src/rules.stet and src/rim_rules.stet have the terms that the
+claims use.
 
 **Proved of every row that `plates` writes,** for any page and options:
 - A pixel gains an ink only from a lighter pixel that spreads to it, and never ends up with more
   than that one has (rule 1). A blend counts as a color of its own there. That a smoothed edge
   doesn't pass on its darker side's ink is only tested.
 - Bare paper stays bare (rule 2).
-- No ink is taken away, and a pixel that changes is within the limit (rule 3).
-- A pixel changes only within the trap width of a boundary between two colors (rule 4).
-- No trap is missed. A pixel gets all the ink that spreads to it, unless it came in over the limit,
-  or ends up within three 255ths of it.
+- A pixel that gains ink is within the limit. Without `--keep-away`, no ink is taken away. With it,
+  only a black or a pixel around one loses ink, and never its black ink (rule 3).
+- A pixel changes only within the trap width of a boundary between two colors, or with
+  `--keep-away`, of a sharp rim (rule 4).
+- No trap is missed. A pixel gets all the ink that spreads to it, unless what it kept is over the
+  limit, or it ends up within three 255ths of the limit.
+- With `--keep-away`, each pixel keeps just the ink that NOTES.md says, under its trap.
+- With `--keep-away`, a black within the trap width of bare paper has no support ink (rule 8). That
+  takes a step of black ink, and no third color for the trap width plus one pixel each way. A blend
+  is a third color, so smoothed edges are only tested.
 - The rows are written in the order they were read, and a run that succeeds writes them all. Each
   ink is read from the next bytes of its plate, if nothing changes that plate meanwhile, and its
-  bytes are added to its own file. The limit and the step are the options', rounded down.
+  bytes are added to its own file. The limit, the step and the level of a black are the options',
+  rounded down.
 
 That proof starts after the plates' headers, and stops at the call that adds bytes to a file.
 Reading and writing headers, the options' defaults, which file is taken for which ink, and that
@@ -75,11 +110,12 @@ nothing else is written to a plate are only tested.
 
 | Rule | Proved | Only tested |
 |-|-|-|
-| 5. No white | Of two colors that touch, and each have a step of some ink, either they share some of an ink, however little, or the lighter spreads under the darker for the trap's whole reach, as far as the limit allows. No two of the preview's offsets are more than the shift apart, and no color but bare paper is shown as white | That a shifted page of two colors then has no white: on solid inks, pairs of tints, rich black and smoothed edges. Moving the preview's plates by their offsets, and drawing them |
-| 6. A few rows | The queue for trapping holds at most the trap width plus 3 rows, and the edges of twice the width plus 4. The preview's holds at most the shift plus 1 | The whole command's memory, by test/memory.py. test/large.py also tries 2,400 dpi, if there's 6.5 GB of free disk |
+| 5. No white | Of two colors that touch, and each have a step of some ink, either they share some of an ink, however little, or the lighter spreads under the darker for the trap's whole reach, as far as the limit allows. With `--keep-away`, two such pixels that touch and shared an ink still do, as far as the limit allows, and so does each black within the trap width of a color that touches one. No two of the preview's offsets are more than the shift apart, and no color but bare paper is shown as white | That a shifted page of two colors then has no white: on solid inks, pairs of tints, rich black and smoothed edges. With `--keep-away`, that a black and one other color show no new white, and nor does a thin line that runs into a smoothed black. Moving the preview's plates by their offsets, and drawing them |
+| 6. A few rows | The queue for trapping holds at most the trap width plus 3 rows, and the edges and rims of twice the width plus 4. The preview's holds at most the shift plus 1 | The whole command's memory, by test/memory.py. test/large.py also tries 2,400 dpi, if there's 6.5 GB of free disk, and slow/large_keep_away.sh does that with `--keep-away` |
 | 7. Safe saving | Nothing is saved until every input has passed the check that it wouldn't be replaced. Only drafts are removed until the new ones are written, and none takes its name until all the old results are gone | That check itself, and saving through a power cut, a failing disk or a second run |
 
 Generated pages are also compared with a slow, plain version, both in the trapper and through the
-whole command. The counts that it prints, refusing damaged plates, and `sample` are only tested.
+whole command. The counts that it prints, refusing damaged plates or a wrong command line, and
+`sample` are only tested.
 Nothing proves that a run finishes: indexes and arithmetic are checked at run time where the
 compiler can't show that they're safe.
