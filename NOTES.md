@@ -83,7 +83,8 @@ All of this is judged on the artwork as it came. The support inks are cyan, mage
 - A pixel that comes in over the ink limit is left as it is, except that `--keep-away` may take ink
   from it. If it's still over the limit, it gets no trap.
 - If rounding makes a smoothed edge's blend darker than both of its sides, the blend spreads the
-  lighter color. The trap width is measured from the blend, which may be its boundary's darker pixel.
+  lighter color. The trap width is measured from the blend, which may be its boundary's darker
+  pixel.
 - A thin dark outline isn't trapped the other way. So a black one that's thinner than the shift,
   with paper outside it, shows white against the color inside.
 - A color with less than a step of every ink isn't trapped, so 8% cyan can show white beside
