@@ -1,19 +1,11 @@
 # Notes
 
 ## Open questions
-- **Should "no white" win where it clashes with what a rim allows?** We let it. Run a line of 40%
-  cyan, two pixels wide, across paper and into a smoothed rich black. Each rim at its end touches
-  paper, and so allows no cyan, and the line gets no trap, since the artwork's black has its cyan.
-  By the ticket's formula alone, white would open there, which rule 5 forbids. So those pixels keep
-  the line's cyan, as they would at a hard edge, and it can fringe beside the line. That takes a rim
-  with black ink that touches two colors with less. "Strands", below, has the exact rule.
-- **Should that reach past the pixels that touch the rim?** It doesn't. If two or more pixels of a
-  color with black ink lie between such a line and the black, plates that are out of line by their
-  whole thickness can show white there, where none showed without `--keep-away`. We take the line
-  and the black not to touch. Reaching farther would put support back behind thin white outlines.
-- **Is a blend "another color" in rule 8?** We take it to be. So where smoothed white type thins to
-  less than a pixel, the blend touches no paper, and lets the blacks near it keep its support. And
-  a blend with more of a support ink than of black keeps the difference. Both can fringe.
+- **May a faint trap be rounded up, where rounding down would leave none of an ink?** We do that. At
+  `--strength 1`, 30% cyan would put 0.76 of a 255th under 30% magenta. Rounded down, that's no trap
+  at all, and white would open, which rule 5 forbids. So a pixel that has none of an ink in its trap
+  gets at least one 255th of it. That's done for each ink, since each may come from a different
+  neighbor. It keeps the rule on the plates, but a press is unlikely to print so little.
 
 ## Rules that must always hold
 1. My lighter color spreads under my darker one, and never the other way.
@@ -33,6 +25,8 @@
 7. A run never harms my input, and never leaves me half a plate, or plates from two different runs.
 8. Where a black meets bare paper at a sharp rim, with no other color near, plates out of line by up
    to the trap width show no support ink outside the black, if I asked for `--keep-away`.
+9. Where the limit has room for the full trap, a lower `--strength` never gives a pixel more of any
+   ink than a higher one does. At 100, which is the default, the pixel gets that full trap.
 
 ## Other rules
 - Distances are between pixel centers, in a straight line, from the lighter pixel of a boundary, or
@@ -73,6 +67,15 @@ All of this is judged on the artwork as it came. The support inks are cyan, mage
 - "Kept ink away" counts the pixels that end with less of some ink than they came with, and "Added
   ink" those that end with more of one. "Held back" counts those whose trap didn't all fit.
 
+### With `--strength`
+- The **full trap** is what a pixel would gain of each ink if there were no ink limit. With
+  `--keep-away`, that's measured from what the pixel kept.
+- A pixel gains `--strength` percent of that, rounded down. But it's never rounded down to having
+  none of an ink that's in its trap: it then gets one 255th.
+- A pixel with a density of 1.2 or more in the artwork gains the full trap, even if `--keep-away`
+  leaves it lighter than that.
+- The limit then cuts the fainter trap, and "Held back" counts a pixel only if that didn't all fit.
+
 ### Settled by the owner
 - Each ink's plane is one 8-bit binary PGM, in which black is solid ink and white is none. It holds
   tints, and hasn't been screened into dots.
@@ -95,3 +98,10 @@ All of this is judged on the artwork as it came. The support inks are cyan, mage
 - Where three smoothed colors meet, a speck of the darker ink may remain. A pixel that blends black
   with paper or yellow is a color of its own, and spreads its black under a cyan that it touches. A
   smoothed black line of about a pixel or less does that along its length.
+- "No white" wins where it clashes with what a rim allows. Where a thin tint runs across paper into
+  a smoothed rich black, the pixels at its end keep the tint's ink, which can fringe beside it.
+  "Strands", above, has the exact rule.
+- That doesn't reach past the pixels that touch the rim. If two or more pixels of a color with black
+  ink lie between such a tint and the black, white can show there with `--keep-away`.
+- A blend is "another color" in rule 8. So smoothed white type that thins to less than a pixel can
+  fringe, and so can a blend with more of a support ink than of black.

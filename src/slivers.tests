@@ -208,7 +208,7 @@ test "no thin line shows white where it runs into a smoothed black" (seed: Int) 
   }
 }
 
-// NOTES.md puts this case to the owner.
+// The owner accepts this case, as NOTES.md records.
 test "a tint can part from a black if two pixels of a third color lie between them" {
   (tint, gray) = (cmyk(100, 0, 0, 0), cmyk(100, 0, 0, 100))
   line = bands([(2, tint), (2, gray), (2, rich_black)])
