@@ -18,6 +18,11 @@ pub type Step = u8 where it >= 1
 // How much black ink makes a pixel a black. It's at least 75%.
 pub type BlackLevel = u8 where it >= 191
 
+// What percentage of its trap a pixel gets.
+pub type Strength = Int where 1 <= it <= 100
+
+pub const full_strength = 100
+
 // A sum of the four inks.
 pub type Total = u16 where it <= 4 * 255
 
@@ -135,6 +140,32 @@ pub inline fn Color.shares_ink_with(self, other: Color) -> Bool {
   claim result == rules.share_an_ink(self, other)
 
   @shared_with(other) != paper
+}
+
+// Returns `kept` with a percentage of what the trap would add to it. A pixel whose `artwork` is
+// dark enough to hide the trap gets all of it.
+pub inline fn add_at_strength(
+  kept: Color,
+  trap: Color,
+  artwork: Color,
+  strength: Strength,
+) -> Color {
+  full = kept.over(trap)
+  if strength == full_strength or artwork.hides_trap() { return full }
+
+  Color {
+    cyan: fade(kept.cyan, full.cyan, strength),
+    magenta: fade(kept.magenta, full.magenta, strength),
+    yellow: fade(kept.yellow, full.yellow, strength),
+    black: fade(kept.black, full.black, strength),
+  }
+}
+
+// Rounds down, but never to none of an ink, which could let white open.
+inline fn fade(kept: u8, full: u8, strength: Strength) -> u8 {
+  require kept <= full
+
+  max(kept + u8(Int(full - kept) * strength / 100), min(full, 1))
 }
 
 // Spreads as much of `trap` beneath `original` as the limit allows. If it doesn't all fit, each

@@ -2,6 +2,7 @@
 import cli
 import io
 import system
+import ./color { Strength }
 import ./output
 import ./plates { BadPlate, PlateReader }
 import ./preview { Preview }
@@ -20,13 +21,14 @@ type Command =
   | sample(SampleOptions)
 
 data Options {
-  out: cli.File,            // the folder for the results
-  width: Length = 8,        // how far ink spreads under dark colors. It's half as far under others
-  limit: InkPercent = 300,  // the total ink that a trap may bring a pixel to
-  step: StepPercent = 10,   // how much two inks have to change to make a sharp boundary
-  shift: Length?,           // how far apart the preview's plates are (half the width by default)
-  keep_away: Bool,          // keep cyan, magenta and yellow away from the edges of a black
-  black: BlackPercent?,     // the black ink that makes a black, for --keep-away (90 by default)
+  out: cli.File,             // the folder for the results
+  width: Length = 8,         // how far ink spreads under dark colors. It's half as far under others
+  limit: InkPercent = 300,   // the total ink that a trap may bring a pixel to
+  step: StepPercent = 10,    // how much two inks have to change to make a sharp boundary
+  strength: Strength = 100,  // how much of a trap goes under a color that's too light to hide it
+  shift: Length?,            // how far apart the preview's plates are (half the width by default)
+  keep_away: Bool,           // keep cyan, magenta and yellow away from the edges of a black
+  black: BlackPercent?,      // the black ink that makes a black, for --keep-away (90 by default)
 }
 
 data SampleOptions {
@@ -42,6 +44,7 @@ Options is cli.Cli {
   width as "--width PIXELS",
   limit as "--limit PERCENT",
   step as "--step PERCENT",
+  strength as "--strength PERCENT",
   shift as "--shift PIXELS",
   black as "--black PERCENT"
 }
@@ -56,7 +59,7 @@ fn Options.settings(self) -> Settings {
   // The limit is rounded down, so it's never more than was asked for.
   claim result.ink_limit * 100 <= @limit * 255 < (result.ink_limit + 1) * 100
   claim result.step * 100 <= @step * 255 < (result.step + 1) * 100
-  claim result.trap_width == @width
+  claim result.trap_width == @width and result.strength == @strength
   claim (result.black_level is not none) == @keep_away
   claim if result.black_level is some(level) {
     level * 100 <= (@black else 90) * 255 < (level + 1) * 100
@@ -67,6 +70,7 @@ fn Options.settings(self) -> Settings {
     step: u8(@step * 255 / 100),
     ink_limit: u16(@limit * 255 / 100),
     black_level: if @keep_away { u8((@black else default_black) * 255 / 100) } else { none },
+    strength: @strength,
   }
 }
 

@@ -3,9 +3,10 @@ import random
 import server/scenarios {
   CommandResult, check_concurrent, main_host, read_file_bytes, run_command, write_file,
 }
+import ./color { Color }
 import ./model { inks, places_near, plain_trap }
 import ./pictures {
-  Page, bands, cmyk, picture, random_black, random_color, random_page, smoothed_page,
+  Page, bands, cmyk, picture, random_black, random_color, random_page, rich_black, smoothed_page,
 }
 
 fn plate_of(text: Str, ink: Ink) -> List<u8> { encode(picture(text), ink) }
@@ -47,15 +48,17 @@ test "the plates match the plain version's, for any options" (seed: Int) with sc
   }
 
   (width, step, limit) = (rng.below(7), 1 + rng.below(30), rng.below(401))
-  black = 75 + rng.below(26)
+  (black, faint) = (75 + rng.below(26), 1 + rng.below(100))
   scenarios.run(main, autostart: false, () => {
     for i, name in ["c", "m", "y", "k"] { write_file(name, encode(page, Ink.all[i])) }
     options = "--width {width} --step {step} --limit {limit}"
     for (more, level) in [("", none), ("--keep-away --black {black}", some(black * 255 / 100))] {
-      expected = plain_trap(page, width, step * 255 / 100, limit * 255 / 100, level)
-      expect run_command("plates c m y k -o o {options} {more}").exit_code == 0
-      for ink in Ink.all {
-        expect read_file_bytes("o/{ink.name}.pgm") == encode(expected, ink)
+      for (fainter, strength) in [("", 100), ("--strength {faint}", faint)] {
+        expected = plain_trap(page, width, step * 255 / 100, limit * 255 / 100, level, strength)
+        expect run_command("plates c m y k -o o {options} {more} {fainter}").exit_code == 0
+        for ink in Ink.all {
+          expect read_file_bytes("o/{ink.name}.pgm") == encode(expected, ink)
+        }
       }
     }
   })
@@ -249,6 +252,95 @@ test "the preview shows a fringe only without --keep-away" with scenarios {
       file = preview_with(options)
       expect file.last_items(3 * 16).chunks(3).list().count(pixel => pixel == [0, 174, 239])
         == fringe
+    }
+  })
+}
+
+// Returns a page of 2 by 8 pixels: four of the top row, then the fifth, then three of the bottom.
+fn halves(top: List<Color>, fifth: List<Color>, bottom: List<Color>) -> Page {
+  [top, top, top, top, fifth, bottom, bottom, bottom]
+}
+
+test "the limit holds back only a fainter trap that doesn't fit" with scenarios {
+  (strength, left, right, held) = each((50, 110, 112, 0), (60, 120, 120, 1), (100, 126, 120, 2))
+  top: List<Color> = [cmyk(160, 61, 61, 61), cmyk(160, 64, 64, 64)]
+  bottom: List<Color> = [cmyk(61, 160, 61, 61), cmyk(64, 160, 64, 64)]
+  expected = halves(top, [cmyk(u8(left), 160, 61, 61), cmyk(u8(right), 160, 64, 64)], bottom)
+  options = "--width 2 --limit 160 --strength {strength}"
+  expect expect_trapped(halves(top, bottom, bottom), options, expected)
+    == "Added ink to 2 of 16 pixels. The ink limit held back {held}.\n"
+}
+
+test "--strength scales what's added to each ink" with scenarios {
+  top: List<Color> = [cmyk(160, 61, 200, 61), cmyk(160, 64, 200, 64)]
+  bottom: List<Color> = [cmyk(61, 190, 61, 61), cmyk(64, 190, 64, 64)]
+  expected = halves(top, [cmyk(85, 190, 95, 61), cmyk(88, 190, 98, 64)], bottom)
+  expect expect_trapped(halves(top, bottom, bottom), "--width 2 --strength 25", expected)
+    == "Added ink to 2 of 16 pixels. The ink limit held back 0.\n"
+}
+
+test "a trap is fainter only under a density of 1.2, and reaches as far" with scenarios {
+  (light, dark, reach, trapped) = each(
+    (cmyk(76, 0, 0, 0), cmyk(0, 76, 0, 0), 4, cmyk(30, 76, 0, 0)),
+    (cmyk(0, 0, 255, 0), cmyk(0, 0, 0, 179), 4, cmyk(0, 0, 102, 179)),
+    (cmyk(0, 0, 255, 0), cmyk(0, 0, 0, 180), 8, cmyk(0, 0, 255, 180)),
+  )
+
+  expected = bands([(20, light), (reach, trapped), (20 - reach, dark)])
+  expect expect_trapped(bands([(20, light), (20, dark)]), "--strength 40", expected)
+    == "Added ink to {reach} of 40 pixels. The ink limit held back 0.\n"
+}
+
+test "a black gets its trap at full strength" with scenarios {
+  light = cmyk(128, 128, 200, 128)
+  expected = bands([(4, light), (4, cmyk(128, 128, 200, 255)), (2, cut_panel)])
+  expect expect_trapped(bands([(4, light), (6, cut_panel)]), "--width 4 --strength 10", expected)
+    == "Added ink to 4 of 10 pixels. The ink limit held back 0.\n"
+}
+
+test "so does one whose support is kept away" with scenarios {
+  light = cmyk(128, 128, 255, 128)
+  expected = bands([(4, light), (2, cmyk(128, 128, 255, 255)), (4, panel)])
+  options = "--width 2 --limit 310 --keep-away --strength 30"
+  expect expect_trapped(bands([(4, light), (6, panel)]), options, expected)
+    == "Added ink to 2 of 10 pixels. The ink limit held back 0.\n"
+      + "Kept ink away from 2 of 10 pixels.\n"
+}
+
+test "a rim's fainter trap is added to what it kept" with scenarios {
+  yellow = cmyk(0, 0, 255, 0)
+  page = bands([(20, yellow), (1, cmyk(38, 25, 217, 64)), (20, rich_black)])
+  expected = bands([
+    (20, yellow),
+    (1, cmyk(0, 0, 232, 64)),
+    (7, cmyk(0, 0, 255, 255)),
+    (1, cmyk(0, 0, 217, 255)),
+    (12, rich_black),
+  ])
+
+  expect expect_trapped(page, "--keep-away --strength 40", expected)
+    == "Added ink to 9 of 41 pixels. The ink limit held back 0.\n"
+      + "Kept ink away from 9 of 41 pixels.\n"
+}
+
+test "--strength is a whole number from 1 to 100" with scenarios {
+  with_page("YK", () => {
+    result =
+      run_command("plates c m y k -o o --strength {each("0", "101", "-1", "40.5", "40%", "")}")
+    expect result.exit_code == 2 and result.stdout == "" and files_in("o").is_empty()
+    expect result.stderr.lines()[0].contains("--strength")
+  })
+}
+
+test "the preview shows a gap filled with the fainter trap" with scenarios {
+  with_page("CCCCCCCCMMMMMMMM", () => {
+    for (strength, fill) in [
+      (100, [u8(0), 174, 239]),
+      (40, [153, 222, 248]),
+      (1, [253, 254, 254]),
+    ] {
+      pixels = preview_with("--strength {strength}").last_items(3 * 16).chunks(3).map(p => copy p)
+      expect pixels[6..10].all(pixel => pixel == fill)
     }
   })
 }

@@ -151,7 +151,14 @@ fn keep_away(page: Page, width: Int, step: Int, black: Int) -> Page {
 }
 
 // Support inks are kept away if `black` is given.
-pub fn plain_trap(page: Page, width: Int, step: Int, limit: Int, black: Int? = none) -> Page {
+pub fn plain_trap(
+  page: Page,
+  width: Int,
+  step: Int,
+  limit: Int,
+  black: Int? = none,
+  strength: Int = 100,
+) -> Page {
   kept = if black is some(level) { keep_away(page, width, step, level) } else { page }
   sources = List.filled_by(page.size, y => {
     List.filled_by(page[y].size, x => {
@@ -161,13 +168,20 @@ pub fn plain_trap(page: Page, width: Int, step: Int, limit: Int, black: Int? = n
 
   List.filled_by(page.size, y => List.filled_by(page[y].size, x => {
     (target, base) = (page[y][x], inks(kept[y][x]))
-    reach = if density(target) >= 120 * 255 { width } else { (width + 1) / 2 }
+    hides_trap = density(target) >= 120 * 255
+    reach = if hides_trap { width } else { (width + 1) / 2 }
     var added = [0; 4]
     for (u, v) in places_near(page, x, y, reach) {
       for (source, offered) in sources[v][u] {
         if not should_spread(source, target, step) { continue }
         for i in 0..4 { added[i] = max(added[i], offered[i] - base[i]) }
       }
+    }
+
+    for i in 0..4 {
+      if hides_trap or added[i] == 0 { continue }
+      added[i] = added[i] * strength / 100
+      if base[i] + added[i] == 0 { added[i] = 1 }
     }
 
     room = max(limit - base.sum(), 0)

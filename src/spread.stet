@@ -5,7 +5,8 @@
 // bit masks, and only looks at its pixels when the color changes or the row is finished.
 import masks
 import ./color {
-  BlackLevel, Color, Offer, Step, Total, add_within_limit, paper, rises_sharply, spreads_under,
+  BlackLevel, Color, Offer, Step, Strength, Total, add_at_strength, add_within_limit, full_strength,
+  paper, rises_sharply, spreads_under,
 }
 import ./edges { Edge, are_within }
 import ./row { Block, Lane, Length, Row, block_size }
@@ -19,6 +20,7 @@ pub data Settings {
   step: Step,
   ink_limit: Total,
   black_level: BlackLevel? = none,
+  strength: Strength = full_strength,
 }
 
 // How far ink spreads under a color that's too light to hide a trap of the full width.
@@ -147,24 +149,23 @@ inline fn Pending.add_edge(
 }
 
 // Adds all the noted ink to the row, and leaves the spreader ready for the next. If ink has been
-// kept away from the row, `artwork` is the row as it came, which decides where a trap goes.
+// kept away from the row, `artwork` is the row as it came, which decides where a trap goes and
+// whether it's hidden.
 pub simd fn Spreader.apply(edit self, edit row: Row, artwork: Row?) {
   proved require (artwork else row).width == row.width
   claim @is_empty() and @settings == old @settings and row.width == old row.width
   claim every x in 0..row.width {
-    row.pixel(x) == add_within_limit(
-      (old row).pixel(x),
-      (old self).trap_at(artwork else old row, x),
-      @settings.ink_limit,
-    )
+    drawn = artwork else old row
+    row.pixel(x)
+      == with_trap((old row).pixel(x), (old self).trap_at(drawn, x), drawn.pixel(x), @settings)
   }
 
   for index in 0..@blocks.size {
     invariant every x in 0..row.width {
-      before = (old row).pixel(x)
+      (before, drawn) = ((old row).pixel(x), artwork else old row)
       row.pixel(x)
         == if x / block_size < index {
-          add_within_limit(before, (old self).trap_at(artwork else old row, x), @settings.ink_limit)
+          with_trap(before, (old self).trap_at(drawn, x), drawn.pixel(x), @settings)
         } else {
           before
         }
@@ -188,14 +189,10 @@ inline fn Pending.apply(
   proved require @is_valid(), start >= 0, (artwork else row).width == row.width
   claim @is_valid() and @wide == 0 and row.width == old row.width
   claim every x in 0..row.width {
-    before = (old row).pixel(x)
+    (before, drawn) = ((old row).pixel(x), (artwork else old row).pixel(x))
     row.pixel(x)
       == if start <= x < start + block_size {
-        add_within_limit(
-          before,
-          (old self).trap_at(x - start, (artwork else old row).pixel(x), settings.step),
-          settings.ink_limit,
-        )
+        with_trap(before, (old self).trap_at(x - start, drawn, settings.step), drawn, settings)
       } else {
         before
       }
@@ -213,7 +210,7 @@ inline fn Pending.apply(
       is_done = start <= x < start + block_size and not has_bit(trapped, x - start)
       row.pixel(x)
         == if is_done {
-          add_within_limit(before, @trap.color(x - start), settings.ink_limit)
+          with_trap(before, @trap.color(x - start), original.color(x - start), settings)
         } else {
           before
         }
@@ -221,11 +218,12 @@ inline fn Pending.apply(
 
     lane = masks.first_set_bit(trapped)
     trapped = masks.clear_first_set_bit(trapped)
-    (kept, trap) = (block.color(lane), @trap.color(lane))
-    color = add_within_limit(kept, trap, settings.ink_limit)
+    kept = block.color(lane)
+    wanted = add_at_strength(kept, @trap.color(lane), original.color(lane), settings.strength)
+    color = add_within_limit(kept, wanted, settings.ink_limit)
     row.set_color(start + lane, color)
     counts.changed += Int(rises_sharply(original.color(lane), color, 1))
-    counts.limited += Int(color != kept.over(trap))
+    counts.limited += Int(color != wanted)
   }
 
   self = Pending {}

@@ -33,6 +33,17 @@ pub spec fn Spreader.trap_at(self, row: Row, x: Int) -> Color {
   @blocks[x / block_size].trap_at(x % block_size, row.pixel(x), @settings.step)
 }
 
+// What a pixel becomes. Its trap is made fainter first, and then cut to the limit.
+pub spec fn with_trap(kept: Color, trap: Color, artwork: Color, settings: Settings) -> Color {
+  opaque
+
+  add_within_limit(
+    kept,
+    add_at_strength(kept, trap, artwork, settings.strength),
+    settings.ink_limit,
+  )
+}
+
 // Returns the trap under pixel x, whose color is `target`, with what an edge adds to it.
 pub spec fn with_edge(
   trap: Color,
