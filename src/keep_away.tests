@@ -68,7 +68,7 @@ test "a width of 0 keeps nothing away, and one far beyond the page clears it" {
     == picture(".KK KKK")
 }
 
-fn random_job(seed: Int) -> (Page, Settings, Int) {
+pub fn random_job(seed: Int) -> (Page, Settings, Int) {
   var rng = random.new(seed)
   level = u8([229, 191, 255, 191 + rng.below(65)][rng.below(4)])
   var palette = List.filled_by(rng.below(5), _ => random_color(edit rng))
@@ -91,12 +91,10 @@ fn random_job(seed: Int) -> (Page, Settings, Int) {
   (page, settings, Int(level))
 }
 
-test "matches the plain version, and so do the counts" (seed: Int) {
-  (page, settings, level) = random_job(seed)
-  expected = plain_trap(page, settings.trap_width, settings.step, settings.ink_limit, level)
-  unlimited = trap(page, Settings { ..settings, ink_limit: 1020 }).0
+// Returns the counts for a page that became `trapped`, and would be `unlimited` with no ink limit.
+pub fn counts_of(page: Page, trapped: Page, unlimited: Page) -> Counts {
   var counts = Counts {}
-  for y, row in expected {
+  for y, row in trapped {
     for x, after in row {
       most = after.over(page[y][x])
       counts.changed += Int(most != page[y][x])
@@ -105,7 +103,14 @@ test "matches the plain version, and so do the counts" (seed: Int) {
     }
   }
 
-  expect trap(page, settings) == (expected, counts)
+  counts
+}
+
+test "matches the plain version, and so do the counts" (seed: Int) {
+  (page, settings, level) = random_job(seed)
+  expected = plain_trap(page, settings.trap_width, settings.step, settings.ink_limit, level)
+  unlimited = trap(page, Settings { ..settings, ink_limit: 1020 }).0
+  expect trap(page, settings) == (expected, counts_of(page, expected, unlimited))
 }
 
 test "only support ink is lost, at a black, near a sharp change in black ink" (seed: Int) {

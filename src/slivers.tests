@@ -112,6 +112,15 @@ test "nor does one between colors that are about equally dark" (seed: Int) {
   expect not shows_white(smoothed_page(edit rng, a, b), settings, reach(a, b, settings.trap_width))
 }
 
+test "nor do two tints with a fainter trap" (seed: Int) {
+  var rng = random.new(seed)
+  (a, b) = random_pair(edit rng, 25)
+  strength = 1 + rng.below([3, 99][rng.below(2)])
+  settings = Settings { trap_width: rng.below(7), step: 25, ink_limit: a.over(b).total(), strength }
+  page = random_page(edit rng, [a, b])
+  expect not shows_white(page, settings, reach(a, b, settings.trap_width))
+}
+
 fn side_by_side(colors: [Color]) -> Page { [copy colors] }
 
 test "a blend that's rounded darker than both its sides doesn't stop the trap" {
