@@ -150,6 +150,8 @@ pub inline fn add_at_strength(
   artwork: Color,
   strength: Strength,
 ) -> Color {
+  claim result == rules.color_due(kept, trap, rules.strength_under(artwork, strength))
+
   full = kept.over(trap)
   if strength == full_strength or artwork.hides_trap() { return full }
 
@@ -164,6 +166,10 @@ pub inline fn add_at_strength(
 // Rounds down, but never to none of an ink, which could let white open.
 inline fn fade(kept: u8, full: u8, strength: Strength) -> u8 {
   require kept <= full
+  claim result == rules.amount_due(kept, full, strength)
+
+  // What's added is right to within one 255th.
+  claim ((result - kept) * 100 - (full - kept) * strength).abs() < 100
 
   max(kept + u8(Int(full - kept) * strength / 100), min(full, 1))
 }

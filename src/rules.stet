@@ -1,6 +1,6 @@
 // The terms that the claims use, written from README.md and NOTES.md. None of this is compiled, and
 // it calls none of the code that traps.
-import ./color { Color, Offer, paper }
+import ./color { Color, Offer, Strength, paper }
 import ./rims { Rim }
 import ./row { Ink, Row }
 import ./spread { Settings }
@@ -153,6 +153,31 @@ pub spec fn reach_under(color: Color, trap_width: Int) -> Int {
   if density(color) >= 120 * 255 { trap_width } else { (trap_width + 1) / 2 }
 }
 
+// What percentage of a trap goes under this color.
+pub spec fn strength_under(color: Color, strength: Strength) -> Strength {
+  if density(color) >= 120 * 255 { 100 } else { strength }
+}
+
+// How much of an ink a pixel should end with, if there's no limit and `offered` spreads to it.
+pub spec fn amount_due(kept: u8, offered: u8, strength: Strength) -> u8 {
+  opaque
+
+  claim kept <= result <= max(kept, offered) and (result > 0) == (max(kept, offered) > 0)
+  claim if strength == 100 { result == max(kept, offered) }
+
+  if offered <= kept { return kept }
+  u8(max((kept * (100 - strength) + offered * strength) / 100, 1))
+}
+
+pub spec fn color_due(kept: Color, offered: Color, strength: Strength) -> Color {
+  Color {
+    cyan: amount_due(kept.cyan, offered.cyan, strength),
+    magenta: amount_due(kept.magenta, offered.magenta, strength),
+    yellow: amount_due(kept.yellow, offered.yellow, strength),
+    black: amount_due(kept.black, offered.black, strength),
+  }
+}
+
 // A place on the page, and an offer that might spread from it.
 pub spec data Source { x: Int, y: Int, offer: Offer }
 
@@ -218,14 +243,17 @@ pub spec fn is_trapped_over(
   opaque
 
   before = pixel(page, x, y)
+  strength = strength_under(before, settings.strength)
 
   // 1. It gains an ink only from a lighter color that has that much, and spreads that much to it.
+  // It gains no more of that than its strength gives it.
   only_lighter_spreads = every ink: Ink {
     amount(after, ink) == amount(kept, ink) or any from: Source {
       spreads_to(page, from, x, y, settings)
         and is_lighter(from.offer.color, before)
         and amount(from.offer.color, ink) >= amount(after, ink)
         and amount(from.offer.ink, ink) >= amount(after, ink)
+        and amount(color_due(kept, from.offer.ink, strength), ink) >= amount(after, ink)
     }
   }
 
@@ -245,9 +273,11 @@ pub spec fn is_trapped_over(
       and is_within(from.x - x, from.y - y, settings.trap_width)
   }
 
-  // Toward 5. It gets all the ink that spreads to it, or is at the limit but for rounding.
+  // Toward 5. It gets all the ink that it's due, or is at the limit but for rounding.
   misses_no_trap = ink_sum(after) > settings.ink_limit - 4 or every from: Source {
-    if spreads_to(page, from, x, y, settings) { has_all_ink_of(after, from.offer.ink) }
+    if spreads_to(page, from, x, y, settings) {
+      has_all_ink_of(after, color_due(kept, from.offer.ink, strength))
+    }
   }
 
   only_lighter_spreads
@@ -270,8 +300,8 @@ pub spec fn is_trapped(row: Row, page: [Row], y: Int, height: Int, settings: Set
 }
 
 // Rule 5, for two pixels that touch, and each have a step of some ink. Either they share an ink, or
-// wherever the darker color is within the lighter pixel's reach, it gets all of that pixel's ink,
-// unless it's at the limit.
+// wherever the darker color is within the lighter pixel's reach, it gets its strength's share of
+// that pixel's ink, which is never none, unless it's at the limit.
 pub proof fn touching_colors_overlap(
   page: [Row],
   u: Int,
@@ -283,6 +313,7 @@ pub proof fn touching_colors_overlap(
 ) {
   spec light = pixel(page, u, v)
   spec dark = pixel(page, x, y)
+  spec strength = strength_under(dark, settings.strength)
 
   require neighbors_of(page, u, v).has(dark)
   require has_more_of_an_ink(light, paper, settings.step),
@@ -292,7 +323,7 @@ pub proof fn touching_colors_overlap(
   require keeps_the_rules(after, page, x, y, settings)
 
   claim share_an_ink(light, dark)
-    or has_all_ink_of(after, light)
+    or (has_all_ink_of(after, color_due(paper, light, strength)) and share_an_ink(after, light))
     or ink_sum(after) > settings.ink_limit - 4
 
   spec (above, below) = (page[max(v - 1, 0)], page[min(v + 1, page.size - 1)])
@@ -304,6 +335,9 @@ pub proof fn touching_colors_overlap(
 
   prove share_an_ink(light, dark) or needs_trap(light, dark, settings.step)
   prove share_an_ink(light, dark) or spreads_to(page, from, x, y, settings)
+  prove every kept: Color {
+    has_all_ink_of(color_due(kept, light, strength), color_due(paper, light, strength))
+  }
 }
 
 pub spec fn share_an_ink(a: Color, b: Color) -> Bool {

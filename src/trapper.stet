@@ -1,5 +1,5 @@
 // Traps a page as it streams past, holding only the rows within the trap width.
-import ./color { Color, Step, add_within_limit, paper }
+import ./color { Color, Step, paper }
 import ./edges { Edge, are_edges_of, covers, find_edges }
 import ./keep_away { are_rims_at, kept_row }
 import ./rims { RimRun, find_rims }
@@ -8,7 +8,7 @@ import ./rules {
   Source, amount, has_all_ink_of, is_at_boundary, is_kept, is_trapped_over, may_lose_ink,
   is_lighter, is_trapped, is_within, keeps_the_rules, pixel, spreads_to,
 }
-import ./spread { Counts, Settings, Spreader, is_accepted, with_edges }
+import ./spread { Counts, Settings, Spreader, is_accepted, with_edges, with_trap }
 
 part proofs/trapper
 

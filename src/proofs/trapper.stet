@@ -147,7 +147,7 @@ proof fn whole_trap_keeps_the_rules(
   require is_trap(trap, page, end, x, y, settings),
     end >= min(y + settings.trap_width + 1, page.size)
 
-  spec after = add_within_limit(kept, trap, settings.ink_limit)
+  spec after = with_trap(kept, trap, pixel(page, x, y), settings)
   claim keeps_the_rules(after, page, x, y, settings)
 
   far_rows_do_not_spread(page, x, y, settings)
