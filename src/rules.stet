@@ -5,7 +5,7 @@ import ./rims { Rim }
 import ./row { Ink, Row }
 import ./spread { Settings }
 
-part rim_rules, rim_promises
+part rim_rules, rim_promises, strength_promises
 
 // The neutral density, in hundredths for a solid ink.
 pub spec fn density(color: Color) -> Int {
@@ -222,6 +222,17 @@ pub spec fn is_at_boundary(page: [Row], x: Int, y: Int, step: Int) -> Bool {
   }
 }
 
+// Whether the limit has room for what the pixel kept, and all that spreads to it at full strength.
+pub spec fn full_trap_fits(kept: Color, page: [Row], x: Int, y: Int, settings: Settings) -> Bool {
+  opaque
+
+  any full: Color {
+    ink_sum(full) <= settings.ink_limit and has_all_ink_of(full, kept) and every from: Source {
+      if spreads_to(page, from, x, y, settings) { has_all_ink_of(full, from.offer.ink) }
+    }
+  }
+}
+
 // Whether the pixel at (x, y) may become `after`. Without --keep-away, it keeps all it has.
 pub spec fn keeps_the_rules(after: Color, page: [Row], x: Int, y: Int, settings: Settings) -> Bool {
   opaque
@@ -273,8 +284,11 @@ pub spec fn is_trapped_over(
       and is_within(from.x - x, from.y - y, settings.trap_width)
   }
 
-  // Toward 5. It gets all the ink that it's due, or is at the limit but for rounding.
-  misses_no_trap = ink_sum(after) > settings.ink_limit - 4 or every from: Source {
+  // Toward 5. It gets all the ink that it's due, unless its full trap doesn't fit, and it's at
+  // the limit but for rounding.
+  is_held_back =
+    ink_sum(after) > settings.ink_limit - 4 and not full_trap_fits(kept, page, x, y, settings)
+  misses_no_trap = is_held_back or every from: Source {
     if spreads_to(page, from, x, y, settings) {
       has_all_ink_of(after, color_due(kept, from.offer.ink, strength))
     }
