@@ -20,6 +20,7 @@ A plate is an 8-bit binary PGM file (P5) of tints, in which black is solid ink. 
 | `--width PIXELS` | 8 | The trap width. Half a point is about 8 pixels at 1,200 dpi |
 | `--limit PERCENT` | 300 | The total ink limit |
 | `--step PERCENT` | 10 | How much an ink has to change to count as a sharp change |
+| `--strength PERCENT` | 100 | How much of a trap's ink is added, from 1 to 100 |
 | `--shift PIXELS` | half the width, rounded up | How far apart the preview's plates are |
 | `--keep-away` | off | Keeps a rich black's support inks away from its edges |
 | `--black PERCENT` | 90 | How much black ink makes a black, from 75 to 100. It needs `--keep-away` |
@@ -44,8 +45,19 @@ command line.
   that's lighter than both, unless it makes a boundary with that neighbor.
 - **It spreads the whole width** under a color with a density of 1.2 or more, such as black or deep
   blue, which hides it. Under any other it spreads half as far, rounded up.
-- **The darker pixel takes the larger amount of each ink.** If that would pass the limit, the added
-  inks are cut in proportion. The command prints how many pixels that happened to.
+- **The darker pixel takes the larger amount of each ink,** or goes part of the way with
+  `--strength`. If that would pass the limit, the added inks are cut in proportion. The command
+  prints how many pixels that happened to.
+
+## Fainter traps
+Where two pastels meet, a full trap is darker than either, and draws an outline. Between 30% cyan
+and 30% magenta it has a density of 0.41, against the magenta's 0.23. `--strength 40` adds only 40%
+of the ink, so 0/76/0/0 becomes 30/76/0/0, whose density is 0.30. The same colors spread just as
+far, and a color with a density of 1.2 or more still gets the full trap, since it hides it.
+
+**The cost is that where the plates slip, the gap is filled with a paler color:** here 12% cyan, in
+place of 30%. The preview shows that. The amount is rounded down, but never to none of an ink, so
+the gap isn't left bare. At a very low strength, though, it can be too pale to tell from paper.
 
 ## Keeping support inks away
 A rich black has cyan, magenta and yellow under it, which fringe its edges when the plates slip.
@@ -91,16 +103,21 @@ claims use.
   only a black or a pixel around one loses ink, and never its black ink (rule 3).
 - A pixel changes only within the trap width of a boundary between two colors, or with
   `--keep-away`, of a sharp rim (rule 4).
-- No trap is missed. A pixel gets all the ink that spreads to it, unless what it kept is over the
-  limit, or it ends up within three 255ths of the limit.
+- No trap is missed, or too strong. A pixel gets `--strength` percent of what its trap would add,
+  rounded as above, or all of it if it's dark enough to hide it. It never gets more. It gets less
+  only if the full trap doesn't fit, and either what it kept is over the limit, or it ends up
+  within three 255ths of the limit. That the limit cuts each ink in proportion is only tested.
+- Where the full trap fits, a lower strength gives a pixel no more of any ink than a higher one
+  (rule 9), but leaves it some of each, so no new white can show. The strength doesn't change which
+  colors spread to a pixel, or what it keeps.
 - With `--keep-away`, each pixel keeps just the ink that NOTES.md says, under its trap.
 - With `--keep-away`, a black within the trap width of bare paper has no support ink (rule 8). That
   takes a step of black ink, and no third color for the trap width plus one pixel each way. A blend
   is a third color, so smoothed edges are only tested.
 - The rows are written in the order they were read, and a run that succeeds writes them all. Each
   ink is read from the next bytes of its plate, if nothing changes that plate meanwhile, and its
-  bytes are added to its own file. The limit, the step and the level of a black are the options',
-  rounded down.
+  bytes are added to its own file. The strength is the option's. So are the limit, the step and the
+  level of a black, rounded down.
 
 That proof starts after the plates' headers, and stops at the call that adds bytes to a file.
 Reading and writing headers, the options' defaults, which file is taken for which ink, and that
@@ -110,7 +127,7 @@ nothing else is written to a plate are only tested.
 
 | Rule | Proved | Only tested |
 |-|-|-|
-| 5. No white | Of two colors that touch, and each have a step of some ink, either they share some of an ink, however little, or the lighter spreads under the darker for the trap's whole reach, as far as the limit allows. With `--keep-away`, two such pixels that touch and shared an ink still do, as far as the limit allows, and so does each black within the trap width of a color that touches one. No two of the preview's offsets are more than the shift apart, and no color but bare paper is shown as white | That a shifted page of two colors then has no white: on solid inks, pairs of tints, rich black and smoothed edges. With `--keep-away`, that a black and one other color show no new white, and nor does a thin line that runs into a smoothed black. Moving the preview's plates by their offsets, and drawing them |
+| 5. No white | Of two colors that touch, and each have a step of some ink, either they share some of an ink, however little, or the lighter spreads under the darker for the trap's whole reach, at any strength, as far as the limit allows. With `--keep-away`, two such pixels that touch and shared an ink still do, as far as the limit allows, and so does each black within the trap width of a color that touches one. No two of the preview's offsets are more than the shift apart, and no color but bare paper is shown as white | That a shifted page of two colors then has no white: on solid inks, pairs of tints, rich black and smoothed edges. With `--keep-away`, that a black and one other color show no new white, and nor does a thin line that runs into a smoothed black. Moving the preview's plates by their offsets, and drawing them |
 | 6. A few rows | The queue for trapping holds at most the trap width plus 3 rows, and the edges and rims of twice the width plus 4. The preview's holds at most the shift plus 1 | The whole command's memory, by test/memory.py. test/large.py also tries 2,400 dpi, if there's 6.5 GB of free disk, and slow/large_keep_away.sh does that with `--keep-away` |
 | 7. Safe saving | Nothing is saved until every input has passed the check that it wouldn't be replaced. Only drafts are removed until the new ones are written, and none takes its name until all the old results are gone | That check itself, and saving through a power cut, a failing disk or a second run |
 
