@@ -108,8 +108,8 @@ claims use.
   only if the full trap doesn't fit, and either what it kept is over the limit, or it ends up
   within three 255ths of the limit. That the limit cuts each ink in proportion is only tested.
 - Where the full trap fits, a lower strength gives a pixel no more of any ink than a higher one
-  (rule 9), but leaves it some of each, so no new white can show. The strength doesn't change which
-  colors spread to a pixel, or what it keeps.
+  (rule 9). The same plates still print there, so it opens no new white. The strength doesn't change
+  which colors spread to a pixel, or what it keeps.
 - With `--keep-away`, each pixel keeps just the ink that NOTES.md says, under its trap.
 - With `--keep-away`, a black within the trap width of bare paper has no support ink (rule 8). That
   takes a step of black ink, and no third color for the trap width plus one pixel each way. A blend
