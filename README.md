@@ -92,44 +92,63 @@ number of boundaries and the trap width: pure noise ran at 1.2 million pixels a 
 
 ## What's proved, and what's tested
 The rules are numbered as in NOTES.md. src/rules.stet and src/rim_rules.stet have the terms that the
-claims use.
+claims use. Two things apply throughout:
+- **The proofs count each blended pixel of a smoothed edge as a color of its own.** So they don't
+  show that such an edge keeps its darker side's ink to itself. That's only tested, and it's known
+  to fail between colors that are about equally dark, and on an edge that's smoothed over two pixels
+  or more. REVIEWS.md has the cases.
+- **White means no ink at all.** One 255th of an ink counts as covering a gap, though it looks white.
 
 **Proved of every row that `plates` writes,** for any page and options:
 - A pixel gains an ink only from a lighter pixel that spreads to it, and never ends up with more
-  than that one has (rule 1). A blend counts as a color of its own there. That a smoothed edge
-  doesn't pass on its darker side's ink is only tested.
+  than that one has (rule 1).
 - Bare paper stays bare (rule 2).
 - A pixel that gains ink is within the limit. Without `--keep-away`, no ink is taken away. With it,
   only a black or a pixel around one loses ink, and never its black ink (rule 3).
 - A pixel changes only within the trap width of a boundary between two colors, or with
-  `--keep-away`, of a sharp rim (rule 4).
-- No trap is missed, or too strong. A pixel gets `--strength` percent of what its trap would add,
-  rounded as above, or all of it if it's dark enough to hide it. It never gets more. It gets less
-  only if the full trap doesn't fit, and either what it kept is over the limit, or it ends up
-  within three 255ths of the limit. That the limit cuts each ink in proportion is only tested.
+  `--keep-away`, of a black's sharp edge (rule 4).
+- Where the full trap fits under the limit, a pixel gets `--strength` percent of it, rounded as
+  above, or all of it if it's dark enough to hide it.
+- Where it doesn't fit, the pixel never gets more than that share. If it gets less, it ends up
+  within three 255ths of the limit, or was over it already. That the limit cuts each ink in
+  proportion is only tested.
 - Where the full trap fits, a lower strength gives a pixel no more of any ink than a higher one
-  (rule 9). The same plates still print there, so it opens no new white. The strength doesn't change
-  which colors spread to a pixel, or what it keeps.
-- With `--keep-away`, each pixel keeps just the ink that NOTES.md says, under its trap.
-- With `--keep-away`, a black within the trap width of bare paper has no support ink (rule 8). That
-  takes a step of black ink, and no third color for the trap width plus one pixel each way. A blend
-  is a third color, so smoothed edges are only tested.
+  (rule 9), and opens no new white. The strength doesn't change which colors spread to a pixel, or
+  what `--keep-away` takes from it.
+- `--keep-away` takes from each pixel just the ink that NOTES.md says.
+- With `--keep-away`, a black within the trap width of bare paper has no support ink (rule 8). The
+  black has to have at least a step of black ink, and only that same color and paper around it, for
+  the trap width plus one pixel each way. So smoothed edges are only tested.
 - The rows are written in the order they were read, and a run that succeeds writes them all. Each
-  ink is read from the next bytes of its plate, if nothing changes that plate meanwhile, and its
-  bytes are added to its own file. The strength is the option's. So are the limit, the step and the
-  level of a black, rounded down.
+  ink is read from its own plate, if nothing changes that meanwhile, and written to its own file.
+- The width and the strength are those that you gave. So are the limit, the step and the level of a
+  black, rounded down to 255ths.
 
 That proof starts after the plates' headers, and stops at the call that adds bytes to a file.
 Reading and writing headers, the options' defaults, which file is taken for which ink, and that
 nothing else is written to a plate are only tested.
 
-**Proved in part:**
+**No white (rule 5) is proved in part.** Take two colors that touch, and each have at least a step
+of some ink. As far as the limit allows, and at any strength:
+- Either they already share an ink, or the lighter spreads under the darker for the trap's whole
+  reach.
+- With `--keep-away`, two touching pixels that shared an ink still share one. Where a color touches
+  a black, it also still shares an ink with each black within the trap width that it shared one with.
+
+That the page then shows no white when its plates shift is only tested, on pages of two colors:
+solid inks, tints, rich black and smoothed edges. With `--keep-away`, it's also tested on a thin line
+that runs into a smoothed black.
+
+**Also proved in part:**
 
 | Rule | Proved | Only tested |
 |-|-|-|
-| 5. No white | Of two colors that touch, and each have a step of some ink, either they share some of an ink, however little, or the lighter spreads under the darker for the trap's whole reach, at any strength, as far as the limit allows. With `--keep-away`, two such pixels that touch and shared an ink still do, as far as the limit allows, and so does each black within the trap width of a color that touches one. No two of the preview's offsets are more than the shift apart, and no color but bare paper is shown as white | That a shifted page of two colors then has no white: on solid inks, pairs of tints, rich black and smoothed edges. With `--keep-away`, that a black and one other color show no new white, and nor does a thin line that runs into a smoothed black. Moving the preview's plates by their offsets, and drawing them |
-| 6. A few rows | The queue for trapping holds at most the trap width plus 3 rows, and the edges and rims of twice the width plus 4. The preview's holds at most the shift plus 1 | The whole command's memory, by test/memory.py. test/large.py also tries 2,400 dpi, if there's 6.5 GB of free disk, and slow/large_keep_away.sh does that with `--keep-away` |
-| 7. Safe saving | Nothing is saved until every input has passed the check that it wouldn't be replaced. Only drafts are removed until the new ones are written, and none takes its name until all the old results are gone | That check itself, and saving through a power cut, a failing disk or a second run |
+| The preview | No two plates' offsets are more than the shift apart, and only bare paper is shown as pure white | Moving the plates by those offsets, and drawing them |
+| 6. A few rows | Trapping holds at most the trap width plus 3 rows of pixels, and the edges found in twice the width plus 4. The preview holds at most the shift plus 1 | The whole command's memory, by test/memory.py. test/large.py also tries 2,400 dpi, if there's 6.5 GB of free disk, and slow/large_keep_away.sh does that with `--keep-away` |
+| 7. Safe saving | Nothing is saved until each input has been checked not to be a file that the run would replace. The old results stay until the new ones are finished, and are all gone before a new one takes its name | That check itself, and saving through a power cut, a failing disk or a second run |
+
+That check can't tell which file a pipe comes from. So if you pipe in a plate from the output
+folder, the run replaces it.
 
 Generated pages are also compared with a slow, plain version, both in the trapper and through the
 whole command. The counts that it prints, refusing damaged plates or a wrong command line, and
