@@ -60,3 +60,56 @@ lighter.**
 - Six runs into one folder at once, a run that was killed, and a write that failed part way.
 - The sample at 2,400 dpi (under 3 s of computing at a width of 16), noise, a page one pixel wide,
   one a pixel tall, and the largest width and shift.
+
+## 2027-01-08, of a51ee09
+A second review of the same code, which looked where the first didn't. One more bug.
+
+### Bug
+**A color on a gradient shows a white sliver, where the gradient fades past that color's density.**
+- Input: one row with 20 pixels of 255/0/0/0, and then a magenta that fades by one 255th every 20
+  pixels: 2 of 0/202/0/0, 20 of 0/201/0/0 and 20 of 0/200/0/0. The edge is hard.
+- Right answer: no white at the default shift, as with a flat 0/202/0/0 or a flat 0/201/0/0. That's
+  SPEC.md's first sentence, and rule 5. That rule excuses a thin darker color, but this is one broad
+  magenta with no boundary in it. The settled "white dot" is for rounding on a smoothed edge.
+- What it did: only 2 magentas got cyan, and no cyan changed. The preview has 2 pixels of pure
+  white, or 6 at `--width 16`. It exits 0, and holds back 0. Nor does a wider trap help:
+  `--width 100 --shift 4 --step 1 --limit 400` shows the same 2.
+- The edge needn't be placed just so, since a slanted one crosses that place somewhere. Take a page
+  of 120 by 300, with solid cyan where x < 55 + y / 50, and elsewhere a magenta of 204 - x / 20,
+  both divisions rounded down. Its preview has a sliver 98 pixels long, and at `--width 16`, one
+  that's 197 long and up to 6 wide. The sliver is longest where the edge runs along the gradient's
+  bands. At that width, an edge 1, 5 and 12 degrees off them had white in 283, 65 and 25 rows, or
+  smoothed, in 204, 11 and none. Discs, a drop shadow and a grainy magenta showed specks.
+
+### Gaps, for the owner to decide
+- **`plates cover/*.pgm` swaps all four plates, with no warning.** The shell puts black.pgm first,
+  so it's written as cyan.pgm, and so on. It exits 0. Should a file named for another ink be refused?
+- **A trap gives a black outline a fringe that it didn't have.** With paper, 6 or 8 pixels of
+  0/0/0/255, then cyan, the cyan spreads right up to the paper. The preview shows 2 pixels of it
+  outside the outline, with `--keep-away` too. Should a trap stop short of a black's far side?
+- **So does the seam between two rich blacks, with `--keep-away`.** Where 153/0/0/255 and
+  0/153/102/255 meet at the paper, 8 pixels of the edge get 153 of cyan, which then shows. They
+  share solid black, so no white could have opened.
+- **A trap that crosses a line stains a color that it doesn't touch,** as NOTES.md allows. With
+  yellow, 2 pixels of black, then cyan, 2 cyans turn solid green, even with the plates in line. With
+  0/0/0/153, 1 of black, 4 of paper, then 255/255/0/0, 3 blues gain 60% black.
+- **A clean preview doesn't mean that a page is trapped.** With no traps, it shows no white for cyan
+  above or below magenta, or yellow beside black, since those plates move along such an edge. Nor
+  does it for magenta left of cyan. At a shift of 1, only magenta moves.
+- **Grain in a 90% black turns `--keep-away` off.** In 191/173/171/230 beside paper, one pixel with
+  228 of black, 4 in from the edge, is a rim, so all the support stays and fringes. A disc with a
+  grain of 3 fringed as if the option weren't given. `--black 85` cures the row.
+- **One 255th in the background undoes "no white wins".** A thin line of 102/0/30/0 that runs across
+  paper into a smoothed rich black keeps its ink there with `--keep-away`. Across 0/0/1/0, the black
+  keeps just that one 255th of yellow, and the gap previews as 255/254/254.
+
+### What else was tried, and found right
+- 2,000 pages on which three or four broad colors meet at right angles, hard and smoothed, half with
+  `--keep-away`, at `--limit 400`. No white showed with any one plate moved up to 4 pixels any way.
+- Names that aren't UTF-8, each spelling of `--out`, a missing folder followed by `..`, and inputs
+  from the output folder by /dev/stdin and /dev/fd. No input was harmed.
+- Old results of `plates` that are links, hard links or folders, and one writer feeding four pipes.
+- Headers with CRLF, comments in odd places, a sign, or 16 bits.
+- A closed or full standard output: the plates are saved, though the exit code is 101.
+- Pages 20,400 pixels wide, with `--keep-away` at a width of 16. Page-wide hairlines beside a black
+  took 0.2 s for 2,000 rows, and random 8-pixel squares 11 s for 2,640, each in about 14 MB or less.
