@@ -423,3 +423,63 @@ test "an input is never replaced" with scenarios {
 test "two runs into one folder act as if one ran after the other" with scenarios {
   with_page("YKCM", () => check_concurrent("plates c m y k -o o", "plates k y m c -o o"))
 }
+
+// The ticket's pages are written in these colors.
+const pale = cmyk(128, 128, 200, 128)
+const cover = bands([(4, pale), (6, cut_panel)])
+const trapped_cover = bands([(4, pale), (4, cmyk(128, 128, 200, 255)), (2, cut_panel)])
+
+// Writes the cover's plates under these names, in the order of `Ink`.
+fn write_cover(names: [Text]) {
+  for i, name in names { write_file(name, encode(cover, Ink.all[i])) }
+}
+
+// Checks that the command line is refused, with a message that has this text, and nothing changes.
+fn expect_refused(command: Str, text: Str) {
+  before = all_files()
+  result = run_command(command)
+  expect result.exit_code == 2 and result.stdout == "" and result.stderr.lines()[0].contains(text)
+  expect all_files() == before
+}
+
+fn all_files() -> Map<Text, List<u8>> {
+  var found = Map<Text, List<u8>>()
+  main_host().edit_disk(disk => for path, bytes in disk.files { found[path] = bytes })
+  found
+}
+
+fn expect_cover_trapped(plates: Str) {
+  expect run_command("plates {plates} --out trapped --width 4")
+    == CommandResult { stdout: "Added ink to 4 of 10 pixels. The ink limit held back 0.\n" }
+  for ink in Ink.all {
+    expect read_file_bytes("trapped/{ink.name}.pgm") == encode(trapped_cover, ink)
+  }
+}
+
+test "plates in the shell's order are refused" with scenarios {
+  scenarios.run(main, autostart: false, () => {
+    write_cover(plate_names.map(name => "cover/{name}"))
+    expect_refused(
+      "plates cover/black.pgm cover/cyan.pgm cover/magenta.pgm cover/yellow.pgm --out trapped",
+      "black.pgm",
+    )
+  })
+}
+
+test "the first plate that's named for another ink is the one reported" with scenarios {
+  scenarios.run(main, autostart: false, () => {
+    names = ["Cyan", "Magenta", "Yellow", "Black"].map(ink => "cover({ink}).pgm")
+    write_cover(names)
+    [c, m, y, k] = names.map(name => "'{name}'") else panic("there are four")
+    expect_refused("plates {c} {y} {m} {k} --out trapped", "cover(Yellow).pgm")
+    expect_cover_trapped("{c} {m} {y} {k}")
+  })
+}
+
+test "only the last word of a file's own name counts" with scenarios {
+  scenarios.run(main, autostart: false, () => {
+    names = ["c", "magenta", "y", "k"].map(ink => "black/yellow-pages-{ink}.pgm")
+    write_cover(names)
+    expect_cover_trapped(names.join(" "))
+  })
+}
