@@ -483,3 +483,43 @@ test "only the last word of a file's own name counts" with scenarios {
     expect_cover_trapped(names.join(" "))
   })
 }
+
+fn pick(edit rng: random.Rng, choices: [Text]) -> Text { choices[rng.below(choices.size)] }
+
+// Returns a path whose file name has this as its last word. Other inks are named around it.
+fn path_ending_in(edit rng: random.Rng, word: Str) -> Text {
+  var spelled = ""
+  for char in word.chars {
+    spelled.add(if rng.below(3) == 0 { "{char}".upper_ascii() } else { "{char}" })
+  }
+
+  folder = pick(edit rng, ["", "black/", "a.b/", "cyan.d/yellow/"])
+  start = pick(edit rng, ["", "cover(", "yellow-", "black.", "magenta 2", "cyan_", "été–", "."])
+  end = pick(edit rng, ["", ")", "2", " (1)", "_", "»"])
+  extension =
+    pick(edit rng, [".pgm", ".PGM", ".cyan", ".", if start == "black." { ".x" } else { "" }])
+  folder + start + spelled + end + extension
+}
+
+test "a run goes ahead only if no plate is named for another ink" (seed: Int) with scenarios {
+  var rng = random.new(seed)
+  others: List<Text> = ["k", "blacks", "richblack", "écyan", "pgm"]
+  words = Ink.all.map(ink => match rng.below(6) {
+    0 => pick(edit rng, Ink.all.map(other => "{other.name}"))
+    1 | 2 => pick(edit rng, others)
+    else => "{ink.name}"
+  })
+
+  paths = List.filled_by(4, i => "{i}/" + path_ending_in(edit rng, words[i]))
+  plates = paths.map(path => "'{path}'").join(" ")
+  scenarios.run(main, autostart: false, () => {
+    write_cover(paths)
+    for i, word in words {
+      if word != Ink.all[i].name and not others.has(word) {
+        return expect_refused("plates {plates} --out trapped", paths[i])
+      }
+    }
+
+    expect_cover_trapped(plates)
+  })
+}
