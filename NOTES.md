@@ -41,6 +41,9 @@
 - The preview's colors are an approximation, with no color profile.
 - The four plates have to be the same size, from 1 to 2,147,483,647 pixels each way. A plate with
   anything after its last row, such as a second page, is refused.
+- In a plate's file name, a word is a run of letters in any alphabet, and the extension starts at
+  the last dot, unless that's the name's first character. Only an ink's whole English name counts,
+  so `k.pgm` can be any plate. The message names the first file that's out of place.
 - A run replaces the results that are in its output folder, and creates the folder if it's missing.
   So `sample`, which writes no preview, removes one that's there. A run refuses to replace one of
   its own inputs. Two runs into one folder take turns.

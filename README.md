@@ -14,6 +14,8 @@ line. To see the slivers that were prevented, preview the same shift with no tra
       --out untrapped --width 0 --shift 4
 
 A plate is an 8-bit binary PGM file (P5) of tints, in which black is solid ink. It may be a pipe.
+The plates go in the order cyan, magenta, yellow, black, so `cover/*.pgm` won't do. A plate is
+refused if the last word of its file name, leaving out any extension, names another ink.
 
 | Option | Default | Meaning |
 |-|-|-|

@@ -82,6 +82,7 @@ claim before output.save_together(_, replaced, _, _) { replaced == result_names 
 
 type WouldReplaceInput {}
 type BlackWithoutKeepAway {}
+type MisplacedPlate { name: Text, named_for: Ink, given_as: Ink }
 
 fn trap_plates(inputs: [Path; 4], out: Path, options: Options) {
   // Nothing is saved until each input is known not to be among the files that would be replaced.
@@ -185,10 +186,23 @@ fn save_sample(out: Path, dpi: sample.Dpi) {
   })
 }
 
+// A plate's ink comes from its place on the command line, so its name mustn't say otherwise.
+fn check_name(plate: cli.File, given_as: Ink) {
+  if plates.ink_named_by(plate.text()) is some(named_for) and named_for != given_as {
+    fail MisplacedPlate { name: plate.text(), named_for, given_as }
+  }
+}
+
+fn MisplacedPlate.message(self) -> LogLine {
+  name = system.unquoted_line(@name)
+  "{name} is named for {@named_for.name}, but it's in the place of the {@given_as.name} plate"
+}
+
 fn run(command: Command) {
   match command {
     :plates(cyan, magenta, yellow, black, options) => {
       if options.black is not none and not options.keep_away { fail BlackWithoutKeepAway {} }
+      for i, plate in [cyan, magenta, yellow, black] { check_name(plate, Ink.all[i]) }
 
       inputs = [cyan.path(), magenta.path(), yellow.path(), black.path()]
       trap_plates(inputs, options.out.path(), options)
@@ -204,6 +218,7 @@ fn main() -> u8 {
       BadPlate(e) => io.report(1, "trap: {e.name}: {system.unquoted_line(e.problem.message)}")
       io.Error(e) => io.report(1, "trap: {system.unquoted_line(e.unquoted())}")
       WouldReplaceInput(_) => cli.report(cli.invalid("trap", "--out would replace an input plate"))
+      MisplacedPlate(e) => cli.report(cli.invalid("trap", e.message()))
       BlackWithoutKeepAway(_) => cli.report(cli.invalid("trap", "--black needs --keep-away"))
     }
   }

@@ -1,6 +1,7 @@
 // Reads and writes plates. A plate is an 8-bit binary PGM file that looks as it prints, so 0 is
 // solid ink and 255 is none.
 import io
+import unicode
 import ./row { Ink, Length, Row }
 import ./rules { amount }
 
@@ -146,6 +147,18 @@ fn read_header_byte(edit reader: io.Reader) -> u8 {
 }
 
 pub fn file_name(ink: Ink) -> Text { "{ink.name}.pgm" }
+
+// Returns the ink that's the last word of the file's own name, leaving out its extension.
+pub fn ink_named_by(path: Str) -> Ink? {
+  name = path.cut_last('/').1 else path
+  stem = name.cut_last('.').0
+
+  // A dot that starts a name hides the file, and doesn't start an extension.
+  chars = (if stem.is_empty() { name } else { stem }).char_list()
+  end = 1 + try chars.find_last_where(unicode.is_letter)
+  start = 1 + (chars[..end].find_last_where(char => not unicode.is_letter(char)) else -1)
+  Ink.from_name(chars[start..end].map(char => "{char.lower_ascii()}").join(""))
+}
 
 // The files start with the four plates, in the order of `Ink`.
 pub fn write_headers(files: [io.File], size: PageSize) {
