@@ -523,3 +523,15 @@ test "a run goes ahead only if no plate is named for another ink" (seed: Int) wi
     expect_cover_trapped(plates)
   })
 }
+
+test "neither command replaces original plates" with scenarios {
+  scenarios.run(main, autostart: false, () => {
+    write_cover(plate_names.map(name => "cover/{name}"))
+    expect_refused("sample --out cover --dpi 10", "--out")
+    expect_cover_trapped(plate_names.map(name => "cover/{name}").join(" "))
+    expect_refused(
+      "plates {plate_names.map(name => "trapped/{name}").join(" ")} --out cover",
+      "--out",
+    )
+  })
+}

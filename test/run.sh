@@ -35,6 +35,13 @@ expect_exit 0 "$PROGRAM" plates blank blank pipe black --out piped --width 1
 wait
 cmp trapped/yellow.pgm piped/yellow.pgm
 
+# Originals are safe even if a pipe hides where they came from.
+mkdir cover
+cp yellow cover/yellow.pgm
+cat cover/yellow.pgm | expect_exit 2 "$PROGRAM" plates blank blank /dev/stdin black --out cover
+expect_text err '--out'
+cmp yellow cover/yellow.pgm
+
 # A link doesn't hide that an input would be replaced.
 ln -s trapped/yellow.pgm link
 expect_exit 2 "$PROGRAM" plates blank blank link black --out trapped
