@@ -535,3 +535,19 @@ test "neither command replaces original plates" with scenarios {
     )
   })
 }
+
+test "a folder's plates are replaced only if a preview is beside them" (seed: Int) with scenarios {
+  var rng = random.new(seed)
+  names = (result_names + ["notes.txt"]).filter(_ => rng.below(3) == 0)
+  drafts = result_names.filter(_ => rng.below(3) == 0).map(name => "{name}.partial")
+  command = pick(edit rng, ["plates c m y k", "sample --dpi 1"])
+  has_originals = plate_names.any(name => names.has(name)) and not names.has("preview.ppm")
+  with_page("YK", () => {
+    for name in names + drafts { write_file("o/{name}", "my {name}") }
+    if has_originals { return expect_refused("{command} -o o", "--out") }
+
+    for folder in ["o", "fresh"] { expect run_command("{command} -o {folder}").exit_code == 0 }
+    if names.has("notes.txt") { write_file("fresh/notes.txt", "my notes.txt") }
+    expect files_in("o") == files_in("fresh")
+  })
+}

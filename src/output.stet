@@ -15,6 +15,12 @@ pub fn save_together<E>(
 ) {
   require names.all(name => old_names.has(name))
 
+  // Nothing is removed unless the last name was found, or none of them was.
+  claim before io.Folder.remove(_, _, _) {
+    io.Folder.exists(path: old_names[old_names.size - 1]) returned true
+      or every name in old_names { io.Folder.exists(path: name) returned false }
+  }
+
   // No old file is removed until the drafts are finished.
   claim before io.Folder.remove(_, removed, _) {
     write_drafts returned _ or any name in old_names { removed == draft_name(name) }
