@@ -23,6 +23,7 @@
    plates are out of line, since the gap then opens beyond it.
 6. However tall the page is, it takes only a few rows of memory.
 7. A run never harms my input, and never leaves me half a plate, or plates from two different runs.
+   It doesn't replace plates that have no preview beside them, and a refused run changes no file.
 8. Where a black meets bare paper at a sharp rim, with no other color near, plates out of line by up
    to the trap width show no support ink outside the black, if I asked for `--keep-away`.
 9. Where the limit has room for the full trap, a lower `--strength` never gives a pixel more of any
@@ -49,7 +50,8 @@
   its own inputs. Two runs into one folder take turns.
 - Results are written as NAME.partial, and take their names once all are finished. A bad plate or a
   full disk leaves the old results alone. A crash may leave .partial files, which the next run
-  removes, or a set with some files missing.
+  removes, or a set with some plates missing. The preview is the last to go and the first to take
+  its name, so the next run replaces what's left of a `plates` run.
 
 ### With `--keep-away`
 All of this is judged on the artwork as it came. The support inks are cyan, magenta and yellow.

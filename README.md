@@ -27,6 +27,11 @@ refused if the last word of its file name, leaving out any extension, names anot
 | `--keep-away` | off | Keeps a rich black's support inks away from its edges |
 | `--black PERCENT` | 90 | How much black ink makes a black, from 75 to 100. It needs `--keep-away` |
 
+Both commands refuse an output folder that has any of the four plates but no `preview.ppm`, since
+those may be your originals. That includes plates that `sample` drew. The results of an earlier
+`plates` run are replaced, even if it was cut short. **Originals that are kept beside a preview
+aren't protected by this.**
+
 The exit code is 1 if a plate is damaged or a file can't be read or written, and 2 for a wrong
 command line.
 
@@ -147,10 +152,10 @@ that runs into a smoothed black.
 |-|-|-|
 | The preview | No two plates' offsets are more than the shift apart, and only bare paper is shown as pure white | Moving the plates by those offsets, and drawing them |
 | 6. A few rows | Trapping holds at most the trap width plus 3 rows of pixels, and the edges found in twice the width plus 4. The preview holds at most the shift plus 1 | The whole command's memory, by test/memory.py. test/large.py also tries 2,400 dpi, if there's 6.5 GB of free disk, and slow/large_keep_away.sh does that with `--keep-away` |
-| 7. Safe saving | Nothing is saved until each input has been checked not to be a file that the run would replace. The old results stay until the new ones are finished, and are all gone before a new one takes its name | That check itself, and saving through a power cut, a failing disk or a second run |
+| 7. Safe saving | Nothing is saved until each input has been checked not to be a file that the run would replace. Nothing is removed from a folder that was found to have plates but no preview. The old results stay until the new ones are finished, and are all gone before a new one takes its name | That check itself, and saving through a power cut, a failing disk or a second run |
 
-That check can't tell which file a pipe comes from. So if you pipe in a plate from the output
-folder, the run replaces it.
+That check can't tell which file a pipe comes from. So if you pipe in a plate from an output
+folder that has a preview, the run replaces it.
 
 Generated pages are also compared with a slow, plain version, both in the trapper and through the
 whole command. The counts that it prints, refusing damaged plates or a wrong command line, and

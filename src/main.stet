@@ -75,6 +75,8 @@ fn Options.settings(self) -> Settings {
 }
 
 const plate_names = Ink.all.map(plates.file_name)
+
+// The preview comes last, and so marks the plates beside it as results.
 const result_names = plate_names + [preview.file_name]
 
 // Every command clears its folder of all results, even those that it doesn't write.
@@ -218,6 +220,9 @@ fn main() -> u8 {
       BadPlate(e) => io.report(1, "trap: {e.name}: {system.unquoted_line(e.problem.message)}")
       io.Error(e) => io.report(1, "trap: {system.unquoted_line(e.unquoted())}")
       WouldReplaceInput(_) => cli.report(cli.invalid("trap", "--out would replace an input plate"))
+      output.UnmarkedFiles(_) => {
+        cli.report(cli.invalid("trap", "--out has plates but no preview, so they may be originals"))
+      }
       MisplacedPlate(e) => cli.report(cli.invalid("trap", e.message()))
       BlackWithoutKeepAway(_) => cli.report(cli.invalid("trap", "--black needs --keep-away"))
     }

@@ -373,12 +373,14 @@ fn files_in(folder: Str) -> Map<Text, List<u8>> {
   found
 }
 
-test "a run leaves nothing of any earlier run, or of its drafts" with scenarios {
+test "a run leaves nothing of earlier results or their drafts, but spares a sample" with scenarios {
   commands = ["plates c m y k", "sample --dpi 1"]
   (earlier, later) = (commands[each(0..commands.size)], commands[each(0..commands.size)])
   with_page("YK", () => {
     expect run_command("{earlier} -o used").exit_code == 0
     for name, bytes in files_in("used") { write_file("used/{name}.partial", bytes) }
+    if earlier.starts_with("sample") { return expect_refused("{later} -o used", "--out") }
+
     for folder in ["used", "fresh"] { expect run_command("{later} -o {folder}").exit_code == 0 }
     expect files_in("used") == files_in("fresh") and files_in("fresh").has("cyan.pgm")
   })

@@ -3,7 +3,13 @@
 // A press would print a mix of old and new plates without complaint, but nobody can overlook one
 // that's missing. So the new files are finished as drafts, and all the old ones are removed before
 // the first draft takes its name.
+//
+// The set's last file marks the others as results, which may be replaced. It's the last to go and
+// the first to come, so a save that's cut short never leaves them without it.
 import io
+
+// The folder has some of the set's files but not its mark, so they may be someone's originals.
+pub type UnmarkedFiles {}
 
 // Replaces the files called `old_names` with those called `names`, which are some or all of them.
 // Passes `fill` an empty file for each name. If it fails, the folder's files stay as they were.
@@ -13,9 +19,9 @@ pub fn save_together<E>(
   names: [Text],
   fill: fn([io.File]) fails E | io.Error,
 ) {
-  require names.all(name => old_names.has(name))
+  require old_names.size > 0, names.all(name => old_names.has(name))
 
-  // Nothing is removed unless the last name was found, or none of them was.
+  // Nothing is removed unless the mark was found, or none of the set was.
   claim before io.Folder.remove(_, _, _) {
     io.Folder.exists(path: old_names[old_names.size - 1]) returned true
       or every name in old_names { io.Folder.exists(path: name) returned false }
@@ -34,6 +40,11 @@ pub fn save_together<E>(
 
   folder = io.Folder.open_or_create(path)
   _lock = folder.lock()
+  mark = old_names[old_names.size - 1]
+  if not folder.exists(mark) and old_names.any(name => folder.exists(name)) {
+    fail UnmarkedFiles {}
+  }
+
   remove_drafts(folder, old_names)
   write_drafts(folder, names, fill) catch failure {
     // The first failure is the one to report, and the next run removes any drafts that stay.
@@ -42,7 +53,7 @@ pub fn save_together<E>(
   }
 
   for name in old_names { folder.remove(name) }
-  for name in names { folder.rename(draft_name(name), name) }
+  for name in reverse names { folder.rename(draft_name(name), name) }
 }
 
 // Whether saving these names in the folder would replace or remove this file.

@@ -25,6 +25,7 @@ fn expect_one_run(is_finished: Bool) {
   expect found.all(text => text == "old and whole") or found.all(text => text == "new and whole")
   if is_finished { expect found == List.filled(3, "new and whole") }
 
+  // Whatever was left can still be replaced.
   save("last")
   expect saved() == List.filled(3, "last and whole") and io.list_names("out") == names
 }
@@ -35,7 +36,7 @@ fn try_to_save() -> Bool {
 }
 
 test "a power cut leaves only whole files, all from one run" {
-  save("old")
+  if each(true, false) { save("old") }
   changes = each(0..50)
   Disk.power_loss_after = changes
   is_finished = try_to_save()
@@ -45,7 +46,7 @@ test "a power cut leaves only whole files, all from one run" {
 }
 
 test "so does a disk that fails once" {
-  save("old")
+  if each(true, false) { save("old") }
   Fs.failing_changes = [each(0..50)]
   is_finished = try_to_save()
   Fs.failing_changes = []
