@@ -52,6 +52,9 @@
   full disk leaves the old results alone. A crash may leave .partial files, which the next run
   removes, or a set with some plates missing. The preview is the last to go and the first to take
   its name, so the next run replaces what's left of a `plates` run.
+- Earlier versions named the preview last. What one of them left is replaced too, if each plate is
+  there or is a .partial file but not both, and the preview and at least one plate are .partial.
+  All four plates with only `preview.ppm.partial` may be originals, and are refused.
 
 ### With `--keep-away`
 All of this is judged on the artwork as it came. The support inks are cyan, magenta and yellow.

@@ -543,7 +543,10 @@ test "a folder's plates are replaced only if a preview is beside them" (seed: In
   names = (result_names + ["notes.txt"]).filter(_ => rng.below(3) == 0)
   drafts = result_names.filter(_ => rng.below(3) == 0).map(name => "{name}.partial")
   command = pick(edit rng, ["plates c m y k", "sample --dpi 1"])
-  has_originals = plate_names.any(name => names.has(name)) and not names.has("preview.ppm")
+  is_cut_short =
+    drafts.size > 1 and result_names.all(name => names.has(name) != drafts.has("{name}.partial"))
+  has_originals =
+    plate_names.any(name => names.has(name)) and not names.has("preview.ppm") and not is_cut_short
   with_page("YK", () => {
     for name in names + drafts { write_file("o/{name}", "my {name}") }
     if has_originals { return expect_refused("{command} -o o", "--out") }
@@ -551,5 +554,18 @@ test "a folder's plates are replaced only if a preview is beside them" (seed: In
     for folder in ["o", "fresh"] { expect run_command("{command} -o {folder}").exit_code == 0 }
     if names.has("notes.txt") { write_file("fresh/notes.txt", "my notes.txt") }
     expect files_in("o") == files_in("fresh")
+  })
+}
+
+test "an earlier version's run that was cut short is replaced, if it lacks a plate" with scenarios {
+  renamed = each(1..5)
+  with_page("YK", () => {
+    for i, name in result_names {
+      write_file(if i < renamed { "o/{name}" } else { "o/{name}.partial" }, "old")
+    }
+
+    if renamed == 4 { return expect_refused("plates c m y k -o o", "--out") }
+    expect run_command("plates c m y k -o o").exit_code == 0 and files_in("o").size == 5
+    expect_plates("o", "Yy")
   })
 }

@@ -21,10 +21,11 @@ pub fn save_together<E>(
 ) {
   require old_names.size > 0, names.all(name => old_names.has(name))
 
-  // Nothing is removed unless the mark was found, or none of the set was.
+  // Nothing is removed unless the mark was found, or none of the set was, or it's half renamed.
   claim before io.Folder.remove(_, _, _) {
     io.Folder.exists(path: old_names[old_names.size - 1]) returned true
       or every name in old_names { io.Folder.exists(path: name) returned false }
+      or is_half_renamed returned true
   }
 
   // No old file is removed until the drafts are finished.
@@ -41,9 +42,8 @@ pub fn save_together<E>(
   folder = io.Folder.open_or_create(path)
   _lock = folder.lock()
   mark = old_names[old_names.size - 1]
-  if not folder.exists(mark) and old_names.any(name => folder.exists(name)) {
-    fail UnmarkedFiles {}
-  }
+  is_unmarked = not folder.exists(mark) and old_names.any(name => folder.exists(name))
+  if is_unmarked and not is_half_renamed(folder, old_names) { fail UnmarkedFiles {} }
 
   remove_drafts(folder, old_names)
   write_drafts(folder, names, fill) catch failure {
@@ -61,6 +61,14 @@ pub fn would_replace(folder: Path, names: [Text], file: Path) -> Bool {
   names.any(name => {
     io.is_same_file(file, "{folder}/{name}") or io.is_same_file(file, "{folder}/{draft_name(name)}")
   })
+}
+
+// Earlier versions gave the mark its name last. This tells one of their saves that was cut short:
+// each file is there under its name or as a draft, and not both. If the mark were the only draft,
+// the others could just as well be originals.
+fn is_half_renamed(folder: io.Folder, names: [Text]) -> Bool {
+  names.count(name => folder.exists(draft_name(name))) > 1
+    and names.all(name => folder.exists(name) != folder.exists(draft_name(name)))
 }
 
 fn draft_name(name: Str) -> Text { "{name}.partial" }
