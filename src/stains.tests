@@ -1,0 +1,29 @@
+// Rule 1 of NOTES.md on smoothed edges, judged by the colors that the artwork was drawn in.
+import ./color { Color, paper }
+import ./pictures { bands, cmyk }
+import ./spread { Counts, Settings }
+import ./trapper { trap }
+
+const defaults = Settings { trap_width: 8, step: 25, ink_limit: 765 }
+const black = Color { black: 255 }
+const yellow = Color { yellow: 255 }
+const blue = Color { cyan: 255, magenta: 255 }
+
+test "resampled black type leaves a color across paper as it was" {
+  ramp = [(20, black), (1, cmyk(0, 0, 0, 191)), (1, cmyk(0, 0, 0, 64))]
+  page = bands(ramp + [(4, paper), (20, blue)])
+  expect trap(page, defaults) == (page, Counts {})
+}
+
+test "across yellow, that color gets only the yellow" {
+  ramp = [(20, black), (1, cmyk(0, 0, 64, 191)), (1, cmyk(0, 0, 191, 64))]
+  (trapped, counts) = trap(bands(ramp + [(4, yellow), (20, blue)]), defaults)
+  expect trapped[0][26..] == bands([(8, blue.over(yellow)), (12, blue)])[0] and counts.limited == 0
+}
+
+test "across a gray, it gets no more black than the gray has" {
+  ramp = [(10, u8(255)), (1, 223), (1, 160), (4, 128)]
+  page = bands(ramp.map(((count, k)) => (count, cmyk(128, 128, 128, k))))[0]
+    + List.filled(10, cmyk(255, 255, 128, 128))
+  expect trap([page], Settings { ..defaults, ink_limit: 1020 }) == ([page], Counts {})
+}
