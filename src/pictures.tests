@@ -120,3 +120,51 @@ pub fn smoothed(width: Int, height: Int, color_at: fn(Int, Int) -> Color) -> Pag
     }
   }))
 }
+
+// A broad shape near the middle of a square page.
+pub data Shape { x: F64, y: F64, outline: Outline, is_hole: Bool }
+
+// A corner's sides are at these angles, and it has a straight edge if they're half a turn apart.
+pub type Outline = disc(radius: F64) | corner(from: F64, to: F64)
+
+pub const shape_page_size = 22
+
+// Its corner, if it has one, is at least this many degrees.
+pub fn random_shape(edit rng: random.Rng, sharpest: Int) -> Shape {
+  from = if rng.below(4) == 0 { 45.0 * F64(rng.below(8)) } else { 360.0 * rng.float() }
+  outline: Outline = match rng.below(4) {
+    0 => :disc(2.0 + 7.0 * rng.float())
+    1 => :corner(from, from + 180.0)
+    else => :corner(from, from + F64(sharpest + rng.below(120 - sharpest)))
+  }
+
+  Shape { x: 10.0 + rng.float(), y: 10.0 + rng.float(), outline, is_hole: rng.below(2) == 0 }
+}
+
+// Returns how many of 64 points are in the shape, for each pixel. The points fill a square that's
+// `blur` pixels wide, so the edge is hard if that's 0.
+pub fn Shape.coverage(self, blur: Int) -> List<List<Int>> {
+  (from, to) = if @outline is :corner(a, b) { (a.to_radians(), b.to_radians()) } else { (0.0, 0.0) }
+  first = (from.cos(), from.sin())
+  second = (to.cos(), to.sin())
+  offsets = List.filled_by(8, i => F64(blur) * (F64(i) - 3.5) / 8.0)
+  List.filled_by(shape_page_size, y => List.filled_by(shape_page_size, x => {
+    offsets.sum(down => offsets.count(right => {
+      (u, v) = (F64(x) + right - @x, F64(y) + down - @y)
+      @is_hole != match @outline {
+        :disc(radius) => u * u + v * v <= radius * radius
+        :corner(_, _) => first.0 * v >= first.1 * u and second.0 * v <= second.1 * u
+      }
+    }))
+  }))
+}
+
+// Returns the color that's so many 64ths of the way from one to the other.
+pub fn mix(from: Color, to: Color, part: Int) -> Color {
+  cmyk(
+    u8((Int(from.cyan) * (64 - part) + Int(to.cyan) * part + 32) / 64),
+    u8((Int(from.magenta) * (64 - part) + Int(to.magenta) * part + 32) / 64),
+    u8((Int(from.yellow) * (64 - part) + Int(to.yellow) * part + 32) / 64),
+    u8((Int(from.black) * (64 - part) + Int(to.black) * part + 32) / 64),
+  )
+}

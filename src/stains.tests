@@ -1,6 +1,8 @@
 // Rule 1 of NOTES.md on smoothed edges, judged by the colors that the artwork was drawn in.
+import random
 import ./color { Color, paper }
-import ./pictures { bands, cmyk }
+import ./model { places_near }
+import ./pictures { bands, cmyk, mix, random_color, random_shape, rich_black, shape_page_size }
 import ./spread { Counts, Settings }
 import ./trapper { trap }
 
@@ -26,4 +28,26 @@ test "across a gray, it gets no more black than the gray has" {
   page = bands(ramp.map(((count, k)) => (count, cmyk(128, 128, 128, k))))[0]
     + List.filled(10, cmyk(255, 255, 128, 128))
   expect trap([page], Settings { ..defaults, ink_limit: 1020 }) == ([page], Counts {})
+}
+
+// The panel is all that's more than a pixel or a few from the black, so it follows every curve and
+// runs into every corner.
+test "a broad black's smoothed edge puts no black in a color that it doesn't touch" (seed: Int) {
+  var rng = random.new(seed)
+  ink = [black, rich_black][rng.below(2)]
+  ground = [paper, yellow, Color { ..random_color(edit rng), black: 0 }][rng.below(3)]
+  panel = [blue, Color { ..random_color(edit rng), black: 0 }][rng.below(2)]
+  (covered, gap) = (random_shape(edit rng, 10).coverage(1 + rng.below(2)), 1 + rng.below(3))
+  blank = List.filled(shape_page_size, List.filled(shape_page_size, paper))
+  is_panel = List.filled_by(shape_page_size, y => List.filled_by(shape_page_size, x => {
+    places_near(blank, x, y, gap).all(((u, v)) => covered[v][u] == 0)
+  }))
+
+  page = List.filled_by(shape_page_size, y => List.filled_by(shape_page_size, x => {
+    if is_panel[y][x] { panel } else { mix(ground, ink, covered[y][x]) }
+  }))
+
+  for y, row in trap(page, Settings { ..defaults, trap_width: rng.below(17) }).0 {
+    for x, after in row { expect not is_panel[y][x] or after.black == 0 }
+  }
 }
