@@ -151,7 +151,7 @@ that runs into a smoothed black.
 | Rule | Proved | Only tested |
 |-|-|-|
 | The preview | No two plates' offsets are more than the shift apart, and only bare paper is shown as pure white | Moving the plates by those offsets, and drawing them |
-| 6. A few rows | Trapping holds at most the trap width plus 3 rows of pixels, and the edges found in twice the width plus 4. The preview holds at most the shift plus 1 | The whole command's memory, by test/memory.py. test/large.py also tries 2,400 dpi, if there's 6.5 GB of free disk, and slow/large_keep_away.sh does that with `--keep-away` |
+| 6. A few rows | Trapping holds at most the trap width plus 9 rows of pixels, and the edges found in twice the width plus 10. The preview holds at most the shift plus 1 | The whole command's memory, by test/memory.py. test/large.py also tries 2,400 dpi, if there's 6.5 GB of free disk, and slow/large_keep_away.sh does that with `--keep-away` |
 | 7. Safe saving | Nothing is saved until each input has been checked not to be a file that the run would replace. Nothing is removed from a folder that was found to have plates but no preview, unless it was judged to be an earlier version's unfinished run. The old results stay until the new ones are finished, and are all gone before a new one takes its name | That check itself, and saving through a power cut, a failing disk or a second run |
 
 That check can't tell which file a pipe comes from. So if you pipe in a plate from an output

@@ -4,6 +4,9 @@ import ./color { Color, Offer, Step, is_edge, is_lighter, rises_sharply, stands_
 import ./row { Ink, Row, block_size }
 import ./rules { amount, has_all_ink_of, has_more_of_an_ink, offer_from, spreads_from }
 
+// How many rows above and below a pixel may decide what spreads from it.
+pub const sight = 4
+
 // The pixels `start..end` of one row, each of which is at a sharp boundary and makes this offer.
 pub data Edge { start: Int, end: Int, offer: Offer }
 
@@ -17,10 +20,12 @@ pub spec fn are_within(edges: [Edge], width: Int) -> Bool {
   every edge in edges { 0 <= edge.start < edge.end <= width }
 }
 
-// Whether the edges have all that spreads from the row, and nothing else.
-pub spec fn are_edges_of(edges: [Edge], above: Row, row: Row, below: Row, step: Int) -> Bool {
+// Whether the edges have all that spreads from row y, and nothing else.
+pub spec fn are_edges_of(edges: [Edge], rows: [Row], y: Int, step: Int) -> Bool {
   opaque
 
+  if y < 0 or y >= rows.size { return false }
+  (above, row, below) = (rows[max(y - 1, 0)], rows[y], rows[min(y + 1, rows.size - 1)])
   are_within(edges, row.width) and every x in 0..row.width {
     every offer: Offer {
       covers(edges, x, offer) == spreads_from(above, row, below, x, offer, step)
@@ -28,11 +33,14 @@ pub spec fn are_edges_of(edges: [Edge], above: Row, row: Row, below: Row, step: 
   }
 }
 
-// Returns the row's edges from left to right. Pixels touch by their sides, and not by corners.
-pub simd fn find_edges(above: Row, row: Row, below: Row, step: Step) -> List<Edge> {
-  require above.width == row.width, below.width == row.width
-  claim are_edges_of(result, above, row, below, step)
+// Returns the edges of row y from left to right. `rows` are those of the page that are in sight.
+// Pixels touch by their sides, and not by corners.
+pub simd fn find_edges(rows: [Row], y: Int, step: Step) -> List<Edge> {
+  require 0 <= y < rows.size, rows.all(row => row.width == rows[0].width)
+  claim are_edges_of(result, rows, y, step)
 
+  // At the top or the bottom, a row stands in for its missing neighbor, and so makes no boundary.
+  (above, row, below) = (rows[max(y - 1, 0)], rows[y], rows[min(y + 1, rows.size - 1)])
   var edges = List<Edge>()
   for start in 0..row.width by block_size {
     invariant every x in 0..row.width {

@@ -3,7 +3,7 @@ import ./pictures { color_of, picture, row_of }
 // Returns the edges of the middle one of three rows.
 fn edges_in(text: Str) -> List<Edge> {
   rows = picture(text).map(colors => row_of(colors))
-  find_edges(rows[0], rows[1], rows[2], 25)
+  find_edges(rows, 1, 25)
 }
 
 fn edge(start: Int, end: Int, letter: u8) -> Edge {

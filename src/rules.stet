@@ -199,6 +199,12 @@ pub spec fn pixel(page: [Row], x: Int, y: Int) -> Color {
   if 0 <= y < page.size { page[y].pixel(x) } else { paper }
 }
 
+// The page's rows that are within some distance of row y.
+pub spec fn rows_near(page: [Row], y: Int, distance: Int) -> [Row] {
+  if y < 0 or y >= page.size or distance < 0 { return [] }
+  page[max(y - distance, 0)..min(y + distance + 1, page.size)]
+}
+
 pub spec fn amount(color: Color, ink: Ink) -> Int {
   match ink {
     :cyan => color.cyan
@@ -303,12 +309,12 @@ pub spec fn is_trapped_over(
 }
 
 // Whether `row` is row y of the page, trapped. The page has `height` rows in all. `page` is the
-// first of them, and has to have every one that could make a boundary within the trap width.
+// first of them, and has to have every one that could decide a trap within the trap width.
 pub spec fn is_trapped(row: Row, page: [Row], y: Int, height: Int, settings: Settings) -> Bool {
   opaque
 
   0 <= y < page.size
-    and min(y + settings.trap_width + 2, height) <= page.size <= height
+    and min(y + settings.trap_width + 5, height) <= page.size <= height
     and row.width == page[y].width
     and every x in 0..row.width { keeps_the_rules(row.pixel(x), page, x, y, settings) }
 }

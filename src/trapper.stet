@@ -1,12 +1,12 @@
-// Traps a page as it streams past, holding only the rows within the trap width.
+// Traps a page as it streams past, holding only the rows within the trap width, and a few more.
 import ./color { Color, Step, paper }
-import ./edges { Edge, are_edges_of, covers, find_edges }
+import ./edges { Edge, are_edges_of, covers, find_edges, sight }
 import ./keep_away { are_rims_at, kept_row }
 import ./rims { RimRun, find_rims }
 import ./row { Ink, Length, Row }
 import ./rules {
   Source, amount, has_all_ink_of, is_at_boundary, is_kept, is_trapped_over, may_lose_ink,
-  is_lighter, is_trapped, is_within, keeps_the_rules, pixel, spreads_to,
+  is_lighter, is_trapped, is_within, keeps_the_rules, pixel, rows_near, spreads_to,
 }
 import ./spread { Counts, Settings, Spreader, is_accepted, with_edges, with_trap }
 
@@ -18,22 +18,22 @@ pub type Trapper {
   pub readonly settings: Settings,
   spreader: Spreader,
   pub readonly next_y: Int = 0,  // the next row to trap
-  rows: Deque<Row> = Deque(),  // the rows from `next_y` on, as they were read
+  rows: List<Row> = [],  // the rows from `next_y` on, as they were read
   edges_end: Int = 0,  // the first row whose edges haven't been found
   edges: Deque<List<Edge>> = Deque(),  // the edges of the last few rows before `edges_end`
   rims: Deque<List<RimRun>> = Deque(),  // the rims of those same rows
   pub readonly page: ProofOnly<List<Row>> = proof_only([]),  // every row that has been added
 }
   // What it holds depends on the trap width, and not on the page's height.
-  claim @rows.size <= @settings.trap_width + 3 and @edges.size <= 2 * @settings.trap_width + 4
+  claim @rows.size <= @settings.trap_width + 9 and @edges.size <= 2 * @settings.trap_width + 10
   claim @rims.size == @edges.size
 
   claim @spreader.settings == @settings and @spreader.is_empty()
   claim 0 <= @next_y and @next_y + @rows.size == @page.size and @page.size <= @height
   claim every at, row in @rows { row == @page[@next_y + at] }
   claim every row in @page { row.width == @page[0].width }
-  claim @edges_end == if @page.size == @height { @height } else { max(@page.size - 1, 0) }
-  claim @next_y == 0 or @next_y < @edges_end or @edges_end == @height
+  claim @edges_end == if @page.size == @height { @height } else { max(@page.size - sight, 0) }
+  claim @next_y == 0 or @next_y + sight <= @edges_end or @edges_end == @height
   claim @edges_end - @edges.size == max(@next_y - 1 - @settings.trap_width, 0)
   claim every at, edges in @edges {
     are_edges_at(edges, @page, @edges_end - @edges.size + at, @settings.step)
@@ -44,13 +44,13 @@ pub type Trapper {
   }
 
 spec fn are_edges_at(edges: [Edge], page: [Row], y: Int, step: Int) -> Bool {
-  0 <= y < page.size
-    and are_edges_of(edges, page[max(y - 1, 0)], page[y], page[min(y + 1, page.size - 1)], step)
+  0 <= y < page.size and are_edges_of(edges, rows_near(page, y, sight), min(y, sight), step)
 }
 
-// A row is ready once the page has ended, or has come a row past the trap width below it.
+// A row is ready once the page has ended, or has come `sight` rows past the trap width below it.
 pub spec fn Trapper.has_row_ready(self) -> Bool {
-  @next_y < @height and @page.size >= min(@next_y + max(@settings.trap_width, 1) + 2, @height)
+  @next_y < @height
+    and @page.size >= min(@next_y + max(@settings.trap_width, sight) + sight + 1, @height)
 }
 
 pub fn Trapper.new(height: Length, settings: Settings) -> Trapper {
@@ -67,27 +67,23 @@ pub fn Trapper.add_row(edit self, take row: Row) {
   claim @page == old @page + [row]
 
   @page = proof_only(@page + [row])
-  @rows.push_back(row)
+  @rows.push(row)
   rows_added = @next_y + @rows.size
-  if rows_added > 1 {
-    @edges.push_back(edges_at(@rows, @rows.size - 2, @settings.step))
-    @rims.push_back(rims_at(@rows, @rows.size - 2, @settings))
-    @edges_end += 1
+  end = if rows_added == @height { @height } else { max(rows_added - sight, 0) }
+  for y in @edges_end..end {
+    @edges.push_back(edges_at(@rows, y - @next_y, @settings.step))
+    @rims.push_back(rims_at(@rows, y - @next_y, @settings))
   }
 
-  if rows_added == @height {
-    @edges.push_back(edges_at(@rows, @rows.size - 1, @settings.step))
-    @rims.push_back(rims_at(@rows, @rows.size - 1, @settings))
-    @edges_end += 1
-  }
+  @edges_end = end
 }
 
-// At the top or the bottom, a row stands in for its missing neighbor, and so makes no boundary.
-fn edges_at(rows: Deque<Row>, at: Int, step: Step) -> List<Edge> {
-  find_edges(rows[max(at - 1, 0)], rows[at], rows[min(at + 1, rows.size - 1)], step)
+fn edges_at(rows: [Row], at: Int, step: Step) -> List<Edge> {
+  find_edges(rows[max(at - sight, 0)..min(at + sight + 1, rows.size)], min(at, sight), step)
 }
 
-fn rims_at(rows: Deque<Row>, at: Int, settings: Settings) -> List<RimRun> {
+// At the top or the bottom, a row stands in for its missing neighbor.
+fn rims_at(rows: [Row], at: Int, settings: Settings) -> List<RimRun> {
   level = settings.black_level else return []
   find_rims(rows[max(at - 1, 0)], rows[at], rows[min(at + 1, rows.size - 1)], level, settings.step)
 }
@@ -99,11 +95,11 @@ pub fn Trapper.next_row(edit self) -> Row? {
   claim (result is not none) == (old self).has_row_ready()
   claim if result is some(row) { is_trapped(row, @page, old @next_y, @height, @settings) }
 
-  // Even at a width of 0, a row has to stay until the edges of the row below have been found.
-  lookahead = max(@settings.trap_width, 1)
-  if @edges_end < min(@next_y + lookahead + 1, @height) { return none }
+  // Even at a width of 0, a row has to stay until the edges of all that can see it have been found.
+  lookahead = max(@settings.trap_width, sight)
+  if @rows.is_empty() or @edges_end < min(@next_y + lookahead + 1, @height) { return none }
 
-  var row = try @rows.pop_front()
+  var row = @rows.remove(0)
   if @edges_end - @edges.size < @next_y - @settings.trap_width {
     @edges.pop_front()
     @rims.pop_front()

@@ -108,7 +108,7 @@ test "only a few rows are held, however tall the page is" {
   var trapper = Trapper(100, Settings { trap_width: 3, step: 25, ink_limit: 765 })
   for _ in 0..100 {
     trapper.add_row(row_of(picture("YK")[0]))
-    expect trapper.rows.size <= 5 and trapper.edges.size <= 9
+    expect trapper.rows.size <= 9 and trapper.edges.size <= 13
     while trapper.next_row() is not none {}
   }
 
