@@ -56,6 +56,16 @@
   there or is a .partial file but not both, and the preview and at least one plate are .partial.
   All four plates with only `preview.ppm.partial` may be originals, and are refused.
 
+### On a smoothed edge
+- A color is a **blend** of two others if each of its inks is between theirs, and they're all the
+  same part of the way there, to within two 255ths.
+- A color is **flat** near a pixel if it fills a square of 3 by 3 within three pixels each way. On a
+  page that's narrower than that, so is the square.
+- Where a pixel touches another, its **end** is the farthest color, of the 5 by 5 around it, of
+  which it's a blend with that other. It's the pixel's own color if that's flat, or there's none.
+- The end **may be a blend** itself if it isn't flat even to within 12 255ths, and those 5 by 5 have
+  a third color in line with it and the other pixel: one of the last two is a blend of the rest.
+
 ### With `--keep-away`
 All of this is judged on the artwork as it came. The support inks are cyan, magenta and yellow.
 - A **black** is a pixel with at least `--black` of black ink. A **rim** is any other pixel, even

@@ -45,7 +45,9 @@ command line.
   under magenta, but not under red, which has yellow already, and nothing spreads onto bare paper.
 - **A blended pixel doesn't spread the darker side's ink.** If an ink rises at one of a pixel's
   boundaries and falls at none, the pixel spreads no more of it than each lighter pixel of the eight
-  around it has. So the gray edge of smoothed black type puts no black in a color nearby.
+  around it has, or than its **end** has. That's the color that it's a blend of, up to two pixels
+  away. Where that's out of sight, as deep in an inside corner, it spreads none. So the gray edge of
+  smoothed black type puts no black in a color nearby.
 - **A blended pixel can stand in for its neighbor.** On a smoothed edge between colors that are
   about equally dark, rounding can make the blend darker than both. So where a gap could open
   between two pixels that are within 0.04 in density, each also spreads any neighbor of its own

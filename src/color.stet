@@ -135,6 +135,38 @@ pub inline fn Color.shared_with(self, other: Color) -> Color {
   }
 }
 
+// Whether no ink differs by more than the margin.
+pub inline fn Color.is_near(self, other: Color, margin: u8) -> Bool {
+  max(largest_fall(self, other), largest_fall(other, self)) <= margin
+}
+
+// Whether each of the color's inks is between those of two others.
+pub inline fn is_between(color: Color, a: Color, b: Color) -> Bool {
+  max(largest_fall(a.shared_with(b), color), largest_fall(color, a.over(b))) == 0
+}
+
+// Whether the color is a mix of two others, as smoothing makes. Its inks are all the same part of
+// the way from one to the other, to within two 255ths.
+pub fn is_blend(color: Color, from: Color, to: Color) -> Bool {
+  if not is_between(color, from, to) { return false }
+
+  cyan = (Int(color.cyan) - from.cyan, Int(to.cyan) - from.cyan)
+  magenta = (Int(color.magenta) - from.magenta, Int(to.magenta) - from.magenta)
+  yellow = (Int(color.yellow) - from.yellow, Int(to.yellow) - from.yellow)
+  black = (Int(color.black) - from.black, Int(to.black) - from.black)
+  keep_pace(cyan, magenta)
+    and keep_pace(cyan, yellow)
+    and keep_pace(cyan, black)
+    and keep_pace(magenta, yellow)
+    and keep_pace(magenta, black)
+    and keep_pace(yellow, black)
+}
+
+// Each ink has how far it has come, and how far it goes in all.
+inline fn keep_pace(a: (Int, Int), b: (Int, Int)) -> Bool {
+  (a.0 * b.1 - b.0 * a.1).abs() <= 2 * (a.1.abs() + b.1.abs())
+}
+
 // Whether two colors have an ink in common, and so can't show white between them.
 pub inline fn Color.shares_ink_with(self, other: Color) -> Bool {
   claim result == rules.share_an_ink(self, other)

@@ -1,6 +1,7 @@
 // Finds the pixels that spread: those on the lighter side of a sharp boundary.
 import masks
 import ./color { Color, Offer, Step, is_edge, is_lighter, rises_sharply, stands_in }
+import ./ends { Spot, color_at }
 import ./row { Ink, Row, block_size }
 import ./rules { amount, has_all_ink_of, has_more_of_an_ink, offer_from, spreads_from }
 
@@ -62,7 +63,8 @@ pub simd fn find_edges(rows: [Row], y: Int, step: Step) -> List<Edge> {
         }
       }
 
-      add_sources(edit edges, above, row, below, start + masks.first_set_bit(sharp), step)
+      at = start + masks.first_set_bit(sharp)
+      if at < row.width { add_sources(edit edges, rows, at, y, step) }
       sharp = masks.clear_first_set_bit(sharp)
     }
   }
@@ -106,89 +108,62 @@ inline fn sharp_lanes(row: Row, x: Int, other_row: Row, other_x: Int, step: Step
 }
 
 // Adds each color that spreads from pixel x.
-inline fn add_sources(
-  edit edges: List<Edge>,
-  above: Row,
-  row: Row,
-  below: Row,
-  x: Int,
-  step: Step,
-) {
-  proved require above.width == row.width, below.width == row.width
-  proved require 0 <= x < row.width + block_size - 1, are_within(edges, row.width)
-  claim are_within(edges, row.width)
-  claim every u in 0..row.width {
-    every source: Offer {
-      covers(edges, u, source)
-        == (covers(old edges, u, source)
-          or (u == x and spreads_from(above, row, below, x, source, step)))
+inline fn add_sources(edit edges: List<Edge>, rows: [Row], x: Int, y: Int, step: Step) {
+  color = color_at(rows, x, y)
+  neighbors = neighbors_of(rows, x, y)
+  for other in neighbors {
+    if is_edge(color, other, step) {
+      add_pixel(edit edges, x, make_offer(color, rows, x, y, other, step))
     }
   }
 
-  color = row.color(x)
-  neighbors = [row.color(x - 1), row.color(x + 1), above.color(x), below.color(x)]
-  if neighbors.any(neighbor => is_edge(color, neighbor, step)) {
-    add_pixel(edit edges, x, make_offer(color, above, row, below, x, step))
-  }
-
-  spec own = edges
-  for i, light in neighbors {
-    invariant are_within(edges, row.width)
-    invariant every u in 0..row.width {
-      every source: Offer {
-        covers(edges, u, source)
-          == (covers(own, u, source)
-            or (u == x
-              and neighbors[..i].has(source.color)
-              and source == offer_from(above, row, below, x, source.color, step)
-              and any dark in neighbors {
-                rules.spreads_neighbor(color, source.color, dark, step)
-              }))
+  for light in neighbors {
+    for dark in neighbors {
+      if stands_in(color, light, dark, step) {
+        add_pixel(edit edges, x, make_offer(light, rows, x, y, dark, step))
       }
-    }
-
-    if neighbors.any(dark => stands_in(color, light, dark, step)) {
-      add_pixel(edit edges, x, make_offer(light, above, row, below, x, step))
     }
   }
 }
 
-// Chooses the ink that a color spreads from pixel x. On a smoothed edge the color is a blend, and
-// what it has from the darker side mustn't reach a third color. So an ink that only rises at the
-// pixel's boundaries is cut to what all the lighter pixels around it have.
-inline fn make_offer(color: Color, above: Row, row: Row, below: Row, x: Int, step: Step) -> Offer {
-  proved require above.width == row.width, below.width == row.width, 0 <= x < row.width
-  claim result == offer_from(above, row, below, x, color, step)
+inline fn neighbors_of(rows: [Row], x: Int, y: Int) -> [Color; 4] {
+  [
+    color_at(rows, x - 1, y),
+    color_at(rows, x + 1, y),
+    color_at(rows, x, y - 1),
+    color_at(rows, x, y + 1),
+  ]
+}
 
-  neighbors = [row.color(x - 1), row.color(x + 1), above.color(x), below.color(x)]
+// Chooses the ink that a color spreads from pixel x, because of its neighbor `other`. On a smoothed
+// edge the color is a blend, and what it has from the darker side mustn't reach a third color. So
+// an ink that only rises at the pixel's boundaries is cut to what all the lighter pixels around it
+// have, and to what the pixel's end is sure to have.
+inline fn make_offer(color: Color, rows: [Row], x: Int, y: Int, other: Color, step: Step) -> Offer {
   var least = color, most = color
-  for i, other in neighbors {
-    invariant has_all_ink_of(color, least) and has_all_ink_of(most, color)
-    invariant every ink: Ink {
-      (amount(least, ink) < amount(color, ink)) == rules.falls(ink, color, neighbors[..i], step)
-        and (amount(most, ink) > amount(color, ink))
-          == rules.rises(ink, color, neighbors[..i], step)
-    }
-
-    if is_lighter(color, other) and rises_sharply(color, other, step) {
-      (least, most) = (least.shared_with(other), most.over(other))
+  for neighbor in neighbors_of(rows, x, y) {
+    if is_lighter(color, neighbor) and rises_sharply(color, neighbor, step) {
+      (least, most) = (least.shared_with(neighbor), most.over(neighbor))
     }
   }
 
-  cut = shared_with_lighter(color, above, x)
-    .shared_with(shared_with_lighter(color, row, x))
-    .shared_with(shared_with_lighter(color, below, x))
-  ink = Color {
-    cyan: if least.cyan == color.cyan < most.cyan { cut.cyan } else { color.cyan },
-    magenta: if least.magenta == color.magenta < most.magenta {
-      cut.magenta
-    } else {
-      color.magenta
-    },
-    yellow: if least.yellow == color.yellow < most.yellow { cut.yellow } else { color.yellow },
-    black: if least.black == color.black < most.black { cut.black } else { color.black },
+  whole = Color {
+    cyan: if least.cyan == color.cyan < most.cyan { 0 } else { color.cyan },
+    magenta: if least.magenta == color.magenta < most.magenta { 0 } else { color.magenta },
+    yellow: if least.yellow == color.yellow < most.yellow { 0 } else { color.yellow },
+    black: if least.black == color.black < most.black { 0 } else { color.black },
   }
 
+  cut = shared_with_lighter(color, rows[max(y - 1, 0)], x)
+    .shared_with(shared_with_lighter(color, rows[y], x))
+    .shared_with(shared_with_lighter(color, rows[min(y + 1, rows.size - 1)], x))
+
+  // Finding the end is slow, and there's usually nothing left for it to cut.
+  if whole.over(cut) == whole { return Offer { color, ink: whole } }
+
+  spot = Spot(rows, x, y)
+  end = spot.find_end(other)
+  ink = if spot.may_be_blend(end, other) { whole } else { whole.over(cut.shared_with(end)) }
   Offer { color, ink }
 }
 
@@ -219,8 +194,8 @@ fn add_pixel(edit edges: List<Edge>, x: Int, offer: Offer) {
     }
   }
 
-  if edit edges.last() is some(last) and last.end == x and last.offer == offer {
-    last.end += 1
+  if edit edges.last() is some(last) and last.start <= x <= last.end and last.offer == offer {
+    last.end = max(last.end, x + 1)
   } else {
     edges.push(Edge { start: x, end: x + 1, offer })
   }

@@ -47,8 +47,68 @@ pub fn colors_around(page: Page, x: Int, y: Int) -> List<Color> {
     .map(((u, v)) => page[v][u])
 }
 
-// Returns the colors that spread from (x, y): its own, and any that it stands in for.
-pub fn sources_at(page: Page, x: Int, y: Int, step: Int) -> List<Color> {
+fn is_near(a: Color, b: Color, margin: Int) -> Bool {
+  not has_more_of_an_ink(a, b, margin + 1) and not has_more_of_an_ink(b, a, margin + 1)
+}
+
+fn change(from: Color, to: Color) -> [Int; 4] {
+  (a, b) = (inks(from), inks(to))
+  [b[0] - a[0], b[1] - a[1], b[2] - a[2], b[3] - a[3]]
+}
+
+fn is_blend(color: Color, from: Color, to: Color) -> Bool {
+  (part, whole) = (change(from, color), change(from, to))
+  [0, 1, 2, 3].all(
+    i => min(whole[i], 0) <= part[i] <= max(whole[i], 0) and [0, 1, 2, 3].all(j => {
+      (part[i] * whole[j] - part[j] * whole[i]).abs() <= 2 * (whole[i].abs() + whole[j].abs())
+    })
+  )
+}
+
+// Returns the colors that are within two pixels of (x, y) each way, a row at a time.
+fn nearby(page: Page, x: Int, y: Int) -> List<Color> {
+  page[max(y - 2, 0)..min(y + 3, page.size)].flat_map(
+    row => copy row[max(x - 2, 0)..min(x + 3, row.size)]
+  )
+}
+
+// Whether the color fills a square of 3 by 3 within three pixels each way, or all the page allows.
+fn is_flat(page: Page, x: Int, y: Int, color: Color, margin: Int) -> Bool {
+  (width, height) = (min(page[0].size, 3), min(page.size, 3))
+  for top in max(y - 3, 0)..=min(y + 4, page.size) - height {
+    for left in max(x - 3, 0)..=min(x + 4, page[0].size) - width {
+      if page[top..top + height].all(
+        row => row[left..left + width].all(c => is_near(c, color, margin))
+      ) {
+        return true
+      }
+    }
+  }
+
+  false
+}
+
+fn end_at(page: Page, x: Int, y: Int, other: Color) -> Color {
+  here = page[y][x]
+  if is_flat(page, x, y, here, 0) { return here }
+
+  ends = [here] + nearby(page, x, y).filter(color => is_blend(here, color, other))
+  progress = ends.map(end => [0, 1, 2, 3].sum(i => inks(end)[i] * change(other, here)[i]))
+  ends[progress.find(progress.max() else panic("there's one")) else panic("it's there")]
+}
+
+fn may_be_blend(page: Page, x: Int, y: Int, other: Color) -> Bool {
+  end = end_at(page, x, y, other)
+  thirds = nearby(page, x, y).filter(color => color != end and color != other)
+  thirds.any(third => is_blend(third, end, other) or is_blend(other, end, third))
+    and not is_flat(page, x, y, end, 12)
+}
+
+// A color that spreads from a pixel, and how much of each ink it gives.
+pub data Source { color: Color, gives: List<Int> }
+
+// Returns what spreads from (x, y): its own color, and any that it stands in for.
+pub fn sources_at(page: Page, x: Int, y: Int, step: Int) -> List<Source> {
   here = page[y][x]
   neighbors = places_near(page, x, y, 1).map(((u, v)) => page[v][u])
   close_calls = neighbors.filter(other => {
@@ -56,18 +116,27 @@ pub fn sources_at(page: Page, x: Int, y: Int, step: Int) -> List<Color> {
       and (density(here) - density(other)).abs() <= 4 * 255
   })
 
-  var sources = neighbors.filter(light => {
-    close_calls.any(other => is_lighter(light, other))
-      and is_lighter(light, here)
-      and not is_boundary(light, here, step)
-  })
+  var sources = List<Source>()
+  for other in neighbors {
+    var colors = neighbors.filter(light => {
+      close_calls.has(other)
+        and is_lighter(light, other)
+        and is_lighter(light, here)
+        and not is_boundary(light, here, step)
+    })
 
-  if neighbors.any(other => is_boundary(here, other, step)) { sources.push(here) }
+    if is_boundary(here, other, step) { colors.push(here) }
+    for color in colors {
+      known = if may_be_blend(page, x, y, other) { Color {} } else { end_at(page, x, y, other) }
+      sources.push(Source { color, gives: inks_offered(page, x, y, color, known, step) })
+    }
+  }
+
   sources
 }
 
 // Returns how much of each ink a color spreads from (x, y).
-fn inks_offered(page: Page, x: Int, y: Int, color: Color, step: Int) -> List<Int> {
+fn inks_offered(page: Page, x: Int, y: Int, color: Color, known: Color, step: Int) -> List<Int> {
   darker = places_near(page, x, y, 1)
     .map(((u, v)) => page[v][u])
     .filter(other => is_boundary(color, other, step))
@@ -76,8 +145,8 @@ fn inks_offered(page: Page, x: Int, y: Int, color: Color, step: Int) -> List<Int
   List.filled_by(4, i => {
     var offered = inks(color)[i]
     changes = darker.map(other => inks(other)[i] - inks(color)[i])
-    if changes.any(change => change > 0) and changes.all(change => change >= 0) {
-      for other in lighter { offered = min(offered, inks(other)[i]) }
+    if changes.any(rise => rise > 0) and changes.all(rise => rise >= 0) {
+      for other in lighter + [known] { offered = min(offered, inks(other)[i]) }
     }
 
     offered
@@ -161,9 +230,7 @@ pub fn plain_trap(
 ) -> Page {
   kept = if black is some(level) { keep_away(page, width, step, level) } else { page }
   sources = List.filled_by(page.size, y => {
-    List.filled_by(page[y].size, x => {
-      sources_at(page, x, y, step).map(color => (color, inks_offered(page, x, y, color, step)))
-    })
+    List.filled_by(page[y].size, x => sources_at(page, x, y, step))
   })
 
   List.filled_by(page.size, y => List.filled_by(page[y].size, x => {
@@ -172,9 +239,9 @@ pub fn plain_trap(
     reach = if hides_trap { width } else { (width + 1) / 2 }
     var added = [0; 4]
     for (u, v) in places_near(page, x, y, reach) {
-      for (source, offered) in sources[v][u] {
-        if not should_spread(source, target, step) { continue }
-        for i in 0..4 { added[i] = max(added[i], offered[i] - base[i]) }
+      for source in sources[v][u] {
+        if not should_spread(source.color, target, step) { continue }
+        for i in 0..4 { added[i] = max(added[i], source.gives[i] - base[i]) }
       }
     }
 

@@ -149,7 +149,7 @@ test "a pixel only gains lighter ink from a nearby boundary, within the limit" (
       changed += 1
       expect before != paper and inks(after).sum() <= settings.ink_limit
       lighter = places_near(page, x, y, settings.trap_width)
-        .flat_map(((u, v)) => sources[v][u])
+        .flat_map(((u, v)) => sources[v][u].map(source => source.color))
         .filter(color => color != before and density(color) <= density(before))
       for i, amount in inks(after) {
         expect amount >= inks(before)[i]

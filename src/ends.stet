@@ -1,0 +1,110 @@
+// Looks past the blends of a smoothed edge, for the colors that the artwork was drawn in.
+//
+// Few of the pixels nearby are worth weighing, so each search first picks those out with a mask.
+import masks
+import ./color { Color, is_between, is_blend }
+import ./row { Block, Row, block_size }
+
+// How far the pixels of a grainy area may be from a color, in each ink, and still pass for it.
+const grain = 12
+
+// Pixel x of row y. `rows` has to have all those of the page that are within 3 of that row.
+pub type Spot {
+  pub readonly rows: [Row],
+  pub readonly x: Int,
+  pub readonly y: Int,
+  nearby: Block,  // the 5 by 5 pixels around it, a row at a time, and then bare paper
+}
+
+const nearby_lanes: u32 = (1 << 25) - 1
+
+pub inline fn Spot.new(rows: [Row], x: Int, y: Int) -> Spot {
+  var nearby = Block {}
+  for down in 0..5 {
+    for across in 0..5 {
+      nearby.set_color(5 * down + across, color_at(rows, x + across - 2, y + down - 2))
+    }
+  }
+
+  Spot { rows, x, y, nearby }
+}
+
+// Off the page, the nearest pixel stands in.
+pub inline fn color_at(rows: [Row], x: Int, y: Int) -> Color {
+  row = rows[y.clamp(0, rows.size - 1)]
+  row.color(x.clamp(0, row.width - 1))
+}
+
+pub inline fn Spot.color(self) -> Color { @nearby.color(12) }
+
+inline fn Spot.lanes_where(self, test: fn(Color) -> Bool) -> u64 {
+  u64(masks.bitmask_x32(lane => test(@nearby.color(lane))) & nearby_lanes)
+}
+
+// Returns the color on the pixel's own side of its edge with `other`. That's the farthest nearby
+// one of which the pixel is a blend with `other`, or else the pixel's own.
+pub inline fn Spot.find_end(self, other: Color) -> Color {
+  here = @color()
+  var end = here
+  var lanes = @lanes_where(color => is_between(here, other, color) & (not color.is_near(here, 0)))
+  while lanes != 0 {
+    color = @nearby.color(masks.first_set_bit(lanes))
+    lanes = masks.clear_first_set_bit(lanes)
+    if is_beyond(color, end, other, here) and is_blend(here, other, color) { end = color }
+  }
+
+  if end == here or @is_flat(here, 0) { here } else { end }
+}
+
+// Whether `a` is farther than `b`, going the way from one color to another.
+inline fn is_beyond(a: Color, b: Color, from: Color, to: Color) -> Bool {
+  cyan = (Int(a.cyan) - b.cyan) * (Int(to.cyan) - from.cyan)
+  magenta = (Int(a.magenta) - b.magenta) * (Int(to.magenta) - from.magenta)
+  yellow = (Int(a.yellow) - b.yellow) * (Int(to.yellow) - from.yellow)
+  black = (Int(a.black) - b.black) * (Int(to.black) - from.black)
+  cyan + magenta + yellow + black > 0
+}
+
+// Whether some nearby pixel and the eight around it are all within a margin of the color. A square
+// that would hang off the page is moved onto it, so that two pixels can't pass for three.
+pub inline fn Spot.is_flat(self, color: Color, margin: u8) -> Bool {
+  var lanes = @lanes_where(middle => middle.is_near(color, margin))
+  while lanes != 0 {
+    lane = masks.first_set_bit(lanes)
+    lanes = masks.clear_first_set_bit(lanes)
+    x = min(max(@x + lane % 5 - 2, 1), @rows[0].width - 2)
+    y = min(max(@y + lane / 5 - 2, 1), @rows.size - 2)
+    if fills_square(@rows, x, y, color, margin) { return true }
+  }
+
+  false
+}
+
+fn fills_square(rows: [Row], x: Int, y: Int, color: Color, margin: u8) -> Bool {
+  for i in 0..9 {
+    if not color_at(rows, x + i % 3 - 1, y + i / 3 - 1).is_near(color, margin) { return false }
+  }
+
+  true
+}
+
+// Whether the end that was found may itself be a blend, as it is deep in a sharp corner, where the
+// true color is out of sight. That takes an end that isn't flat, and a third color in line with the
+// two to show that the edge is smoothed.
+pub inline fn Spot.may_be_blend(self, end: Color, other: Color) -> Bool {
+  var lanes = @lanes_where(third => {
+    (is_between(third, end, other) | is_between(other, end, third))
+      & (not third.is_near(end, 0))
+      & (not third.is_near(other, 0))
+  })
+
+  while lanes != 0 {
+    third = @nearby.color(masks.first_set_bit(lanes))
+    lanes = masks.clear_first_set_bit(lanes)
+    if is_blend(third, end, other) or is_blend(other, end, third) {
+      return not @is_flat(end, grain)
+    }
+  }
+
+  false
+}
