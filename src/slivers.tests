@@ -14,7 +14,7 @@ import ./trapper { Trapper, trap }
 const magenta = Color { magenta: 255 }
 
 // Whether any white shows on the trapped page, when its plates are out of line by the shift.
-fn shows_white(page: Page, settings: Settings, shift: Length) -> Bool {
+pub fn shows_white(page: Page, settings: Settings, shift: Length) -> Bool {
   var trapper = Trapper(page.size, settings)
   var preview = Preview(page.size, shift)
   var trapped: Page = []

@@ -2,7 +2,10 @@
 import random
 import ./color { Color, paper }
 import ./model { places_near }
-import ./pictures { bands, cmyk, mix, random_color, random_shape, rich_black, shape_page_size }
+import ./pictures {
+  bands, cmyk, mix, random_color, random_shape, rich_black, shape_page_size, smoothed,
+}
+import ./slivers { shows_white }
 import ./spread { Counts, Settings }
 import ./trapper { trap }
 
@@ -50,4 +53,26 @@ test "a broad black's smoothed edge puts no black in a color that it doesn't tou
   for y, row in trap(page, Settings { ..defaults, trap_width: rng.below(17) }).0 {
     for x, after in row { expect not is_panel[y][x] or after.black == 0 }
   }
+}
+
+const pale_cyan = Color { cyan: 217 }
+const gray = Color { black: 77 }  // It's darker than that cyan, by 0.003.
+
+test "a blend that's rounded lighter than both its sides spreads the lighter one" {
+  page = bands([(20, pale_cyan), (1, cmyk(each(27, 28), 0, 0, 67)), (20, gray)])
+  trapped = trap(page, defaults).0[0]
+  expect trapped[..20] == page[0][..20]
+  expect trapped[21..24].all(color => color == gray.over(pale_cyan))
+}
+
+test "a smoothed gray disc on cyan grows no bumps, and shows no white" {
+  page = smoothed(72, 72, (u, v) => {
+    if (u - 144) * (u - 144) + (v - 144) * (v - 144) <= 112 * 112 { gray } else { pale_cyan }
+  })
+
+  for y, row in trap(page, defaults).0 {
+    for x, after in row { expect page[y][x] != pale_cyan or after == pale_cyan }
+  }
+
+  expect not shows_white(page, defaults, 4)
 }
