@@ -16,7 +16,7 @@ fn has_more_of_an_ink(a: Color, b: Color, step: Int) -> Bool {
   [0, 1, 2, 3].any(i => inks(a)[i] - inks(b)[i] >= step)
 }
 
-fn is_lighter(a: Color, b: Color) -> Bool {
+pub fn is_lighter(a: Color, b: Color) -> Bool {
   (density(a), a.black, a.magenta, a.cyan) < (density(b), b.black, b.magenta, b.cyan)
 }
 

@@ -52,7 +52,7 @@ fn share_an_ink(a: Color, b: Color) -> Bool {
 
 // Returns two colors that each have at least this much of some ink, and often just that much.
 // Colors that share an ink can't show white, so most of these pairs don't.
-fn random_pair(edit rng: random.Rng, least: u8) -> (Color, Color) {
+pub fn random_pair(edit rng: random.Rng, least: u8) -> (Color, Color) {
   var order = [0, 1, 2, 3]
   rng.shuffle(edit order)
   (split, may_share) = (1 + rng.below(3), rng.below(4) == 0)
@@ -70,7 +70,7 @@ fn random_pair(edit rng: random.Rng, least: u8) -> (Color, Color) {
   (colors[0], colors[1])
 }
 
-fn reach(a: Color, b: Color, trap_width: Length) -> Length {
+pub fn reach(a: Color, b: Color, trap_width: Length) -> Length {
   if max(density(a), density(b)) >= 120 * 255 { trap_width } else { (trap_width + 1) / 2 }
 }
 

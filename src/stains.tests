@@ -1,11 +1,11 @@
 // Rule 1 of NOTES.md on smoothed edges, judged by the colors that the artwork was drawn in.
 import random
 import ./color { Color, paper }
-import ./model { places_near }
+import ./model { density, is_lighter, places_near }
 import ./pictures {
   bands, cmyk, mix, random_color, random_shape, rich_black, shape_page_size, smoothed,
 }
-import ./slivers { shows_white }
+import ./slivers { random_pair, reach, shows_white }
 import ./spread { Counts, Settings }
 import ./trapper { trap }
 
@@ -75,4 +75,20 @@ test "a smoothed gray disc on cyan grows no bumps, and shows no white" {
   }
 
   expect not shows_white(page, defaults, 4)
+}
+
+// Most of these pairs are close enough in density for rounding to turn a blend the wrong way.
+test "between two flat colors, the darker never spreads under the lighter" (seed: Int) {
+  var rng = random.new(seed), (a, b) = random_pair(edit rng, 75)
+  closeness = 255 * [1, 1, 3, 13, 400][rng.below(5)]
+  while (density(a) - density(b)).abs() > closeness { (a, b) = random_pair(edit rng, 75) }
+  (light, dark) = if is_lighter(a, b) { (a, b) } else { (b, a) }
+  covered = random_shape(edit rng, 45).coverage(min(rng.below(4), 1))
+  page = covered.map(row => row.map(part => mix(light, dark, part)))
+  settings = Settings { trap_width: rng.below(11), step: 25, ink_limit: 1020 }
+  for y, row in trap(page, settings).0 {
+    for x, after in row { expect page[y][x] != light or after == light }
+  }
+
+  expect not shows_white(page, settings, reach(light, dark, settings.trap_width))
 }
