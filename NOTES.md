@@ -65,6 +65,17 @@
   which it's a blend with that other. It's the pixel's own color if that's flat, or there's none.
 - The end **may be a blend** itself if it isn't flat even to within 12 255ths, and those 5 by 5 have
   a third color in line with it and the other pixel: one of the last two is a blend of the rest.
+- Two colors are **close** if they're within 0.04 in density. Two touching pixels that are close and
+  differ by a step count as a boundary, whichever is the darker. Only the one with the lighter end
+  spreads, and only if the ends would make a boundary.
+- That pixel spreads its end in place of its own color if the ends are close too, or it's darker
+  than the other pixel, or a gap could open between them while its end makes no boundary with it.
+  If not, it spreads its own color, as long as the pixels make a boundary.
+- Rounding also matters between pixels whose densities are within 3.22 divided by the step in 255ths,
+  which is 0.13 by default. Wherever it matters, a pixel that would spread under its own end spreads
+  that end, if it's lighter than the other pixel. And if the end may be a blend, the pixel doesn't
+  spread under a color that's within a 255th of every ink (0.013) in density, and whose inks it has.
+- A pixel never spreads an ink that it has none of.
 
 ### With `--keep-away`
 All of this is judged on the artwork as it came. The support inks are cyan, magenta and yellow.
@@ -105,7 +116,7 @@ All of this is judged on the artwork as it came. The support inks are cyan, mage
   from it. If it's still over the limit, it gets no trap.
 - If rounding makes a smoothed edge's blend darker than both of its sides, the blend spreads the
   lighter color. The trap width is measured from the blend, which may be its boundary's darker
-  pixel.
+  pixel. The same goes for a blend that's lighter than both.
 - A thin dark outline isn't trapped the other way. So a black one that's thinner than the shift,
   with paper outside it, shows white against the color inside.
 - A color with less than a step of every ink isn't trapped, so 8% cyan can show white beside

@@ -48,10 +48,9 @@ command line.
   around it has, or than its **end** has. That's the color that it's a blend of, up to two pixels
   away. Where that's out of sight, as deep in an inside corner, it spreads none. So the gray edge of
   smoothed black type puts no black in a color nearby.
-- **A blended pixel can stand in for its neighbor.** On a smoothed edge between colors that are
-  about equally dark, rounding can make the blend darker than both. So where a gap could open
-  between two pixels that are within 0.04 in density, each also spreads any neighbor of its own
-  that's lighter than both, unless it makes a boundary with that neighbor.
+- **Between colors that are about equally dark, the ends decide.** Rounding can make a blend lighter
+  or darker than both its sides. So where two pixels differ by a step and are within 0.04 in
+  density, the one with the lighter end spreads, and it spreads that end in place of its own color.
 - **It spreads the whole width** under a color with a density of 1.2 or more, such as black or deep
   blue, which hides it. Under any other it spreads half as far, rounded up.
 - **The darker pixel takes the larger amount of each ink,** or goes part of the way with

@@ -10,7 +10,11 @@ pub data Color { cyan: u8 = 0, magenta: u8 = 0, yellow: u8 = 0, black: u8 = 0 }
 pub const paper = Color {}
 
 // What spreads from a pixel. Each pixel that `color` spreads under gets `ink`.
-pub data Offer { color: Color, ink: Color }
+pub data Offer {
+  color: Color,
+  ink: Color,
+  may_be_blend: Bool = false,  // whether the color may be a blend whose true color is out of sight
+}
 
 // How much an ink has to change between two pixels to count as a sharp change.
 pub type Step = u8 where it >= 1
@@ -61,6 +65,12 @@ pub inline fn rises_sharply(from: Color, to: Color, step: Step) -> Bool {
   largest_fall(to, from) >= step
 }
 
+pub inline fn is_boundary(light: Color, dark: Color, step: Step) -> Bool {
+  claim result == rules.is_boundary(light, dark, step)
+
+  rises_sharply(light, dark, step) and is_lighter(light, dark)
+}
+
 // Whether a pixel is on the lighter side of a sharp boundary with its neighbor, and has ink to
 // spread. It needn't spread under that neighbor. A green hairline between yellow and cyan needs no
 // trap, but it's too thin to be one, so the yellow has to reach past it.
@@ -69,22 +79,36 @@ pub fn is_edge(color: Color, neighbor: Color, step: Step) -> Bool {
   claim if spreads_under(color, neighbor, step) { result }
   claim result == rules.spreads_itself(color, neighbor, step)
 
-  rises_sharply(color, neighbor, step)
-    and is_lighter(color, neighbor)
-    and rises_sharply(paper, color, step)
+  is_boundary(color, neighbor, step) and rises_sharply(paper, color, step)
 }
 
-// Whether a pixel spreads its neighbor `light` in that neighbor's place, because it lies between
-// that and `dark`. On a smoothed edge between colors that are about equally dark, rounding can make
-// the blend the darkest of the three. Then `light` has no boundary, and the blend can't spread.
-pub inline fn stands_in(blend: Color, light: Color, dark: Color, step: Step) -> Bool {
-  claim result == rules.spreads_neighbor(blend, light, dark, step)
+// Rounding can make a blend this much lighter or darker than it should be: a 255th of every ink.
+const rounding = 30 + 38 + 8 + 85
 
-  is_lighter(light, blend)
-    and not rises_sharply(light, blend, step)
-    and is_lighter(light, dark)
-    and can_open_gap(blend, dark, step)
-    and (Int(blend.darkness()) - Int(dark.darkness())).abs() <= 2 * 255  // a density of 0.04
+inline fn darkness_between(a: Color, b: Color) -> u16 {
+  max(a.darkness(), b.darkness()) - min(a.darkness(), b.darkness())
+}
+
+pub inline fn are_about_as_dark(a: Color, b: Color) -> Bool {
+  darkness_between(a, b) <= 2 * 255  // a density of 0.04
+}
+
+// Whether two touching pixels differ sharply, but are too close in density to say which side of
+// their edge is the lighter.
+pub inline fn is_close_call(a: Color, b: Color, step: Step) -> Bool {
+  not a.is_near(b, step - 1) and are_about_as_dark(a, b) and a != paper and b != paper
+}
+
+// Whether a blend that's a step of the way from one color to the other could be rounded lighter
+// than both.
+pub inline fn rounding_matters(a: Color, b: Color, step: Step) -> Bool {
+  Int(darkness_between(a, b)) * step <= rounding * 255
+}
+
+// Whether the color could be a blend of `target` and something darker, and lighter only by
+// rounding.
+pub inline fn could_be_rounded_from(color: Color, target: Color) -> Bool {
+  color.has_inks_of(target) & (darkness_between(color, target) <= rounding)
 }
 
 // Whether a gap could open between two colors. That takes one ink that stops and another that
@@ -133,6 +157,21 @@ pub inline fn Color.shared_with(self, other: Color) -> Color {
     yellow: min(@yellow, other.yellow),
     black: min(@black, other.black),
   }
+}
+
+// Returns the color without the inks that the other has none of.
+pub inline fn Color.in_inks_of(self, other: Color) -> Color {
+  Color {
+    cyan: if other.cyan == 0 { 0 } else { @cyan },
+    magenta: if other.magenta == 0 { 0 } else { @magenta },
+    yellow: if other.yellow == 0 { 0 } else { @yellow },
+    black: if other.black == 0 { 0 } else { @black },
+  }
+}
+
+// Whether the color has some of each ink that the other has.
+pub inline fn Color.has_inks_of(self, other: Color) -> Bool {
+  largest_fall(other, other.in_inks_of(self)) == 0
 }
 
 // Whether no ink differs by more than the margin.

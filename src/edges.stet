@@ -1,6 +1,9 @@
 // Finds the pixels that spread: those on the lighter side of a sharp boundary.
 import masks
-import ./color { Color, Offer, Step, is_edge, is_lighter, rises_sharply, stands_in }
+import ./color {
+  Color, Offer, Step, are_about_as_dark, can_open_gap, is_boundary, is_close_call, is_edge,
+  is_lighter, rounding_matters, spreads_under,
+}
 import ./ends { Spot, color_at }
 import ./row { Ink, Row, block_size }
 import ./rules { amount, has_all_ink_of, has_more_of_an_ink, offer_from, spreads_from }
@@ -94,7 +97,7 @@ inline fn sharp_pixels(above: Row, row: Row, below: Row, start: Int, step: Step)
   )
 }
 
-// Compares a block of one row with a block of another, and returns a bit for each sharp rise.
+// Compares a block of one row with a block of another, and returns a bit for each sharp change.
 inline fn sharp_lanes(row: Row, x: Int, other_row: Row, other_x: Int, step: Step) -> u32 {
   proved require 0 <= x < row.width, -1 <= other_x <= other_row.width
   claim every lane in 0..block_size {
@@ -104,45 +107,60 @@ inline fn sharp_lanes(row: Row, x: Int, other_row: Row, other_x: Int, step: Step
 
   block = row.block(x)
   other = other_row.block(other_x)
-  masks.bitmask_x32(lane => rises_sharply(block.color(lane), other.color(lane), step))
+  masks.bitmask_x32(lane => not block.color(lane).is_near(other.color(lane), step - 1))
 }
 
 // Adds each color that spreads from pixel x.
 inline fn add_sources(edit edges: List<Edge>, rows: [Row], x: Int, y: Int, step: Step) {
-  color = color_at(rows, x, y)
-  neighbors = neighbors_of(rows, x, y)
-  for other in neighbors {
-    if is_edge(color, other, step) {
-      add_pixel(edit edges, x, make_offer(color, rows, x, y, other, step))
-    }
-  }
-
-  for light in neighbors {
-    for dark in neighbors {
-      if stands_in(color, light, dark, step) {
-        add_pixel(edit edges, x, make_offer(light, rows, x, y, dark, step))
-      }
-    }
+  for (u, v) in sides_of(x, y) {
+    if offer_toward(rows, x, y, u, v, step) is some(offer) { add_pixel(edit edges, x, offer) }
   }
 }
 
-inline fn neighbors_of(rows: [Row], x: Int, y: Int) -> [Color; 4] {
-  [
-    color_at(rows, x - 1, y),
-    color_at(rows, x + 1, y),
-    color_at(rows, x, y - 1),
-    color_at(rows, x, y + 1),
-  ]
+inline fn sides_of(x: Int, y: Int) -> [(Int, Int); 4] {
+  [(x - 1, y), (x + 1, y), (x, y - 1), (x, y + 1)]
+}
+
+// Returns what spreads from the pixel at (x, y), because of its neighbor at (u, v).
+inline fn offer_toward(rows: [Row], x: Int, y: Int, u: Int, v: Int, step: Step) -> Offer? {
+  (here, other) = (color_at(rows, x, y), color_at(rows, u, v))
+  is_close = is_close_call(here, other, step)
+  if not is_close {
+    if not is_edge(here, other, step) { return none }
+    if not rounding_matters(here, other, step) {
+      return Offer { color: here, ink: choose_ink(here, rows, x, y, other, step) }
+    }
+  }
+
+  // A blend's density can't be trusted here, so the colors that it was blended from decide.
+  spot = Spot(rows, x, y)
+  end = spot.find_end(other)
+  var stands_in = spreads_under(here, end, step) and is_lighter(end, other)
+  if is_close {
+    far_end = Spot(rows, u, v).find_end(here)
+    if not is_boundary(end, far_end, step) { return none }
+
+    stands_in = stands_in
+      or are_about_as_dark(end, far_end)
+      or is_lighter(other, here)
+      or (can_open_gap(here, other, step) and not is_boundary(end, here, step))
+    if not stands_in and not is_edge(here, other, step) { return none }
+  }
+
+  color = if stands_in { end } else { here }
+  ink = choose_ink(color, rows, x, y, other, step).in_inks_of(here)
+  Offer { color, ink, may_be_blend: spot.may_be_blend(end, other) }
 }
 
 // Chooses the ink that a color spreads from pixel x, because of its neighbor `other`. On a smoothed
 // edge the color is a blend, and what it has from the darker side mustn't reach a third color. So
 // an ink that only rises at the pixel's boundaries is cut to what all the lighter pixels around it
 // have, and to what the pixel's end is sure to have.
-inline fn make_offer(color: Color, rows: [Row], x: Int, y: Int, other: Color, step: Step) -> Offer {
-  var least = color, most = color
-  for neighbor in neighbors_of(rows, x, y) {
-    if is_lighter(color, neighbor) and rises_sharply(color, neighbor, step) {
+inline fn choose_ink(color: Color, rows: [Row], x: Int, y: Int, other: Color, step: Step) -> Color {
+  var least = color.shared_with(other), most = color
+  for (u, v) in sides_of(x, y) {
+    neighbor = color_at(rows, u, v)
+    if is_boundary(color, neighbor, step) {
       (least, most) = (least.shared_with(neighbor), most.over(neighbor))
     }
   }
@@ -159,12 +177,11 @@ inline fn make_offer(color: Color, rows: [Row], x: Int, y: Int, other: Color, st
     .shared_with(shared_with_lighter(color, rows[min(y + 1, rows.size - 1)], x))
 
   // Finding the end is slow, and there's usually nothing left for it to cut.
-  if whole.over(cut) == whole { return Offer { color, ink: whole } }
+  if whole.over(cut) == whole { return whole }
 
   spot = Spot(rows, x, y)
   end = spot.find_end(other)
-  ink = if spot.may_be_blend(end, other) { whole } else { whole.over(cut.shared_with(end)) }
-  Offer { color, ink }
+  if spot.may_be_blend(end, other) { whole } else { whole.over(cut.shared_with(end)) }
 }
 
 // Returns what the color shares with each lighter pixel of the row that's at x or beside it.

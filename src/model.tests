@@ -105,38 +105,61 @@ fn may_be_blend(page: Page, x: Int, y: Int, other: Color) -> Bool {
 }
 
 // A color that spreads from a pixel, and how much of each ink it gives.
-pub data Source { color: Color, gives: List<Int> }
+pub data Source { color: Color, gives: List<Int>, may_be_blend: Bool }
 
-// Returns what spreads from (x, y): its own color, and any that it stands in for.
-pub fn sources_at(page: Page, x: Int, y: Int, step: Int) -> List<Source> {
-  here = page[y][x]
-  neighbors = places_near(page, x, y, 1).map(((u, v)) => page[v][u])
-  close_calls = neighbors.filter(other => {
-    (should_spread(here, other, step) or should_spread(other, here, step))
-      and (density(here) - density(other)).abs() <= 4 * 255
-  })
+fn are_close(a: Color, b: Color) -> Bool { (density(a) - density(b)).abs() <= 4 * 255 }
 
-  var sources = List<Source>()
-  for other in neighbors {
-    var colors = neighbors.filter(light => {
-      close_calls.has(other)
-        and is_lighter(light, other)
-        and is_lighter(light, here)
-        and not is_boundary(light, here, step)
-    })
-
-    if is_boundary(here, other, step) { colors.push(here) }
-    for color in colors {
-      known = if may_be_blend(page, x, y, other) { Color {} } else { end_at(page, x, y, other) }
-      sources.push(Source { color, gives: inks_offered(page, x, y, color, known, step) })
-    }
-  }
-
-  sources
+fn can_open_gap(a: Color, b: Color, step: Int) -> Bool {
+  should_spread(a, b, step) or should_spread(b, a, step)
 }
 
-// Returns how much of each ink a color spreads from (x, y).
-fn inks_offered(page: Page, x: Int, y: Int, color: Color, known: Color, step: Int) -> List<Int> {
+fn has_inks_of(a: Color, b: Color) -> Bool {
+  [0, 1, 2, 3].all(i => inks(a)[i] > 0 or inks(b)[i] == 0)
+}
+
+// Returns what spreads from (x, y), because of each pixel that touches it.
+pub fn sources_at(page: Page, x: Int, y: Int, step: Int) -> List<Source> {
+  places_near(page, x, y, 1).filter_map(((u, v)) => {
+    (here, other) = (page[y][x], page[v][u])
+    if here == Color {} or other == Color {} or is_near(here, other, step - 1) { return none }
+
+    is_close = are_close(here, other)
+    if not is_close and not is_boundary(here, other, step) { return none }
+
+    end = end_at(page, x, y, other)
+    is_doubtful = is_close or (density(other) - density(here)) * step <= 322 * 255
+    var stands_in = is_doubtful and should_spread(here, end, step) and is_lighter(end, other)
+    if is_close {
+      far_end = end_at(page, u, v, here)
+      if not is_boundary(end, far_end, step) { return none }
+      if are_close(end, far_end) or is_lighter(other, here) { stands_in = true }
+      if can_open_gap(here, other, step) and not is_boundary(end, here, step) { stands_in = true }
+    }
+
+    if not stands_in and not is_boundary(here, other, step) { return none }
+    (color, is_unsure) = (if stands_in { end } else { here }, may_be_blend(page, x, y, other))
+    gives = inks_offered(page, x, y, color, other, if is_unsure { Color {} } else { end }, step)
+    Source { color, gives, may_be_blend: is_doubtful and is_unsure }
+  })
+}
+
+fn Source.spreads_under(self, target: Color, step: Int) -> Bool {
+  is_rounded = @may_be_blend
+    and has_inks_of(@color, target)
+    and (density(target) - density(@color)).abs() <= 322
+  should_spread(@color, target, step) and not is_rounded
+}
+
+// Returns how much of each ink a color spreads from (x, y), because of its neighbor `toward`.
+fn inks_offered(
+  page: Page,
+  x: Int,
+  y: Int,
+  color: Color,
+  toward: Color,
+  known: Color,
+  step: Int,
+) -> List<Int> {
   darker = places_near(page, x, y, 1)
     .map(((u, v)) => page[v][u])
     .filter(other => is_boundary(color, other, step))
@@ -145,7 +168,10 @@ fn inks_offered(page: Page, x: Int, y: Int, color: Color, known: Color, step: In
   List.filled_by(4, i => {
     var offered = inks(color)[i]
     changes = darker.map(other => inks(other)[i] - inks(color)[i])
-    if changes.any(rise => rise > 0) and changes.all(rise => rise >= 0) {
+    if inks(page[y][x])[i] == 0 { return 0 }
+    if changes.any(rise => rise > 0)
+        and changes.all(rise => rise >= 0)
+        and inks(toward)[i] >= offered {
       for other in lighter + [known] { offered = min(offered, inks(other)[i]) }
     }
 
@@ -240,7 +266,7 @@ pub fn plain_trap(
     var added = [0; 4]
     for (u, v) in places_near(page, x, y, reach) {
       for source in sources[v][u] {
-        if not should_spread(source.color, target, step) { continue }
+        if not source.spreads_under(target, step) { continue }
         for i in 0..4 { added[i] = max(added[i], source.gives[i] - base[i]) }
       }
     }

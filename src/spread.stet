@@ -5,8 +5,8 @@
 // bit masks, and only looks at its pixels when the color changes or the row is finished.
 import masks
 import ./color {
-  BlackLevel, Color, Offer, Step, Strength, Total, add_at_strength, add_within_limit, full_strength,
-  paper, rises_sharply, spreads_under,
+  BlackLevel, Color, Offer, Step, Strength, Total, add_at_strength, add_within_limit,
+  could_be_rounded_from, full_strength, paper, rises_sharply, spreads_under,
 }
 import ./edges { Edge, are_within }
 import ./row { Block, Lane, Length, Row, block_size }
@@ -249,7 +249,11 @@ inline fn Pending.settle(edit self, block: Block, step: Step) {
   }
 
   hidden = masks.bitmask_x32(lane => block.color(lane).hides_trap())
-  darker = masks.bitmask_x32(lane => spreads_under(@offer.color, block.color(lane), step))
+  var darker = masks.bitmask_x32(lane => spreads_under(@offer.color, block.color(lane), step))
+  if @offer.may_be_blend {
+    darker &= ~masks.bitmask_x32(lane => could_be_rounded_from(@offer.color, block.color(lane)))
+  }
+
   accepted = darker & (@narrow | (@wide & hidden))
 
   @trap.add_ink(accepted, @offer.ink)

@@ -72,7 +72,7 @@ test "a blend that's about as dark as the far side stands in for its lighter nei
     magenta = Color { magenta: amount }
     trapped = magenta.over(Color { cyan: spread })
     expect trap([[cyan, blend, magenta, magenta, magenta]], settings).0[0]
-      == [cyan, if amount == 150 { blend.over(magenta) } else { blend }, trapped, trapped, magenta]
+      == [cyan, blend, trapped, trapped, magenta]
   }
 }
 
