@@ -226,3 +226,29 @@ test "a tint can part from a black if two pixels of a third color lie between th
   expect trap(margin + line + margin, settings).0[1]
     == [tint, tint, gray, cmyk(0, 0, 0, 100), cmyk(0, 0, 0, 255), cmyk(0, 0, 0, 255)]
 }
+
+const solid_cyan = Color { cyan: 255 }
+
+fn magenta_of(amount: Int) -> Color { Color { magenta: u8(amount) } }
+
+// Solid cyan is lighter than 202 of magenta, and darker than 201.
+test "cyan shows no white where a magenta gradient fades past its density" {
+  (trap_width, count) = (each(8, 16), each(0..10))
+  page = bands([
+    (20, solid_cyan),
+    (count, magenta_of(202)),
+    (20, magenta_of(201)),
+    (20, magenta_of(200)),
+  ])
+  expect not shows_white(page, Settings { trap_width, step: 25, ink_limit: 765 }, trap_width / 2)
+}
+
+test "nor along an edge that slants across that place" {
+  set_time_limit(120s)
+  trap_width = each(8, 16)
+  page = List.filled_by(300, y => List.filled_by(120, x => {
+    if x < 55 + y / 50 { solid_cyan } else { magenta_of(204 - x / 20) }
+  }))
+
+  expect not shows_white(page, Settings { trap_width, step: 25, ink_limit: 765 }, trap_width / 2)
+}
