@@ -3,8 +3,8 @@ import random
 import ./color { Color, paper }
 import ./model { density, inks, places_near }
 import ./pictures {
-  Page, bands, cmyk, colors_of, random_black, random_color, random_page, rich_black, row_of,
-  smoothed, smoothed_page,
+  Page, bands, cmyk, colors_of, random_black, random_color, random_page, rich_black, row_of, mix,
+  random_shape, shape_page_size, smoothed, smoothed_page,
 }
 import ./preview { Preview }
 import ./row { Length }
@@ -251,4 +251,46 @@ test "nor along an edge that slants across that place" {
   }))
 
   expect not shows_white(page, Settings { trap_width, step: 25, ink_limit: 765 }, trap_width / 2)
+}
+
+// Returns a page that has this color in its middle. Each of its inks fades by at most a 255th every
+// 4 pixels, and most of them that fast.
+fn gentle_gradient(edit rng: random.Rng, color: Color) -> Page {
+  angle =
+    (if rng.below(2) == 0 { 90.0 * F64(rng.below(4)) } else { 360.0 * rng.float() }).to_radians()
+  slopes = List.filled_by(4, _ => [0.25, -0.25, 0.25 * rng.float()][rng.below(3)])
+  phases = List.filled_by(4, _ => rng.float())
+  List.filled_by(shape_page_size, y => List.filled_by(shape_page_size, x => {
+    along = F64(x - 10) * angle.cos() + F64(y - 10) * angle.sin()
+    amounts = List.filled_by(4, i => {
+      amount = (F64(inks(color)[i]) + slopes[i] * along + phases[i]).floor().to_int_clamped(0, 255)
+      if inks(color)[i] == 0 { u8(0) } else { u8(amount) }
+    })
+
+    cmyk(amounts[0], amounts[1], amounts[2], amounts[3])
+  }))
+}
+
+// Either side may be a gradient. Each shade has three steps of some ink, so alone it opens no
+// white.
+test "a gentle gradient opens no white where it crosses another color's density" (seed: Int) {
+  var rng = random.new(seed), (a, b) = random_pair(edit rng, 80)
+  while (density(a) - density(b)).abs() > 255 { (a, b) = random_pair(edit rng, 80) }
+  flat = List.filled(shape_page_size, List.filled(shape_page_size, a))
+  first = if rng.below(3) == 0 { gentle_gradient(edit rng, a) } else { flat }
+  second = gentle_gradient(edit rng, b)
+  covered = random_shape(edit rng, 10).coverage(rng.below(2))
+  page = List.filled_by(shape_page_size, y => List.filled_by(shape_page_size, x => {
+    mix(first[y][x], second[y][x], covered[y][x])
+  }))
+
+  settings = Settings { trap_width: rng.below(17), step: 25, ink_limit: 1020 }
+  expect not shows_white(page, settings, settings.narrow_width())
+}
+
+test "nor where it fades past a color that hides a trap, and the plates slip the whole width" {
+  (dark, offset) = (Color { black: 180 }, each(0..12))
+  shades = List.filled_by(30, x => cmyk(255, u8(204 - (x + offset) / 4), 0, 0))
+  page = side_by_side(List.filled(10, dark) + shades)
+  expect not shows_white(page, Settings { trap_width: 8, step: 25, ink_limit: 765 }, 8)
 }
