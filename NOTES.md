@@ -1,14 +1,15 @@
 # Notes
 
 ## Open questions
-- **May a faint trap be rounded up, where rounding down would leave none of an ink?** We do that. At
-  `--strength 1`, 30% cyan would put 0.76 of a 255th under 30% magenta. Rounded down, that's no trap
-  at all, and white would open, which rule 5 forbids. So a pixel that has none of an ink in its trap
-  gets at least one 255th of it. That's done for each ink, since each may come from a different
-  neighbor. It keeps the rule on the plates, but a press is unlikely to print so little.
+- **How far may a gradient's shades differ before they're another color?** We stop at 24 255ths, just
+  under the default step. A gentle gradient changes more than that across a trap that reaches over 88
+  pixels, and white can then show. Going further would spread a darker color under a flat lighter
+  one that merely lies nearby, and rule 1 outranks the ticket there.
 
 ## Rules that must always hold
-1. My lighter color spreads under my darker one, and never the other way.
+1. My lighter color spreads under my darker one, and never the other way. Between two flat colors
+   that holds on an edge that's smoothed over a pixel, too. The exception is where a gradient or
+   grain crosses the other color's density: near there, either may spread.
 2. Bare paper stays bare.
 3. Added ink never takes a pixel past the total ink limit. Without `--keep-away`, none of my ink is
    taken away. With it, only a black or a rim loses ink, and never its black ink.
@@ -18,9 +19,10 @@
    than the trap's reach show no white between them. That covers any two colors that touch, if each
    has at least a step of some ink. It doesn't cover a paler one: at a step of 10%, 8% cyan beside
    solid magenta is a boundary, but gets no trap, and can show white. Smoothing splits an edge into
-   smaller changes, so one that's smoothed over a pixel is covered if each color has three steps,
-   and they aren't almost equally dark. Nor does it cover a darker color that's thinner than the
-   plates are out of line, since the gap then opens beyond it.
+   smaller changes, so one that's smoothed over a pixel is covered if each color has three steps.
+   Nor does it cover a darker color that's thinner than the plates are out of line, since the gap
+   then opens beyond it. A gentle gradient, of at most one 255th every 4 pixels, opens no white
+   where each of its shades alone would open none.
 6. However tall the page is, it takes only a few rows of memory.
 7. A run never harms my input, and never leaves me half a plate, or plates from two different runs.
    It doesn't replace plates that have no preview beside them, and a refused run changes no file.
@@ -56,7 +58,7 @@
   there or is a .partial file but not both, and the preview and at least one plate are .partial.
   All four plates with only `preview.ppm.partial` may be originals, and are refused.
 
-### On a smoothed edge
+### On a smoothed edge or a gradient
 - A color is a **blend** of two others if each of its inks is between theirs, and they're all the
   same part of the way there, to within two 255ths.
 - A color is **flat** near a pixel if it fills a square of 3 by 3 within three pixels each way. On a
@@ -65,12 +67,20 @@
   which it's a blend with that other. It's the pixel's own color if that's flat, or there's none.
 - The end **may be a blend** itself if it isn't flat even to within 12 255ths, and those 5 by 5 have
   a third color in line with it and the other pixel: one of the last two is a blend of the rest.
-- Two colors are **close** if they're within 0.04 in density. Two touching pixels that are close and
+- The **drift** is a quarter of the trap width, rounded down, plus 2, in 255ths. It's at most 24.
+- Two colors are **close** if they're within 0.04 in density, or the darker would be no darker with
+  the drift less of each ink. Two touching pixels that are close and
   differ by a step count as a boundary, whichever is the darker. Only the one with the lighter end
   spreads, and only if the ends would make a boundary.
 - That pixel spreads its end in place of its own color if the ends are close too, or it's darker
   than the other pixel, or a gap could open between them while its end makes no boundary with it.
   If not, it spreads its own color, as long as the pixels make a boundary.
+- When it spreads its end, that also goes under the **shades** of the other end, wherever a gap could
+  open. Those have each ink within the drift of that color's, or within 24 if that isn't flat, but
+  then can't be over 0.08 lighter unless the drift makes them so. If the two pixels share no ink,
+  they're the other pixel's own shades. If they do, there are none where the other end may be a
+  blend, and has all the inks of the end that spreads.
+- A color with a density of 1.2 or more spreads the whole width, even under a lighter shade.
 - Rounding also matters between pixels whose densities are within 3.22 divided by the step in 255ths,
   which is 0.13 by default. Wherever it matters, a pixel that would spread under its own end spreads
   that end, if it's lighter than the other pixel. And if the end may be a blend, the pixel doesn't
@@ -122,8 +132,11 @@ All of this is judged on the artwork as it came. The support inks are cyan, mage
 - A color with less than a step of every ink isn't trapped, so 8% cyan can show white beside
   magenta. Nor is one that's within a step of having all its ink in its neighbor: 10% cyan beside
   magenta with 0.4% cyan can show a sliver of that 0.4%. `--step 1` traps both.
-- Of two colors that are almost equally dark, only the lighter spreads. On a smoothed edge between
-  colors within about 0.01 in density, rounding can leave a white dot.
+- Of two flat colors that are almost equally dark, only the lighter spreads. On a smoothed edge
+  between colors within about 0.01 in density, rounding can leave a white dot, if one of them has
+  less than three steps of every ink.
+- A faint trap is rounded up where rounding down would leave none of an ink. So a pixel that has
+  none of an ink in its trap gets at least one 255th of it, though a press may not print so little.
 - Where three smoothed colors meet, a speck of the darker ink may remain. A pixel that blends black
   with paper or yellow is a color of its own, and spreads its black under a cyan that it touches. A
   smoothed black line of about a pixel or less does that along its length.

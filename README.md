@@ -51,6 +51,8 @@ command line.
 - **Between colors that are about equally dark, the ends decide.** Rounding can make a blend lighter
   or darker than both its sides. So where two pixels differ by a step and are within 0.04 in
   density, the one with the lighter end spreads, and it spreads that end in place of its own color.
+- **That trap doesn't stop where the other color fades past it.** It also goes under the other
+  color's shades, even those that are a little lighter. So near such a crossing, either may spread.
 - **It spreads the whole width** under a color with a density of 1.2 or more, such as black or deep
   blue, which hides it. Under any other it spreads half as far, rounded up.
 - **The darker pixel takes the larger amount of each ink,** or goes part of the way with

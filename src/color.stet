@@ -14,7 +14,15 @@ pub data Offer {
   color: Color,
   ink: Color,
   may_be_blend: Bool = false,  // whether the color may be a blend whose true color is out of sight
+  also_under: Shades? = none,  // these take the color even if they're the lighter
 }
+
+// The colors that have within a margin of this one's amount of each ink, and aren't too light.
+pub data Shades { color: Color, margin: u8, least_darkness: u16 }
+
+// No margin is wider than this, which is just under the default step. A color that differs by more
+// is another color, and not a shade.
+pub const widest_margin = 24
 
 // How much an ink has to change between two pixels to count as a sharp change.
 pub type Step = u8 where it >= 1
@@ -89,14 +97,41 @@ inline fn darkness_between(a: Color, b: Color) -> u16 {
   max(a.darkness(), b.darkness()) - min(a.darkness(), b.darkness())
 }
 
-pub inline fn are_about_as_dark(a: Color, b: Color) -> Bool {
-  darkness_between(a, b) <= 2 * 255  // a density of 0.04
+// Whether two colors are within 0.04 in density, or either could fade past the other by losing
+// `drift` of each ink.
+pub inline fn are_about_as_dark(a: Color, b: Color, drift: u8) -> Bool {
+  darkness_between(a, b) <= 2 * 255
+    or (a.faded_by(drift).darkness() <= b.darkness()
+      and b.faded_by(drift).darkness() <= a.darkness())
+}
+
+// Returns the shades that a gradient can reach by changing each ink by `drift`. Grain can change an
+// ink by more, but what's then over 0.08 lighter in density is taken for another color.
+pub fn Shades.new(color: Color, drift: u8, is_flat: Bool) -> Shades {
+  Shades {
+    color,
+    margin: if is_flat { drift } else { widest_margin },
+    least_darkness: min(color.faded_by(drift).darkness(), color.darkness().saturating_sub(4 * 255)),
+  }
+}
+
+pub inline fn Shades.has(self, color: Color) -> Bool {
+  color.is_near(@color, @margin) & (color.darkness() >= @least_darkness)
+}
+
+inline fn Color.faded_by(self, drift: u8) -> Color {
+  Color {
+    cyan: @cyan.saturating_sub(drift),
+    magenta: @magenta.saturating_sub(drift),
+    yellow: @yellow.saturating_sub(drift),
+    black: @black.saturating_sub(drift),
+  }
 }
 
 // Whether two touching pixels differ sharply, but are too close in density to say which side of
 // their edge is the lighter.
-pub inline fn is_close_call(a: Color, b: Color, step: Step) -> Bool {
-  not a.is_near(b, step - 1) and are_about_as_dark(a, b) and a != paper and b != paper
+pub inline fn is_close_call(a: Color, b: Color, step: Step, drift: u8) -> Bool {
+  not a.is_near(b, step - 1) and are_about_as_dark(a, b, drift) and a != paper and b != paper
 }
 
 // Whether a blend that's a step of the way from one color to the other could be rounded lighter

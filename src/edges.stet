@@ -1,12 +1,13 @@
 // Finds the pixels that spread: those on the lighter side of a sharp boundary.
 import masks
 import ./color {
-  Color, Offer, Step, are_about_as_dark, can_open_gap, is_boundary, is_close_call, is_edge,
+  Color, Offer, Shades, Step, are_about_as_dark, can_open_gap, is_boundary, is_close_call, is_edge,
   is_lighter, rounding_matters, spreads_under,
 }
 import ./ends { Spot, color_at }
 import ./row { Ink, Row, block_size }
 import ./rules { amount, has_all_ink_of, has_more_of_an_ink, offer_from, spreads_from }
+import ./spread { Settings }
 
 // How many rows above and below a pixel may decide what spreads from it.
 pub const sight = 4
@@ -39,9 +40,11 @@ pub spec fn are_edges_of(edges: [Edge], rows: [Row], y: Int, step: Int) -> Bool 
 
 // Returns the edges of row y from left to right. `rows` are those of the page that are in sight.
 // Pixels touch by their sides, and not by corners.
-pub simd fn find_edges(rows: [Row], y: Int, step: Step) -> List<Edge> {
+pub simd fn find_edges(rows: [Row], y: Int, settings: Settings) -> List<Edge> {
   require 0 <= y < rows.size, rows.all(row => row.width == rows[0].width)
-  claim are_edges_of(result, rows, y, step)
+  claim are_edges_of(result, rows, y, settings.step)
+
+  step = settings.step
 
   // At the top or the bottom, a row stands in for its missing neighbor, and so makes no boundary.
   (above, row, below) = (rows[max(y - 1, 0)], rows[y], rows[min(y + 1, rows.size - 1)])
@@ -67,7 +70,7 @@ pub simd fn find_edges(rows: [Row], y: Int, step: Step) -> List<Edge> {
       }
 
       at = start + masks.first_set_bit(sharp)
-      if at < row.width { add_sources(edit edges, rows, at, y, step) }
+      if at < row.width { add_sources(edit edges, rows, at, y, settings) }
       sharp = masks.clear_first_set_bit(sharp)
     }
   }
@@ -111,9 +114,9 @@ inline fn sharp_lanes(row: Row, x: Int, other_row: Row, other_x: Int, step: Step
 }
 
 // Adds each color that spreads from pixel x.
-inline fn add_sources(edit edges: List<Edge>, rows: [Row], x: Int, y: Int, step: Step) {
+inline fn add_sources(edit edges: List<Edge>, rows: [Row], x: Int, y: Int, settings: Settings) {
   for (u, v) in sides_of(x, y) {
-    if offer_toward(rows, x, y, u, v, step) is some(offer) { add_pixel(edit edges, x, offer) }
+    if offer_toward(rows, x, y, u, v, settings) is some(offer) { add_pixel(edit edges, x, offer) }
   }
 }
 
@@ -122,9 +125,9 @@ inline fn sides_of(x: Int, y: Int) -> [(Int, Int); 4] {
 }
 
 // Returns what spreads from the pixel at (x, y), because of its neighbor at (u, v).
-inline fn offer_toward(rows: [Row], x: Int, y: Int, u: Int, v: Int, step: Step) -> Offer? {
-  (here, other) = (color_at(rows, x, y), color_at(rows, u, v))
-  is_close = is_close_call(here, other, step)
+inline fn offer_toward(rows: [Row], x: Int, y: Int, u: Int, v: Int, settings: Settings) -> Offer? {
+  (here, other, step) = (color_at(rows, x, y), color_at(rows, u, v), settings.step)
+  is_close = is_close_call(here, other, step, settings.drift())
   if not is_close {
     if not is_edge(here, other, step) { return none }
     if not rounding_matters(here, other, step) {
@@ -135,21 +138,48 @@ inline fn offer_toward(rows: [Row], x: Int, y: Int, u: Int, v: Int, step: Step) 
   // A blend's density can't be trusted here, so the colors that it was blended from decide.
   spot = Spot(rows, x, y)
   end = spot.find_end(other)
-  var stands_in = spreads_under(here, end, step) and is_lighter(end, other)
+  var color = if spreads_under(here, end, step) and is_lighter(end, other) { end } else { here }
+  var also_under: Shades? = none
   if is_close {
-    far_end = Spot(rows, u, v).find_end(here)
+    far_spot = Spot(rows, u, v)
+    far_end = far_spot.find_end(here)
     if not is_boundary(end, far_end, step) { return none }
 
-    stands_in = stands_in
-      or are_about_as_dark(end, far_end)
-      or is_lighter(other, here)
-      or (can_open_gap(here, other, step) and not is_boundary(end, here, step))
-    if not stands_in and not is_edge(here, other, step) { return none }
+    if stands_in(end, here, other, far_end, settings) {
+      (color, also_under) = (end, shades_across(end, here, far_spot, far_end, settings.drift()))
+    } else if not is_edge(here, other, step) {
+      return none
+    }
   }
 
-  color = if stands_in { end } else { here }
   ink = choose_ink(color, rows, x, y, other, step).in_inks_of(here)
-  Offer { color, ink, may_be_blend: spot.may_be_blend(end, other) }
+  Offer { color, ink, may_be_blend: spot.may_be_blend(end, other), also_under }
+}
+
+// Whether the pixel `here`, on the lighter side of a close call, spreads its end in place of its
+// own color. The colors are in their order across the edge.
+fn stands_in(end: Color, here: Color, other: Color, far_end: Color, settings: Settings) -> Bool {
+  are_about_as_dark(end, far_end, settings.drift())
+    or is_lighter(other, here)
+    or (can_open_gap(here, other, settings.step) and not is_boundary(end, here, settings.step))
+}
+
+// Returns the shades of the color on the far side of a close call. A gradient or grain there may be
+// lighter than `end` a few pixels on, and the trap mustn't stop at those.
+inline fn shades_across(
+  end: Color,
+  here: Color,
+  far_spot: Spot,
+  far_end: Color,
+  drift: u8,
+) -> Shades? {
+  is_flat = far_spot.is_flat(far_end, 0)
+  if not far_spot.color().shares_ink_with(here) { return Shades(far_spot.color(), drift, is_flat) }
+
+  // A blend's shades could include the true color on that side, which may be the lighter of the
+  // two.
+  if far_end.has_inks_of(end) and far_spot.may_be_blend(far_end, here) { return none }
+  Shades(far_end, drift, is_flat)
 }
 
 // Chooses the ink that a color spreads from pixel x, because of its neighbor `other`. On a smoothed

@@ -105,9 +105,26 @@ fn may_be_blend(page: Page, x: Int, y: Int, other: Color) -> Bool {
 }
 
 // A color that spreads from a pixel, and how much of each ink it gives.
-pub data Source { color: Color, gives: List<Int>, may_be_blend: Bool }
+pub data Source { color: Color, gives: List<Int>, may_be_blend: Bool, shades: Shades? }
 
-fn are_close(a: Color, b: Color) -> Bool { (density(a) - density(b)).abs() <= 4 * 255 }
+data Shades { color: Color, margin: Int, drift: Int }
+
+pub fn Source.counts_as_shade(self, target: Color) -> Bool {
+  shades = @shades else return false
+  is_near(target, shades.color, shades.margin)
+    and density(shades.color) - density(target) <= max(8 * 255, fading(shades.color, shades.drift))
+}
+
+// How much density a color loses with so much less of each ink.
+fn fading(color: Color, drift: Int) -> Int {
+  [c, m, y, k] = inks(color)
+  60 * min(c, drift) + 76 * min(m, drift) + 16 * min(y, drift) + 170 * min(k, drift)
+}
+
+fn are_close(a: Color, b: Color, drift: Int) -> Bool {
+  darker = if is_lighter(a, b) { b } else { a }
+  (density(a) - density(b)).abs() <= max(4 * 255, fading(darker, drift))
+}
 
 fn can_open_gap(a: Color, b: Color, step: Int) -> Bool {
   should_spread(a, b, step) or should_spread(b, a, step)
@@ -118,28 +135,38 @@ fn has_inks_of(a: Color, b: Color) -> Bool {
 }
 
 // Returns what spreads from (x, y), because of each pixel that touches it.
-pub fn sources_at(page: Page, x: Int, y: Int, step: Int) -> List<Source> {
+pub fn sources_at(page: Page, x: Int, y: Int, width: Int, step: Int) -> List<Source> {
+  drift = min(2 + width / 4, 24)
   places_near(page, x, y, 1).filter_map(((u, v)) => {
     (here, other) = (page[y][x], page[v][u])
     if here == Color {} or other == Color {} or is_near(here, other, step - 1) { return none }
 
-    is_close = are_close(here, other)
+    is_close = are_close(here, other, drift)
     if not is_close and not is_boundary(here, other, step) { return none }
 
-    end = end_at(page, x, y, other)
-    is_doubtful = is_close or (density(other) - density(here)) * step <= 322 * 255
-    var stands_in = is_doubtful and should_spread(here, end, step) and is_lighter(end, other)
-    if is_close {
-      far_end = end_at(page, u, v, here)
-      if not is_boundary(end, far_end, step) { return none }
-      if are_close(end, far_end) or is_lighter(other, here) { stands_in = true }
-      if can_open_gap(here, other, step) and not is_boundary(end, here, step) { stands_in = true }
+    (end, far_end) = (end_at(page, x, y, other), end_at(page, u, v, here))
+    if is_close and not is_boundary(end, far_end, step) { return none }
+
+    stands_in = is_close
+      and (are_close(end, far_end, drift)
+        or is_lighter(other, here)
+        or (can_open_gap(here, other, step) and not is_boundary(end, here, step)))
+    if not stands_in and not is_boundary(here, other, step) { return none }
+
+    margin = if is_flat(page, u, v, far_end, 0) { drift } else { 24 }
+    var shades: Shades? = none
+    if stands_in and [0, 1, 2, 3].all(i => inks(here)[i] * inks(other)[i] == 0) {
+      shades = Shades { color: other, margin, drift }
+    } else if stands_in and not (has_inks_of(far_end, end) and may_be_blend(page, u, v, here)) {
+      shades = Shades { color: far_end, margin, drift }
     }
 
-    if not stands_in and not is_boundary(here, other, step) { return none }
-    (color, is_unsure) = (if stands_in { end } else { here }, may_be_blend(page, x, y, other))
+    rounding_matters = is_close or (density(other) - density(here)) * step <= 322 * 255
+    is_turned = rounding_matters and should_spread(here, end, step) and is_lighter(end, other)
+    color = if stands_in or is_turned { end } else { here }
+    is_unsure = may_be_blend(page, x, y, other)
     gives = inks_offered(page, x, y, color, other, if is_unsure { Color {} } else { end }, step)
-    Source { color, gives, may_be_blend: is_doubtful and is_unsure }
+    Source { color, gives, may_be_blend: rounding_matters and is_unsure, shades }
   })
 }
 
@@ -147,7 +174,8 @@ fn Source.spreads_under(self, target: Color, step: Int) -> Bool {
   is_rounded = @may_be_blend
     and has_inks_of(@color, target)
     and (density(target) - density(@color)).abs() <= 322
-  should_spread(@color, target, step) and not is_rounded
+  is_shade = @counts_as_shade(target)
+  can_open_gap(@color, target, step) and (is_lighter(@color, target) or is_shade) and not is_rounded
 }
 
 // Returns how much of each ink a color spreads from (x, y), because of its neighbor `toward`.
@@ -256,16 +284,22 @@ pub fn plain_trap(
 ) -> Page {
   kept = if black is some(level) { keep_away(page, width, step, level) } else { page }
   sources = List.filled_by(page.size, y => {
-    List.filled_by(page[y].size, x => sources_at(page, x, y, step))
+    List.filled_by(page[y].size, x => sources_at(page, x, y, width, step))
   })
 
   List.filled_by(page.size, y => List.filled_by(page[y].size, x => {
     (target, base) = (page[y][x], inks(kept[y][x]))
     hides_trap = density(target) >= 120 * 255
-    reach = if hides_trap { width } else { (width + 1) / 2 }
     var added = [0; 4]
-    for (u, v) in places_near(page, x, y, reach) {
+    for (u, v) in places_near(page, x, y, width) {
       for source in sources[v][u] {
+        reach = if hides_trap or density(source.color) >= 120 * 255 {
+          width
+        } else {
+          (width + 1) / 2
+        }
+
+        if (u - x) * (u - x) + (v - y) * (v - y) > reach * reach { continue }
         if not source.spreads_under(target, step) { continue }
         for i in 0..4 { added[i] = max(added[i], source.gives[i] - base[i]) }
       }

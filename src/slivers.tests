@@ -294,3 +294,21 @@ test "nor where it fades past a color that hides a trap, and the plates slip the
   page = side_by_side(List.filled(10, dark) + shades)
   expect not shows_white(page, Settings { trap_width: 8, step: 25, ink_limit: 765 }, 8)
 }
+
+test "nor does grain of up to four 255ths, at a hard edge" (seed: Int) {
+  var rng = random.new(seed), (a, b) = random_pair(edit rng, 80)
+  while (density(a) - density(b)).abs() > 2 * 255 { (a, b) = random_pair(edit rng, 80) }
+  page = random_shape(edit rng, 45).coverage(0).map(row => row.map(part => {
+    amounts = inks(b).map(amount => if amount < 4 { u8(amount) } else { u8(amount - rng.below(5)) })
+    if part == 0 { a } else { cmyk(amounts[0], amounts[1], amounts[2], amounts[3]) }
+  }))
+
+  settings = Settings { trap_width: 8, step: 25, ink_limit: 1020 }
+  expect not shows_white(page, settings, 4)
+}
+
+test "a lighter color that's beyond a thin darker one is no shade of it" {
+  page = bands([(20, solid_cyan), (2, magenta_of(202)), (20, magenta_of(177))])
+  expect trap(page, Settings { trap_width: 8, step: 25, ink_limit: 765 }).0[0][22..]
+    == page[0][22..]
+}

@@ -5,8 +5,8 @@
 // bit masks, and only looks at its pixels when the color changes or the row is finished.
 import masks
 import ./color {
-  BlackLevel, Color, Offer, Step, Strength, Total, add_at_strength, add_within_limit,
-  could_be_rounded_from, full_strength, paper, rises_sharply, spreads_under,
+  BlackLevel, Color, Offer, Step, Strength, Total, add_at_strength, add_within_limit, can_open_gap,
+  could_be_rounded_from, full_strength, paper, rises_sharply, spreads_under, widest_margin,
 }
 import ./edges { Edge, are_within }
 import ./row { Block, Lane, Length, Row, block_size }
@@ -25,6 +25,10 @@ pub data Settings {
 
 // How far ink spreads under a color that's too light to hide a trap of the full width.
 pub fn Settings.narrow_width(self) -> Length { @trap_width.ceil_div(2) }
+
+// How much of an ink a gentle gradient, of one 255th every 4 pixels, can lose across a trap. The
+// trap's edge may be a few pixels from where the gradient was looked at.
+pub fn Settings.drift(self) -> u8 { u8(min(@trap_width / 4 + 2, widest_margin)) }
 
 // How many pixels ended with more of some ink, how many got less than their whole trap because of
 // the limit, and how many ended with less of some ink.
@@ -248,13 +252,22 @@ inline fn Pending.settle(edit self, block: Block, step: Step) {
     @trap.color(lane) == (old self).trap_at(lane, block.color(lane), step)
   }
 
-  hidden = masks.bitmask_x32(lane => block.color(lane).hides_trap())
-  var darker = masks.bitmask_x32(lane => spreads_under(@offer.color, block.color(lane), step))
-  if @offer.may_be_blend {
-    darker &= ~masks.bitmask_x32(lane => could_be_rounded_from(@offer.color, block.color(lane)))
+  color = @offer.color
+  var under = masks.bitmask_x32(lane => spreads_under(color, block.color(lane), step))
+  if @offer.also_under is some(shades) {
+    under |= masks.bitmask_x32(lane => {
+      target = block.color(lane)
+      shades.has(target) & can_open_gap(color, target, step)
+    })
   }
 
-  accepted = darker & (@narrow | (@wide & hidden))
+  if @offer.may_be_blend {
+    under &= ~masks.bitmask_x32(lane => could_be_rounded_from(color, block.color(lane)))
+  }
+
+  // The darker of the two colors sets the reach, even if it's the one that spreads.
+  hidden = masks.bitmask_x32(lane => block.color(lane).hides_trap() | color.hides_trap())
+  accepted = under & (@narrow | (@wide & hidden))
 
   @trap.add_ink(accepted, @offer.ink)
   (@wide, @narrow) = (0, 0)

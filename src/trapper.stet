@@ -1,5 +1,5 @@
 // Traps a page as it streams past, holding only the rows within the trap width, and a few more.
-import ./color { Color, Step, paper }
+import ./color { Color, paper }
 import ./edges { Edge, are_edges_of, covers, find_edges, sight }
 import ./keep_away { are_rims_at, kept_row }
 import ./rims { RimRun, find_rims }
@@ -71,15 +71,15 @@ pub fn Trapper.add_row(edit self, take row: Row) {
   rows_added = @next_y + @rows.size
   end = if rows_added == @height { @height } else { max(rows_added - sight, 0) }
   for y in @edges_end..end {
-    @edges.push_back(edges_at(@rows, y - @next_y, @settings.step))
+    @edges.push_back(edges_at(@rows, y - @next_y, @settings))
     @rims.push_back(rims_at(@rows, y - @next_y, @settings))
   }
 
   @edges_end = end
 }
 
-fn edges_at(rows: [Row], at: Int, step: Step) -> List<Edge> {
-  find_edges(rows[max(at - sight, 0)..min(at + sight + 1, rows.size)], min(at, sight), step)
+fn edges_at(rows: [Row], at: Int, settings: Settings) -> List<Edge> {
+  find_edges(rows[max(at - sight, 0)..min(at + sight + 1, rows.size)], min(at, sight), settings)
 }
 
 // At the top or the bottom, a row stands in for its missing neighbor.

@@ -1,7 +1,9 @@
 import random
 import ./color { Color, paper }
 import ./model { density, inks, places_near, plain_trap, sources_at }
-import ./pictures { Page, colors_of, picture, random_color, random_page, row_of, smoothed_rings }
+import ./pictures {
+  Page, bands, cmyk, colors_of, picture, random_color, random_page, row_of, smoothed_rings,
+}
 
 pub fn trap(page: Page, settings: Settings) -> (Page, Counts) {
   var trapper = Trapper(page.size, settings), trapped: Page = []
@@ -137,7 +139,7 @@ test "a pixel only gains lighter ink from a nearby boundary, within the limit" (
   (page, settings) = random_job(seed)
   (trapped, counts) = trap(page, settings)
   sources = List.filled_by(page.size, y => {
-    List.filled_by(page[y].size, x => sources_at(page, x, y, settings.step))
+    List.filled_by(page[y].size, x => sources_at(page, x, y, settings.trap_width, settings.step))
   })
 
   var changed = 0
@@ -149,8 +151,12 @@ test "a pixel only gains lighter ink from a nearby boundary, within the limit" (
       changed += 1
       expect before != paper and inks(after).sum() <= settings.ink_limit
       lighter = places_near(page, x, y, settings.trap_width)
-        .flat_map(((u, v)) => sources[v][u].map(source => source.color))
-        .filter(color => color != before and density(color) <= density(before))
+        .flat_map(((u, v)) => sources[v][u])
+        .filter(
+          source => density(source.color) <= density(before) or source.counts_as_shade(before)
+        )
+        .map(source => source.color)
+        .filter(color => color != before)
       for i, amount in inks(after) {
         expect amount >= inks(before)[i]
         expect amount == inks(before)[i] or lighter.any(color => inks(color)[i] >= amount)
@@ -159,6 +165,15 @@ test "a pixel only gains lighter ink from a nearby boundary, within the limit" (
   }
 
   expect counts.changed == changed
+}
+
+// The ring is about as dark as the first color, and the blend has nearly the ring's inks.
+test "a trap stops where the shades of a thin ring fade into a lighter color" {
+  (light, ring, blend) =
+    (cmyk(150, 225, 190, 150), cmyk(150, 170, 255, 170), cmyk(163, 156, 255, 149))
+  page = bands([(4, light), (2, ring), (1, blend), (4, cmyk(255, 60, 255, 0))])
+  expect trap(page, Settings { trap_width: 8, step: 25, ink_limit: 1020 }).0[0][6].black
+    == blend.black
 }
 
 // This judges by the colors that the artwork was drawn in, and not by the pixels that smoothing
