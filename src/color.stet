@@ -82,7 +82,7 @@ pub inline fn is_boundary(light: Color, dark: Color, step: Step) -> Bool {
 // Whether a pixel is on the lighter side of a sharp boundary with its neighbor, and has ink to
 // spread. It needn't spread under that neighbor. A green hairline between yellow and cyan needs no
 // trap, but it's too thin to be one, so the yellow has to reach past it.
-pub fn is_edge(color: Color, neighbor: Color, step: Step) -> Bool {
+pub inline fn is_edge(color: Color, neighbor: Color, step: Step) -> Bool {
   // No boundary that needs a trap is missed.
   claim if spreads_under(color, neighbor, step) { result }
   claim result == rules.spreads_itself(color, neighbor, step)

@@ -115,33 +115,51 @@ inline fn sharp_lanes(row: Row, x: Int, other_row: Row, other_x: Int, step: Step
 
 // Adds each color that spreads from pixel x.
 inline fn add_sources(edit edges: List<Edge>, rows: [Row], x: Int, y: Int, settings: Settings) {
+  (here, step) = (color_at(rows, x, y), settings.step)
+  var has_edge = false, needs_ends = false
   for (u, v) in sides_of(x, y) {
-    if offer_toward(rows, x, y, u, v, settings) is some(offer) { add_pixel(edit edges, x, offer) }
+    other = color_at(rows, u, v)
+    has_edge = has_edge or is_edge(here, other, step)
+    needs_ends = needs_ends or is_in_doubt(here, other, settings)
   }
+
+  if not has_edge and not needs_ends { return }
+
+  // Finding ends is slow, and at most edges they could change nothing.
+  own = sort_inks(here, rows, x, y, here, step)
+  if not needs_ends and own.whole.over(own.cut) == own.whole {
+    return add_pixel(edit edges, x, Offer { color: here, ink: own.whole })
+  }
+
+  spot = Spot(rows, x, y)
+  for (u, v) in sides_of(x, y) {
+    if offer_toward(spot, own, u, v, settings) is some(offer) { add_pixel(edit edges, x, offer) }
+  }
+}
+
+// Whether rounding may have turned a blend at this edge the wrong way.
+inline fn is_in_doubt(here: Color, other: Color, settings: Settings) -> Bool {
+  is_close_call(here, other, settings.step, settings.drift())
+    or (rounding_matters(here, other, settings.step) and is_edge(here, other, settings.step))
 }
 
 inline fn sides_of(x: Int, y: Int) -> [(Int, Int); 4] {
   [(x - 1, y), (x + 1, y), (x, y - 1), (x, y + 1)]
 }
 
-// Returns what spreads from the pixel at (x, y), because of its neighbor at (u, v).
-inline fn offer_toward(rows: [Row], x: Int, y: Int, u: Int, v: Int, settings: Settings) -> Offer? {
-  (here, other, step) = (color_at(rows, x, y), color_at(rows, u, v), settings.step)
+// Returns what spreads from a pixel, because of its neighbor at (u, v). `own` has its own inks.
+inline fn offer_toward(spot: Spot, own: Inks, u: Int, v: Int, settings: Settings) -> Offer? {
+  (here, other, step) = (spot.color(), color_at(spot.rows, u, v), settings.step)
   is_close = is_close_call(here, other, step, settings.drift())
-  if not is_close {
-    if not is_edge(here, other, step) { return none }
-    if not rounding_matters(here, other, step) {
-      return Offer { color: here, ink: choose_ink(here, rows, x, y, other, step) }
-    }
-  }
+  if not is_close and not is_edge(here, other, step) { return none }
 
-  // A blend's density can't be trusted here, so the colors that it was blended from decide.
-  spot = Spot(rows, x, y)
   end = spot.find_end(other)
-  var color = if spreads_under(here, end, step) and is_lighter(end, other) { end } else { here }
+  in_doubt = is_close or rounding_matters(here, other, step)
+  is_turned = in_doubt and spreads_under(here, end, step) and is_lighter(end, other)
+  var color = if is_turned { end } else { here }
   var also_under: Shades? = none
   if is_close {
-    far_spot = Spot(rows, u, v)
+    far_spot = Spot(spot.rows, u, v)
     far_end = far_spot.find_end(here)
     if not is_boundary(end, far_end, step) { return none }
 
@@ -152,8 +170,15 @@ inline fn offer_toward(rows: [Row], x: Int, y: Int, u: Int, v: Int, settings: Se
     }
   }
 
-  ink = choose_ink(color, rows, x, y, other, step).in_inks_of(here)
-  Offer { color, ink, may_be_blend: spot.may_be_blend(end, other), also_under }
+  is_lost = spot.may_be_blend(end, other)
+  inks = if color == here and is_edge(here, other, step) {
+    own
+  } else {
+    sort_inks(color, spot.rows, spot.x, spot.y, other, step)
+  }
+
+  ink = if is_lost { inks.whole } else { inks.whole.over(inks.cut.shared_with(end)) }
+  Offer { color, ink: ink.in_inks_of(here), may_be_blend: in_doubt and is_lost, also_under }
 }
 
 // Whether the pixel `here`, on the lighter side of a close call, spreads its end in place of its
@@ -182,11 +207,13 @@ inline fn shades_across(
   Shades(far_end, drift, is_flat)
 }
 
-// Chooses the ink that a color spreads from pixel x, because of its neighbor `other`. On a smoothed
-// edge the color is a blend, and what it has from the darker side mustn't reach a third color. So
-// an ink that only rises at the pixel's boundaries is cut to what all the lighter pixels around it
-// have, and to what the pixel's end is sure to have.
-inline fn choose_ink(color: Color, rows: [Row], x: Int, y: Int, other: Color, step: Step) -> Color {
+// A color spreads all it has of the inks in `whole`, and at most `cut` of the others.
+data Inks { whole: Color, cut: Color }
+
+// On a smoothed edge a color is a blend, and what it has from the darker side mustn't reach a third
+// color. So an ink that only rises at the pixel's boundaries, and doesn't fall toward `other`, is
+// cut to what all the lighter pixels around it have.
+inline fn sort_inks(color: Color, rows: [Row], x: Int, y: Int, other: Color, step: Step) -> Inks {
   var least = color.shared_with(other), most = color
   for (u, v) in sides_of(x, y) {
     neighbor = color_at(rows, u, v)
@@ -205,13 +232,7 @@ inline fn choose_ink(color: Color, rows: [Row], x: Int, y: Int, other: Color, st
   cut = shared_with_lighter(color, rows[max(y - 1, 0)], x)
     .shared_with(shared_with_lighter(color, rows[y], x))
     .shared_with(shared_with_lighter(color, rows[min(y + 1, rows.size - 1)], x))
-
-  // Finding the end is slow, and there's usually nothing left for it to cut.
-  if whole.over(cut) == whole { return whole }
-
-  spot = Spot(rows, x, y)
-  end = spot.find_end(other)
-  if spot.may_be_blend(end, other) { whole } else { whole.over(cut.shared_with(end)) }
+  Inks { whole, cut }
 }
 
 // Returns what the color shares with each lighter pixel of the row that's at x or beside it.

@@ -266,7 +266,12 @@ inline fn Pending.settle(edit self, block: Block, step: Step) {
   }
 
   // The darker of the two colors sets the reach, even if it's the one that spreads.
-  hidden = masks.bitmask_x32(lane => block.color(lane).hides_trap() | color.hides_trap())
+  hidden = if color.hides_trap() {
+    @wide
+  } else {
+    masks.bitmask_x32(lane => block.color(lane).hides_trap())
+  }
+
   accepted = under & (@narrow | (@wide & hidden))
 
   @trap.add_ink(accepted, @offer.ink)
