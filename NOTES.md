@@ -99,8 +99,8 @@ All of this is judged on the artwork as it came. The support inks are cyan, mage
   most that any rim within the trap width of it allows. But a rim loses no more of an ink than it
   has black ink. At a width of 0, nothing changes.
 - A rim **strands** a pixel above, below or beside it if they share an ink, and it allows none that
-  the pixel has. The pixel has to have a step of some ink and no black, and not spread under the
-  rim. A black or a rim within the trap width of both, which would be left with no ink in common
+  the pixel has. The pixel has to have a step of some ink and no black, and either not spread under
+  the rim or be close to it. A black or a rim within the trap width of both, which would be left with no ink in common
   with the stranded pixel, keeps what it shares with it.
 - The trap is chosen from the artwork, and added to what the pixel kept, within the limit.
 - "Kept ink away" counts the pixels that end with less of some ink than they came with, and "Added

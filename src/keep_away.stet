@@ -24,7 +24,16 @@ pub spec fn are_rims_at(runs: [RimRun], page: [Row], y: Int, settings: Settings)
   level = settings.black_level else return runs.is_empty()
   if y < 0 or y >= page.size { return false }
   (above, below) = (page[max(y - 1, 0)], page[min(y + 1, page.size - 1)])
-  are_rims_before(page[y].width, runs, above, page[y], below, level, settings.step)
+  are_rims_before(
+    page[y].width,
+    runs,
+    above,
+    page[y],
+    below,
+    level,
+    settings.step,
+    rules.drift_of(settings),
+  )
 }
 
 // Whether `rims` has the rims of every row within the trap width of row y, whose own are at `own`.

@@ -174,3 +174,10 @@ test "a blend keeps the support that it has beyond its black ink" {
   page: Page = [[paper, cmyk(128, 0, 0, 115), cmyk(255, 0, 0, 230)]]
   expect trap(page, defaults).0 == [[paper, cmyk(13, 0, 0, 115), cmyk(0, 0, 0, 230)]]
 }
+
+// The rim is darker than the tint only by rounding, so it's the rim's gray that spreads.
+test "a tint that's about as dark as a rim still shares its ink with it" {
+  (tint, rim, gray) = (cmyk(217, 0, 0, 0), cmyk(55, 0, 0, 58), cmyk(0, 0, 0, 76))
+  page: Page = [[tint, tint, rim, gray], [paper, paper, gray, black]]
+  expect trap(page, defaults).0[0][2].cyan > 0
+}

@@ -121,6 +121,8 @@ fn fading(color: Color, drift: Int) -> Int {
   60 * min(c, drift) + 76 * min(m, drift) + 16 * min(y, drift) + 170 * min(k, drift)
 }
 
+fn drift_at(width: Int) -> Int { min(2 + width / 4, 24) }
+
 fn are_close(a: Color, b: Color, drift: Int) -> Bool {
   darker = if is_lighter(a, b) { b } else { a }
   (density(a) - density(b)).abs() <= max(4 * 255, fading(darker, drift))
@@ -136,7 +138,7 @@ fn has_inks_of(a: Color, b: Color) -> Bool {
 
 // Returns what spreads from (x, y), because of each pixel that touches it.
 pub fn sources_at(page: Page, x: Int, y: Int, width: Int, step: Int) -> List<Source> {
-  drift = min(2 + width / 4, 24)
+  drift = drift_at(width)
   places_near(page, x, y, 1).filter_map(((u, v)) => {
     (here, other) = (page[y][x], page[v][u])
     if here == Color {} or other == Color {} or is_near(here, other, step - 1) { return none }
@@ -226,14 +228,14 @@ fn rim_at(page: Page, x: Int, y: Int, step: Int, black: Int) -> Rim? {
   Rim { x, y, is_sharp, allows }
 }
 
-fn places_stranded(page: Page, rim: Rim, step: Int) -> List<(Int, Int)> {
+fn places_stranded(page: Page, rim: Rim, width: Int, step: Int) -> List<(Int, Int)> {
   places_near(page, rim.x, rim.y, 1).filter(((u, v)) => {
     (here, other) = (page[rim.y][rim.x], page[v][u])
     other.black == 0
       and inks(other).any(amount => amount >= step)
       and share_support(inks(other), inks(here))
       and not share_support(inks(other), rim.allows)
-      and not should_spread(other, here, step)
+      and (not should_spread(other, here, step) or are_close(other, here, drift_at(width)))
   })
 }
 
@@ -245,8 +247,9 @@ fn keep_away(page: Page, width: Int, step: Int, black: Int) -> Page {
     List.filled_by(page[y].size, x => rim_at(page, x, y, step, black))
   })
 
-  stranded =
-    rims.map(row => row.map(rim => rim.map(found => places_stranded(page, found, step)) else []))
+  stranded = rims.map(
+    row => row.map(rim => rim.map(found => places_stranded(page, found, width, step)) else [])
+  )
 
   List.filled_by(page.size, y => List.filled_by(page[y].size, x => {
     (here, is_rim) = (page[y][x], rims[y][x] is not none)

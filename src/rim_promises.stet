@@ -121,7 +121,7 @@ spec fn place_of(page: [Row], x: Int, y: Int, settings: Settings) -> RimPlace {
   }
 
   (above, below) = (page[max(y - 1, 0)], page[min(y + 1, page.size - 1)])
-  RimPlace { x, y, rim: rim_in(above, page[y], below, x, settings.step) }
+  RimPlace { x, y, rim: rim_in(above, page[y], below, x, settings.step, drift_of(settings)) }
 }
 
 // Rule 5, for colors that share an ink in the artwork. If both have black ink, they keep it, and a

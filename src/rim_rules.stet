@@ -42,19 +42,25 @@ spec fn amount_allowed(above: Row, row: Row, below: Row, x: Int, ink: Ink) -> In
 }
 
 // The neighbor's color if the rim strands it, and otherwise paper.
-pub spec fn if_stranded(neighbor: Color, rim: Color, allows: Color, step: Int) -> Color {
+pub spec fn if_stranded(
+  neighbor: Color,
+  rim: Color,
+  allows: Color,
+  step: Int,
+  drift: Int,
+) -> Color {
   opaque
 
   is_stranded = share_an_ink(neighbor, rim)
     and not share_an_ink(neighbor, allows)
     and has_more_of_an_ink(neighbor, paper, step)
     and neighbor.black == 0
-    and not needs_trap(neighbor, rim, step)
+    and (not needs_trap(neighbor, rim, step) or are_close(neighbor, rim, drift))
   if is_stranded { neighbor } else { paper }
 }
 
 // What pixel x of a row is like, if it's a rim.
-pub spec fn rim_in(above: Row, row: Row, below: Row, x: Int, step: Int) -> Rim {
+pub spec fn rim_in(above: Row, row: Row, below: Row, x: Int, step: Int, drift: Int) -> Rim {
   opaque
 
   (here, sides) = (row.pixel(x), sides_of(above, row, below, x))
@@ -69,10 +75,10 @@ pub spec fn rim_in(above: Row, row: Row, below: Row, x: Int, step: Int) -> Rim {
   }
 
   stranded = [
-    if_stranded(sides[0], here, allows, step),
-    if_stranded(sides[1], here, allows, step),
-    if_stranded(sides[2], here, allows, step),
-    if_stranded(sides[3], here, allows, step),
+    if_stranded(sides[0], here, allows, step, drift),
+    if_stranded(sides[1], here, allows, step, drift),
+    if_stranded(sides[2], here, allows, step, drift),
+    if_stranded(sides[3], here, allows, step, drift),
   ]
 
   Rim { is_sharp, allows, stranded }
@@ -99,7 +105,7 @@ pub spec fn is_near(page: [Row], from: RimPlace, x: Int, y: Int, settings: Setti
 
   if not is_rim(page, from.x, from.y, settings) { return false }
   (above, below) = (page[max(from.y - 1, 0)], page[min(from.y + 1, page.size - 1)])
-  from.rim == rim_in(above, page[from.y], below, from.x, settings.step)
+  from.rim == rim_in(above, page[from.y], below, from.x, settings.step, drift_of(settings))
     and is_within(from.x - x, from.y - y, settings.trap_width)
 }
 

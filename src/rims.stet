@@ -1,6 +1,6 @@
 // Finds the rims: the pixels that aren't blacks, but have one among the eight around them.
 import masks
-import ./color { BlackLevel, Color, Step, paper, rises_sharply, spreads_under }
+import ./color { BlackLevel, Color, Step, are_about_as_dark, paper, rises_sharply, spreads_under }
 import ./row { Row, block_size }
 import ./rules { has_black_near, is_rim_in, rim_in }
 
@@ -33,13 +33,14 @@ pub spec fn are_rims_before(
   below: Row,
   level: Int,
   step: Int,
+  drift: Int,
 ) -> Bool {
   are_within(runs, row.width) and every x in 0..row.width {
     every rim: Rim {
       covers(runs, x, rim)
         == (x < end
           and is_rim_in(above, row, below, x, level)
-          and rim == rim_in(above, row, below, x, step))
+          and rim == rim_in(above, row, below, x, step, drift))
     }
   }
 }
@@ -51,9 +52,10 @@ pub simd fn find_rims(
   below: Row,
   level: BlackLevel,
   step: Step,
+  drift: u8,
 ) -> List<RimRun> {
   require above.width == row.width, below.width == row.width
-  claim are_rims_before(row.width, result, above, row, below, level, step)
+  claim are_rims_before(row.width, result, above, row, below, level, step, drift)
 
   var runs = List<RimRun>()
   for start in 0..row.width by block_size {
@@ -61,10 +63,10 @@ pub simd fn find_rims(
     if lanes == 0 { continue }
 
     for x in start..min(start + block_size, row.width) {
-      invariant are_rims_before(x, runs, above, row, below, level, step)
+      invariant are_rims_before(x, runs, above, row, below, level, step, drift)
 
       if (lanes >> (x - start)) & 1 == 1 {
-        add_pixel(edit runs, x, measure_rim(above, row, below, x, step))
+        add_pixel(edit runs, x, measure_rim(above, row, below, x, step, drift))
       }
     }
   }
@@ -108,9 +110,9 @@ pub inline fn black_lanes(row: Row, start: Int, level: BlackLevel) -> u32 {
 }
 
 // Nothing off the page counts, so at its sides a pixel stands in for its missing neighbor.
-inline fn measure_rim(above: Row, row: Row, below: Row, x: Int, step: Step) -> Rim {
+inline fn measure_rim(above: Row, row: Row, below: Row, x: Int, step: Step, drift: u8) -> Rim {
   proved require above.width == row.width, below.width == row.width, 0 <= x < row.width
-  claim result == rim_in(above, row, below, x, step)
+  claim result == rim_in(above, row, below, x, step, drift)
 
   (left, right) = (max(x - 1, 0), min(x + 1, row.width - 1))
   color = row.color(x)
@@ -119,7 +121,7 @@ inline fn measure_rim(above: Row, row: Row, below: Row, x: Int, step: Step) -> R
   allows = least_support(color, sides).shared_with(least_support(color, corners))
   var stranded = [paper; 4]
   for i, side in sides {
-    if strands(color, allows, side, step) { stranded[i] = side }
+    if strands(color, allows, side, step, drift) { stranded[i] = side }
   }
 
   Rim {
@@ -140,12 +142,13 @@ inline fn least_support(color: Color, others: [Color; 4]) -> Color {
 }
 
 // Whether a neighbor relies on sharing support ink with the rim, and the rim allows none of that.
-inline fn strands(rim: Color, allows: Color, neighbor: Color, step: Step) -> Bool {
+// A neighbor that's about as dark as the rim can't count on spreading under it.
+inline fn strands(rim: Color, allows: Color, neighbor: Color, step: Step, drift: u8) -> Bool {
   neighbor.black == 0
     and neighbor.shares_ink_with(rim)
     and not neighbor.shares_ink_with(allows)
     and rises_sharply(paper, neighbor, step)
-    and not spreads_under(neighbor, rim, step)
+    and (not spreads_under(neighbor, rim, step) or are_about_as_dark(neighbor, rim, drift))
 }
 
 fn add_pixel(edit runs: List<RimRun>, x: Int, rim: Rim) {

@@ -41,6 +41,24 @@ pub spec fn needs_trap(light: Color, dark: Color, step: Int) -> Bool {
   is_boundary(light, dark, step) and has_more_of_an_ink(light, dark, step)
 }
 
+// How much of an ink a gentle gradient may lose across a trap.
+pub spec fn drift_of(settings: Settings) -> Int { min(settings.trap_width / 4 + 2, 24) }
+
+// How much density a color loses with so much less of each ink.
+pub spec fn fading(color: Color, drift: Int) -> Int {
+  60 * min(color.cyan, drift)
+    + 76 * min(color.magenta, drift)
+    + 16 * min(color.yellow, drift)
+    + 170 * min(color.black, drift)
+}
+
+pub spec fn are_close(a: Color, b: Color, drift: Int) -> Bool {
+  opaque
+
+  darker = if density(a) > density(b) { a } else { b }
+  (density(a) - density(b)).abs() <= max(4 * 255, fading(darker, drift))
+}
+
 // Whether a pixel spreads its own color, because of this neighbor.
 pub spec fn spreads_itself(here: Color, neighbor: Color, step: Int) -> Bool {
   opaque

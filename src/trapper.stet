@@ -85,7 +85,14 @@ fn edges_at(rows: [Row], at: Int, settings: Settings) -> List<Edge> {
 // At the top or the bottom, a row stands in for its missing neighbor.
 fn rims_at(rows: [Row], at: Int, settings: Settings) -> List<RimRun> {
   level = settings.black_level else return []
-  find_rims(rows[max(at - 1, 0)], rows[at], rows[min(at + 1, rows.size - 1)], level, settings.step)
+  find_rims(
+    rows[max(at - 1, 0)],
+    rows[at],
+    rows[min(at + 1, rows.size - 1)],
+    level,
+    settings.step,
+    settings.drift(),
+  )
 }
 
 // Returns the next trapped row, or none if that needs more input or the page is finished.

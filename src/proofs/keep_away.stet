@@ -224,7 +224,14 @@ proof fn all_rims_trim_by_the_rules(
   claim is_trimmed(cut_by(before, noted, level), page, x, y, settings)
 
   far_rims_are_not_near(page, x, y, settings)
-  spec rim = rim_in(page[max(y - 1, 0)], page[y], page[min(y + 1, page.size - 1)], x, settings.step)
+  spec rim = rim_in(
+    page[max(y - 1, 0)],
+    page[y],
+    page[min(y + 1, page.size - 1)],
+    x,
+    settings.step,
+    rules.drift_of(settings),
+  )
   prove if is_rim(page, x, y, settings) { is_near(page, RimPlace { x, y, rim }, x, y, settings) }
 }
 
