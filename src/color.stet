@@ -100,6 +100,8 @@ inline fn darkness_between(a: Color, b: Color) -> u16 {
 // Whether two colors are within 0.04 in density, or either could fade past the other by losing
 // `drift` of each ink.
 pub inline fn are_about_as_dark(a: Color, b: Color, drift: u8) -> Bool {
+  claim result == rules.are_close(a, b, drift)
+
   darkness_between(a, b) <= 2 * 255
     or (a.faded_by(drift).darkness() <= b.darkness()
       and b.faded_by(drift).darkness() <= a.darkness())
@@ -108,6 +110,8 @@ pub inline fn are_about_as_dark(a: Color, b: Color, drift: u8) -> Bool {
 // Returns the shades that a gradient can reach by changing each ink by `drift`. Grain can change an
 // ink by more, but what's then over 0.08 lighter in density is taken for another color.
 pub fn Shades.new(color: Color, drift: u8, is_flat: Bool) -> Shades {
+  claim if drift <= widest_margin { result == rules.shades_of(color, drift, is_flat) }
+
   Shades {
     color,
     margin: if is_flat { drift } else { widest_margin },
@@ -116,6 +120,8 @@ pub fn Shades.new(color: Color, drift: u8, is_flat: Bool) -> Shades {
 }
 
 pub inline fn Shades.has(self, color: Color) -> Bool {
+  claim result == rules.is_shade(color, self)
+
   color.is_near(@color, @margin) & (color.darkness() >= @least_darkness)
 }
 
@@ -131,6 +137,8 @@ inline fn Color.faded_by(self, drift: u8) -> Color {
 // Whether two touching pixels differ sharply, but are too close in density to say which side of
 // their edge is the lighter.
 pub inline fn is_close_call(a: Color, b: Color, step: Step, drift: u8) -> Bool {
+  claim result == rules.is_close_call(a, b, step, drift)
+
   not a.is_near(b, step - 1) and are_about_as_dark(a, b, drift) and a != paper and b != paper
 }
 
@@ -206,22 +214,30 @@ pub inline fn Color.in_inks_of(self, other: Color) -> Color {
 
 // Whether the color has some of each ink that the other has.
 pub inline fn Color.has_inks_of(self, other: Color) -> Bool {
+  claim result == rules.has_inks_of(self, other)
+
   largest_fall(other, other.in_inks_of(self)) == 0
 }
 
 // Whether no ink differs by more than the margin.
 pub inline fn Color.is_near(self, other: Color, margin: u8) -> Bool {
+  claim result == rules.are_alike(self, other, margin)
+
   max(largest_fall(self, other), largest_fall(other, self)) <= margin
 }
 
 // Whether each of the color's inks is between those of two others.
 pub inline fn is_between(color: Color, a: Color, b: Color) -> Bool {
+  claim result == rules.is_between(color, a, b)
+
   max(largest_fall(a.shared_with(b), color), largest_fall(color, a.over(b))) == 0
 }
 
 // Whether the color is a mix of two others, as smoothing makes. Its inks are all the same part of
 // the way from one to the other, to within two 255ths.
 pub fn is_blend(color: Color, from: Color, to: Color) -> Bool {
+  claim result == rules.is_blend(color, from, to)
+
   if not is_between(color, from, to) { return false }
 
   cyan = (Int(color.cyan) - from.cyan, Int(to.cyan) - from.cyan)

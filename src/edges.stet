@@ -1,13 +1,17 @@
 // Finds the pixels that spread: those on the lighter side of a sharp boundary.
 import masks
 import ./color {
-  Color, Offer, Shades, Step, are_about_as_dark, can_open_gap, is_boundary, is_close_call, is_edge,
-  is_lighter, rounding_matters, spreads_under,
+  Color, Offer, Shades, Step, are_about_as_dark, is_boundary, is_close_call, is_edge, is_lighter,
+  paper, rounding_matters, spreads_under,
 }
-import ./ends { Spot, color_at }
+import ./ends { Spot, is_on_page }
 import ./row { Ink, Row, block_size }
-import ./rules { amount, has_all_ink_of, has_more_of_an_ink, offer_from, spreads_from }
+import ./rules {
+  amount, are_alike, drift_of, has_all_ink_of, least_around, only_rises, pixel, spreads_from,
+}
 import ./spread { Settings }
+
+part proofs/edges
 
 // How many rows above and below a pixel may decide what spreads from it.
 pub const sight = 4
@@ -26,37 +30,36 @@ pub spec fn are_within(edges: [Edge], width: Int) -> Bool {
 }
 
 // Whether the edges have all that spreads from row y, and nothing else.
-pub spec fn are_edges_of(edges: [Edge], rows: [Row], y: Int, step: Int) -> Bool {
+pub spec fn are_edges_of(edges: [Edge], rows: [Row], y: Int, settings: Settings) -> Bool {
   opaque
 
-  if y < 0 or y >= rows.size { return false }
-  (above, row, below) = (rows[max(y - 1, 0)], rows[y], rows[min(y + 1, rows.size - 1)])
-  are_within(edges, row.width) and every x in 0..row.width {
+  0 <= y < rows.size and are_within(edges, rows[y].width) and every x in 0..rows[y].width {
     every offer: Offer {
-      covers(edges, x, offer) == spreads_from(above, row, below, x, offer, step)
+      covers(edges, x, offer) == is_offered(rows, x, y, offer, settings)
     }
   }
+}
+
+spec fn is_offered(rows: [Row], x: Int, y: Int, offer: Offer, settings: Settings) -> Bool {
+  spreads_from(rows, x, y, offer, settings.step, drift_of(settings))
 }
 
 // Returns the edges of row y from left to right. `rows` are those of the page that are in sight.
 // Pixels touch by their sides, and not by corners.
 pub simd fn find_edges(rows: [Row], y: Int, settings: Settings) -> List<Edge> {
-  require 0 <= y < rows.size, rows.all(row => row.width == rows[0].width)
-  claim are_edges_of(result, rows, y, settings.step)
+  proved require 0 <= y < rows.size and every row in rows { row.width == rows[y].width }
+  claim are_edges_of(result, rows, y, settings)
 
-  step = settings.step
-
-  // At the top or the bottom, a row stands in for its missing neighbor, and so makes no boundary.
-  (above, row, below) = (rows[max(y - 1, 0)], rows[y], rows[min(y + 1, rows.size - 1)])
+  row = rows[y]
   var edges = List<Edge>()
   for start in 0..row.width by block_size {
     invariant every x in 0..row.width {
       every offer: Offer {
-        covers(edges, x, offer) == (x < start and spreads_from(above, row, below, x, offer, step))
+        covers(edges, x, offer) == (x < start and is_offered(rows, x, y, offer, settings))
       }
     }
 
-    var sharp = sharp_pixels(above, row, below, start, step)
+    var sharp = sharp_pixels(rows, start, y, settings)
     while sharp != 0 {
       invariant every lane in 0..64 {
         if has_bit(sharp, lane) { lane < block_size }
@@ -65,12 +68,11 @@ pub simd fn find_edges(rows: [Row], y: Int, settings: Settings) -> List<Edge> {
       invariant every x in 0..row.width {
         is_done = x < start or (x < start + block_size and not has_bit(sharp, x - start))
         every offer: Offer {
-          covers(edges, x, offer) == (is_done and spreads_from(above, row, below, x, offer, step))
+          covers(edges, x, offer) == (is_done and is_offered(rows, x, y, offer, settings))
         }
       }
 
-      at = start + masks.first_set_bit(sharp)
-      if at < row.width { add_sources(edit edges, rows, at, y, settings) }
+      add_sources(edit edges, rows, start + masks.first_set_bit(sharp), y, settings)
       sharp = masks.clear_first_set_bit(sharp)
     }
   }
@@ -80,15 +82,28 @@ pub simd fn find_edges(rows: [Row], y: Int, settings: Settings) -> List<Edge> {
 
 // Returns a bit for each pixel of a block that may spread. Most blocks have no boundary at all, and
 // that can be told without weighing any color.
-inline fn sharp_pixels(above: Row, row: Row, below: Row, start: Int, step: Step) -> u64 {
-  proved require above.width == row.width, below.width == row.width, 0 <= start < row.width
+inline fn sharp_pixels(rows: [Row], start: Int, y: Int, settings: Settings) -> u64 {
+  proved require is_on_page(rows, start, y)
   claim every lane in 0..64 {
     if has_bit(result, lane) { lane < block_size }
   }
 
   claim every x in start..start + block_size {
     every offer: Offer {
-      if spreads_from(above, row, below, x, offer, step) { has_bit(result, x - start) }
+      if is_offered(rows, x, y, offer, settings) { has_bit(result, x - start) }
+    }
+  }
+
+  // At the top or the bottom, a row stands in for its missing neighbor, and so makes no boundary.
+  (above, row, below) = (rows[max(y - 1, 0)], rows[y], rows[min(y + 1, rows.size - 1)])
+  step = settings.step
+  prove every x in start..start + block_size {
+    every offer: Offer {
+      if is_offered(rows, x, y, offer, settings) {
+        any other in [row.pixel(x - 1), row.pixel(x + 1), above.pixel(x), below.pixel(x)] {
+          not are_alike(other, row.pixel(x), step - 1)
+        }
+      }
     }
   }
 
@@ -105,7 +120,7 @@ inline fn sharp_lanes(row: Row, x: Int, other_row: Row, other_x: Int, step: Step
   proved require 0 <= x < row.width, -1 <= other_x <= other_row.width
   claim every lane in 0..block_size {
     has_bit32(result, lane)
-      == has_more_of_an_ink(other_row.pixel(other_x + lane), row.pixel(x + lane), step)
+      != are_alike(other_row.pixel(other_x + lane), row.pixel(x + lane), step - 1)
   }
 
   block = row.block(x)
@@ -115,46 +130,98 @@ inline fn sharp_lanes(row: Row, x: Int, other_row: Row, other_x: Int, step: Step
 
 // Adds each color that spreads from pixel x.
 inline fn add_sources(edit edges: List<Edge>, rows: [Row], x: Int, y: Int, settings: Settings) {
-  (here, step) = (color_at(rows, x, y), settings.step)
-  var has_edge = false, needs_ends = false
-  for (u, v) in sides_of(x, y) {
-    other = color_at(rows, u, v)
-    has_edge = has_edge or is_edge(here, other, step)
-    needs_ends = needs_ends or is_in_doubt(here, other, settings)
+  proved require is_on_page(rows, 0, y), 0 <= x < rows[y].width + block_size - 1
+  proved require are_within(edges, rows[y].width)
+  claim are_within(edges, rows[y].width)
+  claim every u in 0..rows[y].width {
+    every source: Offer {
+      covers(edges, u, source)
+        == (covers(old edges, u, source) or (u == x and is_offered(rows, x, y, source, settings)))
+    }
   }
 
-  if not has_edge and not needs_ends { return }
+  (here, step) = (color_at(rows, x, y), settings.step)
+  neighbors = neighbors_of(rows, x, y)
+  has_doubt = neighbors.any(other => is_in_doubt(here, other, settings))
+  if not has_doubt and not neighbors.any(other => is_edge(here, other, step)) {
+    proof no_offer(rows, x, y, settings)
+    return
+  }
 
   // Finding ends is slow, and at most edges they could change nothing.
   own = sort_inks(here, rows, x, y, here, step)
-  if not needs_ends and own.whole.over(own.cut) == own.whole {
+  if not has_doubt and own.whole.over(own.cut) == own.whole {
+    proof only_plain_offer(rows, x, y, own, settings)
     return add_pixel(edit edges, x, Offer { color: here, ink: own.whole })
   }
 
   spot = Spot(rows, x, y)
-  for (u, v) in sides_of(x, y) {
+  sides = [(x - 1, y), (x + 1, y), (x, y - 1), (x, y + 1)]
+  for i, (u, v) in sides {
+    invariant are_within(edges, rows[y].width)
+    invariant every at in 0..rows[y].width {
+      every source: Offer {
+        covers(edges, at, source)
+          == (covers(old edges, at, source)
+            or (at == x and any side in sides[..i] {
+              rules.offer_toward(rows, x, y, side.0, side.1, step, drift_of(settings)) == source
+            }))
+      }
+    }
+
     if offer_toward(spot, own, u, v, settings) is some(offer) { add_pixel(edit edges, x, offer) }
   }
 }
 
+// Off the page, the color is bare paper.
+inline fn color_at(rows: [Row], x: Int, y: Int) -> Color {
+  proved require every row in rows { -1 <= x < row.width + block_size }
+  claim result == pixel(rows, x, y)
+
+  if 0 <= y < rows.size { rows[y].color(x) } else { paper }
+}
+
+inline fn neighbors_of(rows: [Row], x: Int, y: Int) -> [Color; 4] {
+  proved require every row in rows { 0 <= x < row.width + block_size - 1 }
+  claim result == rules.neighbors_of(rows, x, y)
+
+  [
+    color_at(rows, x - 1, y),
+    color_at(rows, x + 1, y),
+    color_at(rows, x, y - 1),
+    color_at(rows, x, y + 1),
+  ]
+}
+
 // Whether rounding may have turned a blend at this edge the wrong way.
 inline fn is_in_doubt(here: Color, other: Color, settings: Settings) -> Bool {
+  claim result == rules.is_in_doubt(here, other, settings.step, drift_of(settings))
+
   is_close_call(here, other, settings.step, settings.drift())
     or (rounding_matters(here, other, settings.step) and is_edge(here, other, settings.step))
 }
 
-inline fn sides_of(x: Int, y: Int) -> [(Int, Int); 4] {
-  [(x - 1, y), (x + 1, y), (x, y - 1), (x, y + 1)]
-}
-
 // Returns what spreads from a pixel, because of its neighbor at (u, v). `own` has its own inks.
 inline fn offer_toward(spot: Spot, own: Inks, u: Int, v: Int, settings: Settings) -> Offer? {
-  (here, other, step) = (spot.color(), color_at(spot.rows, u, v), settings.step)
-  is_close = is_close_call(here, other, step, settings.drift())
-  if not is_close and not is_edge(here, other, step) { return none }
+  proved require (u - spot.x).abs() + (v - spot.y).abs() == 1
+  proved require are_inks_of(
+    own,
+    spot.color(),
+    spot.rows,
+    spot.x,
+    spot.y,
+    spot.color(),
+    settings.step,
+  )
+  claim result
+    == rules.offer_toward(spot.rows, spot.x, spot.y, u, v, settings.step, drift_of(settings))
 
-  end = spot.find_end(other)
-  in_doubt = is_close or rounding_matters(here, other, step)
+  (here, other, step) = (spot.color(), color_at(spot.rows, u, v), settings.step)
+  (is_close, is_own_edge) =
+    (is_close_call(here, other, step, settings.drift()), is_edge(here, other, step))
+  if not is_close and not is_own_edge { return none }
+
+  (end, in_doubt) = (spot.find_end(other), is_in_doubt(here, other, settings))
   is_turned = in_doubt and spreads_under(here, end, step) and is_lighter(end, other)
   var color = if is_turned { end } else { here }
   var also_under: Shades? = none
@@ -165,28 +232,35 @@ inline fn offer_toward(spot: Spot, own: Inks, u: Int, v: Int, settings: Settings
 
     if stands_in(end, here, other, far_end, settings) {
       (color, also_under) = (end, shades_across(end, here, far_spot, far_end, settings.drift()))
-    } else if not is_edge(here, other, step) {
+    } else if not is_own_edge {
       return none
     }
   }
 
-  is_lost = spot.may_be_blend(end, other)
-  inks = if color == here and is_edge(here, other, step) {
+  inks = if color == here and is_own_edge {
     own
   } else {
     sort_inks(color, spot.rows, spot.x, spot.y, other, step)
   }
 
+  prove are_inks_of(inks, color, spot.rows, spot.x, spot.y, other, step) by {
+    if color == here and is_own_edge { own_inks_suit(own, spot.rows, spot.x, spot.y, u, v, step) }
+  }
+
+  is_lost = spot.may_be_blend(end, other)
   ink = if is_lost { inks.whole } else { inks.whole.over(inks.cut.shared_with(end)) }
+  proof inks_are_offered(inks, color, spot.rows, spot.x, spot.y, other, step)
   Offer { color, ink: ink.in_inks_of(here), may_be_blend: in_doubt and is_lost, also_under }
 }
 
 // Whether the pixel `here`, on the lighter side of a close call, spreads its end in place of its
 // own color. The colors are in their order across the edge.
 fn stands_in(end: Color, here: Color, other: Color, far_end: Color, settings: Settings) -> Bool {
+  claim result == rules.stands_in(end, here, other, far_end, settings.step, drift_of(settings))
+
   are_about_as_dark(end, far_end, settings.drift())
     or is_lighter(other, here)
-    or (can_open_gap(here, other, settings.step) and not is_boundary(end, here, settings.step))
+    or (spreads_under(here, other, settings.step) and not is_boundary(end, here, settings.step))
 }
 
 // Returns the shades of the color on the far side of a close call. A gradient or grain there may be
@@ -198,11 +272,13 @@ inline fn shades_across(
   far_end: Color,
   drift: u8,
 ) -> Shades? {
+  proved require far_end == rules.end_of(far_spot.rows, far_spot.x, far_spot.y, here), drift <= 24
+  claim result == rules.shades_across(far_spot.rows, far_spot.x, far_spot.y, end, here, drift)
+
   is_flat = far_spot.is_flat(far_end, 0)
   if not far_spot.color().shares_ink_with(here) { return Shades(far_spot.color(), drift, is_flat) }
 
-  // A blend's shades could include the true color on that side, which may be the lighter of the
-  // two.
+  // A blend's shades could take in the true color on that side, which may be the lighter one.
   if far_end.has_inks_of(end) and far_spot.may_be_blend(far_end, here) { return none }
   Shades(far_end, drift, is_flat)
 }
@@ -210,13 +286,43 @@ inline fn shades_across(
 // A color spreads all it has of the inks in `whole`, and at most `cut` of the others.
 data Inks { whole: Color, cut: Color }
 
+spec fn are_inks_of(
+  inks: Inks,
+  color: Color,
+  rows: [Row],
+  x: Int,
+  y: Int,
+  other: Color,
+  step: Int,
+) -> Bool {
+  opaque
+
+  every ink: Ink {
+    whole = if only_rises(rows, x, y, color, other, ink, step) { 0 } else { amount(color, ink) }
+    amount(inks.whole, ink) == whole
+      and amount(inks.cut, ink) == least_around(rows, x, y, color, ink)
+  }
+}
+
 // On a smoothed edge a color is a blend, and what it has from the darker side mustn't reach a third
 // color. So an ink that only rises at the pixel's boundaries, and doesn't fall toward `other`, is
 // cut to what all the lighter pixels around it have.
 inline fn sort_inks(color: Color, rows: [Row], x: Int, y: Int, other: Color, step: Step) -> Inks {
+  proved require is_on_page(rows, x, y)
+  claim are_inks_of(result, color, rows, x, y, other, step)
+
+  neighbors = neighbors_of(rows, x, y)
   var least = color.shared_with(other), most = color
-  for (u, v) in sides_of(x, y) {
-    neighbor = color_at(rows, u, v)
+  for i, neighbor in neighbors {
+    invariant has_all_ink_of(color, least) and has_all_ink_of(most, color)
+    invariant every ink: Ink {
+      (amount(least, ink) < amount(color, ink))
+          == (amount(other, ink) < amount(color, ink)
+            or rules.falls(ink, color, neighbors[..i], step))
+        and (amount(most, ink) > amount(color, ink))
+          == rules.rises(ink, color, neighbors[..i], step)
+    }
+
     if is_boundary(color, neighbor, step) {
       (least, most) = (least.shared_with(neighbor), most.over(neighbor))
     }

@@ -3,7 +3,8 @@
 // Few of the pixels nearby are worth weighing, so each search first picks those out with a mask.
 import masks
 import ./color { Color, is_between, is_blend }
-import ./row { Block, Row, block_size }
+import ./row { Block, Row }
+import ./rules { are_alike, end_among, is_flat_at, is_third_in_line, nearest, pixel }
 
 // How far the pixels of a grainy area may be from a color, in each ink, and still pass for it.
 const grain = 12
@@ -15,41 +16,61 @@ pub type Spot {
   pub readonly y: Int,
   nearby: Block,  // the 5 by 5 pixels around it, a row at a time, and then bare paper
 }
+  claim is_on_page(@rows, @x, @y)
+  claim every i in 0..nearby_count { @nearby.color(i) == rules.nearby(@rows, @x, @y, i) }
 
-const nearby_lanes: u32 = (1 << 25) - 1
+pub spec fn is_on_page(rows: [Row], x: Int, y: Int) -> Bool {
+  0 <= y < rows.size and 0 <= x < rows[y].width and every row in rows { row.width == rows[y].width }
+}
+
+const nearby_count = 25
 
 pub inline fn Spot.new(rows: [Row], x: Int, y: Int) -> Spot {
+  proved require is_on_page(rows, x, y)
+  claim result.rows == rows and result.x == x and result.y == y
+
   var nearby = Block {}
-  for down in 0..5 {
-    for across in 0..5 {
-      nearby.set_color(5 * down + across, color_at(rows, x + across - 2, y + down - 2))
-    }
+  for lane in 0..nearby_count {
+    invariant every i in 0..lane { nearby.color(i) == rules.nearby(rows, x, y, i) }
+
+    nearby.set_color(lane, nearest_color(rows, x + lane % 5 - 2, y + lane / 5 - 2))
   }
 
   Spot { rows, x, y, nearby }
 }
 
 // Off the page, the nearest pixel stands in.
-pub inline fn color_at(rows: [Row], x: Int, y: Int) -> Color {
+inline fn nearest_color(rows: [Row], x: Int, y: Int) -> Color {
+  proved require is_on_page(rows, 0, 0)
+  claim result == nearest(rows, x, y)
+
   row = rows[y.clamp(0, rows.size - 1)]
   row.color(x.clamp(0, row.width - 1))
 }
 
-pub inline fn Spot.color(self) -> Color { @nearby.color(12) }
+pub inline fn Spot.color(self) -> Color {
+  claim result == pixel(@rows, @x, @y)
 
-inline fn Spot.lanes_where(self, test: fn(Color) -> Bool) -> u64 {
-  u64(masks.bitmask_x32(lane => test(@nearby.color(lane))) & nearby_lanes)
+  @nearby.color(nearby_count / 2)
+}
+
+inline fn Spot.lanes_where(self, test: fn(Color) -> Bool) -> u32 {
+  masks.bitmask_x32(lane => test(@nearby.color(lane)))
 }
 
 // Returns the color on the pixel's own side of its edge with `other`. That's the farthest nearby
 // one of which the pixel is a blend with `other`, or else the pixel's own.
 pub inline fn Spot.find_end(self, other: Color) -> Color {
+  claim result == rules.end_of(@rows, @x, @y, other)
+
   here = @color()
   var end = here
-  var lanes = @lanes_where(color => is_between(here, other, color) & (not color.is_near(here, 0)))
-  while lanes != 0 {
-    color = @nearby.color(masks.first_set_bit(lanes))
-    lanes = masks.clear_first_set_bit(lanes)
+  lanes = @lanes_where(color => is_between(here, other, color) & (not color.is_near(here, 0)))
+  for lane in 0..nearby_count {
+    invariant end == end_among(@rows, @x, @y, other, lane)
+
+    if (lanes >> lane) & 1 == 0 { continue }
+    color = @nearby.color(lane)
     if is_beyond(color, end, other, here) and is_blend(here, other, color) { end = color }
   }
 
@@ -58,6 +79,8 @@ pub inline fn Spot.find_end(self, other: Color) -> Color {
 
 // Whether `a` is farther than `b`, going the way from one color to another.
 inline fn is_beyond(a: Color, b: Color, from: Color, to: Color) -> Bool {
+  claim result == rules.is_beyond(a, b, from, to)
+
   cyan = (Int(a.cyan) - b.cyan) * (Int(to.cyan) - from.cyan)
   magenta = (Int(a.magenta) - b.magenta) * (Int(to.magenta) - from.magenta)
   yellow = (Int(a.yellow) - b.yellow) * (Int(to.yellow) - from.yellow)
@@ -68,11 +91,14 @@ inline fn is_beyond(a: Color, b: Color, from: Color, to: Color) -> Bool {
 // Whether some nearby pixel and the eight around it are all within a margin of the color. A square
 // that would hang off the page is moved onto it, so that two pixels can't pass for three.
 pub inline fn Spot.is_flat(self, color: Color, margin: u8) -> Bool {
-  var lanes = @lanes_where(middle => middle.is_near(color, margin))
-  while lanes != 0 {
-    lane = masks.first_set_bit(lanes)
-    lanes = masks.clear_first_set_bit(lanes)
-    x = min(max(@x + lane % 5 - 2, 1), @rows[0].width - 2)
+  claim result == rules.is_flat(@rows, @x, @y, color, margin)
+
+  lanes = @lanes_where(middle => middle.is_near(color, margin))
+  for lane in 0..nearby_count {
+    invariant every i in 0..lane { not is_flat_at(@rows, @x, @y, i, color, margin) }
+
+    if (lanes >> lane) & 1 == 0 { continue }
+    x = min(max(@x + lane % 5 - 2, 1), @rows[@y].width - 2)
     y = min(max(@y + lane / 5 - 2, 1), @rows.size - 2)
     if fills_square(@rows, x, y, color, margin) { return true }
   }
@@ -81,8 +107,17 @@ pub inline fn Spot.is_flat(self, color: Color, margin: u8) -> Bool {
 }
 
 fn fills_square(rows: [Row], x: Int, y: Int, color: Color, margin: u8) -> Bool {
-  for i in 0..9 {
-    if not color_at(rows, x + i % 3 - 1, y + i / 3 - 1).is_near(color, margin) { return false }
+  proved require is_on_page(rows, 0, 0)
+  claim result == rules.fills_square(rows, x, y, color, margin)
+
+  for at in 0..9 {
+    invariant every i in 0..at {
+      are_alike(nearest(rows, x + i % 3 - 1, y + i / 3 - 1), color, margin)
+    }
+
+    if not nearest_color(rows, x + at % 3 - 1, y + at / 3 - 1).is_near(color, margin) {
+      return false
+    }
   }
 
   true
@@ -92,15 +127,21 @@ fn fills_square(rows: [Row], x: Int, y: Int, color: Color, margin: u8) -> Bool {
 // true color is out of sight. That takes an end that isn't flat, and a third color in line with the
 // two to show that the edge is smoothed.
 pub inline fn Spot.may_be_blend(self, end: Color, other: Color) -> Bool {
-  var lanes = @lanes_where(third => {
+  claim result == rules.may_be_blend(@rows, @x, @y, end, other)
+
+  lanes = @lanes_where(third => {
     (is_between(third, end, other) | is_between(other, end, third))
       & (not third.is_near(end, 0))
       & (not third.is_near(other, 0))
   })
 
-  while lanes != 0 {
-    third = @nearby.color(masks.first_set_bit(lanes))
-    lanes = masks.clear_first_set_bit(lanes)
+  for lane in 0..nearby_count {
+    invariant every i in 0..lane {
+      not is_third_in_line(rules.nearby(@rows, @x, @y, i), end, other)
+    }
+
+    if (lanes >> lane) & 1 == 0 { continue }
+    third = @nearby.color(lane)
     if is_blend(third, end, other) or is_blend(other, end, third) {
       return not @is_flat(end, grain)
     }

@@ -178,11 +178,13 @@ pub proof fn touching_colors_still_share(
     and is_within(u - x, v - y, reach_under(here, settings.trap_width))
   if is_black(here, settings) {
     black_keeps_what_it_shares(page, u, v, x, y, after, settings)
-  } else if needs_trap(other, here, settings.step) {
-    spec (above, below) = (page[max(v - 1, 0)], page[min(v + 1, page.size - 1)])
-    spec offer = offer_from(above, page[v], below, u, other, settings.step)
-    prove spreads_to(page, Source { x: u, y: v, offer }, x, y, settings)
-    prove share_an_ink(offer.ink, other)
+  } else if needs_trap(other, here, settings.step)
+      and not are_close(other, here, drift_of(settings)) {
+    if here.black == 0 {
+      only_support_is_lost(page, x, y, after, settings)
+    } else {
+      trap_arrives(page, u, v, x, y, x, y, after, settings)
+    }
   } else {
     spec own = place_of(page, x, y, settings)
     prove is_near(page, own, x, y, settings) and has_all_ink_of(here, own.rim.allows)

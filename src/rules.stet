@@ -1,11 +1,11 @@
 // The terms that the claims use, written from README.md and NOTES.md. None of this is compiled, and
 // it calls none of the code that traps.
-import ./color { Color, Offer, Strength, paper }
+import ./color { Color, Offer, Shades, Step, Strength, paper }
 import ./rims { Rim }
-import ./row { Ink, Row }
+import ./row { Ink, Length, Row }
 import ./spread { Settings }
 
-part rim_rules, rim_promises, strength_promises
+part edge_rules, edge_promises, rim_rules, rim_promises, strength_promises
 
 // The neutral density, in hundredths for a solid ink.
 pub spec fn density(color: Color) -> Int {
@@ -66,99 +66,6 @@ pub spec fn spreads_itself(here: Color, neighbor: Color, step: Int) -> Bool {
   is_boundary(here, neighbor, step) and has_more_of_an_ink(here, paper, step)
 }
 
-// Whether a pixel is a blend that spreads its neighbor `light`, because of its neighbor `other`.
-pub spec fn spreads_neighbor(here: Color, light: Color, other: Color, step: Int) -> Bool {
-  opaque
-
-  (needs_trap(here, other, step) or needs_trap(other, here, step))
-    and -4 * 255 <= density(here) - density(other) <= 4 * 255
-    and is_lighter(light, here)
-    and is_lighter(light, other)
-    and not is_boundary(light, here, step)
-}
-
-// The least of an ink in the color, and in the row's lighter pixels at x and beside it.
-pub spec fn least_in_lighter(color: Color, row: Row, x: Int, ink: Ink) -> Int {
-  opaque
-
-  left = lighter_of(row.pixel(max(x - 1, 0)), color)
-  middle = lighter_of(row.pixel(x), color)
-  right = lighter_of(row.pixel(min(x + 1, row.width - 1)), color)
-  min(min(amount(color, ink), amount(middle, ink)), min(amount(left, ink), amount(right, ink)))
-}
-
-spec fn lighter_of(a: Color, b: Color) -> Color {
-  if is_lighter(a, b) { a } else { b }
-}
-
-// Whether an ink falls, or rises, from the color to a darker neighbor that it makes a boundary
-// with.
-pub spec fn falls(ink: Ink, color: Color, neighbors: [Color], step: Int) -> Bool {
-  any other in neighbors {
-    is_boundary(color, other, step) and amount(other, ink) < amount(color, ink)
-  }
-}
-
-pub spec fn rises(ink: Ink, color: Color, neighbors: [Color], step: Int) -> Bool {
-  any other in neighbors {
-    is_boundary(color, other, step) and amount(other, ink) > amount(color, ink)
-  }
-}
-
-// How much of an ink a color spreads from pixel x of a row. That's all it has, unless the ink rises
-// at a boundary there and falls at none. Then it's no more than any lighter pixel around it has.
-spec fn amount_offered(
-  above: Row,
-  row: Row,
-  below: Row,
-  x: Int,
-  color: Color,
-  ink: Ink,
-  step: Int,
-) -> Int {
-  neighbors = [row.pixel(x - 1), row.pixel(x + 1), above.pixel(x), below.pixel(x)]
-  if falls(ink, color, neighbors, step) or not rises(ink, color, neighbors, step) {
-    return amount(color, ink)
-  }
-
-  min(
-    least_in_lighter(color, row, x, ink),
-    min(least_in_lighter(color, above, x, ink), least_in_lighter(color, below, x, ink)),
-  )
-}
-
-pub spec fn offer_from(above: Row, row: Row, below: Row, x: Int, color: Color, step: Int) -> Offer {
-  opaque
-
-  ink = Color {
-    cyan: u8(amount_offered(above, row, below, x, color, :cyan, step)),
-    magenta: u8(amount_offered(above, row, below, x, color, :magenta, step)),
-    yellow: u8(amount_offered(above, row, below, x, color, :yellow, step)),
-    black: u8(amount_offered(above, row, below, x, color, :black, step)),
-  }
-
-  Offer { color, ink }
-}
-
-// Whether this offer spreads from pixel x of a row.
-pub spec fn spreads_from(
-  above: Row,
-  row: Row,
-  below: Row,
-  x: Int,
-  offer: Offer,
-  step: Int,
-) -> Bool {
-  opaque
-
-  (here, color) = (row.pixel(x), offer.color)
-  neighbors = [row.pixel(x - 1), row.pixel(x + 1), above.pixel(x), below.pixel(x)]
-  offer == offer_from(above, row, below, x, color, step) and any other in neighbors {
-    (color == here and spreads_itself(here, other, step))
-      or (neighbors.has(color) and spreads_neighbor(here, color, other, step))
-  }
-}
-
 // Whether a place that's this far across and down is within the radius.
 pub spec fn is_within(across: Int, down: Int, radius: Int) -> Bool {
   opaque
@@ -204,12 +111,11 @@ pub spec fn spreads_to(page: [Row], from: Source, x: Int, y: Int, settings: Sett
   opaque
 
   if from.y < 0 or from.y >= page.size { return false }
-  (above, below) = (page[max(from.y - 1, 0)], page[min(from.y + 1, page.size - 1)])
-  target = pixel(page, x, y)
+  (target, rows) = (pixel(page, x, y), rows_near(page, from.y, 4))
   0 <= from.x < page[from.y].width
-    and spreads_from(above, page[from.y], below, from.x, from.offer, settings.step)
-    and is_within(from.x - x, from.y - y, reach_under(target, settings.trap_width))
-    and needs_trap(from.offer.color, target, settings.step)
+    and spreads_from(rows, from.x, min(from.y, 4), from.offer, settings.step, drift_of(settings))
+    and is_within(from.x - x, from.y - y, reach_of(from.offer, target, settings.trap_width))
+    and goes_under(from.offer, target, settings.step)
 }
 
 // The color at any place. Off the page, that's bare paper.
@@ -232,18 +138,15 @@ pub spec fn amount(color: Color, ink: Ink) -> Int {
   }
 }
 
-spec fn neighbors_of(page: [Row], x: Int, y: Int) -> [Color; 4] {
+pub spec fn neighbors_of(page: [Row], x: Int, y: Int) -> [Color; 4] {
   [pixel(page, x - 1, y), pixel(page, x + 1, y), pixel(page, x, y - 1), pixel(page, x, y + 1)]
 }
 
 // Whether the pixel is on either side of a boundary between two colors. Paper makes none.
-pub spec fn is_at_boundary(page: [Row], x: Int, y: Int, step: Int) -> Bool {
+pub spec fn is_at_boundary(page: [Row], x: Int, y: Int, step: Int, drift: Int) -> Bool {
   opaque
 
-  here = pixel(page, x, y)
-  here != paper and any other in neighbors_of(page, x, y) {
-    other != paper and (is_boundary(here, other, step) or is_boundary(other, here, step))
-  }
+  any other in neighbors_of(page, x, y) { meet_sharply(pixel(page, x, y), other, step, drift) }
 }
 
 // Whether the limit has room for what the pixel kept, and all that spreads to it at full strength.
@@ -281,11 +184,11 @@ pub spec fn is_trapped_over(
   strength = strength_under(before, settings.strength)
 
   // 1. It gains an ink only from a lighter color that has that much, and spreads that much to it.
-  // It gains no more of that than its strength gives it.
+  // It gains no more of that than its strength gives it. Only a shade takes ink from a darker one.
   only_lighter_spreads = every ink: Ink {
     amount(after, ink) == amount(kept, ink) or any from: Source {
       spreads_to(page, from, x, y, settings)
-        and is_lighter(from.offer.color, before)
+        and (is_lighter(from.offer.color, before) or is_shade_for(before, from.offer))
         and amount(from.offer.color, ink) >= amount(after, ink)
         and amount(from.offer.ink, ink) >= amount(after, ink)
         and amount(color_due(kept, from.offer.ink, strength), ink) >= amount(after, ink)
@@ -304,7 +207,7 @@ pub spec fn is_trapped_over(
 
   // 4. It changes only within the trap width of a boundary, or of a sharp rim.
   is_near_boundary = after == before or may_lose_ink(page, x, y, settings) or any from: Source {
-    is_at_boundary(page, from.x, from.y, settings.step)
+    is_at_boundary(page, from.x, from.y, settings.step, drift_of(settings))
       and is_within(from.x - x, from.y - y, settings.trap_width)
   }
 
@@ -335,47 +238,6 @@ pub spec fn is_trapped(row: Row, page: [Row], y: Int, height: Int, settings: Set
     and min(y + settings.trap_width + 5, height) <= page.size <= height
     and row.width == page[y].width
     and every x in 0..row.width { keeps_the_rules(row.pixel(x), page, x, y, settings) }
-}
-
-// Rule 5, for two pixels that touch, and each have a step of some ink. Either they share an ink, or
-// wherever the darker color is within the lighter pixel's reach, it gets its strength's share of
-// that pixel's ink, which is never none, unless it's at the limit.
-pub proof fn touching_colors_overlap(
-  page: [Row],
-  u: Int,
-  v: Int,
-  x: Int,
-  y: Int,
-  after: Color,
-  settings: Settings,
-) {
-  spec light = pixel(page, u, v)
-  spec dark = pixel(page, x, y)
-  spec strength = strength_under(dark, settings.strength)
-
-  require neighbors_of(page, u, v).has(dark)
-  require has_more_of_an_ink(light, paper, settings.step),
-    has_more_of_an_ink(dark, paper, settings.step)
-  require is_lighter(light, dark)
-  require is_within(u - x, v - y, reach_under(dark, settings.trap_width))
-  require keeps_the_rules(after, page, x, y, settings)
-
-  claim share_an_ink(light, dark)
-    or (has_all_ink_of(after, color_due(paper, light, strength)) and share_an_ink(after, light))
-    or ink_sum(after) > settings.ink_limit - 4
-
-  spec (above, below) = (page[max(v - 1, 0)], page[min(v + 1, page.size - 1)])
-  spec from = Source {
-    x: u,
-    y: v,
-    offer: offer_from(above, page[v], below, u, light, settings.step),
-  }
-
-  prove share_an_ink(light, dark) or needs_trap(light, dark, settings.step)
-  prove share_an_ink(light, dark) or spreads_to(page, from, x, y, settings)
-  prove every kept: Color {
-    has_all_ink_of(color_due(kept, light, strength), color_due(paper, light, strength))
-  }
 }
 
 pub spec fn share_an_ink(a: Color, b: Color) -> Bool {

@@ -10,7 +10,7 @@ import ./color {
 }
 import ./edges { Edge, are_within }
 import ./row { Block, Lane, Length, Row, block_size }
-import ./rules { density, is_within, needs_trap, reach_under }
+import ./rules { density, goes_under, is_within, reach_of }
 
 part proofs/spread
 
@@ -28,7 +28,11 @@ pub fn Settings.narrow_width(self) -> Length { @trap_width.ceil_div(2) }
 
 // How much of an ink a gentle gradient, of one 255th every 4 pixels, can lose across a trap. The
 // trap's edge may be a few pixels from where the gradient was looked at.
-pub fn Settings.drift(self) -> u8 { u8(min(@trap_width / 4 + 2, widest_margin)) }
+pub fn Settings.drift(self) -> u8 {
+  claim result == rules.drift_of(self)
+
+  u8(min(@trap_width / 4 + 2, widest_margin))
+}
 
 // How many pixels ended with more of some ink, how many got less than their whole trap because of
 // the limit, and how many ended with less of some ink.
@@ -252,30 +256,33 @@ inline fn Pending.settle(edit self, block: Block, step: Step) {
     @trap.color(lane) == (old self).trap_at(lane, block.color(lane), step)
   }
 
-  color = @offer.color
-  var under = masks.bitmask_x32(lane => spreads_under(color, block.color(lane), step))
-  if @offer.also_under is some(shades) {
-    under |= masks.bitmask_x32(lane => {
-      target = block.color(lane)
-      shades.has(target) & can_open_gap(color, target, step)
-    })
-  }
-
-  if @offer.may_be_blend {
-    under &= ~masks.bitmask_x32(lane => could_be_rounded_from(color, block.color(lane)))
-  }
-
   // The darker of the two colors sets the reach, even if it's the one that spreads.
-  hidden = if color.hides_trap() {
-    @wide
-  } else {
-    masks.bitmask_x32(lane => block.color(lane).hides_trap())
-  }
-
-  accepted = under & (@narrow | (@wide & hidden))
+  hidden = masks.bitmask_x32(lane => block.color(lane).hides_trap())
+  reached = @narrow | if @offer.color.hides_trap() { @wide } else { @wide & hidden }
+  accepted = reached & lanes_under(@offer, block, step)
 
   @trap.add_ink(accepted, @offer.ink)
   (@wide, @narrow) = (0, 0)
+}
+
+// Returns a bit for each pixel of the block that the offer goes under, if it reaches it.
+inline fn lanes_under(offer: Offer, block: Block, step: Step) -> u32 {
+  claim every lane in 0..block_size {
+    has_bit32(result, lane) == goes_under(offer, block.color(lane), step)
+  }
+
+  var lanes = masks.bitmask_x32(lane => spreads_under(offer.color, block.color(lane), step))
+  if offer.also_under is some(shades) {
+    lanes |= masks.bitmask_x32(lane => {
+      shades.has(block.color(lane)) & can_open_gap(offer.color, block.color(lane), step)
+    })
+  }
+
+  if offer.may_be_blend {
+    lanes &= ~masks.bitmask_x32(lane => could_be_rounded_from(offer.color, block.color(lane)))
+  }
+
+  lanes
 }
 
 // Returns how far a disc reaches sideways in a row at this distance from its center, or none if it

@@ -5,10 +5,11 @@ import ./keep_away { are_rims_at, kept_row }
 import ./rims { RimRun, find_rims }
 import ./row { Ink, Length, Row }
 import ./rules {
-  Source, amount, has_all_ink_of, is_at_boundary, is_kept, is_trapped_over, may_lose_ink,
-  is_lighter, is_trapped, is_within, keeps_the_rules, pixel, rows_near, spreads_to,
+  Source, amount, drift_of, is_shade_for, has_all_ink_of, is_at_boundary, is_kept, is_trapped_over,
+  may_lose_ink, is_lighter, is_trapped, is_within, keeps_the_rules, pixel, reach_of, rows_near,
+  spreads_to,
 }
-import ./spread { Counts, Settings, Spreader, is_accepted, with_edges, with_trap }
+import ./spread { Counts, Settings, Spreader, gap_to, is_accepted, with_edges, with_trap }
 
 part proofs/trapper
 
@@ -36,15 +37,15 @@ pub type Trapper {
   claim @next_y == 0 or @next_y + sight <= @edges_end or @edges_end == @height
   claim @edges_end - @edges.size == max(@next_y - 1 - @settings.trap_width, 0)
   claim every at, edges in @edges {
-    are_edges_at(edges, @page, @edges_end - @edges.size + at, @settings.step)
+    are_edges_at(edges, @page, @edges_end - @edges.size + at, @settings)
   }
 
   claim every at, runs in @rims {
     are_rims_at(runs, @page, @edges_end - @rims.size + at, @settings)
   }
 
-spec fn are_edges_at(edges: [Edge], page: [Row], y: Int, step: Int) -> Bool {
-  0 <= y < page.size and are_edges_of(edges, rows_near(page, y, sight), min(y, sight), step)
+spec fn are_edges_at(edges: [Edge], page: [Row], y: Int, settings: Settings) -> Bool {
+  0 <= y < page.size and are_edges_of(edges, rows_near(page, y, sight), min(y, sight), settings)
 }
 
 // A row is ready once the page has ended, or has come `sight` rows past the trap width below it.
@@ -79,6 +80,8 @@ pub fn Trapper.add_row(edit self, take row: Row) {
 }
 
 fn edges_at(rows: [Row], at: Int, settings: Settings) -> List<Edge> {
+  proved require 0 <= at < rows.size and every row in rows { row.width == rows[at].width }
+
   find_edges(rows[max(at - sight, 0)..min(at + sight + 1, rows.size)], min(at, sight), settings)
 }
 

@@ -5,13 +5,10 @@ part of spread
 spec fn Pending.trap_at(self, lane: Lane, target: Color, step: Int) -> Color {
   opaque
 
-  is_reached = has_bit32(@narrow, lane) or (has_bit32(@wide, lane) and density(target) >= 120 * 255)
+  is_hidden = max(density(target), density(@offer.color)) >= 120 * 255
+  is_reached = has_bit32(@narrow, lane) or (has_bit32(@wide, lane) and is_hidden)
   settled = @trap.color(lane)
-  if is_reached and needs_trap(@offer.color, target, step) {
-    settled.over(@offer.ink)
-  } else {
-    settled
-  }
+  if is_reached and goes_under(@offer, target, step) { settled.over(@offer.ink) } else { settled }
 }
 
 // A block is skipped if `wide` is 0, so it can't hold any ink then.
@@ -65,8 +62,8 @@ pub spec fn is_accepted(
   target: Color,
   settings: Settings,
 ) -> Bool {
-  is_within(gap_to(edge, x), distance, reach_under(target, settings.trap_width))
-    and needs_trap(edge.offer.color, target, settings.step)
+  is_within(gap_to(edge, x), distance, reach_of(edge.offer, target, settings.trap_width))
+    and goes_under(edge.offer, target, settings.step)
 }
 
 pub spec fn with_edges(

@@ -62,7 +62,7 @@ proof fn accepted_edge_spreads(
   y: Int,
   settings: Settings,
 ) {
-  require are_edges_at(edges, page, v, settings.step), edges.has(edge)
+  require are_edges_at(edges, page, v, settings), edges.has(edge)
   require is_accepted(edge, (v - y).abs(), x, pixel(page, x, y), settings)
   claim any from: Source {
     spreads_to(page, from, x, y, settings) and from.offer == edge.offer
@@ -81,13 +81,20 @@ proof fn source_has_an_edge(
   y: Int,
   settings: Settings,
 ) {
-  require are_edges_at(edges, page, from.y, settings.step), spreads_to(page, from, x, y, settings)
+  require are_edges_at(edges, page, from.y, settings), spreads_to(page, from, x, y, settings)
   claim any edge in edges {
     edge.offer == from.offer
       and is_accepted(edge, (from.y - y).abs(), x, pixel(page, x, y), settings)
   }
 
+  spec reach = reach_of(from.offer, pixel(page, x, y), settings.trap_width)
   prove covers(edges, from.x, from.offer)
+  prove every edge in edges {
+    if edge.start <= from.x < edge.end { is_within(gap_to(edge, x), (from.y - y).abs(), reach) }
+  } by {
+    prove is_within(from.x - x, from.y - y, reach)
+    prove 0 <= gap_to(edge, x) <= (from.x - x).abs()
+  }
 }
 
 proof fn one_more_row(
@@ -99,7 +106,7 @@ proof fn one_more_row(
   y: Length,
   settings: Settings,
 ) {
-  require is_trap(trap, page, v, x, y, settings), are_edges_at(edges, page, v, settings.step)
+  require is_trap(trap, page, v, x, y, settings), are_edges_at(edges, page, v, settings)
 
   spec distance = (v - y).abs()
   spec target = pixel(page, x, y)
@@ -128,10 +135,12 @@ proof fn one_more_row(
 
 proof fn source_is_a_near_boundary(from: Source, page: [Row], x: Int, y: Int, settings: Settings) {
   require spreads_to(page, from, x, y, settings)
-  claim is_at_boundary(page, from.x, from.y, settings.step)
+  claim is_at_boundary(page, from.x, from.y, settings.step, drift_of(settings))
   claim is_within(from.x - x, from.y - y, settings.trap_width)
   claim has_all_ink_of(from.offer.color, from.offer.ink)
-  claim is_lighter(from.offer.color, pixel(page, x, y)) and pixel(page, x, y) != paper
+  claim is_lighter(from.offer.color, pixel(page, x, y))
+    or is_shade_for(pixel(page, x, y), from.offer)
+  claim pixel(page, x, y) != paper
 }
 
 proof fn whole_trap_keeps_the_rules(
@@ -153,10 +162,11 @@ proof fn whole_trap_keeps_the_rules(
   far_rows_do_not_spread(page, x, y, settings)
   prove every from: Source {
     if spreads_to(page, from, x, y, settings) {
-      is_at_boundary(page, from.x, from.y, settings.step)
+      is_at_boundary(page, from.x, from.y, settings.step, drift_of(settings))
         and is_within(from.x - x, from.y - y, settings.trap_width)
         and has_all_ink_of(from.offer.color, from.offer.ink)
-        and is_lighter(from.offer.color, pixel(page, x, y))
+        and (is_lighter(from.offer.color, pixel(page, x, y))
+          or is_shade_for(pixel(page, x, y), from.offer))
         and pixel(page, x, y) != paper
     }
   } by {
