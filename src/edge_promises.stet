@@ -56,6 +56,83 @@ pub proof fn touching_colors_overlap(
   }
 }
 
+// Whether the page has no color but these two.
+spec fn has_only(page: [Row], light: Color, dark: Color) -> Bool {
+  every row in page {
+    row.width > 0 and every x in 0..row.width { row.pixel(x) == light or row.pixel(x) == dark }
+  }
+}
+
+// Rule 1, in a reader's terms. However two flat colors are laid out, and however close they are in
+// density, the lighter gains no ink if their edges are hard.
+pub proof fn lighter_of_two_gains_nothing(
+  page: [Row],
+  x: Int,
+  y: Int,
+  dark: Color,
+  after: Color,
+  settings: Settings,
+) {
+  spec light = pixel(page, x, y)
+
+  require has_only(page, light, dark), is_lighter(light, dark)
+  require keeps_the_rules(after, page, x, y, settings)
+
+  claim has_all_ink_of(light, after)
+
+  prove every from: Source { not spreads_to(page, from, x, y, settings) } by {
+    if spreads_to(page, from, x, y, settings) {
+      spec (rows, u, v) = (rows_near(page, from.y, 4), from.x, min(from.y, 4))
+      prove has_only(rows, light, dark)
+      only_lighter_is_offered(rows, u, v, u - 1, v, light, dark, settings)
+      only_lighter_is_offered(rows, u, v, u + 1, v, light, dark, settings)
+      only_lighter_is_offered(rows, u, v, u, v - 1, light, dark, settings)
+      only_lighter_is_offered(rows, u, v, u, v + 1, light, dark, settings)
+      prove from.offer.color == light
+    }
+  }
+
+  prove every ink: Ink { amount(after, ink) <= amount(light, ink) }
+}
+
+proof fn only_lighter_is_offered(
+  rows: [Row],
+  u: Int,
+  v: Int,
+  s: Int,
+  t: Int,
+  light: Color,
+  dark: Color,
+  settings: Settings,
+) {
+  spec (here, other) = (pixel(rows, u, v), pixel(rows, s, t))
+
+  require has_only(rows, light, dark), is_lighter(light, dark)
+
+  claim if offer_toward(rows, u, v, s, t, settings.step, drift_of(settings)) is some(offer) {
+    offer.color == light
+  }
+
+  if here != paper and other != paper and here != other {
+    end_is_own_color(rows, u, v, other)
+    end_is_own_color(rows, s, t, here)
+  }
+}
+
+proof fn end_is_own_color(rows: [Row], x: Int, y: Int, other: Color) {
+  spec here = pixel(rows, x, y)
+
+  require here != paper, has_only(rows, here, other) or has_only(rows, other, here)
+
+  claim end_of(rows, x, y, other) == here
+
+  prove every i in 0..25 {
+    nearby(rows, x, y, i) == here or nearby(rows, x, y, i) == other
+  }
+
+  prove end_among(rows, x, y, other, 25) == here
+}
+
 // Whether the pixel at (u, v) is on the lighter side of its edge with the one at (s, t).
 spec fn is_lighter_side(page: [Row], u: Int, v: Int, s: Int, t: Int, settings: Settings) -> Bool {
   (here, other) = (pixel(page, u, v), pixel(page, s, t))

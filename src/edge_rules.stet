@@ -98,6 +98,7 @@ pub spec fn is_flat(rows: [Row], x: Int, y: Int, color: Color, margin: Int) -> B
 pub spec fn end_among(rows: [Row], x: Int, y: Int, other: Color, count: Int) -> Color {
   decreases max(count, 0)
   claim is_between(pixel(rows, x, y), other, result)
+  claim result == pixel(rows, x, y) or any i in 0..count { result == nearby(rows, x, y, i) }
 
   here = pixel(rows, x, y)
   if count <= 0 { return here }
