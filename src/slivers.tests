@@ -295,6 +295,14 @@ test "nor where it fades past a color that hides a trap, and the plates slip the
   expect not shows_white(page, Settings { trap_width: 8, step: 25, ink_limit: 765 }, 8)
 }
 
+// The gray is lighter than the cyan from 89 down, which may be anywhere in the trap's reach.
+test "nor at a wide trap, as far as it reaches 88 pixels" {
+  (trap_width, first) = (each(40, 100, 176), each(90..112))
+  fading = List.filled_by(100, x => cmyk(0, 0, 0, u8(first - (x + 3) / 4)))
+  page = side_by_side(List.filled(100, solid_cyan) + fading)
+  expect not shows_white(page, Settings { trap_width, step: 25, ink_limit: 765 }, trap_width / 2)
+}
+
 test "nor does grain of up to four 255ths, at a hard edge" (seed: Int) {
   var rng = random.new(seed), (a, b) = random_pair(edit rng, 80)
   while (density(a) - density(b)).abs() > 2 * 255 { (a, b) = random_pair(edit rng, 80) }
