@@ -83,12 +83,10 @@ pub proof fn lighter_of_two_gains_nothing(
   prove every from: Source { not spreads_to(page, from, x, y, settings) } by {
     if spreads_to(page, from, x, y, settings) {
       spec (rows, u, v) = (rows_near(page, from.y, 4), from.x, min(from.y, 4))
-      prove has_only(rows, light, dark)
       only_lighter_is_offered(rows, u, v, u - 1, v, light, dark, settings)
       only_lighter_is_offered(rows, u, v, u + 1, v, light, dark, settings)
       only_lighter_is_offered(rows, u, v, u, v - 1, light, dark, settings)
       only_lighter_is_offered(rows, u, v, u, v + 1, light, dark, settings)
-      prove from.offer.color == light
     }
   }
 
@@ -113,6 +111,7 @@ proof fn only_lighter_is_offered(
     offer.color == light
   }
 
+  // With no third color, each pixel is its own end.
   if here != paper and other != paper and here != other {
     end_is_own_color(rows, u, v, other)
     end_is_own_color(rows, s, t, here)
@@ -125,12 +124,6 @@ proof fn end_is_own_color(rows: [Row], x: Int, y: Int, other: Color) {
   require here != paper, has_only(rows, here, other) or has_only(rows, other, here)
 
   claim end_of(rows, x, y, other) == here
-
-  prove every i in 0..25 {
-    nearby(rows, x, y, i) == here or nearby(rows, x, y, i) == other
-  }
-
-  prove end_among(rows, x, y, other, 25) == here
 }
 
 // Whether the pixel at (u, v) is on the lighter side of its edge with the one at (s, t).
@@ -168,7 +161,6 @@ proof fn lighter_side_traps(page: [Row], u: Int, v: Int, s: Int, t: Int, setting
 
   claim traps(page, u, v, other, settings)
 
-  prove inks_ahead(here, other) == here
   prove every x: Int {
     every y: Int {
       every after: Color {
@@ -210,7 +202,6 @@ proof fn trap_arrives(
   end_is_in_sight(page, v, s, t, here)
   offer_is_made(rows, u, v - top, s, t - top, settings)
   if offer_toward(rows, u, v - top, s, t - top, settings.step, drift_of(settings)) is some(offer) {
-    prove spreads_from(rows, u, min(v, 4), offer, settings.step, drift_of(settings))
     prove is_within(u - x, v - y, reach_of(offer, other, settings.trap_width))
     prove spreads_to(page, Source { x: u, y: v, offer }, x, y, settings)
     prove every kept: Color {
@@ -256,32 +247,11 @@ proof fn end_is_in_sight(page: [Row], from: Int, x: Int, y: Int, other: Color) {
     every v in y - 3..y + 4 { nearest(rows, u, v - top) == nearest(page, u, v) }
   }
 
-  prove every i in 0..25 { nearby(rows, x, y - top, i) == nearby(page, x, y, i) }
   prove every i in 0..25 {
     is_flat_at(rows, x, y - top, i, here, 0) == is_flat_at(page, x, y, i, here, 0)
-  } by {
-    square_is_in_sight(page, from, x, y, i, here)
   }
 
   same_choice(rows, y - top, page, y, x, other, 25)
-}
-
-proof fn square_is_in_sight(page: [Row], from: Int, x: Int, y: Int, i: Int, color: Color) {
-  spec (rows, top) = (rows_near(page, from, 4), max(from - 4, 0))
-
-  require 0 <= from < page.size, 0 <= y < page.size, (y - from).abs() <= 1, 0 <= i < 25
-
-  claim is_flat_at(rows, x, y - top, i, color, 0) == is_flat_at(page, x, y, i, color, 0)
-
-  spec u = min(max(x + i % 5 - 2, 1), page[y].width - 2)
-  spec v = min(max(y + i / 5 - 2, 1), page.size - 2)
-  prove min(max(y - top + i / 5 - 2, 1), rows.size - 2) == v - top
-  prove nearby(rows, x, y - top, i) == nearby(page, x, y, i)
-  prove every j in 0..9 {
-    nearest(rows, u + j % 3 - 1, v - top + j / 3 - 1) == nearest(page, u + j % 3 - 1, v + j / 3 - 1)
-  }
-
-  prove fills_square(rows, u, v - top, color, 0) == fills_square(page, u, v, color, 0)
 }
 
 proof fn same_choice(rows: [Row], v: Int, page: [Row], y: Int, x: Int, other: Color, count: Int) {

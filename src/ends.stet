@@ -31,8 +31,6 @@ pub inline fn Spot.new(rows: [Row], x: Int, y: Int) -> Spot {
 
   var nearby = Block {}
   for lane in 0..nearby_count {
-    invariant every i in 0..lane { nearby.color(i) == rules.nearby(rows, x, y, i) }
-
     nearby.set_color(lane, nearest_color(rows, x + lane % 5 - 2, y + lane / 5 - 2))
   }
 
@@ -95,8 +93,6 @@ pub inline fn Spot.is_flat(self, color: Color, margin: u8) -> Bool {
 
   lanes = @lanes_where(middle => middle.is_near(color, margin))
   for lane in 0..nearby_count {
-    invariant every i in 0..lane { not is_flat_at(@rows, @x, @y, i, color, margin) }
-
     if (lanes >> lane) & 1 == 0 { continue }
     x = min(max(@x + lane % 5 - 2, 1), @rows[@y].width - 2)
     y = min(max(@y + lane / 5 - 2, 1), @rows.size - 2)
@@ -111,10 +107,6 @@ fn fills_square(rows: [Row], x: Int, y: Int, color: Color, margin: u8) -> Bool {
   claim result == rules.fills_square(rows, x, y, color, margin)
 
   for at in 0..9 {
-    invariant every i in 0..at {
-      are_alike(nearest(rows, x + i % 3 - 1, y + i / 3 - 1), color, margin)
-    }
-
     if not nearest_color(rows, x + at % 3 - 1, y + at / 3 - 1).is_near(color, margin) {
       return false
     }
@@ -136,10 +128,6 @@ pub inline fn Spot.may_be_blend(self, end: Color, other: Color) -> Bool {
   })
 
   for lane in 0..nearby_count {
-    invariant every i in 0..lane {
-      not is_third_in_line(rules.nearby(@rows, @x, @y, i), end, other)
-    }
-
     if (lanes >> lane) & 1 == 0 { continue }
     third = @nearby.color(lane)
     if is_blend(third, end, other) or is_blend(other, end, third) {

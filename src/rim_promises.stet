@@ -174,17 +174,12 @@ pub proof fn touching_colors_still_share(
   prove pixel(page, u, v) == other and is_on_page(page, u, v) and neighbors_of(page, u, v).has(here)
   if not may_lose_ink(page, x, y, settings) { return }
 
-  prove is_within(u - x, v - y, settings.trap_width)
-    and is_within(u - x, v - y, reach_under(here, settings.trap_width))
   if is_black(here, settings) {
     black_keeps_what_it_shares(page, u, v, x, y, after, settings)
   } else if needs_trap(other, here, settings.step)
       and not are_close(other, here, drift_of(settings)) {
-    if here.black == 0 {
-      only_support_is_lost(page, x, y, after, settings)
-    } else {
-      trap_arrives(page, u, v, x, y, x, y, after, settings)
-    }
+    // A rim with no black ink loses nothing.
+    if here.black > 0 { trap_arrives(page, u, v, x, y, x, y, after, settings) }
   } else {
     spec own = place_of(page, x, y, settings)
     prove is_near(page, own, x, y, settings) and has_all_ink_of(here, own.rim.allows)

@@ -9,8 +9,6 @@ proof fn own_inks_suit(own: Inks, rows: [Row], x: Int, y: Int, u: Int, v: Int, s
   require are_inks_of(own, here, rows, x, y, here, step)
 
   claim are_inks_of(own, here, rows, x, y, other, step)
-
-  prove rules.neighbors_of(rows, x, y).has(other)
 }
 
 proof fn inks_are_offered(
@@ -32,11 +30,6 @@ proof fn inks_are_offered(
   require are_inks_of(inks, color, rows, x, y, other, step)
 
   claim ink.in_inks_of(pixel(rows, x, y)) == rules.ink_offered(rows, x, y, color, other, step)
-
-  prove every each_ink: Ink {
-    amount(ink.in_inks_of(pixel(rows, x, y)), each_ink)
-      == rules.amount_offered(rows, x, y, color, other, each_ink, step)
-  }
 }
 
 spec fn has_no_doubt(rows: [Row], x: Int, y: Int, settings: Settings) -> Bool {
@@ -54,11 +47,6 @@ spec fn has_edge(rows: [Row], x: Int, y: Int, step: Int) -> Bool {
 proof fn no_offer(rows: [Row], x: Int, y: Int, settings: Settings) {
   require has_no_doubt(rows, x, y, settings), not has_edge(rows, x, y, settings.step)
   claim every offer: Offer { not is_offered(rows, x, y, offer, settings) }
-
-  prove rules.offer_toward(rows, x, y, x - 1, y, settings.step, drift_of(settings)) is none
-  prove rules.offer_toward(rows, x, y, x + 1, y, settings.step, drift_of(settings)) is none
-  prove rules.offer_toward(rows, x, y, x, y - 1, settings.step, drift_of(settings)) is none
-  prove rules.offer_toward(rows, x, y, x, y + 1, settings.step, drift_of(settings)) is none
 }
 
 proof fn only_plain_offer(rows: [Row], x: Int, y: Int, own: Inks, settings: Settings) {
@@ -93,7 +81,6 @@ proof fn side_is_plain(rows: [Row], x: Int, y: Int, u: Int, v: Int, own: Inks, s
   }
 
   if rules.spreads_itself(here, other, step) {
-    own_inks_suit(own, rows, x, y, u, v, step)
     inks_are_offered(own, here, rows, x, y, other, step)
     prove has_all_ink_of(here, own.whole)
   }
