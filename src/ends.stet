@@ -30,8 +30,10 @@ pub inline fn Spot.new(rows: [Row], x: Int, y: Int) -> Spot {
   claim result.rows == rows and result.x == x and result.y == y
 
   var nearby = Block {}
-  for lane in 0..nearby_count {
-    nearby.set_color(lane, nearest_color(rows, x + lane % 5 - 2, y + lane / 5 - 2))
+  for down in 0..5 {
+    for across in 0..5 {
+      nearby.set_color(5 * down + across, nearest_color(rows, x + across - 2, y + down - 2))
+    }
   }
 
   Spot { rows, x, y, nearby }
@@ -53,7 +55,7 @@ pub inline fn Spot.color(self) -> Color {
 }
 
 inline fn Spot.lanes_where(self, test: fn(Color) -> Bool) -> u32 {
-  masks.bitmask_x32(lane => test(@nearby.color(lane)))
+  masks.bitmask_x32(lane => test(@nearby.color(lane))) & ((1 << nearby_count) - 1)
 }
 
 // Returns the color on the pixel's own side of its edge with `other`. That's the farthest nearby
@@ -64,6 +66,8 @@ pub inline fn Spot.find_end(self, other: Color) -> Color {
   here = @color()
   var end = here
   lanes = @lanes_where(color => is_between(here, other, color) & (not color.is_near(here, 0)))
+  if lanes == 0 { return here }
+
   for lane in 0..nearby_count {
     invariant end == end_among(@rows, @x, @y, other, lane)
 
@@ -126,6 +130,8 @@ pub inline fn Spot.may_be_blend(self, end: Color, other: Color) -> Bool {
       & (not third.is_near(end, 0))
       & (not third.is_near(other, 0))
   })
+
+  if lanes == 0 { return false }
 
   for lane in 0..nearby_count {
     if (lanes >> lane) & 1 == 0 { continue }
