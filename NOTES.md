@@ -1,10 +1,14 @@
 # Notes
 
 ## Open questions
-- **How far may a gradient's shades differ before they're another color?** We stop at 24 255ths, just
-  under the default step. A gentle gradient changes more than that across a trap that reaches over 88
-  pixels, and white can then show. Going further would spread a darker color under a flat lighter
-  one that merely lies nearby, and rule 1 outranks the ticket there.
+- **How far may a gradient's shades differ before they're another color?** We stop at 24 255ths,
+  just under the default step. A gentle gradient changes more than that across a trap that reaches
+  over 88 pixels, and white can then show. Going further would spread a darker color under a flat
+  lighter one that merely lies nearby, and rule 1 outranks the ticket there.
+- **May a smoothed hairline be trapped as a hard one?** It is. A smoothed line, gap or sharp tip of
+  less than about two pixels can have just the pixels of a hard line in its blend's color, and hard
+  edges have to trap as they always have. So there, the darker of two colors that are about equally
+  dark can still spread, and so can the gray in a gap between two blacks.
 
 ## Rules that must always hold
 1. My lighter color spreads under my darker one, and never the other way. Between two flat colors
@@ -33,7 +37,7 @@
 
 ## Other rules
 - Distances are between pixel centers, in a straight line, from the lighter pixel of a boundary, or
-  from a blend that stands in for a lighter one.
+  from the one with the lighter end.
 - A trap can reach across a line or a gap of paper that's thinner than it is, to a darker color on
   the other side. The paper stays bare.
 - A trap comes only from the artwork. Ink that has spread doesn't spread again, but trapping a page
@@ -47,9 +51,9 @@
 - In a plate's file name, a word is a run of letters in any alphabet, and the extension starts at
   the last dot, unless that's the name's first character. Only an ink's whole English name counts,
   so `k.pgm` can be any plate. The message names the first file that's out of place.
-- A run replaces the results that are in its output folder, and creates the folder if it's missing.
-  So `sample`, which writes no preview, removes one that's there. A run refuses to replace one of
-  its own inputs. Two runs into one folder take turns.
+- A run replaces the results of `plates` in its output folder, and creates the folder if it's
+  missing. So `sample`, which writes no preview, removes one that's there. A run refuses to replace
+  one of its own inputs. Two runs into one folder take turns.
 - Results are written as NAME.partial, and take their names once all are finished. A bad plate or a
   full disk leaves the old results alone. A crash may leave .partial files, which the next run
   removes, or a set with some plates missing. The preview is the last to go and the first to take
@@ -66,25 +70,26 @@
 - Where a pixel touches another, its **end** is the farthest color, of the 5 by 5 around it, of
   which it's a blend with that other. It's the pixel's own color if that's flat, or there's none.
 - The end **may be a blend** itself if it isn't flat even to within 12 255ths, and those 5 by 5 have
-  a third color in line with it and the other pixel: one of the last two is a blend of the rest.
+  a third color in line with it: that color or the other pixel's is a blend of the remaining two.
 - The **drift** is a quarter of the trap width, rounded down, plus 2, in 255ths. It's at most 24.
 - Two colors are **close** if they're within 0.04 in density, or the darker would be no darker with
-  the drift less of each ink. Two touching pixels that are close and
-  differ by a step count as a boundary, whichever is the darker. Only the one with the lighter end
-  spreads, and only if the ends would make a boundary.
+  the drift less of each ink. Two touching pixels that are close and differ by a step count as a
+  boundary, whichever is the darker. Only the one with the lighter end spreads, and only if the ends
+  would make a boundary.
 - That pixel spreads its end in place of its own color if the ends are close too, or it's darker
   than the other pixel, or a gap could open between them while its end makes no boundary with it.
   If not, it spreads its own color, as long as the pixels make a boundary.
-- When it spreads its end, that also goes under the **shades** of the other end, wherever a gap could
-  open. Those have each ink within the drift of that color's, or within 24 if that isn't flat, but
-  then can't be over 0.08 lighter unless the drift makes them so. If the two pixels share no ink,
-  they're the other pixel's own shades. If they do, there are none where the other end may be a
+- When it spreads its end, that also goes under the **shades** of the other end, wherever a gap
+  could open. Those have each ink within the drift of that color's, or within 24 if that isn't flat,
+  but then can't be over 0.08 lighter unless the drift makes them so. If the two pixels share no
+  ink, they're the other pixel's own shades. If they do, there are none where the other end may be a
   blend, and has all the inks of the end that spreads.
 - A color with a density of 1.2 or more spreads the whole width, even under a lighter shade.
-- Rounding also matters between pixels whose densities are within 3.22 divided by the step in 255ths,
-  which is 0.13 by default. Wherever it matters, a pixel that would spread under its own end spreads
-  that end, if it's lighter than the other pixel. And if the end may be a blend, the pixel doesn't
-  spread under a color that's within a 255th of every ink (0.013) in density, and whose inks it has.
+- Rounding also matters between pixels whose densities are within 3.22 divided by the step in
+  255ths, which is 0.13 by default. Wherever it matters, a pixel that would spread under its own end
+  spreads that end, if it's lighter than the other pixel. And if the end may be a blend, the pixel
+  doesn't spread under a color that's within a 255th of every ink (0.013) in density, and whose inks
+  it has.
 - A pixel never spreads an ink that it has none of.
 
 ### With `--keep-away`
@@ -100,8 +105,8 @@ All of this is judged on the artwork as it came. The support inks are cyan, mage
   has black ink. At a width of 0, nothing changes.
 - A rim **strands** a pixel above, below or beside it if they share an ink, and it allows none that
   the pixel has. The pixel has to have a step of some ink and no black, and either not spread under
-  the rim or be close to it. A black or a rim within the trap width of both, which would be left with no ink in common
-  with the stranded pixel, keeps what it shares with it.
+  the rim or be close to it. A black or a rim within the trap width of both, which would be left
+  with no ink in common with the stranded pixel, keeps what it shares with it.
 - The trap is chosen from the artwork, and added to what the pixel kept, within the limit.
 - "Kept ink away" counts the pixels that end with less of some ink than they came with, and "Added
   ink" those that end with more of one. "Held back" counts those whose trap didn't all fit.

@@ -39,7 +39,7 @@ command line.
 - **Lighter** means lower in neutral density, with solid cyan at 0.60, magenta at 0.76, yellow at
   0.16 and black at 1.70.
 - **A boundary** is where a pixel has a darker one above, below or beside it, with at least a step
-  more of some ink.
+  more of some ink. Between pixels that are about equally dark, a step either way will do.
 - **The lighter pixel spreads** in a circle, under darker pixels wherever a gap could open between
   the two. That takes an ink that falls by a step and another that rises by one. So yellow spreads
   under magenta, but not under red, which has yellow already, and nothing spreads onto bare paper.
@@ -58,6 +58,20 @@ command line.
 - **The darker pixel takes the larger amount of each ink,** or goes part of the way with
   `--strength`. If that would pass the limit, the added inks are cut in proportion. The command
   prints how many pixels that happened to.
+
+## Limits on smoothed edges and gradients
+NOTES.md has the exact rules. Amounts here are in 255ths.
+- **Gradients.** A gentle gradient, of at most one every 4 pixels, shows no white where it fades
+  past another color's density, if the trap reaches no more than 88 pixels.
+- **Steeper gradients and grain** are covered while no ink changes by more than a quarter of the
+  width plus 2, from the edge to the far side of the trap. That's 4 by default, and never more than
+  24. Past that, a crossing can show a sliver or specks.
+- **Blurs.** A broad black's edge that's smoothed over one or two pixels puts no black in a color
+  that it doesn't touch. A wider blur can: up to 12 from its faint tail, and more where it levels
+  off for three pixels, as in a narrow corner.
+- **Hairlines.** A smoothed line or gap of less than about two pixels may look just like a hard line
+  of its blend's color, and is then trapped as one. So can the tip of a corner that's sharper than
+  about 30 degrees. There a little of the darker ink can still spread.
 
 ## Fainter traps
 Where two pastels meet, a full trap is darker than either, and draws an outline. Between 30% cyan
@@ -97,21 +111,23 @@ It has limits:
 The sample at 2,400 dpi is 539 million pixels, or 2.2 GB. At a width of 16 it took about a second of
 computing and 4 MB of memory, and about 15 seconds with the disk's work. Memory grows with the
 page's width, the trap width and the shift, but not with the page's height. Time grows with the
-number of boundaries and the trap width: pure noise ran at 1.2 million pixels a second.
+number of boundaries and the trap width: pure noise ran at 0.6 million pixels a second.
 `--keep-away` takes about a third more computing, and nearly twice as much at a width of 1,000.
 
 ## What's proved, and what's tested
-The rules are numbered as in NOTES.md. src/rules.stet and src/rim_rules.stet have the terms that the
-claims use. Two things apply throughout:
-- **The proofs count each blended pixel of a smoothed edge as a color of its own.** So they don't
-  show that such an edge keeps its darker side's ink to itself. That's only tested, and it's known
-  to fail between colors that are about equally dark, and on an edge that's smoothed over two pixels
-  or more. REVIEWS.md has the cases.
-- **White means no ink at all.** One 255th of an ink counts as covering a gap, though it looks white.
+The rules are numbered as in NOTES.md. src/rules.stet, src/edge_rules.stet and src/rim_rules.stet
+have the terms that the claims use. Two things apply throughout:
+- **The proofs take a smoothed edge's pixels as they come.** They show that ends and shades are
+  found as NOTES.md says, but not that those are the colors that you drew. So it's only tested that
+  such an edge keeps its darker side's ink to itself, within the limits above.
+- **White means no ink at all.** One 255th of an ink counts as covering a gap, though it looks
+  white.
 
 **Proved of every row that `plates` writes,** for any page and options:
-- A pixel gains an ink only from a lighter pixel that spreads to it, and never ends up with more
-  than that one has (rule 1).
+- A pixel gains an ink only from a color that spreads to it, and never ends up with more than that
+  color has. The color is lighter, unless the pixel is one of the shades that it goes under at an
+  edge between colors that are about equally dark (rule 1).
+- On a page of just two colors, the lighter gains no ink at all.
 - Bare paper stays bare (rule 2).
 - A pixel that gains ink is within the limit. Without `--keep-away`, no ink is taken away. With it,
   only a black or a pixel around one loses ink, and never its black ink (rule 3).
@@ -141,13 +157,14 @@ nothing else is written to a plate are only tested.
 **No white (rule 5) is proved in part.** Take two colors that touch, and each have at least a step
 of some ink. As far as the limit allows, and at any strength:
 - Either they already share an ink, or the lighter spreads under the darker for the trap's whole
-  reach.
+  reach. If they're about equally dark, it may be the other way around.
 - With `--keep-away`, two touching pixels that shared an ink still share one. Where a color touches
-  a black, it also still shares an ink with each black within the trap width that it shared one with.
+  a black, it also still shares an ink with each black within the trap width that it shared one
+  with.
 
 That the page then shows no white when its plates shift is only tested, on pages of two colors:
-solid inks, tints, rich black and smoothed edges. With `--keep-away`, it's also tested on a thin line
-that runs into a smoothed black.
+solid inks, tints, rich black, smoothed edges, gentle gradients and fine grain. With `--keep-away`,
+it's also tested on a thin line that runs into a smoothed black.
 
 **Also proved in part:**
 
@@ -155,13 +172,13 @@ that runs into a smoothed black.
 |-|-|-|
 | The preview | No two plates' offsets are more than the shift apart, and only bare paper is shown as pure white | Moving the plates by those offsets, and drawing them |
 | 6. A few rows | Trapping holds at most the trap width plus 9 rows of pixels, and the edges found in twice the width plus 10. The preview holds at most the shift plus 1 | The whole command's memory, by test/memory.py. test/large.py also tries 2,400 dpi, if there's 6.5 GB of free disk, and slow/large_keep_away.sh does that with `--keep-away` |
-| 7. Safe saving | Nothing is saved until each input has been checked not to be a file that the run would replace. Nothing is removed from a folder that was found to have plates but no preview, unless it was judged to be an earlier version's unfinished run. The old results stay until the new ones are finished, and are all gone before a new one takes its name | That check itself, and saving through a power cut, a failing disk or a second run |
+| 7. Safe saving | Nothing is saved until each input has been checked not to be a file that the run would replace. Nothing is removed from a folder that was found to have plates but no preview, unless it was judged to be an earlier version's unfinished run. The old results stay until the new ones are finished, and are all gone before a new one takes its name | Those checks themselves, and saving through a power cut, a failing disk or a second run, after which the next run can still replace what's left |
 
-That check can't tell which file a pipe comes from. So if you pipe in a plate from an output
-folder that has a preview, the run replaces it.
+The check of inputs can't tell which file a pipe comes from. So if you pipe in a plate from an
+output folder that has a preview, the run replaces it.
 
 Generated pages are also compared with a slow, plain version, both in the trapper and through the
-whole command. The counts that it prints, refusing damaged plates or a wrong command line, and
-`sample` are only tested.
+whole command. The counts that it prints, refusing damaged plates, a plate that's named for another
+ink or a wrong command line, and `sample` are only tested.
 Nothing proves that a run finishes: indexes and arithmetic are checked at run time where the
 compiler can't show that they're safe.
