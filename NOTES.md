@@ -1,48 +1,46 @@
 # Notes
 
-## Open questions
-- **How far may a gradient's shades differ before they're another color?** We stop at 24 255ths,
-  just under the default step. A gentle gradient changes more than that across a trap that reaches
-  over 88 pixels, and white can then show. Going further would spread a darker color under a flat
-  lighter one that merely lies nearby, and rule 1 outranks the ticket there.
-- **May a smoothed hairline be trapped as a hard one?** It is. A smoothed line, gap or sharp tip of
-  less than about two pixels can have just the pixels of a hard line in its blend's color, and hard
-  edges have to trap as they always have. So there, the darker of two colors that are about equally
-  dark can still spread, and so can the gray in a gap between two blacks.
-
 ## Rules that must always hold
 1. My lighter color spreads under my darker one, and never the other way. Between two flat colors
-   that holds on an edge that's smoothed over a pixel, too. The exception is where a gradient or
-   grain crosses the other color's density: near there, either may spread.
+   that holds however close they are in density, and on an edge that's smoothed over a pixel, too.
+   It has these limits:
+   - Where a gradient or grain crosses the other color's density, either may spread.
+   - A smoothed line, gap or sharp tip of less than about two pixels can have just the pixels of a
+     hard line in its blend's color, and is trapped as one. So there, the darker of two colors that
+     are about equally dark can spread, and so can the gray in a gap between two blacks.
+   - Where three smoothed colors meet, a speck of the darker ink may remain.
 2. Bare paper stays bare.
 3. Added ink never takes a pixel past the total ink limit. Without `--keep-away`, none of my ink is
-   taken away. With it, only a black or a rim loses ink, and never its black ink.
+   taken away, even from a pixel that came in over the limit. With it, only a black or a rim loses
+   ink, and never its black ink. A pixel that's still over the limit gets no trap.
 4. A pixel farther than the trap width from a boundary stays exactly as it was. With `--keep-away`,
    a sharp rim counts as being at a boundary, even with bare paper.
 5. Where two colors meet sharply and the limit leaves room, plates that are out of line by no more
-   than the trap's reach show no white between them. That covers any two colors that touch, if each
-   has at least a step of some ink. It doesn't cover a paler one: at a step of 10%, 8% cyan beside
-   solid magenta is a boundary, but gets no trap, and can show white. Smoothing splits an edge into
-   smaller changes, so one that's smoothed over a pixel is covered if each color has three steps.
-   Nor does it cover a darker color that's thinner than the plates are out of line, since the gap
-   then opens beyond it. A gentle gradient, of at most one 255th every 4 pixels, opens no white
-   where each of its shades alone would open none.
+   than the trap's reach show no white between them, at any `--strength`. Where that clashes with
+   what a rim allows, this rule wins. It has these limits:
+   - Each color has to have at least a step of some ink, or three steps if their edge is smoothed
+     over a pixel, since smoothing splits it into smaller changes.
+   - The darker color can't be thinner than the plates are out of line, since the gap then opens
+     beyond it.
+   - A gentle gradient, of at most one 255th every 4 pixels, opens no white where each of its shades
+     alone would open none, as long as the trap reaches no more than 88 pixels. Past that, its
+     shades differ by over 24 255ths, which makes them another color, and rule 1 comes first.
 6. However tall the page is, it takes only a few rows of memory.
 7. A run never harms my input, and never leaves me half a plate, or plates from two different runs.
    It doesn't replace plates that have no preview beside them, and a refused run changes no file.
 8. Where a black meets bare paper at a sharp rim, with no other color near, plates out of line by up
-   to the trap width show no support ink outside the black, if I asked for `--keep-away`.
+   to the trap width show no support ink outside the black, if I asked for `--keep-away`. A blend
+   counts as another color.
 9. Where the limit has room for the full trap, a lower `--strength` never gives a pixel more of any
    ink than a higher one does. At 100, which is the default, the pixel gets that full trap.
 
 ## Other rules
+- If two colors have the same density, the lighter is the one with less black, then less magenta,
+  then less cyan.
 - Distances are between pixel centers, in a straight line, from the lighter pixel of a boundary, or
-  from the one with the lighter end.
-- A trap can reach across a line or a gap of paper that's thinner than it is, to a darker color on
-  the other side. The paper stays bare.
+  from the one with the lighter end, which may be the darker pixel.
 - A trap comes only from the artwork. Ink that has spread doesn't spread again, but trapping a page
   twice can widen its traps.
-- Percentages are rounded down to 255ths, so a step of 10% is 25, and a limit of 300% is 765.
 - In the preview, cyan moves left, magenta right, yellow up and black down, each by half the shift.
   Magenta takes the odd pixel. A plate's outermost pixels are repeated, as if the page had bleed.
 - The preview's colors are an approximation, with no color profile.
@@ -51,9 +49,8 @@
 - In a plate's file name, a word is a run of letters in any alphabet, and the extension starts at
   the last dot, unless that's the name's first character. Only an ink's whole English name counts,
   so `k.pgm` can be any plate. The message names the first file that's out of place.
-- A run replaces the results of `plates` in its output folder, and creates the folder if it's
-  missing. So `sample`, which writes no preview, removes one that's there. A run refuses to replace
-  one of its own inputs. Two runs into one folder take turns.
+- `sample` writes no preview, so it removes one that's in its output folder.
+- Two runs into one folder take turns.
 - Results are written as NAME.partial, and take their names once all are finished. A bad plate or a
   full disk leaves the old results alone. A crash may leave .partial files, which the next run
   removes, or a set with some plates missing. The preview is the last to go and the first to take
@@ -71,6 +68,9 @@
   which it's a blend with that other. It's the pixel's own color if that's flat, or there's none.
 - The end **may be a blend** itself if it isn't flat even to within 12 255ths, and those 5 by 5 have
   a third color in line with it: that color or the other pixel's is a blend of the remaining two.
+- If an ink rises at one of a pixel's boundaries and falls at none, the pixel spreads no more of it
+  than each lighter pixel of the eight around it has, or than its end has. If the end may be a
+  blend, as deep in an inside corner, it spreads none.
 - The **drift** is a quarter of the trap width, rounded down, plus 2, in 255ths. It's at most 24.
 - Two colors are **close** if they're within 0.04 in density, or the darker would be no darker with
   the drift less of each ink. Two touching pixels that are close and differ by a step count as a
@@ -78,7 +78,8 @@
   would make a boundary.
 - That pixel spreads its end in place of its own color if the ends are close too, or it's darker
   than the other pixel, or a gap could open between them while its end makes no boundary with it.
-  If not, it spreads its own color, as long as the pixels make a boundary.
+  If not, it spreads its own color, as long as the pixels make a boundary. So a blend that rounding
+  made darker or lighter than both of its sides spreads the lighter color.
 - When it spreads its end, that also goes under the **shades** of the other end, wherever a gap
   could open. Those have each ink within the drift of that color's, or within 24 if that isn't flat,
   but then can't be over 0.08 lighter unless the drift makes them so. If the two pixels share no
@@ -114,41 +115,7 @@ All of this is judged on the artwork as it came. The support inks are cyan, mage
 ### With `--strength`
 - The **full trap** is what a pixel would gain of each ink if there were no ink limit. With
   `--keep-away`, that's measured from what the pixel kept.
-- A pixel gains `--strength` percent of that, rounded down. But it's never rounded down to having
-  none of an ink that's in its trap: it then gets one 255th.
-- A pixel with a density of 1.2 or more in the artwork gains the full trap, even if `--keep-away`
-  leaves it lighter than that.
-- The limit then cuts the fainter trap, and "Held back" counts a pixel only if that didn't all fit.
-
-### Settled by the owner
-- Each ink's plane is one 8-bit binary PGM, in which black is solid ink and white is none. It holds
-  tints, and hasn't been screened into dots.
-- A color spreads the whole trap width under one that's dark enough to hide it, and half of that
-  under any other.
-- If neither color is lighter, one spreads anyway: the one with less black, then less magenta, then
-  less cyan.
-- A pixel that comes in over the ink limit is left as it is, except that `--keep-away` may take ink
-  from it. If it's still over the limit, it gets no trap.
-- If rounding makes a smoothed edge's blend darker than both of its sides, the blend spreads the
-  lighter color. The trap width is measured from the blend, which may be its boundary's darker
-  pixel. The same goes for a blend that's lighter than both.
-- A thin dark outline isn't trapped the other way. So a black one that's thinner than the shift,
-  with paper outside it, shows white against the color inside.
-- A color with less than a step of every ink isn't trapped, so 8% cyan can show white beside
-  magenta. Nor is one that's within a step of having all its ink in its neighbor: 10% cyan beside
-  magenta with 0.4% cyan can show a sliver of that 0.4%. `--step 1` traps both.
-- Of two flat colors that are almost equally dark, only the lighter spreads. On a smoothed edge
-  between colors within about 0.01 in density, rounding can leave a white dot, if one of them has
-  less than three steps of every ink.
-- A faint trap is rounded up where rounding down would leave none of an ink. So a pixel that has
-  none of an ink in its trap gets at least one 255th of it, though a press may not print so little.
-- Where three smoothed colors meet, a speck of the darker ink may remain. A pixel that blends black
-  with paper or yellow is a color of its own, and spreads its black under a cyan that it touches. A
-  smoothed black line of about a pixel or less does that along its length.
-- "No white" wins where it clashes with what a rim allows. Where a thin tint runs across paper into
-  a smoothed rich black, the pixels at its end keep the tint's ink, which can fringe beside it.
-  "Strands", above, has the exact rule.
-- That doesn't reach past the pixels that touch the rim. If two or more pixels of a color with black
-  ink lie between such a tint and the black, white can show there with `--keep-away`.
-- A blend is "another color" in rule 8. So smoothed white type that thins to less than a pixel can
-  fringe, and so can a blend with more of a support ink than of black.
+- A pixel's density is judged in the artwork, so one of 1.2 or more gains the full trap even if
+  `--keep-away` leaves it lighter than that.
+- The limit cuts a trap after it's made fainter, and "Held back" counts a pixel only if the fainter
+  trap didn't all fit.
