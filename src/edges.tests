@@ -1,9 +1,10 @@
+import ./jobs { defaults }
 import ./pictures { color_of, picture, row_of }
 
 // Returns the edges of the middle one of three rows.
 fn edges_in(text: Str) -> List<Edge> {
   rows = picture(text).map(colors => row_of(colors))
-  find_edges(rows, 1, Settings { trap_width: 8, step: 25, ink_limit: 765 })
+  find_edges(rows, 1, defaults)
 }
 
 fn edge(start: Int, end: Int, letter: u8) -> Edge {

@@ -4,7 +4,7 @@
 import masks
 import ./color { Color, is_between, is_blend }
 import ./row { Block, Row }
-import ./rules { are_alike, end_among, is_flat_at, is_third_in_line, nearest, pixel }
+import ./rules { end_among, nearest, pixel }
 
 // How far the pixels of a grainy area may be from a color, in each ink, and still pass for it.
 const grain = 12

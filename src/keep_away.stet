@@ -7,8 +7,8 @@ import ./color { BlackLevel, Color, paper }
 import ./rims { Rim, RimRun, are_rims_before, are_within, black_lanes, covers, side_offsets }
 import ./row { Block, Ink, Lane, Length, Row, block_size }
 import ./rules {
-  RimPlace, amount, has_all_ink_of, has_shared_ink, is_kept, is_near, is_rim, is_trimmed, is_within,
-  least_kept, may_lose_ink, parted_color, pixel, regains_enough, regains_no_more, rim_in,
+  RimPlace, amount, has_all_ink_of, is_kept, is_near, is_rim, is_trimmed, is_within, may_lose_ink,
+  parted_color, pixel, regains_enough, regains_no_more, rim_in,
 }
 import ./spread { Settings, half_chord, is_half_chord, with_lanes }
 

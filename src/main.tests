@@ -298,7 +298,7 @@ test "a black gets its trap at full strength" with scenarios {
     == "Added ink to 4 of 10 pixels. The ink limit held back 0.\n"
 }
 
-test "so does one whose support is kept away" with scenarios {
+test "a black whose support is kept away gets its trap at full strength" with scenarios {
   light = cmyk(128, 128, 255, 128)
   expected = bands([(4, light), (2, cmyk(128, 128, 255, 255)), (4, panel)])
   options = "--width 2 --limit 310 --keep-away --strength 30"

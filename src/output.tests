@@ -45,7 +45,7 @@ test "a power cut leaves only whole files, all from one run" {
   expect_one_run(is_finished)
 }
 
-test "so does a disk that fails once" {
+test "a disk that fails once leaves only whole files, all from one run" {
   if each(true, false) { save("old") }
   Fs.failing_changes = [each(0..50)]
   is_finished = try_to_save()

@@ -5,6 +5,10 @@ import ./row { Row }
 
 pub type Page = List<List<Color>>
 
+pub const cyan = Color { cyan: 255 }
+pub const magenta = Color { magenta: 255 }
+pub const yellow = Color { yellow: 255 }
+pub const black = Color { black: 255 }
 pub const rich_black = Color { cyan: 153, magenta: 102, yellow: 102, black: 255 }
 
 const legend: List<(u8, Color)> = [
@@ -23,8 +27,8 @@ const legend: List<(u8, Color)> = [
   ('g', Color { cyan: 255, yellow: 255, black: 255 }),
 ]
 
-pub fn cmyk(cyan: u8, magenta: u8, yellow: u8, black: u8) -> Color {
-  Color { cyan, magenta, yellow, black }
+pub fn cmyk(c: u8, m: u8, y: u8, k: u8) -> Color {
+  Color { cyan: c, magenta: m, yellow: y, black: k }
 }
 
 pub fn color_of(letter: u8) -> Color {
@@ -56,8 +60,8 @@ pub fn random_color(edit rng: random.Rng) -> Color {
 
 // Returns a color with at least this much black ink, and often just that much.
 pub fn random_black(edit rng: random.Rng, level: u8) -> Color {
-  black = [255, Int(level), level + rng.below(256 - Int(level))][rng.below(3)]
-  Color { ..random_color(edit rng), black: u8(black) }
+  amount = [255, Int(level), level + rng.below(256 - Int(level))][rng.below(3)]
+  Color { ..random_color(edit rng), black: u8(amount) }
 }
 
 // Returns a page of up to three blocks' width, with boxes, hairlines and specks in these colors.

@@ -1,9 +1,8 @@
 import random
+import ./jobs { at_width, trap }
 import ./pictures { Page, picture, random_color, random_page, row_of }
-import ./spread { Settings }
-import ./trapper { Trapper }
 
-fn preview_of(page: Page, shift: Length) -> List<u8> {
+pub fn preview_of(page: Page, shift: Length) -> List<u8> {
   var preview = Preview(page.size, shift), pixels = List<u8>()
   for colors in page {
     preview.add_row(row_of(colors))
@@ -13,6 +12,8 @@ fn preview_of(page: Page, shift: Length) -> List<u8> {
 
   pixels
 }
+
+pub fn has_white(pixels: [u8]) -> Bool { pixels.chunks(3).any(pixel => pixel == [255, 255, 255]) }
 
 test "paper is white, and each solid ink has its usual color" {
   expect preview_of(picture(". C M Y K"), 0)
@@ -29,7 +30,7 @@ test "the page's sides show no white, however far the plates move" {
   expect preview_of(page, each(1, 5, (1 << 31) - 1)) == preview_of(page, 0)
 }
 
-test "matches a plain version" (seed: Int) {
+test "the preview matches a plain version" (seed: Int) {
   var rng = random.new(seed)
   palette = List.filled_by(5, _ => random_color(edit rng))
   page = random_page(edit rng, palette)
@@ -56,14 +57,6 @@ test "once it's trapped, a page of solid inks shows no white at the default shif
   var rng = random.new(seed), palette = copy picture("CMYKRGB")[0]
   rng.shuffle(edit palette)
   page = random_page(edit rng, palette[..2 + rng.below(6)])
-  settings = Settings { trap_width: rng.below(12), step: 25, ink_limit: 765 }
-  var trapper = Trapper(page.size, settings), preview = Preview(page.size, settings.narrow_width())
-  for colors in page {
-    trapper.add_row(row_of(colors))
-    while trapper.next_row() is some(row) { preview.add_row(row) }
-  }
-
-  while preview.next_row() is some(pixels) {
-    for pixel in pixels.chunks(3) { expect pixel != [255, 255, 255] }
-  }
+  settings = at_width(rng.below(12))
+  expect not has_white(preview_of(trap(page, settings).0, settings.narrow_width()))
 }

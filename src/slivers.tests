@@ -1,34 +1,20 @@
 // Rule 5 of NOTES.md, from the artwork to the preview: which colors show no white between them.
 import random
 import ./color { Color, paper }
+import ./jobs { at_width, defaults, random_step, trap, without_limit }
 import ./model { density, inks, places_near }
 import ./pictures {
-  Page, bands, cmyk, colors_of, random_black, random_color, random_page, rich_black, row_of, mix,
-  random_shape, shape_page_size, smoothed, smoothed_page,
+  Page, bands, cmyk, cyan, magenta, mix, random_black, random_color, random_page, random_shape,
+  rich_black, shape_page_size, smoothed, smoothed_page,
 }
-import ./preview { Preview }
+import ./preview { has_white, preview_of }
 import ./row { Length }
 import ./spread { Settings }
-import ./trapper { Trapper, trap }
-
-const magenta = Color { magenta: 255 }
 
 // Whether any white shows on the trapped page, when its plates are out of line by the shift.
 pub fn shows_white(page: Page, settings: Settings, shift: Length) -> Bool {
-  var trapper = Trapper(page.size, settings)
-  var preview = Preview(page.size, shift)
-  var trapped: Page = []
-  for colors in page {
-    trapper.add_row(row_of(colors))
-    while trapper.next_row() is some(row) {
-      trapped.push(colors_of(row))
-      preview.add_row(row)
-    }
-  }
-
-  while preview.next_row() is some(pixels) {
-    if pixels.chunks(3).any(pixel => pixel == [255, 255, 255]) { return true }
-  }
+  trapped = trap(page, settings).0
+  if has_white(preview_of(trapped, shift)) { return true }
 
   // The preview tries one direction for each plate. In any other, some plates could print one pixel
   // while the rest print another, which is white unless the two share an ink.
@@ -63,8 +49,7 @@ pub fn random_pair(edit rng: random.Rng, least: u8) -> (Color, Color) {
     }
 
     amounts[own[0]] = max(amounts[own[0]], least)
-    [cyan, red, yellow, black] = amounts
-    Color { cyan: u8(cyan), magenta: u8(red), yellow: u8(yellow), black: u8(black) }
+    cmyk(u8(amounts[0]), u8(amounts[1]), u8(amounts[2]), u8(amounts[3]))
   })
 
   (colors[0], colors[1])
@@ -76,7 +61,7 @@ pub fn reach(a: Color, b: Color, trap_width: Length) -> Length {
 
 test "two tints that each have a step of some ink show no white" (seed: Int) {
   var rng = random.new(seed)
-  step = u8([25, 25, 1, 1 + rng.below(255)][rng.below(4)])
+  step = random_step(edit rng, 255)
   (a, b) = random_pair(edit rng, step)
 
   // This limit leaves just enough room.
@@ -85,7 +70,7 @@ test "two tints that each have a step of some ink show no white" (seed: Int) {
   expect not shows_white(page, settings, reach(a, b, settings.trap_width))
 }
 
-test "nor does a tint beside a rich black, at the default limit" (seed: Int) {
+test "a tint beside a rich black shows no white at the default limit" (seed: Int) {
   var rng = random.new(seed)
   black = [
     rich_black,
@@ -93,30 +78,30 @@ test "nor does a tint beside a rich black, at the default limit" (seed: Int) {
     Color { cyan: 255, magenta: 200, black: 255 },
   ][rng.below(3)]
   tint = random_pair(edit rng, 25).0
-  settings = Settings { trap_width: rng.below(7), step: 25, ink_limit: 765 }
+  settings = at_width(rng.below(7))
   expect not shows_white(random_page(edit rng, [black, tint]), settings, settings.trap_width)
 }
 
-test "nor does a smoothed edge, if each color has three steps of some ink" (seed: Int) {
+test "a smoothed edge shows no white if each color has three steps of some ink" (seed: Int) {
   var rng = random.new(seed)
-  step = u8([25, 25, 1, 1 + rng.below(85)][rng.below(4)])
+  step = random_step(edit rng, 85)
   (a, b) = random_pair(edit rng, 3 * step)
-  settings = Settings { trap_width: rng.below(7), step, ink_limit: 1020 }
+  settings = without_limit(Settings { ..at_width(rng.below(7)), step })
   expect not shows_white(smoothed_page(edit rng, a, b), settings, reach(a, b, settings.trap_width))
 }
 
-test "nor does one between colors that are about equally dark" (seed: Int) {
+test "a smoothed edge between colors that are about equally dark shows no white" (seed: Int) {
   var rng = random.new(seed), (a, b) = random_pair(edit rng, 75)
   while (density(a) - density(b)).abs() > 2 * 255 { (a, b) = random_pair(edit rng, 75) }
-  settings = Settings { trap_width: rng.below(7), step: 25, ink_limit: 1020 }
+  settings = without_limit(at_width(rng.below(7)))
   expect not shows_white(smoothed_page(edit rng, a, b), settings, reach(a, b, settings.trap_width))
 }
 
-test "nor do two tints with a fainter trap" (seed: Int) {
+test "two tints with a fainter trap show no white" (seed: Int) {
   var rng = random.new(seed)
   (a, b) = random_pair(edit rng, 25)
   strength = 1 + rng.below([3, 99][rng.below(2)])
-  settings = Settings { trap_width: rng.below(7), step: 25, ink_limit: a.over(b).total(), strength }
+  settings = Settings { ..at_width(rng.below(7)), ink_limit: a.over(b).total(), strength }
   page = random_page(edit rng, [a, b])
   expect not shows_white(page, settings, reach(a, b, settings.trap_width))
 }
@@ -135,7 +120,7 @@ test "a blend that's rounded darker than both its sides doesn't stop the trap" {
   ] {
     colors = [a, a, a, blend, b, b, b]
     for page in [side_by_side(colors), colors.map(color => List.filled(1, color))] {
-      expect not shows_white(page, Settings { trap_width: 5, step, ink_limit: 765 }, 3)
+      expect not shows_white(page, Settings { ..at_width(5), step }, 3)
     }
   }
 }
@@ -143,13 +128,13 @@ test "a blend that's rounded darker than both its sides doesn't stop the trap" {
 test "a color with less than a step of every ink isn't trapped, unless the step is lowered" {
   pale = Color { cyan: 20 }  // 8%
   page = side_by_side([pale, pale, pale, magenta, magenta, magenta])
-  expect shows_white(page, Settings { trap_width: 4, step: 25, ink_limit: 765 }, 2)
-  expect not shows_white(page, Settings { trap_width: 4, step: 20, ink_limit: 765 }, 2)
+  expect shows_white(page, at_width(4), 2)
+  expect not shows_white(page, Settings { ..at_width(4), step: 20 }, 2)
 }
 
 test "smoothing can split a pale tint's edge into changes of less than a step" {
   (a, blend, b) = (Color { cyan: 40 }, Color { cyan: 20, magenta: 20 }, Color { magenta: 40 })
-  settings = Settings { trap_width: 4, step: 25, ink_limit: 765 }
+  settings = at_width(4)
   expect not shows_white(side_by_side([a, a, b, b]), settings, 2)
   expect shows_white(side_by_side([a, a, blend, b, b]), settings, 2)
 }
@@ -157,11 +142,11 @@ test "smoothing can split a pale tint's edge into changes of less than a step" {
 test "white shows where the limit leaves no room" {
   (yellow, dark) = (Color { yellow: 255 }, Color { cyan: 255, magenta: 255, black: 255 })
   page = side_by_side([yellow, yellow, dark, dark])
-  expect shows_white(page, Settings { trap_width: 2, step: 25, ink_limit: 765 }, 2)
-  expect not shows_white(page, Settings { trap_width: 2, step: 25, ink_limit: 766 }, 2)
+  expect shows_white(page, at_width(2), 2)
+  expect not shows_white(page, Settings { ..at_width(2), ink_limit: 766 }, 2)
 }
 
-fn keeping_away(settings: Settings) -> Settings { Settings { ..settings, black_level: 191 } }
+fn with_keep_away(settings: Settings) -> Settings { Settings { ..settings, black_level: 191 } }
 
 test "keeping ink away opens no white between a black and one other color" (seed: Int) {
   var rng = random.new(seed)
@@ -172,9 +157,10 @@ test "keeping ink away opens no white between a black and one other color" (seed
     smoothed_page(edit rng, black, tint)
   }
 
-  settings = Settings { trap_width: rng.below(7), step: 25, ink_limit: 765 }
+  settings = at_width(rng.below(7))
   shift = reach(black, tint, settings.trap_width)
-  expect not shows_white(page, keeping_away(settings), shift) or shows_white(page, settings, shift)
+  expect not shows_white(page, with_keep_away(settings), shift)
+    or shows_white(page, settings, shift)
 }
 
 // The tint needs no trap, since the black has its ink. But each rim at the line's end touches
@@ -183,7 +169,7 @@ test "a thin tint that runs into a smoothed black keeps its ink under it" {
   tint = cmyk(100, 0, 0, 0)
   line = bands([(2, tint), (1, cmyk(126, 51, 51, 127)), (4, rich_black)])
   margin = bands([(2, paper), (1, cmyk(76, 51, 51, 127)), (4, rich_black)])
-  settings = keeping_away(Settings { trap_width: 3, step: 25, ink_limit: 765 })
+  settings = with_keep_away(at_width(3))
   expect trap(margin + line + margin, settings).0[1] == [
     tint,
     tint,
@@ -205,7 +191,7 @@ test "no thin line shows white where it runs into a smoothed black" (seed: Int) 
     if along >= edge { rich_black } else if 20 <= across < 20 + thickness { tint } else { ground }
   })
 
-  settings = keeping_away(Settings { trap_width: rng.below(7), step: 25, ink_limit: 1020 })
+  settings = with_keep_away(without_limit(at_width(rng.below(7))))
   trapped = trap(page, settings).0
   for y, row in page {
     for x, color in row {
@@ -217,40 +203,33 @@ test "no thin line shows white where it runs into a smoothed black" (seed: Int) 
   }
 }
 
-// The owner accepts this case, as NOTES.md records.
+// The owner accepts this case, which README.md lists as a limit.
 test "a tint can part from a black if two pixels of a third color lie between them" {
   (tint, gray) = (cmyk(100, 0, 0, 0), cmyk(100, 0, 0, 100))
   line = bands([(2, tint), (2, gray), (2, rich_black)])
   margin = bands([(4, paper), (2, rich_black)])
-  settings = keeping_away(Settings { trap_width: 3, step: 25, ink_limit: 765 })
+  settings = with_keep_away(at_width(3))
   expect trap(margin + line + margin, settings).0[1]
     == [tint, tint, gray, cmyk(0, 0, 0, 100), cmyk(0, 0, 0, 255), cmyk(0, 0, 0, 255)]
 }
-
-const solid_cyan = Color { cyan: 255 }
 
 fn magenta_of(amount: Int) -> Color { Color { magenta: u8(amount) } }
 
 // Solid cyan is lighter than 202 of magenta, and darker than 201.
 test "cyan shows no white where a magenta gradient fades past its density" {
   (trap_width, count) = (each(8, 16), each(0..10))
-  page = bands([
-    (20, solid_cyan),
-    (count, magenta_of(202)),
-    (20, magenta_of(201)),
-    (20, magenta_of(200)),
-  ])
-  expect not shows_white(page, Settings { trap_width, step: 25, ink_limit: 765 }, trap_width / 2)
+  page = bands([(20, cyan), (count, magenta_of(202)), (20, magenta_of(201)), (20, magenta_of(200))])
+  expect not shows_white(page, at_width(trap_width), trap_width / 2)
 }
 
-test "nor along an edge that slants across that place" {
+test "cyan shows no white along an edge that slants across a magenta gradient of its density" {
   set_time_limit(120s)
   trap_width = each(8, 16)
   page = List.filled_by(300, y => List.filled_by(120, x => {
-    if x < 55 + y / 50 { solid_cyan } else { magenta_of(204 - x / 20) }
+    if x < 55 + y / 50 { cyan } else { magenta_of(204 - x / 20) }
   }))
 
-  expect not shows_white(page, Settings { trap_width, step: 25, ink_limit: 765 }, trap_width / 2)
+  expect not shows_white(page, at_width(trap_width), trap_width / 2)
 }
 
 // Returns a page that has this color in its middle. Each of its inks fades by at most a 255th every
@@ -284,26 +263,26 @@ test "a gentle gradient opens no white where it crosses another color's density"
     mix(first[y][x], second[y][x], covered[y][x])
   }))
 
-  settings = Settings { trap_width: rng.below(17), step: 25, ink_limit: 1020 }
+  settings = without_limit(at_width(rng.below(17)))
   expect not shows_white(page, settings, settings.narrow_width())
 }
 
-test "nor where it fades past a color that hides a trap, and the plates slip the whole width" {
+test "a gradient that fades past a color that hides a trap shows no white, at a shift of the width" {
   (dark, offset) = (Color { black: 180 }, each(0..12))
   shades = List.filled_by(30, x => cmyk(255, u8(204 - (x + offset) / 4), 0, 0))
   page = side_by_side(List.filled(10, dark) + shades)
-  expect not shows_white(page, Settings { trap_width: 8, step: 25, ink_limit: 765 }, 8)
+  expect not shows_white(page, defaults, 8)
 }
 
 // The gray is lighter than the cyan from 89 down, which may be anywhere in the trap's reach.
-test "nor at a wide trap, as far as it reaches 88 pixels" {
+test "a gentle gradient shows no white under a trap that reaches up to 88 pixels" {
   (trap_width, first) = (each(40, 100, 176), each(90..112))
   fading = List.filled_by(100, x => cmyk(0, 0, 0, u8(first - (x + 3) / 4)))
-  page = side_by_side(List.filled(100, solid_cyan) + fading)
-  expect not shows_white(page, Settings { trap_width, step: 25, ink_limit: 765 }, trap_width / 2)
+  page = side_by_side(List.filled(100, cyan) + fading)
+  expect not shows_white(page, at_width(trap_width), trap_width / 2)
 }
 
-test "nor does grain of up to four 255ths, at a hard edge" (seed: Int) {
+test "grain of up to four 255ths shows no white at a hard edge" (seed: Int) {
   var rng = random.new(seed), (a, b) = random_pair(edit rng, 80)
   while (density(a) - density(b)).abs() > 2 * 255 { (a, b) = random_pair(edit rng, 80) }
   page = random_shape(edit rng, 45).coverage(0).map(row => row.map(part => {
@@ -311,12 +290,11 @@ test "nor does grain of up to four 255ths, at a hard edge" (seed: Int) {
     if part == 0 { a } else { cmyk(amounts[0], amounts[1], amounts[2], amounts[3]) }
   }))
 
-  settings = Settings { trap_width: 8, step: 25, ink_limit: 1020 }
+  settings = without_limit(defaults)
   expect not shows_white(page, settings, 4)
 }
 
 test "a lighter color that's beyond a thin darker one is no shade of it" {
-  page = bands([(20, solid_cyan), (2, magenta_of(202)), (20, magenta_of(177))])
-  expect trap(page, Settings { trap_width: 8, step: 25, ink_limit: 765 }).0[0][22..]
-    == page[0][22..]
+  page = bands([(20, cyan), (2, magenta_of(202)), (20, magenta_of(177))])
+  expect trap(page, defaults).0[0][22..] == page[0][22..]
 }

@@ -1,17 +1,15 @@
 // Rule 1 of NOTES.md on smoothed edges, judged by the colors that the artwork was drawn in.
 import random
 import ./color { Color, paper }
+import ./jobs { at_width, defaults, trap, without_limit }
 import ./model { density, is_lighter, places_near }
 import ./pictures {
-  bands, cmyk, mix, random_color, random_shape, rich_black, shape_page_size, smoothed,
+  bands, black, cmyk, mix, random_color, random_shape, rich_black, shape_page_size, smoothed,
+  yellow,
 }
 import ./slivers { random_pair, reach, shows_white }
-import ./spread { Counts, Settings }
-import ./trapper { trap }
+import ./spread { Counts }
 
-const defaults = Settings { trap_width: 8, step: 25, ink_limit: 765 }
-const black = Color { black: 255 }
-const yellow = Color { yellow: 255 }
 const blue = Color { cyan: 255, magenta: 255 }
 
 test "resampled black type leaves a color across paper as it was" {
@@ -20,17 +18,17 @@ test "resampled black type leaves a color across paper as it was" {
   expect trap(page, defaults) == (page, Counts {})
 }
 
-test "across yellow, that color gets only the yellow" {
+test "a color across yellow from resampled black type gets only the yellow" {
   ramp = [(20, black), (1, cmyk(0, 0, 64, 191)), (1, cmyk(0, 0, 191, 64))]
   (trapped, counts) = trap(bands(ramp + [(4, yellow), (20, blue)]), defaults)
   expect trapped[0][26..] == bands([(8, blue.over(yellow)), (12, blue)])[0] and counts.limited == 0
 }
 
-test "across a gray, it gets no more black than the gray has" {
+test "a color across a gray from resampled black type gets no more black than the gray has" {
   ramp = [(10, u8(255)), (1, 223), (1, 160), (4, 128)]
   page = bands(ramp.map(((count, k)) => (count, cmyk(128, 128, 128, k))))[0]
     + List.filled(10, cmyk(255, 255, 128, 128))
-  expect trap([page], Settings { ..defaults, ink_limit: 1020 }) == ([page], Counts {})
+  expect trap([page], without_limit(defaults)) == ([page], Counts {})
 }
 
 // The panel is all that's more than a pixel or a few from the black, so it follows every curve and
@@ -50,7 +48,7 @@ test "a broad black's smoothed edge puts no black in a color that it doesn't tou
     if is_panel[y][x] { panel } else { mix(ground, ink, covered[y][x]) }
   }))
 
-  for y, row in trap(page, Settings { ..defaults, trap_width: rng.below(17) }).0 {
+  for y, row in trap(page, at_width(rng.below(17))).0 {
     for x, after in row { expect not is_panel[y][x] or after.black == 0 }
   }
 }
@@ -85,7 +83,7 @@ test "between two flat colors, the darker never spreads under the lighter" (seed
   (light, dark) = if is_lighter(a, b) { (a, b) } else { (b, a) }
   covered = random_shape(edit rng, 45).coverage(min(rng.below(4), 1))
   page = covered.map(row => row.map(part => mix(light, dark, part)))
-  settings = Settings { trap_width: rng.below(11), step: 25, ink_limit: 1020 }
+  settings = without_limit(at_width(rng.below(11)))
   for y, row in trap(page, settings).0 {
     for x, after in row { expect page[y][x] != light or after == light }
   }

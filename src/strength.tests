@@ -1,16 +1,13 @@
 // These tests trap whole pages, with fainter traps.
 import random
 import ./color { Strength }
-import ./keep_away { counts_of, random_job }
-import ./model { inks, plain_trap }
-import ./pictures { Page, bands, cmyk }
+import ./jobs { defaults, expect_matches_model, random_job, trap, without_limit }
+import ./model { inks }
+import ./pictures { Page, bands, cmyk, yellow }
 import ./spread { Counts, Settings }
-import ./trapper { trap }
-
-const defaults = Settings { trap_width: 8, step: 25, ink_limit: 765 }
 
 test "a pixel gets one 255th of an ink that it would otherwise have none of" {
-  (cyan, yellow) = (cmyk(76, 0, 0, 0), cmyk(0, 0, 255, 0))
+  cyan = cmyk(76, 0, 0, 0)
   faintest = Settings { ..defaults, trap_width: 1, strength: 1 }
   expect trap([[cyan, cmyk(0, 76, 0, 0)]], faintest).0 == [[cyan, cmyk(1, 76, 0, 0)]]
 
@@ -24,7 +21,6 @@ test "a pixel gets one 255th of an ink that it would otherwise have none of" {
 }
 
 test "a rim that's dark in the artwork gets the full trap, however little it keeps" {
-  yellow = cmyk(0, 0, 255, 0)
   page = bands([(1, yellow), (1, cmyk(120, 120, 0, 120)), (1, cmyk(0, 0, 0, 255))])
   expect trap(page, Settings { ..defaults, black_level: 229, strength: 40 }).0[0][1]
     == cmyk(0, 0, 255, 120)
@@ -33,19 +29,15 @@ test "a rim that's dark in the artwork gets the full trap, however little it kee
 // Half of these jobs keep support inks away, and many are faint enough to round a trap to nothing.
 fn faint_job(seed: Int) -> (Page, Settings) {
   var rng = random.new(seed)
-  (page, settings, _) = random_job(rng.below(1 << 40))
+  (page, settings) = random_job(rng.below(1 << 40), keeps_away: true)
   black_level = if rng.below(2) == 0 { settings.black_level } else { none }
   strength = 1 + rng.below([4, 99][rng.below(2)])
   (page, Settings { ..settings, black_level, strength })
 }
 
-test "matches the plain version, and so do the counts" (seed: Int) {
+test "a page with fainter traps and its counts match the plain version's" (seed: Int) {
   (page, settings) = faint_job(seed)
-  Settings { trap_width, step, ink_limit, black_level, strength } = settings
-  level = black_level.map(black => Int(black))
-  expected = plain_trap(page, trap_width, step, ink_limit, level, strength)
-  unlimited = trap(page, Settings { ..settings, ink_limit: 1020 }).0
-  expect trap(page, settings) == (expected, counts_of(page, expected, unlimited))
+  expect_matches_model(page, settings)
 }
 
 test "where the full trap fits, a lower strength gives no more of any ink" (
@@ -55,7 +47,7 @@ test "where the full trap fits, a lower strength gives no more of any ink" (
   (page, settings) = faint_job(seed)
   lower = trap(page, Settings { ..settings, strength: min(settings.strength, other) }).0
   higher = trap(page, Settings { ..settings, strength: max(settings.strength, other) }).0
-  for y, row in trap(page, Settings { ..settings, ink_limit: 1020, strength: 100 }).0 {
+  for y, row in trap(page, Settings { ..without_limit(settings), strength: 100 }).0 {
     for x, full in row {
       if inks(full).sum() > settings.ink_limit { continue }
       for i, amount in inks(lower[y][x]) { expect amount <= inks(higher[y][x])[i] }
@@ -67,7 +59,7 @@ test "where the full trap fits, a lower strength gives no more of any ink" (
 test "every plate prints on the same pixels as at full strength" (seed: Int) {
   (page, settings) = faint_job(seed)
   faint = trap(page, settings).0
-  for y, row in trap(page, Settings { ..settings, ink_limit: 1020, strength: 100 }).0 {
+  for y, row in trap(page, Settings { ..without_limit(settings), strength: 100 }).0 {
     for x, full in row {
       if inks(full).sum() > settings.ink_limit { continue }
       for i, amount in inks(faint[y][x]) { expect (amount > 0) == (inks(full)[i] > 0) }

@@ -5,9 +5,8 @@ import ./keep_away { are_rims_at, kept_row }
 import ./rims { RimRun, find_rims }
 import ./row { Ink, Length, Row }
 import ./rules {
-  Source, amount, drift_of, is_shade_for, has_all_ink_of, is_at_boundary, is_kept, is_trapped_over,
-  may_lose_ink, is_lighter, is_trapped, is_within, keeps_the_rules, pixel, reach_of, rows_near,
-  spreads_to,
+  Source, amount, drift_of, has_all_ink_of, is_at_boundary, is_kept, is_lighter, is_shade_for,
+  is_trapped, is_trapped_over, is_within, keeps_the_rules, pixel, reach_of, rows_near, spreads_to,
 }
 import ./spread { Counts, Settings, Spreader, gap_to, is_accepted, with_edges, with_trap }
 

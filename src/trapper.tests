@@ -1,22 +1,13 @@
 import random
-import ./color { Color, paper }
-import ./model { density, inks, places_near, plain_trap, sources_at }
+import ./jobs { at_width, defaults, expect_matches_model, random_job, trap, without_limit }
+import ./model { density, inks, places_near, sources_at }
 import ./pictures {
-  Page, bands, cmyk, colors_of, picture, random_color, random_page, row_of, smoothed_rings,
-}
-
-pub fn trap(page: Page, settings: Settings) -> (Page, Counts) {
-  var trapper = Trapper(page.size, settings), trapped: Page = []
-  for colors in page {
-    trapper.add_row(row_of(colors))
-    while trapper.next_row() is some(row) { trapped.push(colors_of(row)) }
-  }
-
-  (trapped, trapper.counts())
+  Page, bands, black, cmyk, cyan, magenta, picture, random_color, random_page, row_of,
+  smoothed_rings, yellow,
 }
 
 fn trap_picture(text: Str, trap_width: Length) -> Page {
-  trap(picture(text), Settings { trap_width, step: 25, ink_limit: 765 }).0
+  trap(picture(text), at_width(trap_width)).0
 }
 
 test "yellow spreads the whole width under black, and half of it under magenta" {
@@ -54,9 +45,8 @@ test "a color passes on its own ink, and not what has spread under it" {
 }
 
 test "an edge that's smoothed by a blended pixel still spreads the solid ink" {
-  (cyan, magenta) = (Color { cyan: 255 }, Color { magenta: 255 })
   page: Page = [[cyan, Color { cyan: 128, magenta: 127 }, magenta, magenta, magenta]]
-  expect trap(page, Settings { trap_width: 4, step: 25, ink_limit: 765 }).0[0] == [
+  expect trap(page, at_width(4)).0[0] == [
     cyan,
     Color { cyan: 255, magenta: 127 },
     cyan.over(magenta),
@@ -66,35 +56,34 @@ test "an edge that's smoothed by a blended pixel still spreads the solid ink" {
 }
 
 test "a blend that's about as dark as the far side stands in for its lighter neighbor" {
-  (cyan, blend) = (Color { cyan: 190 }, Color { cyan: 178, magenta: 10 })
-  settings = Settings { trap_width: 4, step: 25, ink_limit: 765 }
+  (light, blend) = (Color { cyan: 190 }, Color { cyan: 178, magenta: 10 })
+  settings = at_width(4)
 
   // Of these magentas, only the first is lighter than the blend, and the last isn't within 0.04.
   for (amount, spread) in [(u8(150), u8(190)), (163, 190), (164, 178)] {
-    magenta = Color { magenta: amount }
-    trapped = magenta.over(Color { cyan: spread })
-    expect trap([[cyan, blend, magenta, magenta, magenta]], settings).0[0]
-      == [cyan, blend, trapped, trapped, magenta]
+    dark = Color { magenta: amount }
+    trapped = dark.over(Color { cyan: spread })
+    expect trap([[light, blend, dark, dark, dark]], settings).0[0]
+      == [light, blend, trapped, trapped, dark]
   }
 }
 
 test "the smoothed edge of a black shape puts no black in a lighter color nearby" {
-  [yellow, cyan, red, black] = picture("YCRK")[0] else panic("there are four")
-  settings = Settings { trap_width: 8, step: 25, ink_limit: 765 }
+  red = magenta.over(yellow)
 
   // Black type has a thin white outline, on cyan.
   outlined: Page = [[black, Color { black: 77 }, paper, cyan, cyan]]
-  expect trap(outlined, settings).0 == outlined
+  expect trap(outlined, defaults).0 == outlined
 
   // A red shape has a thin black outline, on yellow.
   page: Page = [[yellow, Color { yellow: 155, black: 100 }, black, red, red]]
-  expect trap(page, settings).0[0]
+  expect trap(page, defaults).0[0]
     == [yellow, Color { yellow: 255, black: 100 }, black.over(red), red, red]
 }
 
 test "a gradual blend isn't a boundary" {
   page: Page = [List.filled_by(16, x => Color { cyan: u8(17 * x), magenta: u8(255 - 17 * x) })]
-  expect trap(page, Settings { trap_width: 4, step: 25, ink_limit: 765 }).0 == page
+  expect trap(page, at_width(4)).0 == page
 }
 
 test "a width far beyond the page fills it" {
@@ -102,12 +91,12 @@ test "a width far beyond the page fills it" {
 }
 
 test "the counts say what changed, and what the limit cut short" {
-  settings = Settings { trap_width: 2, step: 25, ink_limit: 510 }
+  settings = Settings { ..at_width(2), ink_limit: 510 }
   expect trap(picture("KKKYBBB"), settings).1 == Counts { changed: 2, limited: 2 }
 }
 
 test "only a few rows are held, however tall the page is" {
-  var trapper = Trapper(100, Settings { trap_width: 3, step: 25, ink_limit: 765 })
+  var trapper = Trapper(100, at_width(3))
   for _ in 0..100 {
     trapper.add_row(row_of(picture("YK")[0]))
     expect trapper.rows.size <= 9 and trapper.edges.size <= 13
@@ -117,22 +106,9 @@ test "only a few rows are held, however tall the page is" {
   expect trapper.next_y == 100
 }
 
-fn random_job(seed: Int) -> (Page, Settings) {
-  var rng = random.new(seed)
-  palette = List.filled_by(1 + rng.below(8), _ => random_color(edit rng)) + [paper]
-  settings = Settings {
-    trap_width: if rng.below(20) == 0 { 30 + rng.below(10) } else { rng.below(8) },
-    step: u8([25, 25, 1, 1 + rng.below(255)][rng.below(4)]),
-    ink_limit: u16([765, 1020, rng.below(1021)][rng.below(3)]),
-  }
-
-  (random_page(edit rng, palette), settings)
-}
-
-test "matches the plain version" (seed: Int) {
+test "a trapped page and its counts match the plain version's" (seed: Int) {
   (page, settings) = random_job(seed)
-  expect trap(page, settings).0
-    == plain_trap(page, settings.trap_width, settings.step, settings.ink_limit)
+  expect_matches_model(page, settings)
 }
 
 test "a pixel only gains lighter ink from a nearby boundary, within the limit" (seed: Int) {
@@ -172,8 +148,7 @@ test "a trap stops where the shades of a thin ring fade into a lighter color" {
   (light, ring, blend) =
     (cmyk(150, 225, 190, 150), cmyk(150, 170, 255, 170), cmyk(163, 156, 255, 149))
   page = bands([(4, light), (2, ring), (1, blend), (4, cmyk(255, 60, 255, 0))])
-  expect trap(page, Settings { trap_width: 8, step: 25, ink_limit: 1020 }).0[0][6].black
-    == blend.black
+  expect trap(page, without_limit(defaults)).0[0][6].black == blend.black
 }
 
 // This judges by the colors that the artwork was drawn in, and not by the pixels that smoothing
@@ -183,7 +158,7 @@ test "in smoothed artwork, no ink comes from a darker color" (seed: Int) {
   var rng = random.new(seed)
   colors = List.filled_by(4, _ => if rng.below(4) == 0 { paper } else { random_color(edit rng) })
   page = smoothed_rings(edit rng, colors)
-  trapped = trap(page, Settings { trap_width: rng.below(17), step: 25, ink_limit: 1020 }).0
+  trapped = trap(page, without_limit(at_width(rng.below(17)))).0
   for y, row in page {
     for x, before in row {
       lighter = colors.filter(color => density(color) <= density(before) + 13 * 255)
@@ -222,8 +197,8 @@ test "two inks that are out of line by the trap's reach leave no gap" (seed: Int
   rng.shuffle(edit solids)
   page = random_page(edit rng, solids[..2])
   trap_width = rng.below(7)
-  trapped = trap(page, Settings { trap_width, step: 25, ink_limit: 765 }).0
-  reach = if solids[..2].has(Color { black: 255 }) { trap_width } else { trap_width.ceil_div(2) }
+  trapped = trap(page, at_width(trap_width)).0
+  reach = if solids[..2].has(black) { trap_width } else { trap_width.ceil_div(2) }
   for y, row in trapped {
     for x, here in row {
       if here.over(solids[0]) == here { continue }
