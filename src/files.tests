@@ -64,6 +64,23 @@ test "a plate that's missing or damaged leaves the last results alone" with scen
   })
 }
 
+test "a plate that's a pixel short leaves nothing in a new folder" with scenarios {
+  with_plates(cover, plate_names, () => {
+    whole = encode(cover, :yellow)
+    write_file("yellow.pgm", whole[..whole.size - 1])
+    expect run_command("plates {plate_names.join(" ")} --out o")
+      == CommandResult { exit_code: 1, stderr: "trap: yellow.pgm: it ends before its last row\n" }
+    expect files_under("o/").is_empty()
+  })
+}
+
+test "results can't be trapped again into their own folder" with scenarios {
+  with_page(cover, () => {
+    expect_cover_trapped("c m y k")
+    expect_refused("plates {plates_in("trapped").join(" ")} --out trapped", "--out")
+  })
+}
+
 test "an input is never replaced" with scenarios {
   with_page(picture("YK"), () => {
     name = each("black.pgm", "cyan.pgm.partial")
@@ -113,7 +130,8 @@ test "an earlier version's run that was cut short is replaced, if it lacks a pla
     }
 
     if renamed == 4 { return expect_refused("plates c m y k -o o", "--out") }
-    expect run_command("plates c m y k -o o").exit_code == 0 and files_under("o/").size == 5
+    expect run_command("plates c m y k -o o").exit_code == 0
+    expect files_under("o/").keys().sorted() == result_names.sorted()
     expect_plates("o", picture("Yy"))
   })
 }

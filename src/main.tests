@@ -82,6 +82,11 @@ fn preview_with(options: Str) -> List<u8> {
   read_file_bytes("o/preview.ppm") else panic("there's no preview")
 }
 
+// Returns a page of 2 by 8 pixels: four of the top row, then the fifth, then three of the bottom.
+fn halves(top: List<Color>, fifth: List<Color>, bottom: List<Color>) -> Page {
+  [top, top, top, top, fifth, bottom, bottom, bottom]
+}
+
 test "writes the trapped plates" with scenarios {
   with_page(picture("YKKK. CMMM."), () => {
     expect run_command("plates c m y k --out o --width 1")
@@ -163,6 +168,47 @@ test "--step says how sharp a boundary has to be" with scenarios {
     expect run_command("plates c m y k -o o").stdout.starts_with("Added ink to 1 ")
     expect run_command("plates c m y k -o o --step 11").stdout.starts_with("Added ink to 0 ")
   })
+}
+
+// These two have the same density, so the one with less black is the lighter.
+const bluish = cmyk(213, 128, 128, 128)
+const grayish = cmyk(128, 128, 128, 158)
+const both = cmyk(213, 128, 128, 158)
+
+test "equally dark colors are trapped, unless the step is more than the black's rise"
+    with scenarios {
+  page = bands([(2, bluish), (6, grayish)])
+  (step, changed) = each((12, 4), (13, 0))
+  expected = bands([(2, bluish), (changed, both), (6 - changed, grayish)])
+  expect expect_trapped(page, "--width 4 --step {step}", expected)
+    == "Added ink to {changed} of 8 pixels. The ink limit held back 0.\n"
+}
+
+test "a trap goes on under a gradient that fades past its density" with scenarios {
+  page =
+    bands([(4, bluish), (2, grayish), (4, cmyk(128, 128, 128, 157)), (4, cmyk(128, 128, 128, 156))])
+  var expected = copy page
+  for edit color in expected[0][4..12] { color.cyan = 213 }
+  expect expect_trapped(page, "", expected)
+    == "Added ink to 8 of 14 pixels. The ink limit held back 0.\n"
+}
+
+test "a trap is measured from a blend that's lighter than both its sides" with scenarios {
+  blend = cmyk(138, 128, 128, 154)
+  page = bands([(6, bluish), (1, blend), (6, grayish)])
+  expected = bands([(6, bluish), (1, blend), (3, both), (3, grayish)])
+  expect expect_trapped(page, "--width 4", expected)
+    == "Added ink to 3 of 13 pixels. The ink limit held back 0.\n"
+}
+
+test "half of an odd width is rounded up" with scenarios {
+  top: List<Color> = [cmyk(160, 61, 61, 61), cmyk(160, 64, 64, 64)]
+  bottom: List<Color> = [cmyk(61, 160, 61, 61), cmyk(64, 160, 64, 64)]
+  trapped: List<Color> = [cmyk(160, 160, 64, 64), cmyk(160, 160, 64, 64)]
+  var expected = halves(top, trapped, bottom)
+  expected[5] = [cmyk(160, 160, 61, 61), cmyk(160, 160, 64, 64)]
+  expect expect_trapped(halves(top, bottom, bottom), "--width 3", expected)
+    == "Added ink to 4 of 16 pixels. The ink limit held back 0.\n"
 }
 
 test "a wrong option is refused" with scenarios {
@@ -275,11 +321,6 @@ test "the preview shows a fringe only without --keep-away" with scenarios {
         == fringe
     }
   })
-}
-
-// Returns a page of 2 by 8 pixels: four of the top row, then the fifth, then three of the bottom.
-fn halves(top: List<Color>, fifth: List<Color>, bottom: List<Color>) -> Page {
-  [top, top, top, top, fifth, bottom, bottom, bottom]
 }
 
 test "the limit holds back only a fainter trap that doesn't fit" with scenarios {
