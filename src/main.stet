@@ -76,11 +76,11 @@ fn Options.settings(self) -> Settings {
 
 const plate_names = Ink.all.map(plates.file_name)
 
-// The preview comes last, and so marks the plates beside it as results.
-const result_names = plate_names + [preview.file_name]
+// Plates with no preview beside them may be originals, so it's the preview that marks results.
+const results = output.FileSet { mark: preview.file_name, guarded: plate_names }
 
 // Every command clears its folder of all results, even those that it doesn't write.
-claim before output.save_together(_, replaced, _, _) { replaced == result_names }
+claim before output.save_together(_, replaced, _, _) { replaced == results }
 
 type WouldReplaceInput {}
 type BlackWithoutKeepAway {}
@@ -102,14 +102,12 @@ fn trap_plates(inputs: [Path; 4], out: Path, options: Options) {
   claim if succeeds { stream_page returned _ }
 
   var reader = PlateReader.open(inputs)
-  if inputs.any(input => output.would_replace(out, result_names, input)) {
-    fail WouldReplaceInput {}
-  }
+  if inputs.any(input => output.would_replace(out, results, input)) { fail WouldReplaceInput {} }
 
   settings = options.settings()
   shift = options.shift else settings.narrow_width()
   var counts = Counts {}
-  output.save_together(out, result_names, result_names, files => {
+  output.save_together(out, results, plate_names + [preview.file_name], files => {
     counts = stream_page(edit reader, files, settings, shift)
   })
 
@@ -182,7 +180,7 @@ fn summary(counts: Counts, pixels: Int, keep_away: Bool) -> Text {
 
 fn save_sample(out: Path, dpi: sample.Dpi) {
   size = sample.size(dpi)
-  output.save_together(out, result_names, plate_names, files => {
+  output.save_together(out, results, plate_names, files => {
     plates.write_headers(files, size)
     for y in 0..size.height { plates.write_row(files, sample.draw_row(dpi, y)) }
   })

@@ -2,12 +2,14 @@ import system { FakeDisk }
 
 with Fs, Disk, FileInfo, FileControl = FakeDisk.new()
 
+// The mark is in the middle, to show that its place among the names doesn't matter.
 const names: List<Text> = ["a", "b", "c"]
+const all_three = FileSet { mark: "b", guarded: ["a", "c"] }
 
 fn save(version: Str) {
   save_together(
     "out",
-    names,
+    all_three,
     names,
     files => for file in files {
       file.add(version)
