@@ -2,7 +2,8 @@
 //
 // The vector loops inline these functions, so they use narrow numbers, and `&` and `|` in place of
 // branches.
-import ./rules { density, has_all_ink_of, has_more_of_an_ink, ink_sum }
+import ./rules { density, has_all_ink_of, has_more_of_an_ink }
+import ./settings { Step }
 
 // How much of each ink a pixel has, from 0 for none to 255 for solid.
 pub data Color { cyan: u8 = 0, magenta: u8 = 0, yellow: u8 = 0, black: u8 = 0 }
@@ -23,17 +24,6 @@ pub data Shades { color: Color, margin: u8, least_darkness: u16 }
 // No margin is wider than this, which is just under the default step. A color that differs by more
 // is another color, and not a shade.
 pub const widest_margin = 24
-
-// How much an ink has to change between two pixels to count as a sharp change.
-pub type Step = u8 where it >= 1
-
-// How much black ink makes a pixel a black. It's at least 75%.
-pub type BlackLevel = u8 where it >= 191
-
-// What percentage of its trap a pixel gets.
-pub type Strength = Int where 1 <= it <= 100
-
-pub const full_strength = 100
 
 // A sum of the four inks.
 pub type Total = u16 where it <= 4 * 255
@@ -262,78 +252,4 @@ pub inline fn Color.shares_ink_with(self, other: Color) -> Bool {
   claim result == rules.share_an_ink(self, other)
 
   @shared_with(other) != paper
-}
-
-// Returns `kept` with a percentage of what the trap would add to it. A pixel whose `artwork` is
-// dark enough to hide the trap gets all of it.
-pub inline fn add_at_strength(
-  kept: Color,
-  trap: Color,
-  artwork: Color,
-  strength: Strength,
-) -> Color {
-  claim result == rules.color_due(kept, trap, rules.strength_under(artwork, strength))
-
-  full = kept.over(trap)
-  if strength == full_strength or artwork.hides_trap() { return full }
-
-  Color {
-    cyan: fade(kept.cyan, full.cyan, strength),
-    magenta: fade(kept.magenta, full.magenta, strength),
-    yellow: fade(kept.yellow, full.yellow, strength),
-    black: fade(kept.black, full.black, strength),
-  }
-}
-
-// Rounds down, but never to none of an ink, which could let white open.
-inline fn fade(kept: u8, full: u8, strength: Strength) -> u8 {
-  require kept <= full
-  claim result == rules.amount_due(kept, full, strength)
-
-  // What's added is right to within one 255th.
-  claim ((result - kept) * 100 - (full - kept) * strength).abs() < 100
-
-  max(kept + u8(Int(full - kept) * strength / 100), min(full, 1))
-}
-
-// Spreads as much of `trap` beneath `original` as the limit allows. If it doesn't all fit, each
-// added ink is cut in the same proportion, which keeps the trap's hue.
-pub fn add_within_limit(original: Color, trap: Color, limit: Total) -> Color {
-  // Added ink never takes a pixel past the limit.
-  claim result == original or ink_sum(result) <= limit
-
-  // No ink is taken away, and none is added that the trap doesn't have.
-  claim has_all_ink_of(result, original) and has_all_ink_of(original.over(trap), result)
-
-  // A trap that fits is added whole. One that doesn't fills the room, but for rounding.
-  claim if ink_sum(original.over(trap)) <= limit {
-    result == original.over(trap)
-  } else {
-    ink_sum(result) > limit - 4
-  }
-
-  wanted = original.over(trap)
-  if wanted.total() <= limit { return wanted }
-  if original.total() >= limit { return original }
-
-  room = Int(limit - original.total())
-  needed = Int(wanted.total() - original.total())
-  cut = Color {
-    cyan: part_way(original.cyan, wanted.cyan, room, needed),
-    magenta: part_way(original.magenta, wanted.magenta, room, needed),
-    yellow: part_way(original.yellow, wanted.yellow, room, needed),
-    black: part_way(original.black, wanted.black, room, needed),
-  }
-
-  // Each of the four divisions rounds down by less than one.
-  prove (room - 4) * needed < (ink_sum(cut) - ink_sum(original)) * needed <= room * needed
-  cut
-}
-
-fn part_way(from: u8, to: u8, room: Int, needed: Int) -> u8 {
-  require from <= to, 0 < room < needed <= 4 * 255
-  claim from <= result <= to
-  claim 0 <= (to - from) * room - (result - from) * needed < needed
-
-  from + u8(Int(to - from) * room / needed)
 }

@@ -32,13 +32,3 @@ test "black and blue hide a trap, but red and green don't" {
   expect not magenta.over(yellow).hides_trap() and not cyan.over(yellow).hides_trap()
   expect Color { black: 180 }.hides_trap() and not Color { black: 179 }.hides_trap()
 }
-
-test "a trap that doesn't fit keeps its hue" {
-  orange = Color { magenta: 100, yellow: 200 }
-  expect add_within_limit(black, orange, 555) == Color { ..orange, black: 255 }
-  expect add_within_limit(black, orange, 405) == Color { magenta: 50, yellow: 100, black: 255 }
-}
-
-test "a pixel that's at or over the limit is left alone" {
-  expect add_within_limit(black, yellow, each(255, 100, 0)) == black
-}

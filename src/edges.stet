@@ -1,15 +1,15 @@
 // Finds the pixels that spread: those on the lighter side of a sharp boundary.
 import masks
 import ./color {
-  Color, Offer, Shades, Step, are_about_as_dark, is_boundary, is_close_call, is_edge, is_lighter,
-  paper, rounding_matters, spreads_under,
+  Color, Offer, Shades, are_about_as_dark, is_boundary, is_close_call, is_edge, is_lighter, paper,
+  rounding_matters, spreads_under,
 }
 import ./ends { Spot, is_on_page }
 import ./row { Ink, Row, block_size }
 import ./rules {
   amount, are_alike, drift_of, has_all_ink_of, least_around, only_rises, pixel, spreads_from,
 }
-import ./spread { Settings }
+import ./settings { Settings, Step }
 
 part proofs/edges
 

@@ -7,7 +7,8 @@ import ./pictures {
   smoothed_boxes, smoothed_page,
 }
 import ./row { Length }
-import ./spread { Counts, Settings }
+import ./settings { Settings }
+import ./spread { Counts }
 import ./trapper { Trapper }
 
 // What the command uses with no options, and with just --keep-away.

@@ -2,14 +2,14 @@
 import cli
 import io
 import system
-import ./color { Strength }
 import ./output
 import ./plates { BadPlate, PlateReader }
 import ./preview { Preview }
 import ./row { Ink, Length, Row }
 import ./rules { is_trapped }
 import ./sample
-import ./spread { Counts, Settings }
+import ./settings { Settings, Strength }
+import ./spread { Counts }
 import ./trapper { Trapper }
 
 // Spreads lighter inks beneath darker neighbors, so that plates that are out of line show no white.

@@ -1,8 +1,9 @@
 // Finds the rims: the pixels that aren't blacks, but have one among the eight around them.
 import masks
-import ./color { BlackLevel, Color, Step, are_about_as_dark, paper, rises_sharply, spreads_under }
+import ./color { Color, are_about_as_dark, paper, rises_sharply, spreads_under }
 import ./row { Row, block_size }
 import ./rules { has_black_near, is_rim_in, rim_in }
+import ./settings { BlackLevel, Step }
 
 // `allows` is how much of each support ink the rim lets the pixels near it keep. `stranded` has
 // the color of each neighbor that the rim strands, or paper, in the order of `side_offsets`.

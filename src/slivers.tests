@@ -9,7 +9,7 @@ import ./pictures {
 }
 import ./preview { has_white, preview_of }
 import ./row { Length }
-import ./spread { Settings }
+import ./settings { Settings }
 
 // Whether any white shows on the trapped page, when its plates are out of line by the shift.
 pub fn shows_white(page: Page, settings: Settings, shift: Length) -> Bool {

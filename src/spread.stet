@@ -5,34 +5,16 @@
 // bit masks, and only looks at its pixels when the color changes or the row is finished.
 import masks
 import ./color {
-  BlackLevel, Color, Offer, Step, Strength, Total, add_at_strength, add_within_limit, can_open_gap,
-  could_be_rounded_from, full_strength, paper, rises_sharply, spreads_under, widest_margin,
+  Color, Offer, can_open_gap, could_be_rounded_from, paper, rises_sharply, spreads_under,
 }
 import ./edges { Edge, are_within }
+import ./limit { add_within_limit }
 import ./row { Block, Lane, Length, Row, block_size }
 import ./rules { density, goes_under, is_within, reach_of }
+import ./settings { Settings, Step }
+import ./strength { add_at_strength }
 
 part proofs/spread
-
-// Support inks are kept away from a black's edges only if there's a `black_level`.
-pub data Settings {
-  trap_width: Length,
-  step: Step,
-  ink_limit: Total,
-  black_level: BlackLevel? = none,
-  strength: Strength = full_strength,
-}
-
-// How far ink spreads under a color that's too light to hide a trap of the full width.
-pub fn Settings.narrow_width(self) -> Length { @trap_width.ceil_div(2) }
-
-// How much of an ink a gentle gradient, of one 255th every 4 pixels, can lose across a trap. The
-// trap's edge may be a few pixels from where the gradient was looked at.
-pub fn Settings.drift(self) -> u8 {
-  claim result == rules.drift_of(self)
-
-  u8(min(@trap_width / 4 + 2, widest_margin))
-}
 
 // How many pixels ended with more of some ink, how many got less than their whole trap because of
 // the limit, and how many ended with less of some ink.

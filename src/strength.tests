@@ -1,10 +1,10 @@
 // These tests trap whole pages, with fainter traps.
 import random
-import ./color { Strength }
 import ./jobs { defaults, expect_matches_model, random_job, trap, without_limit }
 import ./model { inks }
 import ./pictures { Page, bands, cmyk, yellow }
-import ./spread { Counts, Settings }
+import ./settings { Settings }
+import ./spread { Counts }
 
 test "a pixel gets one 255th of an ink that it would otherwise have none of" {
   cyan = cmyk(76, 0, 0, 0)

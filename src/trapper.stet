@@ -8,7 +8,8 @@ import ./rules {
   Source, amount, drift_of, has_all_ink_of, is_at_boundary, is_kept, is_lighter, is_shade_for,
   is_trapped, is_trapped_over, is_within, keeps_the_rules, pixel, reach_of, rows_near, spreads_to,
 }
-import ./spread { Counts, Settings, Spreader, gap_to, is_accepted, with_edges, with_trap }
+import ./settings { Settings }
+import ./spread { Counts, Spreader, gap_to, is_accepted, with_edges, with_trap }
 
 part proofs/trapper
 
