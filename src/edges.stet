@@ -1,20 +1,28 @@
 // Finds the pixels that spread: those on the lighter side of a sharp boundary.
 import masks
-import ./color {
-  Color, Offer, Shades, are_about_as_dark, is_boundary, is_close_call, is_edge, is_lighter, paper,
-  rounding_matters, spreads_under,
-}
+import ./blends { rounding_matters }
+import ./boundary { are_about_as_dark, is_boundary, is_close_call, is_edge, spreads_under }
+import ./color { Color, is_lighter, paper }
 import ./ends { Spot, is_on_page }
 import ./row { Ink, Row, block_size }
 import ./rules {
   amount, are_alike, drift_of, has_all_ink_of, least_around, only_rises, pixel, spreads_from,
 }
 import ./settings { Settings, Step }
+import ./shades { Shades }
 
 part proofs/edges
 
 // How many rows above and below a pixel may decide what spreads from it.
 pub const sight = 4
+
+// What spreads from a pixel. Each pixel that `color` spreads under gets `ink`.
+pub data Offer {
+  color: Color,
+  ink: Color,
+  may_be_blend: Bool = false,  // whether the color may be a blend whose true color is out of sight
+  also_under: Shades? = none,  // these take the color even if they're the lighter
+}
 
 // The pixels `start..end` of one row, each of which is at a sharp boundary and makes this offer.
 pub data Edge { start: Int, end: Int, offer: Offer }

@@ -2,7 +2,8 @@
 //
 // Few of the pixels nearby are worth weighing, so each search first picks those out with a mask.
 import masks
-import ./color { Color, is_between, is_blend }
+import ./blends { is_between, is_blend }
+import ./color { Color }
 import ./row { Block, Row }
 import ./rules { end_among, nearest, pixel }
 

@@ -1,6 +1,7 @@
 // Finds the rims: the pixels that aren't blacks, but have one among the eight around them.
 import masks
-import ./color { Color, are_about_as_dark, paper, rises_sharply, spreads_under }
+import ./boundary { are_about_as_dark, spreads_under }
+import ./color { Color, paper, rises_sharply }
 import ./row { Row, block_size }
 import ./rules { has_black_near, is_rim_in, rim_in }
 import ./settings { BlackLevel, Step }

@@ -1,9 +1,11 @@
 // The terms that the claims use, written from README.md and NOTES.md. None of this is compiled, and
 // it calls none of the code that traps.
-import ./color { Color, Offer, Shades, paper }
+import ./color { Color, paper }
+import ./edges { Offer }
 import ./rims { Rim }
 import ./row { Ink, Length, Row }
 import ./settings { Settings, Step, Strength }
+import ./shades { Shades }
 
 part edge_rules, edge_promises, rim_rules, rim_promises, strength_promises
 

@@ -1,8 +1,9 @@
 // What a page is trapped with. Amounts of ink are in 255ths, where the command line has
 // percentages.
-import ./color { Total, widest_margin }
+import ./color { Total }
 import ./row { Length }
 import ./rules
+import ./shades { widest_margin }
 
 // How much an ink has to change between two pixels to count as a sharp change.
 pub type Step = u8 where it >= 1

@@ -4,10 +4,10 @@
 // a span, and the edges near a block nearly always have one color. So each block gathers spans as
 // bit masks, and only looks at its pixels when the color changes or the row is finished.
 import masks
-import ./color {
-  Color, Offer, can_open_gap, could_be_rounded_from, paper, rises_sharply, spreads_under,
-}
-import ./edges { Edge, are_within }
+import ./blends { could_be_rounded_from }
+import ./boundary { can_open_gap, spreads_under }
+import ./color { Color, paper, rises_sharply }
+import ./edges { Edge, Offer, are_within }
 import ./limit { add_within_limit }
 import ./row { Block, Lane, Length, Row, block_size }
 import ./rules { density, goes_under, is_within, reach_of }

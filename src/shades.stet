@@ -1,0 +1,28 @@
+// The shades of a color: what a gradient or grain in that color may turn into across a trap.
+import ./color { Color }
+import ./rules
+
+// The colors that have within a margin of this one's amount of each ink, and aren't too light.
+pub data Shades { color: Color, margin: u8, least_darkness: u16 }
+
+// No margin is wider than this, which is just under the default step. A color that differs by more
+// is another color, and not a shade.
+pub const widest_margin = 24
+
+// Returns the shades that a gradient can reach by changing each ink by `drift`. Grain can change an
+// ink by more, but what's then over 0.08 lighter in density is taken for another color.
+pub fn Shades.new(color: Color, drift: u8, is_flat: Bool) -> Shades {
+  claim if drift <= widest_margin { result == rules.shades_of(color, drift, is_flat) }
+
+  Shades {
+    color,
+    margin: if is_flat { drift } else { widest_margin },
+    least_darkness: min(color.faded_by(drift).darkness(), color.darkness().saturating_sub(4 * 255)),
+  }
+}
+
+pub inline fn Shades.has(self, color: Color) -> Bool {
+  claim result == rules.is_shade(color, self)
+
+  color.is_near(@color, @margin) & (color.darkness() >= @least_darkness)
+}
