@@ -1,37 +1,37 @@
 // What two colors alone can say about the place where they meet: whether it's sharp, and whether it
 // needs a trap. offers.stet has the last word on what spreads, since it also sees what's around.
-import ./color { Color, darkness_between, is_lighter, paper, rises_sharply }
-import ./rules { density, has_more_of_an_ink }
+import ./color { Color, are_alike, darkness_between, has_more_of_an_ink, is_lighter, paper }
+import ./rules { density }
 import ./settings { Step }
 
 // Whether the second color is darker than the first, and has at least a step more of some ink.
 pub inline fn is_boundary(light: Color, dark: Color, step: Step) -> Bool {
   claim result == rules.is_boundary(light, dark, step)
 
-  rises_sharply(light, dark, step) and is_lighter(light, dark)
+  has_more_of_an_ink(dark, light, step) and is_lighter(light, dark)
 }
 
 // Whether a pixel is on the lighter side of a sharp boundary with its neighbor, and has ink to
 // spread. It needn't spread under that neighbor. A green hairline between yellow and cyan needs no
 // trap, but it's too thin to be one, so the yellow has to reach past it.
-pub inline fn is_edge(color: Color, neighbor: Color, step: Step) -> Bool {
+pub inline fn spreads_itself(color: Color, neighbor: Color, step: Step) -> Bool {
   // No boundary that needs a trap is missed.
-  claim if spreads_under(color, neighbor, step) { result }
+  claim if needs_trap(color, neighbor, step) { result }
   claim result == rules.spreads_itself(color, neighbor, step)
 
-  is_boundary(color, neighbor, step) and rises_sharply(paper, color, step)
+  is_boundary(color, neighbor, step) and has_more_of_an_ink(color, paper, step)
 }
 
 // Whether a gap could open between two colors. That takes one ink that stops and another that
 // starts. If inks only start, as from yellow to red, the shared ink already runs under the edge.
 pub inline fn can_open_gap(a: Color, b: Color, step: Step) -> Bool {
-  claim result == (has_more_of_an_ink(a, b, step) and has_more_of_an_ink(b, a, step))
+  claim result == (rules.has_more_of_an_ink(a, b, step) and rules.has_more_of_an_ink(b, a, step))
 
-  rises_sharply(a, b, step) & rises_sharply(b, a, step)
+  has_more_of_an_ink(b, a, step) & has_more_of_an_ink(a, b, step)
 }
 
 // Whether a gap could open between two colors, and the first is the lighter.
-pub inline fn spreads_under(light: Color, dark: Color, step: Step) -> Bool {
+pub inline fn needs_trap(light: Color, dark: Color, step: Step) -> Bool {
   claim result == rules.needs_trap(light, dark, step)
   claim if result { density(light) <= density(dark) }
   claim if dark == paper { not result }
@@ -39,15 +39,15 @@ pub inline fn spreads_under(light: Color, dark: Color, step: Step) -> Bool {
   can_open_gap(light, dark, step) & is_lighter(light, dark)
 }
 
-// `spreads_under` holds in exactly one order where a gap could open, and elsewhere in neither.
+// `needs_trap` holds in exactly one order where a gap could open, and elsewhere in neither.
 pub proof fn trap_is_needed_one_way(a: Color, b: Color, step: Step) {
-  claim can_open_gap(a, b, step) == (spreads_under(a, b, step) or spreads_under(b, a, step))
-  claim not (spreads_under(a, b, step) and spreads_under(b, a, step))
+  claim can_open_gap(a, b, step) == (needs_trap(a, b, step) or needs_trap(b, a, step))
+  claim not (needs_trap(a, b, step) and needs_trap(b, a, step))
 }
 
 // Whether two colors are within 0.04 in density, or either could fade past the other by losing
 // `drift` of each ink.
-pub inline fn are_about_as_dark(a: Color, b: Color, drift: u8) -> Bool {
+pub inline fn are_close(a: Color, b: Color, drift: u8) -> Bool {
   claim result == rules.are_close(a, b, drift)
 
   darkness_between(a, b) <= 2 * 255
@@ -60,5 +60,5 @@ pub inline fn are_about_as_dark(a: Color, b: Color, drift: u8) -> Bool {
 pub inline fn is_close_call(a: Color, b: Color, step: Step, drift: u8) -> Bool {
   claim result == rules.is_close_call(a, b, step, drift)
 
-  not a.is_near(b, step - 1) and are_about_as_dark(a, b, drift) and a != paper and b != paper
+  not are_alike(a, b, step - 1) and are_close(a, b, drift) and a != paper and b != paper
 }

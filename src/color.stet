@@ -2,7 +2,7 @@
 //
 // The vector loops inline these functions, so they use narrow numbers, and `&` and `|` in place of
 // branches.
-import ./rules { has_all_ink_of, has_more_of_an_ink }
+import ./rules { has_all_ink_of }
 import ./settings { Step }
 
 // How much of each ink a pixel has, from 0 for none to 255 for solid.
@@ -11,7 +11,7 @@ pub data Color { cyan: u8 = 0, magenta: u8 = 0, yellow: u8 = 0, black: u8 = 0 }
 pub const paper = Color {}
 
 // A sum of the four inks.
-pub type Total = u16 where it <= 4 * 255
+pub type InkSum = u16 where it <= 4 * 255
 
 // Returns the neutral density, in units of 1 / (50 * 255). Solid process inks have densities of
 // about 0.60, 0.76, 0.16 and 1.70.
@@ -19,7 +19,9 @@ pub inline fn Color.darkness(self) -> u16 {
   30 * u16(@cyan) + 38 * u16(@magenta) + 8 * u16(@yellow) + 85 * u16(@black)
 }
 
-pub inline fn Color.total(self) -> Total { u16(@cyan) + u16(@magenta) + u16(@yellow) + u16(@black) }
+pub inline fn Color.ink_sum(self) -> InkSum {
+  u16(@cyan) + u16(@magenta) + u16(@yellow) + u16(@black)
+}
 
 // Whether the color is dark enough, at a density of 1.2, to hide a trap of the full width.
 pub inline fn Color.hides_trap(self) -> Bool { @darkness() >= 60 * 255 }
@@ -42,10 +44,11 @@ pub inline fn largest_fall(from: Color, to: Color) -> u8 {
   )
 }
 
-pub inline fn rises_sharply(from: Color, to: Color, step: Step) -> Bool {
-  claim result == has_more_of_an_ink(to, from, step)
+// Whether `a` has at least a step more of some ink than `b` has.
+pub inline fn has_more_of_an_ink(a: Color, b: Color, step: Step) -> Bool {
+  claim result == rules.has_more_of_an_ink(a, b, step)
 
-  largest_fall(to, from) >= step
+  largest_fall(a, b) >= step
 }
 
 pub inline fn darkness_between(a: Color, b: Color) -> u16 {
@@ -102,15 +105,15 @@ pub inline fn Color.has_inks_of(self, other: Color) -> Bool {
 }
 
 // Whether no ink differs by more than the margin.
-pub inline fn Color.is_near(self, other: Color, margin: u8) -> Bool {
-  claim result == rules.are_alike(self, other, margin)
+pub inline fn are_alike(a: Color, b: Color, margin: u8) -> Bool {
+  claim result == rules.are_alike(a, b, margin)
 
-  max(largest_fall(self, other), largest_fall(other, self)) <= margin
+  max(largest_fall(a, b), largest_fall(b, a)) <= margin
 }
 
 // Whether two colors have an ink in common, and so can't show white between them.
-pub inline fn Color.shares_ink_with(self, other: Color) -> Bool {
-  claim result == rules.share_an_ink(self, other)
+pub inline fn share_an_ink(a: Color, b: Color) -> Bool {
+  claim result == rules.share_an_ink(a, b)
 
-  @shared_with(other) != paper
+  a.shared_with(b) != paper
 }

@@ -38,7 +38,7 @@ pub spec fn is_between(color: Color, a: Color, b: Color) -> Bool {
 spec fn change(from: Color, to: Color, ink: Ink) -> Int { amount(to, ink) - amount(from, ink) }
 
 // Whether two inks have come the same part of the way, to within two 255ths.
-spec fn are_in_step(color: Color, from: Color, to: Color, a: Ink, b: Ink) -> Bool {
+spec fn keep_pace(color: Color, from: Color, to: Color, a: Ink, b: Ink) -> Bool {
   (whole_a, whole_b) = (change(from, to, a), change(from, to, b))
   (change(from, color, a) * whole_b - change(from, color, b) * whole_a).abs()
     <= 2 * (whole_a.abs() + whole_b.abs())
@@ -50,12 +50,12 @@ pub spec fn is_blend(color: Color, from: Color, to: Color) -> Bool {
   claim if result { is_between(color, from, to) }
 
   is_between(color, from, to)
-    and are_in_step(color, from, to, :cyan, :magenta)
-    and are_in_step(color, from, to, :cyan, :yellow)
-    and are_in_step(color, from, to, :cyan, :black)
-    and are_in_step(color, from, to, :magenta, :yellow)
-    and are_in_step(color, from, to, :magenta, :black)
-    and are_in_step(color, from, to, :yellow, :black)
+    and keep_pace(color, from, to, :cyan, :magenta)
+    and keep_pace(color, from, to, :cyan, :yellow)
+    and keep_pace(color, from, to, :cyan, :black)
+    and keep_pace(color, from, to, :magenta, :yellow)
+    and keep_pace(color, from, to, :magenta, :black)
+    and keep_pace(color, from, to, :yellow, :black)
 }
 
 // Whether `a` is farther than `b`, going the way from one color to another.

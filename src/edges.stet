@@ -1,13 +1,11 @@
 // Finds the pixels that spread: those on the lighter side of a sharp boundary.
 import masks
 import ./blends { rounding_matters }
-import ./boundary { are_about_as_dark, is_boundary, is_close_call, is_edge, spreads_under }
-import ./color { Color, is_lighter, paper }
+import ./boundary { are_close, is_boundary, is_close_call, needs_trap, spreads_itself }
+import ./color { Color, are_alike, is_lighter, paper, share_an_ink }
 import ./ends { Spot, is_on_page }
 import ./row { Ink, Row, block_size }
-import ./rules {
-  amount, are_alike, drift_of, has_all_ink_of, least_around, only_rises, pixel, spreads_from,
-}
+import ./rules { amount, drift_of, has_all_ink_of, least_around, only_rises, pixel, spreads_from }
 import ./settings { Settings, Step }
 import ./shades { Shades }
 
@@ -109,7 +107,7 @@ inline fn sharp_pixels(rows: [Row], start: Int, y: Int, settings: Settings) -> u
     every offer: Offer {
       if is_offered(rows, x, y, offer, settings) {
         any other in [row.pixel(x - 1), row.pixel(x + 1), above.pixel(x), below.pixel(x)] {
-          not are_alike(other, row.pixel(x), step - 1)
+          not rules.are_alike(other, row.pixel(x), step - 1)
         }
       }
     }
@@ -128,12 +126,12 @@ inline fn sharp_lanes(row: Row, x: Int, other_row: Row, other_x: Int, step: Step
   proved require 0 <= x < row.width, -1 <= other_x <= other_row.width
   claim every lane in 0..block_size {
     has_bit32(result, lane)
-      != are_alike(other_row.pixel(other_x + lane), row.pixel(x + lane), step - 1)
+      != rules.are_alike(other_row.pixel(other_x + lane), row.pixel(x + lane), step - 1)
   }
 
   block = row.block(x)
   other = other_row.block(other_x)
-  masks.bitmask_x32(lane => not block.color(lane).is_near(other.color(lane), step - 1))
+  masks.bitmask_x32(lane => not are_alike(block.color(lane), other.color(lane), step - 1))
 }
 
 // Adds each color that spreads from pixel x.
@@ -151,7 +149,7 @@ inline fn add_sources(edit edges: List<Edge>, rows: [Row], x: Int, y: Int, setti
   (here, step) = (color_at(rows, x, y), settings.step)
   neighbors = neighbors_of(rows, x, y)
   has_doubt = neighbors.any(other => is_in_doubt(here, other, settings))
-  if not has_doubt and not neighbors.any(other => is_edge(here, other, step)) {
+  if not has_doubt and not neighbors.any(other => spreads_itself(here, other, step)) {
     proof no_offer(rows, x, y, settings)
     return
   }
@@ -206,7 +204,7 @@ inline fn is_in_doubt(here: Color, other: Color, settings: Settings) -> Bool {
   claim result == rules.is_in_doubt(here, other, settings.step, drift_of(settings))
 
   is_close_call(here, other, settings.step, settings.drift())
-    or (rounding_matters(here, other, settings.step) and is_edge(here, other, settings.step))
+    or (rounding_matters(here, other, settings.step) and spreads_itself(here, other, settings.step))
 }
 
 // Returns what spreads from a pixel, because of its neighbor at (u, v). `own` has its own inks.
@@ -226,11 +224,11 @@ inline fn offer_toward(spot: Spot, own: Inks, u: Int, v: Int, settings: Settings
 
   (here, other, step) = (spot.color(), color_at(spot.rows, u, v), settings.step)
   (is_close, is_own_edge) =
-    (is_close_call(here, other, step, settings.drift()), is_edge(here, other, step))
+    (is_close_call(here, other, step, settings.drift()), spreads_itself(here, other, step))
   if not is_close and not is_own_edge { return none }
 
   (end, in_doubt) = (spot.find_end(other), is_in_doubt(here, other, settings))
-  is_turned = in_doubt and spreads_under(here, end, step) and is_lighter(end, other)
+  is_turned = in_doubt and needs_trap(here, end, step) and is_lighter(end, other)
   var color = if is_turned { end } else { here }
   var also_under: Shades? = none
   if is_close {
@@ -266,9 +264,9 @@ inline fn offer_toward(spot: Spot, own: Inks, u: Int, v: Int, settings: Settings
 fn stands_in(end: Color, here: Color, other: Color, far_end: Color, settings: Settings) -> Bool {
   claim result == rules.stands_in(end, here, other, far_end, settings.step, drift_of(settings))
 
-  are_about_as_dark(end, far_end, settings.drift())
+  are_close(end, far_end, settings.drift())
     or is_lighter(other, here)
-    or (spreads_under(here, other, settings.step) and not is_boundary(end, here, settings.step))
+    or (needs_trap(here, other, settings.step) and not is_boundary(end, here, settings.step))
 }
 
 // Returns the shades of the color on the far side of a close call. A gradient or grain there may be
@@ -284,7 +282,7 @@ inline fn shades_across(
   claim result == rules.shades_across(far_spot.rows, far_spot.x, far_spot.y, end, here, drift)
 
   is_flat = far_spot.is_flat(far_end, 0)
-  if not far_spot.color().shares_ink_with(here) { return Shades(far_spot.color(), drift, is_flat) }
+  if not share_an_ink(far_spot.color(), here) { return Shades(far_spot.color(), drift, is_flat) }
 
   // A blend's shades could take in the true color on that side, which may be the lighter one.
   if far_end.has_inks_of(end) and far_spot.may_be_blend(far_end, here) { return none }

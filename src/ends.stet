@@ -3,7 +3,7 @@
 // Few of the pixels nearby are worth weighing, so each search first picks those out with a mask.
 import masks
 import ./blends { is_between, is_blend }
-import ./color { Color }
+import ./color { Color, are_alike }
 import ./row { Block, Row }
 import ./rules { end_among, nearest, pixel }
 
@@ -66,7 +66,7 @@ pub inline fn Spot.find_end(self, other: Color) -> Color {
 
   here = @color()
   var end = here
-  lanes = @lanes_where(color => is_between(here, other, color) & (not color.is_near(here, 0)))
+  lanes = @lanes_where(color => is_between(here, other, color) & (not are_alike(color, here, 0)))
   if lanes == 0 { return here }
 
   for lane in 0..nearby_count {
@@ -96,7 +96,7 @@ inline fn is_beyond(a: Color, b: Color, from: Color, to: Color) -> Bool {
 pub inline fn Spot.is_flat(self, color: Color, margin: u8) -> Bool {
   claim result == rules.is_flat(@rows, @x, @y, color, margin)
 
-  lanes = @lanes_where(middle => middle.is_near(color, margin))
+  lanes = @lanes_where(middle => are_alike(middle, color, margin))
   for lane in 0..nearby_count {
     if (lanes >> lane) & 1 == 0 { continue }
     x = min(max(@x + lane % 5 - 2, 1), @rows[@y].width - 2)
@@ -112,7 +112,7 @@ fn fills_square(rows: [Row], x: Int, y: Int, color: Color, margin: u8) -> Bool {
   claim result == rules.fills_square(rows, x, y, color, margin)
 
   for at in 0..9 {
-    if not nearest_color(rows, x + at % 3 - 1, y + at / 3 - 1).is_near(color, margin) {
+    if not are_alike(nearest_color(rows, x + at % 3 - 1, y + at / 3 - 1), color, margin) {
       return false
     }
   }
@@ -128,8 +128,8 @@ pub inline fn Spot.may_be_blend(self, end: Color, other: Color) -> Bool {
 
   lanes = @lanes_where(third => {
     (is_between(third, end, other) | is_between(other, end, third))
-      & (not third.is_near(end, 0))
-      & (not third.is_near(other, 0))
+      & (not are_alike(third, end, 0))
+      & (not are_alike(third, other, 0))
   })
 
   if lanes == 0 { return false }

@@ -131,7 +131,7 @@ fn give_back_for_rim(
     spec before = kept
     for x in start..end {
       invariant every u in 0..kept.width {
-        is_done = start <= u < x and not trimmed.pixel(u).shares_ink_with(color)
+        is_done = start <= u < x and not share_an_ink(trimmed.pixel(u), color)
         kept.pixel(u)
           == if is_done {
             before.pixel(u).over(artwork.pixel(u).shared_with(color))
@@ -140,7 +140,7 @@ fn give_back_for_rim(
           }
       }
 
-      if not trimmed.color(x).shares_ink_with(color) {
+      if not share_an_ink(trimmed.color(x), color) {
         kept.set_color(x, kept.color(x).over(artwork.color(x).shared_with(color)))
       }
     }

@@ -3,12 +3,12 @@
 // Each run of rims covers a span of the row. The blocks gather what all those spans allow, and then
 // their pixels are cut to that.
 import masks
-import ./color { Color, paper }
+import ./color { Color, paper, share_an_ink }
 import ./rims { Rim, RimRun, are_rims_before, are_within, black_lanes, covers, side_offsets }
 import ./row { Block, Ink, Lane, Length, Row, block_size }
 import ./rules {
-  RimPlace, amount, has_all_ink_of, is_kept, is_near, is_rim, is_trimmed, is_within, may_lose_ink,
-  parted_color, pixel, regains_enough, regains_no_more, rim_in,
+  RimPlace, amount, has_all_ink_of, is_kept, is_rim, is_rim_in_reach, is_trimmed, is_within,
+  may_lose_ink, parted_color, pixel, regains_enough, regains_no_more, rim_in,
 }
 import ./settings { BlackLevel, Settings }
 import ./spread { half_chord, is_half_chord, with_lanes }

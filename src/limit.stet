@@ -1,10 +1,10 @@
 // Holds a pixel's trap to the total ink limit.
-import ./color { Color, Total }
+import ./color { Color, InkSum }
 import ./rules { has_all_ink_of, ink_sum }
 
 // Spreads as much of `trap` beneath `original` as the limit allows. If it doesn't all fit, each
 // added ink is cut in the same proportion, which keeps the trap's hue.
-pub fn add_within_limit(original: Color, trap: Color, limit: Total) -> Color {
+pub fn add_within_limit(original: Color, trap: Color, limit: InkSum) -> Color {
   // Added ink never takes a pixel past the limit.
   claim result == original or ink_sum(result) <= limit
 
@@ -19,11 +19,11 @@ pub fn add_within_limit(original: Color, trap: Color, limit: Total) -> Color {
   }
 
   wanted = original.over(trap)
-  if wanted.total() <= limit { return wanted }
-  if original.total() >= limit { return original }
+  if wanted.ink_sum() <= limit { return wanted }
+  if original.ink_sum() >= limit { return original }
 
-  room = Int(limit - original.total())
-  needed = Int(wanted.total() - original.total())
+  room = Int(limit - original.ink_sum())
+  needed = Int(wanted.ink_sum() - original.ink_sum())
   cut = Color {
     cyan: part_way(original.cyan, wanted.cyan, room, needed),
     magenta: part_way(original.magenta, wanted.magenta, room, needed),

@@ -24,7 +24,7 @@ fn is_boundary(light: Color, dark: Color, step: Int) -> Bool {
   has_more_of_an_ink(dark, light, step) and is_lighter(light, dark)
 }
 
-fn should_spread(source: Color, target: Color, step: Int) -> Bool {
+fn needs_trap(source: Color, target: Color, step: Int) -> Bool {
   is_boundary(source, target, step) and has_more_of_an_ink(source, target, step)
 }
 
@@ -47,7 +47,7 @@ pub fn colors_around(page: Page, x: Int, y: Int) -> List<Color> {
     .map(((u, v)) => page[v][u])
 }
 
-fn is_near(a: Color, b: Color, margin: Int) -> Bool {
+fn are_alike(a: Color, b: Color, margin: Int) -> Bool {
   not has_more_of_an_ink(a, b, margin + 1) and not has_more_of_an_ink(b, a, margin + 1)
 }
 
@@ -78,7 +78,7 @@ fn is_flat(page: Page, x: Int, y: Int, color: Color, margin: Int) -> Bool {
   for top in max(y - 3, 0)..=min(y + 4, page.size) - height {
     for left in max(x - 3, 0)..=min(x + 4, page[0].size) - width {
       if page[top..top + height].all(
-        row => row[left..left + width].all(c => is_near(c, color, margin))
+        row => row[left..left + width].all(c => are_alike(c, color, margin))
       ) {
         return true
       }
@@ -111,7 +111,7 @@ data Shades { color: Color, margin: Int, drift: Int }
 
 pub fn Source.counts_as_shade(self, target: Color) -> Bool {
   shades = @shades else return false
-  is_near(target, shades.color, shades.margin)
+  are_alike(target, shades.color, shades.margin)
     and density(shades.color) - density(target) <= max(8 * 255, fading(shades.color, shades.drift))
 }
 
@@ -129,7 +129,7 @@ fn are_close(a: Color, b: Color, drift: Int) -> Bool {
 }
 
 fn can_open_gap(a: Color, b: Color, step: Int) -> Bool {
-  should_spread(a, b, step) or should_spread(b, a, step)
+  needs_trap(a, b, step) or needs_trap(b, a, step)
 }
 
 fn has_inks_of(a: Color, b: Color) -> Bool {
@@ -141,7 +141,7 @@ pub fn sources_at(page: Page, x: Int, y: Int, width: Int, step: Int) -> List<Sou
   drift = drift_at(width)
   places_near(page, x, y, 1).filter_map(((u, v)) => {
     (here, other) = (page[y][x], page[v][u])
-    if here == Color {} or other == Color {} or is_near(here, other, step - 1) { return none }
+    if here == Color {} or other == Color {} or are_alike(here, other, step - 1) { return none }
 
     is_close = are_close(here, other, drift)
     if not is_close and not is_boundary(here, other, step) { return none }
@@ -164,7 +164,7 @@ pub fn sources_at(page: Page, x: Int, y: Int, width: Int, step: Int) -> List<Sou
     }
 
     rounding_matters = is_close or (density(other) - density(here)) * step <= 322 * 255
-    is_turned = rounding_matters and should_spread(here, end, step) and is_lighter(end, other)
+    is_turned = rounding_matters and needs_trap(here, end, step) and is_lighter(end, other)
     color = if stands_in or is_turned { end } else { here }
     is_unsure = may_be_blend(page, x, y, other)
     gives = inks_offered(page, x, y, color, other, if is_unsure { Color {} } else { end }, step)
@@ -172,7 +172,7 @@ pub fn sources_at(page: Page, x: Int, y: Int, width: Int, step: Int) -> List<Sou
   })
 }
 
-fn Source.spreads_under(self, target: Color, step: Int) -> Bool {
+fn Source.goes_under(self, target: Color, step: Int) -> Bool {
   is_rounded = @may_be_blend
     and has_inks_of(@color, target)
     and (density(target) - density(@color)).abs() <= 322
@@ -235,7 +235,7 @@ fn places_stranded(page: Page, rim: Rim, width: Int, step: Int) -> List<(Int, In
       and inks(other).any(amount => amount >= step)
       and share_support(inks(other), inks(here))
       and not share_support(inks(other), rim.allows)
-      and (not should_spread(other, here, step) or are_close(other, here, drift_at(width)))
+      and (not needs_trap(other, here, step) or are_close(other, here, drift_at(width)))
   })
 }
 
@@ -303,7 +303,7 @@ pub fn plain_trap(
         }
 
         if (u - x) * (u - x) + (v - y) * (v - y) > reach * reach { continue }
-        if not source.spreads_under(target, step) { continue }
+        if not source.goes_under(target, step) { continue }
         for i in 0..4 { added[i] = max(added[i], source.gives[i] - base[i]) }
       }
     }

@@ -52,7 +52,7 @@ pub proof fn no_support_reaches_paper(
 
   paper_leads_to_a_sharp_rim(page, u, v, x, y, settings)
   prove every from: RimPlace {
-    if is_near(page, from, x, y, settings) { from.rim.allows == paper }
+    if is_rim_in_reach(page, from, x, y, settings) { from.rim.allows == paper }
   } by {
     prove (from.x - x).abs() <= settings.trap_width and (from.y - y).abs() <= settings.trap_width
     prove pixel(page, from.x, from.y) == paper
@@ -67,7 +67,7 @@ pub proof fn no_support_reaches_paper(
   }
 
   prove every from: RimPlace {
-    if is_near(page, from, x, y, settings) { from.rim.stranded == [paper; 4] }
+    if is_rim_in_reach(page, from, x, y, settings) { from.rim.stranded == [paper; 4] }
   } by {
     prove (from.x - x).abs() <= settings.trap_width and (from.y - y).abs() <= settings.trap_width
     prove pixel(page, from.x, from.y) == paper
@@ -102,7 +102,7 @@ proof fn paper_leads_to_a_sharp_rim(
   if pixel(page, s, t) == paper {
     paper_leads_to_a_sharp_rim(page, s, t, x, y, settings)
   } else {
-    prove is_near(page, place_of(page, u, v, settings), x, y, settings)
+    prove is_rim_in_reach(page, place_of(page, u, v, settings), x, y, settings)
   }
 }
 
@@ -145,7 +145,7 @@ pub proof fn black_keeps_what_it_shares(
 
   claim has_shared_ink(after, here, other)
 
-  prove is_near(page, place_of(page, u, v, settings), x, y, settings)
+  prove is_rim_in_reach(page, place_of(page, u, v, settings), x, y, settings)
   prove place_of(page, u, v, settings).rim.allows == other
 }
 
@@ -182,7 +182,7 @@ pub proof fn touching_colors_still_share(
     if here.black > 0 { trap_arrives(page, u, v, x, y, x, y, after, settings) }
   } else {
     spec own = place_of(page, x, y, settings)
-    prove is_near(page, own, x, y, settings) and has_all_ink_of(here, own.rim.allows)
+    prove is_rim_in_reach(page, own, x, y, settings) and has_all_ink_of(here, own.rim.allows)
     prove share_an_ink(own.rim.allows, other) or own.rim.stranded[side] == other
     prove every trimmed: Color {
       if is_trimmed(trimmed, page, x, y, settings) {

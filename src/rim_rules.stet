@@ -100,7 +100,13 @@ pub spec fn is_rim(page: [Row], x: Int, y: Int, settings: Settings) -> Bool {
 }
 
 // Whether the place has that rim, and is within the trap width of (x, y).
-pub spec fn is_near(page: [Row], from: RimPlace, x: Int, y: Int, settings: Settings) -> Bool {
+pub spec fn is_rim_in_reach(
+  page: [Row],
+  from: RimPlace,
+  x: Int,
+  y: Int,
+  settings: Settings,
+) -> Bool {
   opaque
 
   if not is_rim(page, from.x, from.y, settings) { return false }
@@ -115,7 +121,9 @@ pub spec fn may_lose_ink(page: [Row], x: Int, y: Int, settings: Settings) -> Boo
 
   settings.trap_width > 0
     and (is_black(pixel(page, x, y), settings) or is_rim(page, x, y, settings))
-    and any from: RimPlace { is_near(page, from, x, y, settings) and from.rim.is_sharp }
+    and any from: RimPlace {
+      is_rim_in_reach(page, from, x, y, settings) and from.rim.is_sharp
+    }
 }
 
 // What a black or a rim keeps even if nothing is allowed.
@@ -140,12 +148,15 @@ pub spec fn is_trimmed(trimmed: Color, page: [Row], x: Int, y: Int, settings: Se
 
   least = least_kept(before, settings)
   keeps_enough = has_all_ink_of(trimmed, least) and every from: RimPlace {
-    if is_near(page, from, x, y, settings) { has_shared_ink(trimmed, before, from.rim.allows) }
+    if is_rim_in_reach(page, from, x, y, settings) {
+      has_shared_ink(trimmed, before, from.rim.allows)
+    }
   }
 
   keeps_no_more = has_all_ink_of(before, trimmed) and every ink: Ink {
     amount(trimmed, ink) == amount(least, ink) or any from: RimPlace {
-      is_near(page, from, x, y, settings) and amount(from.rim.allows, ink) >= amount(trimmed, ink)
+      is_rim_in_reach(page, from, x, y, settings)
+        and amount(from.rim.allows, ink) >= amount(trimmed, ink)
     }
   }
 
@@ -192,7 +203,7 @@ pub spec fn regains_no_more(
 
   has_all_ink_of(pixel(page, x, y), kept) and has_all_ink_of(kept, trimmed) and every ink: Ink {
     amount(kept, ink) == amount(trimmed, ink) or any from: RimPlace {
-      is_near(page, from, x, y, settings) and any side in 0..4 {
+      is_rim_in_reach(page, from, x, y, settings) and any side in 0..4 {
         parted = parted_color(trimmed, from.rim, side, from.x - x, from.y - y, settings.trap_width)
         amount(parted, ink) >= amount(kept, ink)
       }
@@ -227,7 +238,7 @@ pub spec fn is_kept(kept: Color, page: [Row], x: Int, y: Int, settings: Settings
     is_trimmed(trimmed, page, x, y, settings)
       and regains_no_more(kept, trimmed, page, x, y, settings)
       and every from: RimPlace {
-        if is_near(page, from, x, y, settings) {
+        if is_rim_in_reach(page, from, x, y, settings) {
           regains_enough(kept, trimmed, page, from, x, y, settings)
         }
       }

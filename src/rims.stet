@@ -1,7 +1,7 @@
 // Finds the rims: the pixels that aren't blacks, but have one among the eight around them.
 import masks
-import ./boundary { are_about_as_dark, spreads_under }
-import ./color { Color, paper, rises_sharply }
+import ./boundary { are_close, needs_trap }
+import ./color { Color, has_more_of_an_ink, paper, share_an_ink }
 import ./row { Row, block_size }
 import ./rules { has_black_near, is_rim_in, rim_in }
 import ./settings { BlackLevel, Step }
@@ -147,10 +147,10 @@ inline fn least_support(color: Color, others: [Color; 4]) -> Color {
 // A neighbor that's about as dark as the rim can't count on spreading under it.
 inline fn strands(rim: Color, allows: Color, neighbor: Color, step: Step, drift: u8) -> Bool {
   neighbor.black == 0
-    and neighbor.shares_ink_with(rim)
-    and not neighbor.shares_ink_with(allows)
-    and rises_sharply(paper, neighbor, step)
-    and (not spreads_under(neighbor, rim, step) or are_about_as_dark(neighbor, rim, drift))
+    and share_an_ink(neighbor, rim)
+    and not share_an_ink(neighbor, allows)
+    and has_more_of_an_ink(neighbor, paper, step)
+    and (not needs_trap(neighbor, rim, step) or are_close(neighbor, rim, drift))
 }
 
 fn add_pixel(edit runs: List<RimRun>, x: Int, rim: Rim) {

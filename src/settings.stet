@@ -1,6 +1,6 @@
 // What a page is trapped with. Amounts of ink are in 255ths, where the command line has
 // percentages.
-import ./color { Total }
+import ./color { InkSum }
 import ./row { Length }
 import ./rules
 import ./shades { widest_margin }
@@ -20,7 +20,7 @@ pub const full_strength = 100
 pub data Settings {
   trap_width: Length,
   step: Step,
-  ink_limit: Total,
+  ink_limit: InkSum,
   black_level: BlackLevel? = none,
   strength: Strength = full_strength,
 }

@@ -1,5 +1,5 @@
 // The shades of a color: what a gradient or grain in that color may turn into across a trap.
-import ./color { Color }
+import ./color { Color, are_alike }
 import ./rules
 
 // The colors that have within a margin of this one's amount of each ink, and aren't too light.
@@ -24,5 +24,5 @@ pub fn Shades.new(color: Color, drift: u8, is_flat: Bool) -> Shades {
 pub inline fn Shades.has(self, color: Color) -> Bool {
   claim result == rules.is_shade(color, self)
 
-  color.is_near(@color, @margin) & (color.darkness() >= @least_darkness)
+  are_alike(color, @color, @margin) & (color.darkness() >= @least_darkness)
 }

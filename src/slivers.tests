@@ -65,7 +65,7 @@ test "two tints that each have a step of some ink show no white" (seed: Int) {
   (a, b) = random_pair(edit rng, step)
 
   // This limit leaves just enough room.
-  settings = Settings { trap_width: rng.below(7), step, ink_limit: a.over(b).total() }
+  settings = Settings { trap_width: rng.below(7), step, ink_limit: a.over(b).ink_sum() }
   page = random_page(edit rng, [a, b])
   expect not shows_white(page, settings, reach(a, b, settings.trap_width))
 }
@@ -101,7 +101,7 @@ test "two tints with a fainter trap show no white" (seed: Int) {
   var rng = random.new(seed)
   (a, b) = random_pair(edit rng, 25)
   strength = 1 + rng.below([3, 99][rng.below(2)])
-  settings = Settings { ..at_width(rng.below(7)), ink_limit: a.over(b).total(), strength }
+  settings = Settings { ..at_width(rng.below(7)), ink_limit: a.over(b).ink_sum(), strength }
   page = random_page(edit rng, [a, b])
   expect not shows_white(page, settings, reach(a, b, settings.trap_width))
 }

@@ -5,8 +5,8 @@
 // bit masks, and only looks at its pixels when the color changes or the row is finished.
 import masks
 import ./blends { could_be_rounded_from }
-import ./boundary { can_open_gap, spreads_under }
-import ./color { Color, paper, rises_sharply }
+import ./boundary { can_open_gap, needs_trap }
+import ./color { Color, has_more_of_an_ink, paper }
 import ./edges { Edge, Offer, are_within }
 import ./limit { add_within_limit }
 import ./row { Block, Lane, Length, Row, block_size }
@@ -193,7 +193,7 @@ inline fn Pending.apply(
   block = row.block(start)
   original = if artwork is some(drawn) { drawn.block(start) } else { block }
   @settle(original, settings.step)
-  var trapped = u64(masks.bitmask_x32(lane => @trap.color(lane).total() > 0))
+  var trapped = u64(masks.bitmask_x32(lane => @trap.color(lane).ink_sum() > 0))
   while trapped != 0 {
     invariant every x in 0..row.width {
       before = (old row).pixel(x)
@@ -212,7 +212,7 @@ inline fn Pending.apply(
     wanted = add_at_strength(kept, @trap.color(lane), original.color(lane), settings.strength)
     color = add_within_limit(kept, wanted, settings.ink_limit)
     row.set_color(start + lane, color)
-    counts.changed += Int(rises_sharply(original.color(lane), color, 1))
+    counts.changed += Int(has_more_of_an_ink(color, original.color(lane), 1))
     counts.limited += Int(color != wanted)
   }
 
@@ -224,7 +224,8 @@ inline fn count_with_less_ink(row: Row, artwork: Row) -> Int {
   var count = 0
   for start in 0..row.width by block_size {
     (block, original) = (row.block(start), artwork.block(start))
-    lanes = masks.bitmask_x32(lane => rises_sharply(block.color(lane), original.color(lane), 1))
+    lanes =
+      masks.bitmask_x32(lane => has_more_of_an_ink(original.color(lane), block.color(lane), 1))
     count += lanes.count_ones()
   }
 
@@ -253,7 +254,7 @@ inline fn lanes_under(offer: Offer, block: Block, step: Step) -> u32 {
     has_bit32(result, lane) == goes_under(offer, block.color(lane), step)
   }
 
-  var lanes = masks.bitmask_x32(lane => spreads_under(offer.color, block.color(lane), step))
+  var lanes = masks.bitmask_x32(lane => needs_trap(offer.color, block.color(lane), step))
   if offer.also_under is some(shades) {
     lanes |= masks.bitmask_x32(lane => {
       shades.has(block.color(lane)) & can_open_gap(offer.color, block.color(lane), step)

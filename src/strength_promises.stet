@@ -82,7 +82,7 @@ proof fn keeps_no_less(
   claim has_all_ink_of(a, b)
 
   prove every from: RimPlace {
-    is_near(page, from, x, y, settings) == is_near(page, from, x, y, other)
+    is_rim_in_reach(page, from, x, y, settings) == is_rim_in_reach(page, from, x, y, other)
   }
 
   prove may_lose_ink(page, x, y, settings) == may_lose_ink(page, x, y, other)
@@ -101,7 +101,7 @@ proof fn keeps_no_less(
     has_all_ink_of(a, trimmed)
       and regains_no_more(b, trimmed, page, x, y, other)
       and every from: RimPlace {
-        if is_near(page, from, x, y, other) {
+        if is_rim_in_reach(page, from, x, y, other) {
           regains_enough(a, trimmed, page, from, x, y, settings)
         }
       }

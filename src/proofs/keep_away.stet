@@ -62,19 +62,22 @@ spec fn is_noted(noted: Noted, page: [Row], end: Int, x: Int, y: Int, settings: 
   opaque
 
   has_enough = every from: RimPlace {
-    if from.y < end and is_near(page, from, x, y, settings) {
+    if from.y < end and is_rim_in_reach(page, from, x, y, settings) {
       has_noted(noted, from.rim, from.x == x and from.y == y)
     }
   }
 
   allows_no_more = every ink: Ink {
     amount(noted.allowed, ink) == 0 or any from: RimPlace {
-      is_near(page, from, x, y, settings)
+      is_rim_in_reach(page, from, x, y, settings)
         and amount(from.rim.allows, ink) == amount(noted.allowed, ink)
     }
   }
 
-  is_near_sharp = any from: RimPlace { is_near(page, from, x, y, settings) and from.rim.is_sharp }
+  is_near_sharp = any from: RimPlace {
+    is_rim_in_reach(page, from, x, y, settings) and from.rim.is_sharp
+  }
+
   has_enough
     and allows_no_more
     and (is_near_sharp or not noted.is_near_sharp)
@@ -83,7 +86,7 @@ spec fn is_noted(noted: Noted, page: [Row], end: Int, x: Int, y: Int, settings: 
 
 proof fn far_rims_are_not_near(page: [Row], x: Int, y: Int, settings: Settings) {
   claim every from: RimPlace {
-    if is_near(page, from, x, y, settings) {
+    if is_rim_in_reach(page, from, x, y, settings) {
       max(y - settings.trap_width, 0) <= from.y <= min(y + settings.trap_width, page.size - 1)
     }
   }
@@ -136,12 +139,15 @@ proof fn reaching_run_is_near(
 ) {
   require are_rims_at(runs, page, v, settings), runs.has(run)
   require reaches(run, (v - y).abs(), x, settings.trap_width)
-  claim any from: RimPlace { is_near(page, from, x, y, settings) and from.rim == run.rim }
+  claim any from: RimPlace {
+    is_rim_in_reach(page, from, x, y, settings) and from.rim == run.rim
+  }
+
   claim if run.start <= x < run.end { is_rim(page, x, v, settings) }
 
   spec nearest = min(max(x, run.start), run.end - 1)
   prove covers(runs, nearest, run.rim)
-  prove is_near(page, RimPlace { x: nearest, y: v, rim: run.rim }, x, y, settings)
+  prove is_rim_in_reach(page, RimPlace { x: nearest, y: v, rim: run.rim }, x, y, settings)
 }
 
 proof fn near_rim_has_a_run(
@@ -152,7 +158,7 @@ proof fn near_rim_has_a_run(
   y: Int,
   settings: Settings,
 ) {
-  require are_rims_at(runs, page, from.y, settings), is_near(page, from, x, y, settings)
+  require are_rims_at(runs, page, from.y, settings), is_rim_in_reach(page, from, x, y, settings)
   claim any run in runs {
     run.rim == from.rim
       and run.start <= from.x < run.end
@@ -179,7 +185,7 @@ proof fn one_more_row(
 
   runs_add_their_rims(noted, runs, distance, x, settings.trap_width)
   prove every from: RimPlace {
-    if from.y == v and is_near(page, from, x, y, settings) {
+    if from.y == v and is_rim_in_reach(page, from, x, y, settings) {
       has_noted(sum, from.rim, from.x == x and from.y == y)
     }
   } by {
@@ -188,8 +194,9 @@ proof fn one_more_row(
 
   prove every run in runs {
     if reaches(run, distance, x, settings.trap_width) {
-      (x < run.start or x >= run.end or is_rim(page, x, v, settings))
-        and any from: RimPlace { is_near(page, from, x, y, settings) and from.rim == run.rim }
+      (x < run.start or x >= run.end or is_rim(page, x, v, settings)) and any from: RimPlace {
+        is_rim_in_reach(page, from, x, y, settings) and from.rim == run.rim
+      }
     }
   } by {
     reaching_run_is_near(run, runs, page, v, x, y, settings)
@@ -232,7 +239,9 @@ proof fn all_rims_trim_by_the_rules(
     settings.step,
     rules.drift_of(settings),
   )
-  prove if is_rim(page, x, y, settings) { is_near(page, RimPlace { x, y, rim }, x, y, settings) }
+  prove if is_rim(page, x, y, settings) {
+    is_rim_in_reach(page, RimPlace { x, y, rim }, x, y, settings)
+  }
 }
 
 proof fn near_rims_have_runs(
@@ -245,7 +254,7 @@ proof fn near_rims_have_runs(
 ) {
   require are_rims_around(rims, own, page, y, settings)
   claim every from: RimPlace {
-    if is_near(page, from, x, y, settings) {
+    if is_rim_in_reach(page, from, x, y, settings) {
       0 <= from.y - y + own < rims.size and covers(rims[from.y - y + own], from.x, from.rim)
     }
   }
@@ -334,7 +343,8 @@ proof fn one_more_rim(
   }
 
   prove every x in 0..trimmed.width {
-    is_near(page, next, x, y, settings) == is_within(next.x - x, next.y - y, settings.trap_width)
+    is_rim_in_reach(page, next, x, y, settings)
+      == is_within(next.x - x, next.y - y, settings.trap_width)
   }
 }
 
