@@ -1,6 +1,6 @@
 // A blend is a mix of two colors, as the pixels along a smoothed edge are. Its inks have been
 // rounded, which can make it lighter or darker than both.
-import ./color { Color, darkness_between, largest_fall }
+import ./color { Color, density_between, largest_fall }
 import ./rules
 import ./settings { Step }
 
@@ -41,11 +41,11 @@ const rounding = 30 + 38 + 8 + 85
 // Whether a blend that's a step of the way from one color to the other could be rounded lighter
 // than both.
 pub inline fn rounding_matters(a: Color, b: Color, step: Step) -> Bool {
-  Int(darkness_between(a, b)) * step <= rounding * 255
+  Int(density_between(a, b)) * step <= rounding * 255
 }
 
 // Whether the color could be a blend of `target` and something darker, and lighter only by
 // rounding.
 pub inline fn could_be_rounded_from(color: Color, target: Color) -> Bool {
-  color.has_inks_of(target) & (darkness_between(color, target) <= rounding)
+  color.has_inks_of(target) & (density_between(color, target) <= rounding)
 }

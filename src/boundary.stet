@@ -1,7 +1,9 @@
 // What two colors alone can say about the place where they meet: whether it's sharp, and whether it
 // needs a trap. offers.stet has the last word on what spreads, since it also sees what's around.
-import ./color { Color, are_alike, darkness_between, has_more_of_an_ink, is_lighter, paper }
-import ./rules { density }
+import ./color {
+  Color, are_alike, density_between, has_more_of_an_ink, is_lighter, paper, unit_density,
+}
+import ./rules
 import ./settings { Step }
 
 // Whether the second color is darker than the first, and has at least a step more of some ink.
@@ -33,7 +35,7 @@ pub inline fn can_open_gap(a: Color, b: Color, step: Step) -> Bool {
 // Whether a gap could open between two colors, and the first is the lighter.
 pub inline fn needs_trap(light: Color, dark: Color, step: Step) -> Bool {
   claim result == rules.needs_trap(light, dark, step)
-  claim if result { density(light) <= density(dark) }
+  claim if result { rules.density(light) <= rules.density(dark) }
   claim if dark == paper { not result }
 
   can_open_gap(light, dark, step) & is_lighter(light, dark)
@@ -45,14 +47,15 @@ pub proof fn trap_is_needed_one_way(a: Color, b: Color, step: Step) {
   claim not (needs_trap(a, b, step) and needs_trap(b, a, step))
 }
 
+const close_density = unit_density * 4 / 100
+
 // Whether two colors are within 0.04 in density, or either could fade past the other by losing
 // `drift` of each ink.
 pub inline fn are_close(a: Color, b: Color, drift: u8) -> Bool {
   claim result == rules.are_close(a, b, drift)
 
-  darkness_between(a, b) <= 2 * 255
-    or (a.faded_by(drift).darkness() <= b.darkness()
-      and b.faded_by(drift).darkness() <= a.darkness())
+  density_between(a, b) <= close_density
+    or (a.faded_by(drift).density() <= b.density() and b.faded_by(drift).density() <= a.density())
 }
 
 // Whether two touching pixels differ sharply, but are too close in density to say which side of

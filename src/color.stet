@@ -13,9 +13,13 @@ pub const paper = Color {}
 // A sum of the four inks.
 pub type InkSum = u16 where it <= 4 * 255
 
-// Returns the neutral density, in units of 1 / (50 * 255). Solid process inks have densities of
-// about 0.60, 0.76, 0.16 and 1.70.
-pub inline fn Color.darkness(self) -> u16 {
+// A neutral density of 1. At this scale every color's density fits in 16 bits.
+pub const unit_density = 50 * 255
+
+const hiding_density = unit_density * 120 / 100
+
+// Solid inks have neutral densities of 0.60, 0.76, 0.16 and 1.70, which are this many fiftieths.
+pub inline fn Color.density(self) -> u16 {
   30 * u16(@cyan) + 38 * u16(@magenta) + 8 * u16(@yellow) + 85 * u16(@black)
 }
 
@@ -24,7 +28,7 @@ pub inline fn Color.ink_sum(self) -> InkSum {
 }
 
 // Whether the color is dark enough, at a density of 1.2, to hide a trap of the full width.
-pub inline fn Color.hides_trap(self) -> Bool { @darkness() >= 60 * 255 }
+pub inline fn Color.hides_trap(self) -> Bool { @density() >= hiding_density }
 
 // Ties are broken, so that of two different colors exactly one is the lighter.
 pub inline fn is_lighter(a: Color, b: Color) -> Bool {
@@ -33,7 +37,7 @@ pub inline fn is_lighter(a: Color, b: Color) -> Bool {
   wins_tie = (a.black < b.black)
     | ((a.black == b.black)
       & ((a.magenta < b.magenta) | ((a.magenta == b.magenta) & (a.cyan < b.cyan))))
-  (a.darkness() < b.darkness()) | ((a.darkness() == b.darkness()) & wins_tie)
+  (a.density() < b.density()) | ((a.density() == b.density()) & wins_tie)
 }
 
 // Returns the most that any one ink falls on the way from one color to the other.
@@ -51,8 +55,8 @@ pub inline fn has_more_of_an_ink(a: Color, b: Color, step: Step) -> Bool {
   largest_fall(a, b) >= step
 }
 
-pub inline fn darkness_between(a: Color, b: Color) -> u16 {
-  max(a.darkness(), b.darkness()) - min(a.darkness(), b.darkness())
+pub inline fn density_between(a: Color, b: Color) -> u16 {
+  max(a.density(), b.density()) - min(a.density(), b.density())
 }
 
 // Returns the color with so much less of each ink.

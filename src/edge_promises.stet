@@ -82,7 +82,7 @@ pub proof fn lighter_of_two_gains_nothing(
 
   prove every from: Source { not spreads_to(page, from, x, y, settings) } by {
     if spreads_to(page, from, x, y, settings) {
-      spec (rows, u, v) = (rows_near(page, from.y, 4), from.x, min(from.y, 4))
+      spec (rows, u, v) = (rows_near(page, from.y, sight), from.x, min(from.y, sight))
       only_lighter_is_offered(rows, u, v, u - 1, v, light, dark, settings)
       only_lighter_is_offered(rows, u, v, u + 1, v, light, dark, settings)
       only_lighter_is_offered(rows, u, v, u, v - 1, light, dark, settings)
@@ -196,7 +196,7 @@ proof fn trap_arrives(
 
   claim is_trapped_with(after, other, inks_ahead(here, other), settings)
 
-  spec (rows, top) = (rows_near(page, v, 4), max(v - 4, 0))
+  spec (rows, top) = (rows_near(page, v, sight), max(v - sight, 0))
   spec strength = strength_under(other, settings.strength)
   end_is_in_sight(page, v, u, v, other)
   end_is_in_sight(page, v, s, t, here)
@@ -235,7 +235,7 @@ proof fn offer_is_made(rows: [Row], u: Int, v: Int, s: Int, t: Int, settings: Se
 
 // The rows in sight of row `from` are enough to find an end in that row, or in one that touches it.
 proof fn end_is_in_sight(page: [Row], from: Int, x: Int, y: Int, other: Color) {
-  spec (rows, top) = (rows_near(page, from, 4), max(from - 4, 0))
+  spec (rows, top) = (rows_near(page, from, sight), max(from - sight, 0))
 
   require 0 <= from < page.size, 0 <= y < page.size, (y - from).abs() <= 1
 
@@ -247,16 +247,16 @@ proof fn end_is_in_sight(page: [Row], from: Int, x: Int, y: Int, other: Color) {
     every v in y - 3..y + 4 { nearest(rows, u, v - top) == nearest(page, u, v) }
   }
 
-  prove every i in 0..25 {
+  prove every i in 0..nearby_count {
     is_flat_at(rows, x, y - top, i, here, 0) == is_flat_at(page, x, y, i, here, 0)
   }
 
-  same_choice(rows, y - top, page, y, x, other, 25)
+  same_choice(rows, y - top, page, y, x, other, nearby_count)
 }
 
 proof fn same_choice(rows: [Row], v: Int, page: [Row], y: Int, x: Int, other: Color, count: Int) {
-  require 0 <= count <= 25, pixel(rows, x, v) == pixel(page, x, y)
-  require every i in 0..25 { nearby(rows, x, v, i) == nearby(page, x, y, i) }
+  require 0 <= count <= nearby_count, pixel(rows, x, v) == pixel(page, x, y)
+  require every i in 0..nearby_count { nearby(rows, x, v, i) == nearby(page, x, y, i) }
   claim end_among(rows, x, v, other, count) == end_among(page, x, y, other, count)
 
   if count > 0 { same_choice(rows, v, page, y, x, other, count - 1) }

@@ -2,6 +2,20 @@
 // those of the page that are in sight of row y.
 part of rules
 
+// The density of a 255th of every ink, which is the most that rounding can move a blend's by.
+const rounding = 30 + 38 + 8 + 85
+
+// How many 255ths a grainy area may stray from a color, in each ink, and still count as flat.
+const grain = 12
+
+// The most 255ths that a shade may differ by, in each ink. It's just under the default step.
+const widest_margin = 24
+
+// A shade may be 0.08 lighter than its color, whatever the drift.
+const shade_density = unit_density * 8 / 100
+
+const nearby_count = 5 * 5
+
 // The color at any place. Off the page, that's the nearest pixel's.
 pub spec fn nearest(rows: [Row], x: Int, y: Int) -> Color {
   if rows.size == 0 { return paper }
@@ -91,7 +105,7 @@ pub spec fn is_flat_at(rows: [Row], x: Int, y: Int, i: Int, color: Color, margin
 pub spec fn is_flat(rows: [Row], x: Int, y: Int, color: Color, margin: Int) -> Bool {
   opaque
 
-  any i in 0..25 { is_flat_at(rows, x, y, i, color, margin) }
+  any i in 0..nearby_count { is_flat_at(rows, x, y, i, color, margin) }
 }
 
 // The pixel's end, if there were only the first `count` nearby pixels to choose from.
@@ -115,7 +129,7 @@ pub spec fn end_of(rows: [Row], x: Int, y: Int, other: Color) -> Color {
   claim is_between(pixel(rows, x, y), other, result)
 
   here = pixel(rows, x, y)
-  if is_flat(rows, x, y, here, 0) { here } else { end_among(rows, x, y, other, 25) }
+  if is_flat(rows, x, y, here, 0) { here } else { end_among(rows, x, y, other, nearby_count) }
 }
 
 pub spec fn is_third_in_line(third: Color, end: Color, other: Color) -> Bool {
@@ -125,8 +139,8 @@ pub spec fn is_third_in_line(third: Color, end: Color, other: Color) -> Bool {
 pub spec fn may_be_blend(rows: [Row], x: Int, y: Int, end: Color, other: Color) -> Bool {
   opaque
 
-  not is_flat(rows, x, y, end, 12)
-    and any i in 0..25 { is_third_in_line(nearby(rows, x, y, i), end, other) }
+  not is_flat(rows, x, y, end, grain)
+    and any i in 0..nearby_count { is_third_in_line(nearby(rows, x, y, i), end, other) }
 }
 
 // The least of an ink in the color, and in the row's lighter pixels at x and beside it.
@@ -246,7 +260,8 @@ pub spec fn meet_sharply(a: Color, b: Color, step: Int, drift: Int) -> Bool {
 // Whether rounding matters at a pixel's edge with `other`.
 pub spec fn is_in_doubt(here: Color, other: Color, step: Int, drift: Int) -> Bool {
   is_close_call(here, other, step, drift)
-    or (spreads_itself(here, other, step) and (density(other) - density(here)) * step <= 322 * 255)
+    or (spreads_itself(here, other, step)
+      and (density(other) - density(here)) * step <= rounding * 255)
 }
 
 // Whether the pixel `here` spreads its end in place of itself, at a close call.
@@ -266,16 +281,15 @@ pub spec fn stands_in(
 pub spec fn shades_of(color: Color, drift: Int, is_flat_area: Bool) -> Shades {
   opaque
 
-  claim result.color == color and result.margin <= 24 and is_shade(color, result)
+  claim result.color == color and result.margin <= widest_margin and is_shade(color, result)
 
-  // A darkness is half a density.
-  least = max(density(color) - max(8 * 255, fading(color, drift)), 0) / 2
-  margin = if is_flat_area { min(max(drift, 0), 24) } else { 24 }
-  Shades { color, margin: u8(margin), least_darkness: u16(least) }
+  least = max(density(color) - max(shade_density, fading(color, drift)), 0)
+  margin = if is_flat_area { min(max(drift, 0), widest_margin) } else { widest_margin }
+  Shades { color, margin: u8(margin), least_density: u16(least) }
 }
 
 pub spec fn is_shade(color: Color, shades: Shades) -> Bool {
-  are_alike(color, shades.color, shades.margin) and density(color) >= 2 * shades.least_darkness
+  are_alike(color, shades.color, shades.margin) and density(color) >= shades.least_density
 }
 
 // The shades that `end` spreads under, on the side of the pixel at (u, v).
@@ -363,7 +377,7 @@ pub spec fn goes_under(offer: Offer, target: Color, step: Int) -> Bool {
   color = offer.color
   could_be_rounded = offer.may_be_blend
     and has_inks_of(color, target)
-    and (density(color) - density(target)).abs() <= 322
+    and (density(color) - density(target)).abs() <= rounding
   has_more_of_an_ink(color, target, step)
     and has_more_of_an_ink(target, color, step)
     and (is_lighter(color, target) or is_shade_for(target, offer))

@@ -7,7 +7,7 @@ import ./ends { Spot, is_on_page }
 import ./row { Ink, Row, block_size }
 import ./rules { amount, drift_of, has_all_ink_of, least_around, only_rises, pixel, spreads_from }
 import ./settings { Settings, Step }
-import ./shades { Shades }
+import ./shades { Shades, widest_margin }
 
 part proofs/edges
 
@@ -278,7 +278,8 @@ inline fn shades_across(
   far_end: Color,
   drift: u8,
 ) -> Shades? {
-  proved require far_end == rules.end_of(far_spot.rows, far_spot.x, far_spot.y, here), drift <= 24
+  proved require far_end == rules.end_of(far_spot.rows, far_spot.x, far_spot.y, here),
+    drift <= widest_margin
   claim result == rules.shades_across(far_spot.rows, far_spot.x, far_spot.y, end, here, drift)
 
   is_flat = far_spot.is_flat(far_end, 0)

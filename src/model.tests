@@ -1,4 +1,5 @@
-// A slow, plain version of trapping, written from README.md. It calls none of the program's code.
+// A slow, plain version of trapping, written from README.md and NOTES.md. It calls none of the
+// program's code.
 import ./color { Color }
 import ./pictures { Page, cmyk }
 
@@ -6,11 +7,21 @@ pub fn inks(color: Color) -> [Int; 4] {
   [Int(color.cyan), Int(color.magenta), Int(color.yellow), Int(color.black)]
 }
 
-// In hundredths for a solid ink.
+// A neutral density of so many hundredths, rounded down to the units of `density`.
+pub fn hundredths(count: Int) -> Int { count * 50 * 255 / 100 }
+
+// Each ink is weighed by its solid density, in fiftieths.
 pub fn density(color: Color) -> Int {
   [c, m, y, k] = inks(color)
-  60 * c + 76 * m + 16 * y + 170 * k
+  30 * c + 38 * m + 8 * y + 85 * k
 }
+
+// The most that rounding its inks can move a color's density by.
+const rounding = density(cmyk(1, 1, 1, 1))
+
+// In 255ths of each ink, how far grain may stray from a flat color, and a shade from its own.
+const grain = 12
+const widest_margin = 24
 
 fn has_more_of_an_ink(a: Color, b: Color, step: Int) -> Bool {
   [0, 1, 2, 3].any(i => inks(a)[i] - inks(b)[i] >= step)
@@ -101,7 +112,7 @@ fn may_be_blend(page: Page, x: Int, y: Int, other: Color) -> Bool {
   end = end_at(page, x, y, other)
   thirds = nearby(page, x, y).filter(color => color != end and color != other)
   thirds.any(third => is_blend(third, end, other) or is_blend(other, end, third))
-    and not is_flat(page, x, y, end, 12)
+    and not is_flat(page, x, y, end, grain)
 }
 
 // A color that spreads from a pixel, and how much of each ink it gives.
@@ -112,20 +123,21 @@ data Shades { color: Color, margin: Int, drift: Int }
 pub fn Source.counts_as_shade(self, target: Color) -> Bool {
   shades = @shades else return false
   are_alike(target, shades.color, shades.margin)
-    and density(shades.color) - density(target) <= max(8 * 255, fading(shades.color, shades.drift))
+    and density(shades.color) - density(target)
+      <= max(hundredths(8), fading(shades.color, shades.drift))
 }
 
 // How much density a color loses with so much less of each ink.
 fn fading(color: Color, drift: Int) -> Int {
   [c, m, y, k] = inks(color)
-  60 * min(c, drift) + 76 * min(m, drift) + 16 * min(y, drift) + 170 * min(k, drift)
+  30 * min(c, drift) + 38 * min(m, drift) + 8 * min(y, drift) + 85 * min(k, drift)
 }
 
-fn drift_at(width: Int) -> Int { min(2 + width / 4, 24) }
+fn drift_at(width: Int) -> Int { min(2 + width / 4, widest_margin) }
 
 fn are_close(a: Color, b: Color, drift: Int) -> Bool {
   darker = if is_lighter(a, b) { b } else { a }
-  (density(a) - density(b)).abs() <= max(4 * 255, fading(darker, drift))
+  (density(a) - density(b)).abs() <= max(hundredths(4), fading(darker, drift))
 }
 
 fn can_open_gap(a: Color, b: Color, step: Int) -> Bool {
@@ -155,7 +167,7 @@ pub fn sources_at(page: Page, x: Int, y: Int, width: Int, step: Int) -> List<Sou
         or (can_open_gap(here, other, step) and not is_boundary(end, here, step)))
     if not stands_in and not is_boundary(here, other, step) { return none }
 
-    margin = if is_flat(page, u, v, far_end, 0) { drift } else { 24 }
+    margin = if is_flat(page, u, v, far_end, 0) { drift } else { widest_margin }
     var shades: Shades? = none
     if stands_in and [0, 1, 2, 3].all(i => inks(here)[i] * inks(other)[i] == 0) {
       shades = Shades { color: other, margin, drift }
@@ -163,7 +175,7 @@ pub fn sources_at(page: Page, x: Int, y: Int, width: Int, step: Int) -> List<Sou
       shades = Shades { color: far_end, margin, drift }
     }
 
-    rounding_matters = is_close or (density(other) - density(here)) * step <= 322 * 255
+    rounding_matters = is_close or (density(other) - density(here)) * step <= rounding * 255
     is_turned = rounding_matters and needs_trap(here, end, step) and is_lighter(end, other)
     color = if stands_in or is_turned { end } else { here }
     is_unsure = may_be_blend(page, x, y, other)
@@ -175,7 +187,7 @@ pub fn sources_at(page: Page, x: Int, y: Int, width: Int, step: Int) -> List<Sou
 fn Source.goes_under(self, target: Color, step: Int) -> Bool {
   is_rounded = @may_be_blend
     and has_inks_of(@color, target)
-    and (density(target) - density(@color)).abs() <= 322
+    and (density(target) - density(@color)).abs() <= rounding
   is_shade = @counts_as_shade(target)
   can_open_gap(@color, target, step) and (is_lighter(@color, target) or is_shade) and not is_rounded
 }
@@ -292,11 +304,11 @@ pub fn plain_trap(
 
   List.filled_by(page.size, y => List.filled_by(page[y].size, x => {
     (target, base) = (page[y][x], inks(kept[y][x]))
-    hides_trap = density(target) >= 120 * 255
+    hides_trap = density(target) >= hundredths(120)
     var added = [0; 4]
     for (u, v) in places_near(page, x, y, width) {
       for source in sources[v][u] {
-        reach = if hides_trap or density(source.color) >= 120 * 255 {
+        reach = if hides_trap or density(source.color) >= hundredths(120) {
           width
         } else {
           (width + 1) / 2

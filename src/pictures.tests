@@ -51,7 +51,7 @@ pub fn row_of(colors: [Color]) -> Row {
 
 pub fn colors_of(row: Row) -> List<Color> { List.filled_by(row.width, x => row.color(x)) }
 
-// Favors no ink, solid ink, amounts around a step of 25, and colors that tie in darkness.
+// Favors no ink, solid ink, amounts around a step of 25, and colors that tie in density.
 pub fn random_color(edit rng: random.Rng) -> Color {
   amounts = [0, 0, 0, 0, 255, 255, 24, 25, 60, 150, 170, 180, 190, 225, rng.below(256)]
   inks = List.filled_by(4, _ => u8(amounts[rng.below(amounts.size)]))

@@ -1,5 +1,6 @@
 // The terms that the claims use, written from README.md and NOTES.md. None of this is compiled, and
-// it calls none of the code that traps.
+// it uses none of the functions or numbers of the code that traps, so that one slip can't change
+// both. Where a term has the same name as one of those, it stands for the same idea.
 import ./color { Color, paper }
 import ./edges { Offer }
 import ./rims { Rim }
@@ -9,10 +10,25 @@ import ./shades { Shades }
 
 part edge_rules, edge_promises, rim_rules, rim_promises, strength_promises
 
-// The neutral density, in hundredths for a solid ink.
+// A neutral density of 1, as `density` counts it.
+const unit_density = 50 * 255
+
+// Colors whose densities are within 0.04 are close, whatever the drift.
+const close_density = unit_density * 4 / 100
+
+// A color with a density of 1.2 hides a trap.
+const hiding_density = unit_density * 120 / 100
+
+// How many rows above and below a pixel can decide what spreads from it. A color is flat within
+// three pixels each way, and that's also asked of the pixel's neighbors.
+const sight = 3 + 1
+
+// The neutral density. Solid inks have 0.60, 0.76, 0.16 and 1.70, which are this many fiftieths.
 pub spec fn density(color: Color) -> Int {
-  60 * color.cyan + 76 * color.magenta + 16 * color.yellow + 170 * color.black
+  30 * color.cyan + 38 * color.magenta + 8 * color.yellow + 85 * color.black
 }
+
+pub spec fn hides_trap(color: Color) -> Bool { density(color) >= hiding_density }
 
 pub spec fn ink_sum(color: Color) -> Int { color.cyan + color.magenta + color.yellow + color.black }
 
@@ -43,22 +59,22 @@ pub spec fn needs_trap(light: Color, dark: Color, step: Int) -> Bool {
   is_boundary(light, dark, step) and has_more_of_an_ink(light, dark, step)
 }
 
-// How much of an ink a gentle gradient may lose across a trap.
-pub spec fn drift_of(settings: Settings) -> Int { min(settings.trap_width / 4 + 2, 24) }
+// How much of an ink a gentle gradient may lose across a trap: a 255th every 4 pixels, and 2 more.
+pub spec fn drift_of(settings: Settings) -> Int { min(settings.trap_width / 4 + 2, widest_margin) }
 
 // How much density a color loses with so much less of each ink.
 pub spec fn fading(color: Color, drift: Int) -> Int {
-  60 * min(color.cyan, drift)
-    + 76 * min(color.magenta, drift)
-    + 16 * min(color.yellow, drift)
-    + 170 * min(color.black, drift)
+  30 * min(color.cyan, drift)
+    + 38 * min(color.magenta, drift)
+    + 8 * min(color.yellow, drift)
+    + 85 * min(color.black, drift)
 }
 
 pub spec fn are_close(a: Color, b: Color, drift: Int) -> Bool {
   opaque
 
   darker = if density(a) > density(b) { a } else { b }
-  (density(a) - density(b)).abs() <= max(4 * 255, fading(darker, drift))
+  (density(a) - density(b)).abs() <= max(close_density, fading(darker, drift))
 }
 
 // Whether a pixel spreads its own color, because of this neighbor.
@@ -77,12 +93,12 @@ pub spec fn is_within(across: Int, down: Int, radius: Int) -> Bool {
 
 // How far a trap reaches under this color.
 pub spec fn reach_under(color: Color, trap_width: Int) -> Int {
-  if density(color) >= 120 * 255 { trap_width } else { (trap_width + 1) / 2 }
+  if hides_trap(color) { trap_width } else { (trap_width + 1) / 2 }
 }
 
 // What percentage of a trap goes under this color.
 pub spec fn strength_under(color: Color, strength: Strength) -> Strength {
-  if density(color) >= 120 * 255 { 100 } else { strength }
+  if hides_trap(color) { 100 } else { strength }
 }
 
 // How much of an ink a pixel should end with, if there's no limit and `offered` spreads to it.
@@ -113,9 +129,16 @@ pub spec fn spreads_to(page: [Row], from: Source, x: Int, y: Int, settings: Sett
   opaque
 
   if from.y < 0 or from.y >= page.size { return false }
-  (target, rows) = (pixel(page, x, y), rows_near(page, from.y, 4))
+  (target, rows) = (pixel(page, x, y), rows_near(page, from.y, sight))
   0 <= from.x < page[from.y].width
-    and spreads_from(rows, from.x, min(from.y, 4), from.offer, settings.step, drift_of(settings))
+    and spreads_from(
+      rows,
+      from.x,
+      min(from.y, sight),
+      from.offer,
+      settings.step,
+      drift_of(settings),
+    )
     and is_within(from.x - x, from.y - y, reach_of(from.offer, target, settings.trap_width))
     and goes_under(from.offer, target, settings.step)
 }
@@ -237,7 +260,7 @@ pub spec fn is_trapped(row: Row, page: [Row], y: Int, height: Int, settings: Set
   opaque
 
   0 <= y < page.size
-    and min(y + settings.trap_width + 5, height) <= page.size <= height
+    and min(y + settings.trap_width + sight + 1, height) <= page.size <= height
     and row.width == page[y].width
     and every x in 0..row.width { keeps_the_rules(row.pixel(x), page, x, y, settings) }
 }

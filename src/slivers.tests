@@ -2,7 +2,7 @@
 import random
 import ./color { Color, paper }
 import ./jobs { at_width, defaults, random_step, trap, without_limit }
-import ./model { density, inks, places_near }
+import ./model { density, hundredths, inks, places_near }
 import ./pictures {
   Page, bands, cmyk, cyan, magenta, mix, random_black, random_color, random_page, random_shape,
   rich_black, shape_page_size, smoothed, smoothed_page,
@@ -56,7 +56,7 @@ pub fn random_pair(edit rng: random.Rng, least: u8) -> (Color, Color) {
 }
 
 pub fn reach(a: Color, b: Color, trap_width: Length) -> Length {
-  if max(density(a), density(b)) >= 120 * 255 { trap_width } else { (trap_width + 1) / 2 }
+  if max(density(a), density(b)) >= hundredths(120) { trap_width } else { (trap_width + 1) / 2 }
 }
 
 test "two tints that each have a step of some ink show no white" (seed: Int) {
@@ -92,7 +92,7 @@ test "a smoothed edge shows no white if each color has three steps of some ink" 
 
 test "a smoothed edge between colors that are about equally dark shows no white" (seed: Int) {
   var rng = random.new(seed), (a, b) = random_pair(edit rng, 75)
-  while (density(a) - density(b)).abs() > 2 * 255 { (a, b) = random_pair(edit rng, 75) }
+  while (density(a) - density(b)).abs() > hundredths(2) { (a, b) = random_pair(edit rng, 75) }
   settings = without_limit(at_width(rng.below(7)))
   expect not shows_white(smoothed_page(edit rng, a, b), settings, reach(a, b, settings.trap_width))
 }
@@ -254,7 +254,7 @@ fn gentle_gradient(edit rng: random.Rng, color: Color) -> Page {
 // white.
 test "a gentle gradient opens no white where it crosses another color's density" (seed: Int) {
   var rng = random.new(seed), (a, b) = random_pair(edit rng, 80)
-  while (density(a) - density(b)).abs() > 255 { (a, b) = random_pair(edit rng, 80) }
+  while (density(a) - density(b)).abs() > hundredths(1) { (a, b) = random_pair(edit rng, 80) }
   flat = List.filled(shape_page_size, List.filled(shape_page_size, a))
   first = if rng.below(3) == 0 { gentle_gradient(edit rng, a) } else { flat }
   second = gentle_gradient(edit rng, b)
@@ -284,7 +284,7 @@ test "a gentle gradient shows no white under a trap that reaches up to 88 pixels
 
 test "grain of up to four 255ths shows no white at a hard edge" (seed: Int) {
   var rng = random.new(seed), (a, b) = random_pair(edit rng, 80)
-  while (density(a) - density(b)).abs() > 2 * 255 { (a, b) = random_pair(edit rng, 80) }
+  while (density(a) - density(b)).abs() > hundredths(2) { (a, b) = random_pair(edit rng, 80) }
   page = random_shape(edit rng, 45).coverage(0).map(row => row.map(part => {
     amounts = inks(b).map(amount => if amount < 4 { u8(amount) } else { u8(amount - rng.below(5)) })
     if part == 0 { a } else { cmyk(amounts[0], amounts[1], amounts[2], amounts[3]) }

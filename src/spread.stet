@@ -10,7 +10,7 @@ import ./color { Color, has_more_of_an_ink, paper }
 import ./edges { Edge, Offer, are_within }
 import ./limit { add_within_limit }
 import ./row { Block, Lane, Length, Row, block_size }
-import ./rules { density, goes_under, is_within, reach_of }
+import ./rules { goes_under, is_within, reach_of }
 import ./settings { Settings, Step }
 import ./strength { add_at_strength }
 

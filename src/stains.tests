@@ -2,7 +2,7 @@
 import random
 import ./color { Color, paper }
 import ./jobs { at_width, defaults, trap, without_limit }
-import ./model { density, is_lighter, places_near }
+import ./model { density, hundredths, is_lighter, places_near }
 import ./pictures {
   bands, black, cmyk, mix, random_color, random_shape, rich_black, shape_page_size, smoothed,
   yellow,
@@ -78,7 +78,7 @@ test "a smoothed gray disc on cyan grows no bumps, and shows no white" {
 // Most of these pairs are close enough in density for rounding to turn a blend the wrong way.
 test "between two flat colors, the darker never spreads under the lighter" (seed: Int) {
   var rng = random.new(seed), (a, b) = random_pair(edit rng, 75)
-  closeness = 255 * [1, 1, 3, 13, 400][rng.below(5)]
+  closeness = hundredths([1, 1, 3, 13, 400][rng.below(5)])
   while (density(a) - density(b)).abs() > closeness { (a, b) = random_pair(edit rng, 75) }
   (light, dark) = if is_lighter(a, b) { (a, b) } else { (b, a) }
   covered = random_shape(edit rng, 45).coverage(min(rng.below(4), 1))

@@ -25,7 +25,7 @@ pub proof fn lower_strength_adds_no_more(
   claim every ink: Ink { (amount(faint, ink) > 0) == (amount(strong, ink) > 0) }
 
   // A pixel that hides its trap comes out the same.
-  claim if density(pixel(page, x, y)) >= 120 * 255 { faint == strong }
+  claim if hides_trap(pixel(page, x, y)) { faint == strong }
 
   strength_changes_nothing_else(page, x, y, lower, settings)
   spec (low, high) =

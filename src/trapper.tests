@@ -1,6 +1,6 @@
 import random
 import ./jobs { at_width, defaults, expect_matches_model, random_job, trap, without_limit }
-import ./model { density, inks, places_near, sources_at }
+import ./model { density, hundredths, inks, places_near, sources_at }
 import ./pictures {
   Page, bands, black, cmyk, cyan, magenta, picture, random_color, random_page, row_of,
   smoothed_rings, yellow,
@@ -161,7 +161,7 @@ test "in smoothed artwork, no ink comes from a darker color" (seed: Int) {
   trapped = trap(page, without_limit(at_width(rng.below(17)))).0
   for y, row in page {
     for x, before in row {
-      lighter = colors.filter(color => density(color) <= density(before) + 13 * 255)
+      lighter = colors.filter(color => density(color) <= density(before) + hundredths(13))
       for i, amount in inks(trapped[y][x]) {
         expect amount == inks(before)[i] or lighter.any(color => amount - inks(color)[i] < 10)
       }

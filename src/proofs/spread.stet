@@ -5,7 +5,7 @@ part of spread
 spec fn Pending.trap_at(self, lane: Lane, target: Color, step: Int) -> Color {
   opaque
 
-  is_hidden = max(density(target), density(@offer.color)) >= 120 * 255
+  is_hidden = rules.hides_trap(target) or rules.hides_trap(@offer.color)
   is_reached = has_bit32(@narrow, lane) or (has_bit32(@wide, lane) and is_hidden)
   settled = @trap.color(lane)
   if is_reached and goes_under(@offer, target, step) { settled.over(@offer.ink) } else { settled }
