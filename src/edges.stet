@@ -6,6 +6,7 @@ import ./color { Color, are_alike, is_lighter, paper, share_an_ink }
 import ./ends { Spot, is_on_page }
 import ./row { Ink, Row, block_size }
 import ./rules { amount, drift_of, has_all_ink_of, least_around, only_rises, pixel, spreads_from }
+import ./runs { Run, add_pixel, are_within, covers }
 import ./settings { Settings, Step }
 import ./shades { Shades, widest_margin }
 
@@ -22,18 +23,8 @@ pub data Offer {
   also_under: Shades? = none,  // these take the color even if they're the lighter
 }
 
-// The pixels `start..end` of one row, each of which is at a sharp boundary and makes this offer.
-pub data Edge { start: Int, end: Int, offer: Offer }
-
-pub spec fn covers(edges: [Edge], x: Int, offer: Offer) -> Bool {
-  opaque
-
-  any edge in edges { edge.start <= x < edge.end and edge.offer == offer }
-}
-
-pub spec fn are_within(edges: [Edge], width: Int) -> Bool {
-  every edge in edges { 0 <= edge.start < edge.end <= width }
-}
+// A run of pixels, each of which is at a sharp boundary and makes this offer.
+pub type Edge = Run<Offer>
 
 // Whether the edges have all that spreads from row y, and nothing else.
 pub spec fn are_edges_of(edges: [Edge], rows: [Row], y: Int, settings: Settings) -> Bool {
@@ -361,23 +352,4 @@ inline fn shared_with_lighter(color: Color, row: Row, x: Int) -> Color {
   }
 
   shared
-}
-
-fn add_pixel(edit edges: List<Edge>, x: Int, offer: Offer) {
-  proved require every edge in edges { edge.start < edge.end }
-  claim every width: Int {
-    if are_within(old edges, width) and 0 <= x < width { are_within(edges, width) }
-  }
-
-  claim every u: Int {
-    every source: Offer {
-      covers(edges, u, source) == (covers(old edges, u, source) or (u == x and source == offer))
-    }
-  }
-
-  if edit edges.last() is some(last) and last.start <= x <= last.end and last.offer == offer {
-    last.end = max(last.end, x + 1)
-  } else {
-    edges.push(Edge { start: x, end: x + 1, offer })
-  }
 }

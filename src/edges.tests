@@ -8,7 +8,7 @@ fn edges_in(text: Str) -> List<Edge> {
 }
 
 fn edge(start: Int, end: Int, letter: u8) -> Edge {
-  Edge { start, end, offer: Offer { color: color_of(letter), ink: color_of(letter) } }
+  Edge { start, end, value: Offer { color: color_of(letter), ink: color_of(letter) } }
 }
 
 test "only the lighter side of a boundary is an edge" {

@@ -62,26 +62,26 @@ fn give_back_for_runs(
   }
 
   for run in runs {
-    if run.rim.stranded == [paper; 4] { continue }
+    if run.value.stranded == [paper; 4] { continue }
 
     spec earlier = kept
     for x in run.start..run.end {
       invariant every from: RimPlace {
         if row_regains_enough(earlier, trimmed, page, from, y, settings)
-            or (from.y == y + down and run.start <= from.x < x and from.rim == run.rim) {
+            or (from.y == y + down and run.start <= from.x < x and from.rim == run.value) {
           row_regains_enough(kept, trimmed, page, from, y, settings)
         }
       }
 
       spec before = kept
-      give_back_for_rim(edit kept, trimmed, artwork, run.rim, x, down, settings.trap_width)
+      give_back_for_rim(edit kept, trimmed, artwork, run.value, x, down, settings.trap_width)
       proof one_more_rim(
         before,
         kept,
         trimmed,
         runs,
         page,
-        RimPlace { x, y: y + down, rim: run.rim },
+        RimPlace { x, y: y + down, rim: run.value },
         y,
         settings,
       )

@@ -4,12 +4,13 @@
 // their pixels are cut to that.
 import masks
 import ./color { Color, paper, share_an_ink }
-import ./rims { Rim, RimRun, are_rims_before, are_within, black_lanes, covers, side_offsets }
+import ./rims { Rim, RimRun, are_rims_before, black_lanes, side_offsets }
 import ./row { Block, Ink, Lane, Length, Row, block_size }
 import ./rules {
   RimPlace, amount, has_all_ink_of, is_kept, is_rim, is_rim_in_reach, is_trimmed, is_within,
   may_lose_ink, parted_color, pixel, regains_enough, regains_no_more, rim_in,
 }
+import ./runs { are_within, covers }
 import ./settings { BlackLevel, Settings }
 import ./spread { half_chord, is_half_chord, with_lanes }
 
@@ -184,8 +185,8 @@ inline fn Allowance.add_run(
   }
 
   reached = with_lanes(0, run.start - reach - start, run.end + reach - start)
-  if run.rim.allows != paper { @allowed.add_ink(reached, run.rim.allows) }
-  if run.rim.is_sharp { @near_sharp |= reached }
+  if run.value.allows != paper { @allowed.add_ink(reached, run.value.allows) }
+  if run.value.is_sharp { @near_sharp |= reached }
   if distance == 0 {
     @rims = with_lanes(@rims, run.start - start, run.end - start)
   }

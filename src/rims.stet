@@ -4,6 +4,7 @@ import ./boundary { are_close, needs_trap }
 import ./color { Color, has_more_of_an_ink, paper, share_an_ink }
 import ./row { Row, block_size }
 import ./rules { has_black_near, is_rim_in, rim_in }
+import ./runs { Run, add_pixel, are_within, covers }
 import ./settings { BlackLevel, Step }
 
 // `allows` is how much of each support ink the rim lets the pixels near it keep. `stranded` has
@@ -13,18 +14,7 @@ pub data Rim { is_sharp: Bool, allows: Color, stranded: [Color; 4] = [paper; 4] 
 // How far right and down a pixel's four neighbors are.
 pub const side_offsets = [(-1, 0), (1, 0), (0, -1), (0, 1)]
 
-// The pixels `start..end` of one row, each of which is such a rim.
-pub data RimRun { start: Int, end: Int, rim: Rim }
-
-pub spec fn covers(runs: [RimRun], x: Int, rim: Rim) -> Bool {
-  opaque
-
-  any run in runs { run.start <= x < run.end and run.rim == rim }
-}
-
-pub spec fn are_within(runs: [RimRun], width: Int) -> Bool {
-  every run in runs { 0 <= run.start < run.end <= width }
-}
+pub type RimRun = Run<Rim>
 
 // Whether the runs have all of the row's rims that are left of `end`, and nothing else.
 pub spec fn are_rims_before(
@@ -151,23 +141,4 @@ inline fn strands(rim: Color, allows: Color, neighbor: Color, step: Step, drift:
     and not share_an_ink(neighbor, allows)
     and has_more_of_an_ink(neighbor, paper, step)
     and (not needs_trap(neighbor, rim, step) or are_close(neighbor, rim, drift))
-}
-
-fn add_pixel(edit runs: List<RimRun>, x: Int, rim: Rim) {
-  proved require every run in runs { run.start < run.end }
-  claim every width: Int {
-    if are_within(old runs, width) and 0 <= x < width { are_within(runs, width) }
-  }
-
-  claim every u: Int {
-    every other: Rim {
-      covers(runs, u, other) == (covers(old runs, u, other) or (u == x and other == rim))
-    }
-  }
-
-  if edit runs.last() is some(last) and last.end == x and last.rim == rim {
-    last.end += 1
-  } else {
-    runs.push(RimRun { start: x, end: x + 1, rim })
-  }
 }

@@ -9,11 +9,11 @@ fn rims_in(text: Str) -> List<RimRun> {
 // Returns the rims of a page that has just this row.
 fn rims_of(colors: [Color]) -> List<Rim> {
   row = row_of(colors)
-  find_rims(row, row, row, 229, 25, 4).map(found => found.rim)
+  find_rims(row, row, row, 229, 25, 4).map(found => found.value)
 }
 
 fn run(start: Int, end: Int, letter: u8, is_sharp: Bool = true) -> RimRun {
-  RimRun { start, end, rim: Rim { is_sharp, allows: color_of(letter) } }
+  RimRun { start, end, value: Rim { is_sharp, allows: color_of(letter) } }
 }
 
 test "any pixel beside a black is a rim, unless it's a black too" {

@@ -7,10 +7,11 @@ import masks
 import ./blends { could_be_rounded_from }
 import ./boundary { can_open_gap, needs_trap }
 import ./color { Color, has_more_of_an_ink, paper }
-import ./edges { Edge, Offer, are_within }
+import ./edges { Edge, Offer }
 import ./limit { add_within_limit }
 import ./row { Block, Lane, Length, Row, block_size }
 import ./rules { goes_under, is_within, reach_of }
+import ./runs { are_within }
 import ./settings { Settings, Step }
 import ./strength { add_at_strength }
 
@@ -122,9 +123,9 @@ inline fn Pending.add_edge(
       == with_edge(before, edge, distance, x, row.pixel(x), settings)
   }
 
-  if @offer != edge.offer {
+  if @offer != edge.value {
     if @wide != 0 { @settle(row.block(start), settings.step) }
-    @offer = edge.offer
+    @offer = edge.value
   }
 
   prove every x in start..start + block_size {

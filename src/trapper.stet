@@ -1,6 +1,6 @@
 // Traps a page as it streams past, holding only the rows within the trap width, and a few more.
 import ./color { Color, paper }
-import ./edges { Edge, are_edges_of, covers, find_edges, sight }
+import ./edges { Edge, are_edges_of, find_edges, sight }
 import ./keep_away { are_rims_at, kept_row }
 import ./rims { RimRun, find_rims }
 import ./row { Ink, Length, Row }
@@ -8,6 +8,7 @@ import ./rules {
   Source, amount, drift_of, has_all_ink_of, is_at_boundary, is_kept, is_lighter, is_shade_for,
   is_trapped, is_trapped_over, is_within, keeps_the_rules, pixel, reach_of, rows_near, spreads_to,
 }
+import ./runs { covers }
 import ./settings { Settings }
 import ./spread { Counts, Spreader, gap_to, is_accepted, with_edges, with_trap }
 

@@ -31,8 +31,8 @@ spec fn with_run(noted: Noted, run: RimRun, distance: Int, x: Int, trap_width: I
 
   if not reaches(run, distance, x, trap_width) { return noted }
   Noted {
-    allowed: noted.allowed.over(run.rim.allows),
-    is_near_sharp: noted.is_near_sharp or run.rim.is_sharp,
+    allowed: noted.allowed.over(run.value.allows),
+    is_near_sharp: noted.is_near_sharp or run.value.is_sharp,
     is_rim: noted.is_rim or (distance == 0 and run.start <= x < run.end),
   }
 }
@@ -104,19 +104,19 @@ proof fn runs_add_their_rims(
   claim (sum.is_near_sharp or not noted.is_near_sharp) and (sum.is_rim or not noted.is_rim)
   claim every run in runs {
     if reaches(run, distance, x, trap_width) {
-      has_noted(sum, run.rim, distance == 0 and run.start <= x < run.end)
+      has_noted(sum, run.value, distance == 0 and run.start <= x < run.end)
     }
   }
 
   claim every ink: Ink {
     amount(sum.allowed, ink) == amount(noted.allowed, ink) or any run in runs {
       reaches(run, distance, x, trap_width)
-        and amount(run.rim.allows, ink) == amount(sum.allowed, ink)
+        and amount(run.value.allows, ink) == amount(sum.allowed, ink)
     }
   }
 
   claim sum.is_near_sharp == noted.is_near_sharp
-    or any run in runs { reaches(run, distance, x, trap_width) and run.rim.is_sharp }
+    or any run in runs { reaches(run, distance, x, trap_width) and run.value.is_sharp }
 
   claim sum.is_rim == noted.is_rim or any run in runs {
     reaches(run, distance, x, trap_width) and distance == 0 and run.start <= x < run.end
@@ -140,14 +140,14 @@ proof fn reaching_run_is_near(
   require are_rims_at(runs, page, v, settings), runs.has(run)
   require reaches(run, (v - y).abs(), x, settings.trap_width)
   claim any from: RimPlace {
-    is_rim_in_reach(page, from, x, y, settings) and from.rim == run.rim
+    is_rim_in_reach(page, from, x, y, settings) and from.rim == run.value
   }
 
   claim if run.start <= x < run.end { is_rim(page, x, v, settings) }
 
   spec nearest = min(max(x, run.start), run.end - 1)
-  prove covers(runs, nearest, run.rim)
-  prove is_rim_in_reach(page, RimPlace { x: nearest, y: v, rim: run.rim }, x, y, settings)
+  prove covers(runs, nearest, run.value)
+  prove is_rim_in_reach(page, RimPlace { x: nearest, y: v, rim: run.value }, x, y, settings)
 }
 
 proof fn near_rim_has_a_run(
@@ -160,7 +160,7 @@ proof fn near_rim_has_a_run(
 ) {
   require are_rims_at(runs, page, from.y, settings), is_rim_in_reach(page, from, x, y, settings)
   claim any run in runs {
-    run.rim == from.rim
+    run.value == from.rim
       and run.start <= from.x < run.end
       and reaches(run, (from.y - y).abs(), x, settings.trap_width)
   }
@@ -195,7 +195,7 @@ proof fn one_more_row(
   prove every run in runs {
     if reaches(run, distance, x, settings.trap_width) {
       (x < run.start or x >= run.end or is_rim(page, x, v, settings)) and any from: RimPlace {
-        is_rim_in_reach(page, from, x, y, settings) and from.rim == run.rim
+        is_rim_in_reach(page, from, x, y, settings) and from.rim == run.value
       }
     }
   } by {

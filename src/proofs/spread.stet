@@ -52,7 +52,7 @@ pub spec fn with_edge(
 ) -> Color {
   opaque
 
-  if is_accepted(edge, distance, x, target, settings) { trap.over(edge.offer.ink) } else { trap }
+  if is_accepted(edge, distance, x, target, settings) { trap.over(edge.value.ink) } else { trap }
 }
 
 pub spec fn is_accepted(
@@ -62,8 +62,8 @@ pub spec fn is_accepted(
   target: Color,
   settings: Settings,
 ) -> Bool {
-  is_within(gap_to(edge, x), distance, reach_of(edge.offer, target, settings.trap_width))
-    and goes_under(edge.offer, target, settings.step)
+  is_within(gap_to(edge, x), distance, reach_of(edge.value, target, settings.trap_width))
+    and goes_under(edge.value, target, settings.step)
 }
 
 pub spec fn with_edges(

@@ -37,13 +37,13 @@ proof fn edges_add_their_colors(
   spec sum = with_edges(trap, edges, distance, x, target, settings)
   claim has_all_ink_of(sum, trap)
   claim every edge in edges {
-    if is_accepted(edge, distance, x, target, settings) { has_all_ink_of(sum, edge.offer.ink) }
+    if is_accepted(edge, distance, x, target, settings) { has_all_ink_of(sum, edge.value.ink) }
   }
 
   claim every ink: Ink {
     amount(sum, ink) == amount(trap, ink) or any edge in edges {
       is_accepted(edge, distance, x, target, settings)
-        and amount(edge.offer.ink, ink) == amount(sum, ink)
+        and amount(edge.value.ink, ink) == amount(sum, ink)
     }
   }
 
@@ -65,12 +65,12 @@ proof fn accepted_edge_spreads(
   require are_edges_at(edges, page, v, settings), edges.has(edge)
   require is_accepted(edge, (v - y).abs(), x, pixel(page, x, y), settings)
   claim any from: Source {
-    spreads_to(page, from, x, y, settings) and from.offer == edge.offer
+    spreads_to(page, from, x, y, settings) and from.offer == edge.value
   }
 
   spec nearest = min(max(x, edge.start), edge.end - 1)
-  prove covers(edges, nearest, edge.offer)
-  prove spreads_to(page, Source { x: nearest, y: v, offer: edge.offer }, x, y, settings)
+  prove covers(edges, nearest, edge.value)
+  prove spreads_to(page, Source { x: nearest, y: v, offer: edge.value }, x, y, settings)
 }
 
 proof fn source_has_an_edge(
@@ -83,7 +83,7 @@ proof fn source_has_an_edge(
 ) {
   require are_edges_at(edges, page, from.y, settings), spreads_to(page, from, x, y, settings)
   claim any edge in edges {
-    edge.offer == from.offer
+    edge.value == from.offer
       and is_accepted(edge, (from.y - y).abs(), x, pixel(page, x, y), settings)
   }
 
@@ -125,7 +125,7 @@ proof fn one_more_row(
   prove every edge in edges {
     if is_accepted(edge, distance, x, target, settings) {
       any from: Source {
-        spreads_to(page, from, x, y, settings) and from.offer == edge.offer
+        spreads_to(page, from, x, y, settings) and from.offer == edge.value
       }
     }
   } by {
