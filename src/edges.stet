@@ -2,8 +2,9 @@
 import masks
 import ./blends { rounding_matters }
 import ./boundary { are_close, is_boundary, is_close_call, needs_trap, spreads_itself }
-import ./color { Color, are_alike, is_lighter, paper, share_an_ink }
-import ./ends { Spot, is_on_page }
+import ./color { Color, are_alike, is_lighter, share_an_ink }
+import ./ends { Spot }
+import ./neighbors { color_at, is_on_page, nearest_row, neighbors_of, side_offsets }
 import ./row { Ink, Row, block_size }
 import ./rules { amount, drift_of, has_all_ink_of, least_around, only_rises, pixel, spreads_from }
 import ./runs { Run, add_pixel, are_within, covers }
@@ -91,25 +92,24 @@ inline fn sharp_pixels(rows: [Row], start: Int, y: Int, settings: Settings) -> u
     }
   }
 
-  // At the top or the bottom, a row stands in for its missing neighbor, and so makes no boundary.
-  (above, row, below) = (rows[max(y - 1, 0)], rows[y], rows[min(y + 1, rows.size - 1)])
-  step = settings.step
   prove every x in start..start + block_size {
     every offer: Offer {
       if is_offered(rows, x, y, offer, settings) {
-        any other in [row.pixel(x - 1), row.pixel(x + 1), above.pixel(x), below.pixel(x)] {
-          not rules.are_alike(other, row.pixel(x), step - 1)
+        any side in side_offsets {
+          other = nearest_row(rows, y + side.1).pixel(x + side.0)
+          not rules.are_alike(other, rows[y].pixel(x), settings.step - 1)
         }
       }
     }
   }
 
-  u64(
-    sharp_lanes(row, start, row, start - 1, step)
-      | sharp_lanes(row, start, row, start + 1, step)
-      | sharp_lanes(row, start, above, start, step)
-      | sharp_lanes(row, start, below, start, step)
-  )
+  // At the top or the bottom, a row stands in for its missing neighbor, and so makes no boundary.
+  var lanes: u32 = 0
+  for (right, down) in side_offsets {
+    lanes |= sharp_lanes(rows[y], start, nearest_row(rows, y + down), start + right, settings.step)
+  }
+
+  u64(lanes)
 }
 
 // Compares a block of one row with a block of another, and returns a bit for each sharp change.
@@ -153,41 +153,23 @@ inline fn add_sources(edit edges: List<Edge>, rows: [Row], x: Int, y: Int, setti
   }
 
   spot = Spot(rows, x, y)
-  sides = [(x - 1, y), (x + 1, y), (x, y - 1), (x, y + 1)]
-  for i, (u, v) in sides {
+  for i, (right, down) in side_offsets {
     invariant are_within(edges, rows[y].width)
     invariant every at in 0..rows[y].width {
       every source: Offer {
         covers(edges, at, source)
           == (covers(old edges, at, source)
-            or (at == x and any side in sides[..i] {
-              rules.offer_toward(rows, x, y, side.0, side.1, step, drift_of(settings)) == source
+            or (at == x and any side in side_offsets[..i] {
+              rules.offer_toward(rows, x, y, x + side.0, y + side.1, step, drift_of(settings))
+                == source
             }))
       }
     }
 
-    if offer_toward(spot, own, u, v, settings) is some(offer) { add_pixel(edit edges, x, offer) }
+    if offer_toward(spot, own, x + right, y + down, settings) is some(offer) {
+      add_pixel(edit edges, x, offer)
+    }
   }
-}
-
-// Off the page, the color is bare paper.
-inline fn color_at(rows: [Row], x: Int, y: Int) -> Color {
-  proved require every row in rows { -1 <= x < row.width + block_size }
-  claim result == pixel(rows, x, y)
-
-  if 0 <= y < rows.size { rows[y].color(x) } else { paper }
-}
-
-inline fn neighbors_of(rows: [Row], x: Int, y: Int) -> [Color; 4] {
-  proved require every row in rows { 0 <= x < row.width + block_size - 1 }
-  claim result == rules.neighbors_of(rows, x, y)
-
-  [
-    color_at(rows, x - 1, y),
-    color_at(rows, x + 1, y),
-    color_at(rows, x, y - 1),
-    color_at(rows, x, y + 1),
-  ]
 }
 
 // Whether rounding may have turned a blend at this edge the wrong way.
@@ -333,9 +315,9 @@ inline fn sort_inks(color: Color, rows: [Row], x: Int, y: Int, other: Color, ste
     black: if least.black == color.black < most.black { 0 } else { color.black },
   }
 
-  cut = shared_with_lighter(color, rows[max(y - 1, 0)], x)
+  cut = shared_with_lighter(color, nearest_row(rows, y - 1), x)
     .shared_with(shared_with_lighter(color, rows[y], x))
-    .shared_with(shared_with_lighter(color, rows[min(y + 1, rows.size - 1)], x))
+    .shared_with(shared_with_lighter(color, nearest_row(rows, y + 1), x))
   Inks { whole, cut }
 }
 

@@ -4,8 +4,9 @@
 import masks
 import ./blends { is_between, is_blend }
 import ./color { Color, are_alike }
+import ./neighbors { is_on_page, nearest_color }
 import ./row { Block, Row }
-import ./rules { end_among, nearest, pixel }
+import ./rules { end_among, pixel }
 
 // How far the pixels of a grainy area may be from a color, in each ink, and still pass for it.
 const grain = 12
@@ -19,10 +20,6 @@ pub type Spot {
 }
   claim is_on_page(@rows, @x, @y)
   claim every i in 0..nearby_count { @nearby.color(i) == rules.nearby(@rows, @x, @y, i) }
-
-pub spec fn is_on_page(rows: [Row], x: Int, y: Int) -> Bool {
-  0 <= y < rows.size and 0 <= x < rows[y].width and every row in rows { row.width == rows[y].width }
-}
 
 const nearby_count = 25
 
@@ -38,15 +35,6 @@ pub inline fn Spot.new(rows: [Row], x: Int, y: Int) -> Spot {
   }
 
   Spot { rows, x, y, nearby }
-}
-
-// Off the page, the nearest pixel stands in.
-inline fn nearest_color(rows: [Row], x: Int, y: Int) -> Color {
-  proved require is_on_page(rows, 0, 0)
-  claim result == nearest(rows, x, y)
-
-  row = rows[y.clamp(0, rows.size - 1)]
-  row.color(x.clamp(0, row.width - 1))
 }
 
 pub inline fn Spot.color(self) -> Color {

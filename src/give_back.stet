@@ -51,7 +51,7 @@ fn give_back_for_runs(
   proved require 0 <= y < page.size,
     artwork == page[y],
     kept.width == trimmed.width == artwork.width
-  proved require are_rims_at(runs, page, y + down, settings), are_within(runs, artwork.width)
+  proved require are_rims_of(runs, page, y + down, settings), are_within(runs, artwork.width)
   proved require row_regains_no_more(kept, trimmed, page, y, settings)
   claim kept.width == artwork.width and row_regains_no_more(kept, trimmed, page, y, settings)
   claim every from: RimPlace {

@@ -4,11 +4,12 @@
 // their pixels are cut to that.
 import masks
 import ./color { Color, paper, share_an_ink }
-import ./rims { Rim, RimRun, are_rims_before, black_lanes, side_offsets }
+import ./neighbors { side_offsets }
+import ./rims { Rim, RimRun, are_rims_of, black_lanes }
 import ./row { Block, Ink, Lane, Length, Row, block_size }
 import ./rules {
   RimPlace, amount, has_all_ink_of, is_kept, is_rim, is_rim_in_reach, is_trimmed, is_within,
-  may_lose_ink, parted_color, pixel, regains_enough, regains_no_more, rim_in,
+  may_lose_ink, parted_color, pixel, regains_enough, regains_no_more, rim_at,
 }
 import ./runs { are_within, covers }
 import ./settings { BlackLevel, Settings }
@@ -19,24 +20,6 @@ part give_back, proofs/keep_away
 // What the rims within the trap width say of one block. `allowed` has the most of each ink that any
 // of them allows. The masks have a bit for each pixel that's near a sharp rim, or is itself a rim.
 data Allowance { allowed: Block = Block {}, near_sharp: u32 = 0, rims: u32 = 0 }
-
-pub spec fn are_rims_at(runs: [RimRun], page: [Row], y: Int, settings: Settings) -> Bool {
-  opaque
-
-  level = settings.black_level else return runs.is_empty()
-  if y < 0 or y >= page.size { return false }
-  (above, below) = (page[max(y - 1, 0)], page[min(y + 1, page.size - 1)])
-  are_rims_before(
-    page[y].width,
-    runs,
-    above,
-    page[y],
-    below,
-    level,
-    settings.step,
-    rules.drift_of(settings),
-  )
-}
 
 // Whether `rims` has the rims of every row within the trap width of row y, whose own are at `own`.
 pub spec fn are_rims_around(
@@ -51,7 +34,7 @@ pub spec fn are_rims_around(
     and 0 <= first_y <= max(y - settings.trap_width, 0)
     and min(y + settings.trap_width + 1, page.size) <= first_y + rims.size <= page.size < 1 << 31
     and every i, runs in rims {
-      are_rims_at(runs, page, first_y + i, settings) and are_within(runs, page[y].width)
+      are_rims_of(runs, page, first_y + i, settings) and are_within(runs, page[y].width)
     }
 }
 

@@ -116,12 +116,7 @@ proof fn nothing_spreads_on_paper(page: [Row], from: Source, x: Int, y: Int, set
 }
 
 spec fn place_of(page: [Row], x: Int, y: Int, settings: Settings) -> RimPlace {
-  if y < 0 or y >= page.size {
-    return RimPlace { x, y, rim: Rim { is_sharp: false, allows: paper } }
-  }
-
-  (above, below) = (page[max(y - 1, 0)], page[min(y + 1, page.size - 1)])
-  RimPlace { x, y, rim: rim_in(above, page[y], below, x, settings.step, drift_of(settings)) }
+  RimPlace { x, y, rim: rim_at(page, x, y, settings) }
 }
 
 // Rule 5, for colors that share an ink in the artwork. If both have black ink, they keep it, and a

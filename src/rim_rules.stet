@@ -3,7 +3,7 @@ part of rules
 
 // The pixels to the left and right of pixel x, and above and below it. Nothing off the page counts,
 // so the pixel stands in for a missing one.
-spec fn sides_of(above: Row, row: Row, below: Row, x: Int) -> [Color; 4] {
+pub spec fn sides_of(above: Row, row: Row, below: Row, x: Int) -> [Color; 4] {
   [row.pixel(max(x - 1, 0)), row.pixel(min(x + 1, row.width - 1)), above.pixel(x), below.pixel(x)]
 }
 
@@ -99,6 +99,13 @@ pub spec fn is_rim(page: [Row], x: Int, y: Int, settings: Settings) -> Bool {
     and is_rim_in(page[max(y - 1, 0)], page[y], page[min(y + 1, page.size - 1)], x, level)
 }
 
+// What the pixel at (x, y) is like, if it's a rim.
+pub spec fn rim_at(page: [Row], x: Int, y: Int, settings: Settings) -> Rim {
+  if y < 0 or y >= page.size { return Rim { is_sharp: false, allows: paper } }
+  (above, below) = (page[max(y - 1, 0)], page[min(y + 1, page.size - 1)])
+  rim_in(above, page[y], below, x, settings.step, drift_of(settings))
+}
+
 // Whether the place has that rim, and is within the trap width of (x, y).
 pub spec fn is_rim_in_reach(
   page: [Row],
@@ -109,9 +116,8 @@ pub spec fn is_rim_in_reach(
 ) -> Bool {
   opaque
 
-  if not is_rim(page, from.x, from.y, settings) { return false }
-  (above, below) = (page[max(from.y - 1, 0)], page[min(from.y + 1, page.size - 1)])
-  from.rim == rim_in(above, page[from.y], below, from.x, settings.step, drift_of(settings))
+  is_rim(page, from.x, from.y, settings)
+    and from.rim == rim_at(page, from.x, from.y, settings)
     and is_within(from.x - x, from.y - y, settings.trap_width)
 }
 

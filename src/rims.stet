@@ -1,64 +1,55 @@
 // Finds the rims: the pixels that aren't blacks, but have one among the eight around them.
+import arrays
 import masks
 import ./boundary { are_close, needs_trap }
 import ./color { Color, has_more_of_an_ink, paper, share_an_ink }
+import ./neighbors { corner_offsets, is_on_page, nearest_color, nearest_row, side_offsets }
 import ./row { Row, block_size }
-import ./rules { has_black_near, is_rim_in, rim_in }
+import ./rules { has_black_near, is_rim, is_rim_in, rim_at }
 import ./runs { Run, add_pixel, are_within, covers }
-import ./settings { BlackLevel, Step }
+import ./settings { BlackLevel, Settings }
 
 // `allows` is how much of each support ink the rim lets the pixels near it keep. `stranded` has
 // the color of each neighbor that the rim strands, or paper, in the order of `side_offsets`.
 pub data Rim { is_sharp: Bool, allows: Color, stranded: [Color; 4] = [paper; 4] }
 
-// How far right and down a pixel's four neighbors are.
-pub const side_offsets = [(-1, 0), (1, 0), (0, -1), (0, 1)]
-
 pub type RimRun = Run<Rim>
 
-// Whether the runs have all of the row's rims that are left of `end`, and nothing else.
-pub spec fn are_rims_before(
-  end: Int,
-  runs: [RimRun],
-  above: Row,
-  row: Row,
-  below: Row,
-  level: Int,
-  step: Int,
-  drift: Int,
-) -> Bool {
-  are_within(runs, row.width) and every x in 0..row.width {
+// Whether the runs have all the rims of row y, and nothing else.
+pub spec fn are_rims_of(runs: [RimRun], rows: [Row], y: Int, settings: Settings) -> Bool {
+  opaque
+
+  if settings.black_level is none { return runs.is_empty() }
+  0 <= y < rows.size and are_rims_before(rows[y].width, runs, rows, y, settings)
+}
+
+// The same, for just those that are left of `end`.
+spec fn are_rims_before(end: Int, runs: [RimRun], rows: [Row], y: Int, settings: Settings) -> Bool {
+  0 <= y < rows.size and are_within(runs, rows[y].width) and every x in 0..rows[y].width {
     every rim: Rim {
       covers(runs, x, rim)
-        == (x < end
-          and is_rim_in(above, row, below, x, level)
-          and rim == rim_in(above, row, below, x, step, drift))
+        == (x < end and is_rim(rows, x, y, settings) and rim == rim_at(rows, x, y, settings))
     }
   }
 }
 
-// Returns the row's rims from left to right.
-pub simd fn find_rims(
-  above: Row,
-  row: Row,
-  below: Row,
-  level: BlackLevel,
-  step: Step,
-  drift: u8,
-) -> List<RimRun> {
-  require above.width == row.width, below.width == row.width
-  claim are_rims_before(row.width, result, above, row, below, level, step, drift)
+// Returns the rims of row y from left to right. Without --keep-away there are none.
+pub simd fn find_rims(rows: [Row], y: Int, settings: Settings) -> List<RimRun> {
+  proved require 0 <= y < rows.size and every row in rows { row.width == rows[y].width }
+  claim are_rims_of(result, rows, y, settings)
 
+  level = settings.black_level else return []
+  width = rows[y].width
   var runs = List<RimRun>()
-  for start in 0..row.width by block_size {
-    lanes = rim_lanes(above, row, below, start, level)
+  for start in 0..width by block_size {
+    lanes = rim_lanes(rows, start, y, level)
     if lanes == 0 { continue }
 
-    for x in start..min(start + block_size, row.width) {
-      invariant are_rims_before(x, runs, above, row, below, level, step, drift)
+    for x in start..min(start + block_size, width) {
+      invariant are_rims_before(x, runs, rows, y, settings)
 
       if (lanes >> (x - start)) & 1 == 1 {
-        add_pixel(edit runs, x, measure_rim(above, row, below, x, step, drift))
+        add_pixel(edit runs, x, measure_rim(rows, x, y, settings))
       }
     }
   }
@@ -67,16 +58,17 @@ pub simd fn find_rims(
 }
 
 // Returns a bit for each rim in the block that starts at pixel `start`.
-inline fn rim_lanes(above: Row, row: Row, below: Row, start: Int, level: BlackLevel) -> u32 {
-  proved require above.width == row.width, below.width == row.width, 0 <= start < row.width
+inline fn rim_lanes(rows: [Row], start: Int, y: Int, level: BlackLevel) -> u32 {
+  proved require is_on_page(rows, start, y)
   claim every lane in 0..block_size {
-    has_bit32(result, lane) == is_rim_in(above, row, below, start + lane, level)
+    has_bit32(result, lane)
+      == is_rim_in(nearest_row(rows, y - 1), rows[y], nearest_row(rows, y + 1), start + lane, level)
   }
 
-  near_black = lanes_near_black(above, start, level)
-    | lanes_near_black(row, start, level)
-    | lanes_near_black(below, start, level)
-  near_black & ~black_lanes(row, start, level)
+  near_black = lanes_near_black(nearest_row(rows, y - 1), start, level)
+    | lanes_near_black(rows[y], start, level)
+    | lanes_near_black(nearest_row(rows, y + 1), start, level)
+  near_black & ~black_lanes(rows[y], start, level)
 }
 
 // Returns a bit for each pixel of a block that's a black, or beside one.
@@ -102,22 +94,24 @@ pub inline fn black_lanes(row: Row, start: Int, level: BlackLevel) -> u32 {
 }
 
 // Nothing off the page counts, so at its sides a pixel stands in for its missing neighbor.
-inline fn measure_rim(above: Row, row: Row, below: Row, x: Int, step: Step, drift: u8) -> Rim {
-  proved require above.width == row.width, below.width == row.width, 0 <= x < row.width
-  claim result == rim_in(above, row, below, x, step, drift)
+inline fn measure_rim(rows: [Row], x: Int, y: Int, settings: Settings) -> Rim {
+  proved require is_on_page(rows, x, y)
+  claim result == rim_at(rows, x, y, settings)
 
-  (left, right) = (max(x - 1, 0), min(x + 1, row.width - 1))
-  color = row.color(x)
-  sides = [row.color(left), row.color(right), above.color(x), below.color(x)]
-  corners = [above.color(left), above.color(right), below.color(left), below.color(right)]
+  color = rows[y].color(x)
+  sides = arrays.map(side_offsets, ((right, down)) => nearest_color(rows, x + right, y + down))
+  corners = arrays.map(corner_offsets, ((right, down)) => nearest_color(rows, x + right, y + down))
   allows = least_support(color, sides).shared_with(least_support(color, corners))
+  prove allows == rim_at(rows, x, y, settings).allows
+  prove sides == rules.sides_of(nearest_row(rows, y - 1), rows[y], nearest_row(rows, y + 1), x)
+
   var stranded = [paper; 4]
   for i, side in sides {
-    if strands(color, allows, side, step, drift) { stranded[i] = side }
+    if strands(color, allows, side, settings) { stranded[i] = side }
   }
 
   Rim {
-    is_sharp: sides.any(side => (Int(side.black) - Int(color.black)).abs() >= step),
+    is_sharp: sides.any(side => (Int(side.black) - Int(color.black)).abs() >= settings.step),
     allows,
     stranded,
   }
@@ -135,10 +129,10 @@ inline fn least_support(color: Color, others: [Color; 4]) -> Color {
 
 // Whether a neighbor relies on sharing support ink with the rim, and the rim allows none of that.
 // A neighbor that's about as dark as the rim can't count on spreading under it.
-inline fn strands(rim: Color, allows: Color, neighbor: Color, step: Step, drift: u8) -> Bool {
+inline fn strands(rim: Color, allows: Color, neighbor: Color, settings: Settings) -> Bool {
   neighbor.black == 0
     and share_an_ink(neighbor, rim)
     and not share_an_ink(neighbor, allows)
-    and has_more_of_an_ink(neighbor, paper, step)
-    and (not needs_trap(neighbor, rim, step) or are_close(neighbor, rim, drift))
+    and has_more_of_an_ink(neighbor, paper, settings.step)
+    and (not needs_trap(neighbor, rim, settings.step) or are_close(neighbor, rim, settings.drift()))
 }

@@ -1,15 +1,15 @@
+import ./jobs { keeping_away }
 import ./pictures { color_of, picture, row_of }
 
 // Returns the rims of the middle one of three rows.
 fn rims_in(text: Str) -> List<RimRun> {
   rows = picture(text).map(colors => row_of(colors))
-  find_rims(rows[0], rows[1], rows[2], 229, 25, 4)
+  find_rims(rows, 1, keeping_away)
 }
 
 // Returns the rims of a page that has just this row.
 fn rims_of(colors: [Color]) -> List<Rim> {
-  row = row_of(colors)
-  find_rims(row, row, row, 229, 25, 4).map(found => found.value)
+  find_rims([row_of(colors)], 0, keeping_away).map(found => found.value)
 }
 
 fn run(start: Int, end: Int, letter: u8, is_sharp: Bool = true) -> RimRun {

@@ -1,8 +1,8 @@
 // Traps a page as it streams past, holding only the rows within the trap width, and a few more.
 import ./color { Color, paper }
 import ./edges { Edge, are_edges_of, find_edges, sight }
-import ./keep_away { are_rims_at, kept_row }
-import ./rims { RimRun, find_rims }
+import ./keep_away { kept_row }
+import ./rims { RimRun, are_rims_of, find_rims }
 import ./row { Ink, Length, Row }
 import ./rules {
   Source, amount, drift_of, has_all_ink_of, is_at_boundary, is_kept, is_lighter, is_shade_for,
@@ -42,7 +42,7 @@ pub type Trapper {
   }
 
   claim every at, runs in @rims {
-    are_rims_at(runs, @page, @edges_end - @rims.size + at, @settings)
+    are_rims_of(runs, @page, @edges_end - @rims.size + at, @settings)
   }
 
 spec fn are_edges_at(edges: [Edge], page: [Row], y: Int, settings: Settings) -> Bool {
@@ -74,7 +74,7 @@ pub fn Trapper.add_row(edit self, take row: Row) {
   end = if rows_added == @height { @height } else { max(rows_added - sight, 0) }
   for y in @edges_end..end {
     @edges.push_back(edges_at(@rows, y - @next_y, @settings))
-    @rims.push_back(rims_at(@rows, y - @next_y, @settings))
+    @rims.push_back(find_rims(@rows, y - @next_y, @settings))
   }
 
   @edges_end = end
@@ -84,19 +84,6 @@ fn edges_at(rows: [Row], at: Int, settings: Settings) -> List<Edge> {
   proved require 0 <= at < rows.size and every row in rows { row.width == rows[at].width }
 
   find_edges(rows[max(at - sight, 0)..min(at + sight + 1, rows.size)], min(at, sight), settings)
-}
-
-// At the top or the bottom, a row stands in for its missing neighbor.
-fn rims_at(rows: [Row], at: Int, settings: Settings) -> List<RimRun> {
-  level = settings.black_level else return []
-  find_rims(
-    rows[max(at - 1, 0)],
-    rows[at],
-    rows[min(at + 1, rows.size - 1)],
-    level,
-    settings.step,
-    settings.drift(),
-  )
 }
 
 // Returns the next trapped row, or none if that needs more input or the page is finished.

@@ -137,7 +137,7 @@ proof fn reaching_run_is_near(
   y: Int,
   settings: Settings,
 ) {
-  require are_rims_at(runs, page, v, settings), runs.has(run)
+  require are_rims_of(runs, page, v, settings), runs.has(run)
   require reaches(run, (v - y).abs(), x, settings.trap_width)
   claim any from: RimPlace {
     is_rim_in_reach(page, from, x, y, settings) and from.rim == run.value
@@ -158,7 +158,7 @@ proof fn near_rim_has_a_run(
   y: Int,
   settings: Settings,
 ) {
-  require are_rims_at(runs, page, from.y, settings), is_rim_in_reach(page, from, x, y, settings)
+  require are_rims_of(runs, page, from.y, settings), is_rim_in_reach(page, from, x, y, settings)
   claim any run in runs {
     run.value == from.rim
       and run.start <= from.x < run.end
@@ -177,7 +177,7 @@ proof fn one_more_row(
   y: Length,
   settings: Settings,
 ) {
-  require is_noted(noted, page, v, x, y, settings), are_rims_at(runs, page, v, settings)
+  require is_noted(noted, page, v, x, y, settings), are_rims_of(runs, page, v, settings)
 
   spec distance = (v - y).abs()
   spec sum = with_runs(noted, runs, distance, x, settings.trap_width)
@@ -231,14 +231,7 @@ proof fn all_rims_trim_by_the_rules(
   claim is_trimmed(cut_by(before, noted, level), page, x, y, settings)
 
   far_rims_are_not_near(page, x, y, settings)
-  spec rim = rim_in(
-    page[max(y - 1, 0)],
-    page[y],
-    page[min(y + 1, page.size - 1)],
-    x,
-    settings.step,
-    rules.drift_of(settings),
-  )
+  spec rim = rim_at(page, x, y, settings)
   prove if is_rim(page, x, y, settings) {
     is_rim_in_reach(page, RimPlace { x, y, rim }, x, y, settings)
   }
@@ -328,7 +321,7 @@ proof fn one_more_rim(
   y: Int,
   settings: Settings,
 ) {
-  require are_rims_at(runs, page, next.y, settings), covers(runs, next.x, next.rim)
+  require are_rims_of(runs, page, next.y, settings), covers(runs, next.x, next.rim)
   require row_regains_no_more(before, trimmed, page, y, settings)
   require every x in 0..trimmed.width {
     parted = all_parted(trimmed.pixel(x), next.rim, 4, next.x - x, next.y - y, settings.trap_width)
