@@ -2,7 +2,7 @@
 // it uses none of the functions or numbers of the code that traps, so that one slip can't change
 // both. Where a term has the same name as one of those, it stands for the same idea.
 import ./color { Color, paper }
-import ./edges { Offer }
+import ./offers { Offer }
 import ./rims { Rim }
 import ./row { Ink, Length, Row }
 import ./settings { Settings, Step, Strength }

@@ -7,8 +7,9 @@ import masks
 import ./blends { could_be_rounded_from }
 import ./boundary { can_open_gap, needs_trap }
 import ./color { Color, has_more_of_an_ink, paper }
-import ./edges { Edge, Offer }
+import ./edges { Edge }
 import ./limit { add_within_limit }
+import ./offers { Offer }
 import ./row { Block, Lane, Length, Row, block_size }
 import ./rules { goes_under, is_within, reach_of }
 import ./runs { are_within }

@@ -1,7 +1,8 @@
 // Traps a page as it streams past, holding only the rows within the trap width, and a few more.
 import ./color { Color, paper }
-import ./edges { Edge, are_edges_of, find_edges, sight }
+import ./edges { Edge, are_edges_of, find_edges }
 import ./keep_away { kept_row }
+import ./offers { sight }
 import ./rims { RimRun, are_rims_of, find_rims }
 import ./row { Ink, Length, Row }
 import ./rules {

@@ -1,5 +1,5 @@
 // Why the shortcuts in finding a pixel's offers change none of them.
-part of edges
+part of offers
 
 // An ink that falls to a darker neighbor falls at a boundary, so it's whole already.
 proof fn own_inks_suit(own: Inks, rows: [Row], x: Int, y: Int, u: Int, v: Int, step: Int) {
