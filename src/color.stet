@@ -59,14 +59,19 @@ pub inline fn density_between(a: Color, b: Color) -> u16 {
   max(a.density(), b.density()) - min(a.density(), b.density())
 }
 
+// Returns the ink that's left when the other color's is taken away.
+pub inline fn Color.less(self, other: Color) -> Color {
+  Color {
+    cyan: @cyan.saturating_sub(other.cyan),
+    magenta: @magenta.saturating_sub(other.magenta),
+    yellow: @yellow.saturating_sub(other.yellow),
+    black: @black.saturating_sub(other.black),
+  }
+}
+
 // Returns the color with so much less of each ink.
 pub inline fn Color.faded_by(self, drift: u8) -> Color {
-  Color {
-    cyan: @cyan.saturating_sub(drift),
-    magenta: @magenta.saturating_sub(drift),
-    yellow: @yellow.saturating_sub(drift),
-    black: @black.saturating_sub(drift),
-  }
+  @less(Color { cyan: drift, magenta: drift, yellow: drift, black: drift })
 }
 
 // Returns the color with another spread beneath it, which has the larger amount of each ink.

@@ -1,12 +1,18 @@
-// Decides what spreads from one pixel.
+// Decides what spreads from one pixel, and which colors it goes under.
+//
+// At a hard edge, the lighter pixel simply offers its own color. The rest is for smoothed edges,
+// where a pixel is a blend. Its "end" is the color that was drawn on its side (ends.stet).
 import arrays
-import ./blends { rounding_matters }
-import ./boundary { are_close, is_boundary, is_close_call, needs_trap, spreads_itself }
-import ./color { Color, is_lighter, share_an_ink }
+import masks
+import ./blends { could_be_rounded_from, rounding_matters }
+import ./boundary {
+  are_close, can_open_gap, is_boundary, is_close_call, needs_trap, spreads_itself,
+}
+import ./color { Color, is_lighter, paper, share_an_ink }
 import ./ends { Spot }
 import ./neighbors { color_at, is_on_page, nearest_row, neighbors_of, side_offsets }
-import ./row { Ink, Row, block_size }
-import ./rules { amount, drift_of, has_all_ink_of, least_around, only_rises, pixel, spreads_from }
+import ./row { Block, Ink, Row, block_size }
+import ./rules { amount, drift_of, has_all_ink_of, least_around, pixel, spreads_from }
 import ./settings { Settings, Step }
 import ./shades { Shades, widest_margin }
 
@@ -23,6 +29,49 @@ pub data Offer {
   also_under: Shades? = none,  // these take the color even if they're the lighter
 }
 
+// Returns a bit for each pixel of the block that the offer goes under, if it reaches it. Those are
+// darker than its color, unless they're among its shades.
+pub inline fn lanes_under(offer: Offer, block: Block, step: Step) -> u32 {
+  claim every lane in 0..block_size {
+    has_bit32(result, lane) == rules.goes_under(offer, block.color(lane), step)
+  }
+
+  var lanes = masks.bitmask_x32(lane => needs_trap(offer.color, block.color(lane), step))
+  if offer.also_under is some(shades) {
+    lanes |= masks.bitmask_x32(lane => {
+      shades.has(block.color(lane)) & can_open_gap(offer.color, block.color(lane), step)
+    })
+  }
+
+  if offer.may_be_blend {
+    lanes &= ~masks.bitmask_x32(lane => could_be_rounded_from(offer.color, block.color(lane)))
+  }
+
+  lanes
+}
+
+// How a pixel meets one of its four neighbors.
+type Contact =
+  // Nothing spreads this way. There's no sharp change, or one is paper, or the pixel is the darker.
+  | quiet
+  // The pixel is far lighter, as yellow is beside black.
+  | clearly_lighter
+  // It's lighter by so little that rounding matters, as solid cyan is beside 90% magenta.
+  | barely_lighter
+  // They're about equally dark, as 85% cyan and 30% gray are, so their ends have to decide.
+  | close_call
+
+// Whether rounding may have turned a blend at this edge the wrong way.
+inline fn Contact.is_in_doubt(self) -> Bool { self is :barely_lighter | :close_call }
+
+inline fn contact_between(here: Color, other: Color, settings: Settings) -> Contact {
+  claim result.is_in_doubt() == rules.is_in_doubt(here, other, settings.step, drift_of(settings))
+
+  if is_close_call(here, other, settings.step, settings.drift()) { return :close_call }
+  if not spreads_itself(here, other, settings.step) { return :quiet }
+  if rounding_matters(here, other, settings.step) { :barely_lighter } else { :clearly_lighter }
+}
+
 pub spec fn is_offered(rows: [Row], x: Int, y: Int, offer: Offer, settings: Settings) -> Bool {
   spreads_from(rows, x, y, offer, settings.step, drift_of(settings))
 }
@@ -33,86 +82,90 @@ pub inline fn offers_from(rows: [Row], x: Int, y: Int, settings: Settings) -> [O
   proved require is_on_page(rows, 0, y), 0 <= x < rows[y].width + block_size - 1
   claim every offer: Offer { result.has(offer) == is_offered(rows, x, y, offer, settings) }
 
-  (here, step) = (color_at(rows, x, y), settings.step)
-  neighbors = neighbors_of(rows, x, y)
-  has_doubt = neighbors.any(other => is_in_doubt(here, other, settings))
-  if not has_doubt and not neighbors.any(other => spreads_itself(here, other, step)) {
+  here = color_at(rows, x, y)
+  contacts = arrays.map(neighbors_of(rows, x, y), other => contact_between(here, other, settings))
+  if contacts.all(contact => contact is :quiet) {
     proof no_offer(rows, x, y, settings)
     return [none; 4]
   }
 
   // Finding ends is slow, and at most edges they could change nothing.
-  own = sort_inks(here, rows, x, y, here, step)
-  if not has_doubt and own.whole.over(own.cut) == own.whole {
+  own = split_inks(here, rows, x, y, settings.step)
+  if not contacts.any(contact => contact.is_in_doubt()) and own.whole.over(own.cut) == own.whole {
     proof only_plain_offer(rows, x, y, own, settings)
     return [Offer { color: here, ink: own.whole }, none, none, none]
   }
 
   spot = Spot(rows, x, y)
-  arrays.map(
-    side_offsets,
-    ((right, down)) => offer_toward(spot, own, x + right, y + down, settings),
-  )
-}
-
-// Whether rounding may have turned a blend at this edge the wrong way.
-inline fn is_in_doubt(here: Color, other: Color, settings: Settings) -> Bool {
-  claim result == rules.is_in_doubt(here, other, settings.step, drift_of(settings))
-
-  is_close_call(here, other, settings.step, settings.drift())
-    or (rounding_matters(here, other, settings.step) and spreads_itself(here, other, settings.step))
+  arrays.filled_by(side => {
+    (right, down) = side_offsets[side]
+    offer_toward(spot, own, x + right, y + down, contacts[side], settings)
+  })
 }
 
 // Returns what spreads from a pixel, because of its neighbor at (u, v). `own` has its own inks.
-inline fn offer_toward(spot: Spot, own: Inks, u: Int, v: Int, settings: Settings) -> Offer? {
+inline fn offer_toward(
+  spot: Spot,
+  own: Inks,
+  u: Int,
+  v: Int,
+  contact: Contact,
+  settings: Settings,
+) -> Offer? {
   proved require (u - spot.x).abs() + (v - spot.y).abs() == 1
-  proved require are_inks_of(
-    own,
-    spot.color(),
-    spot.rows,
-    spot.x,
-    spot.y,
-    spot.color(),
-    settings.step,
-  )
+  proved require are_inks_of(own, spot.color(), spot.rows, spot.x, spot.y, settings.step)
+  proved require contact == contact_between(spot.color(), pixel(spot.rows, u, v), settings)
   claim result
     == rules.offer_toward(spot.rows, spot.x, spot.y, u, v, settings.step, drift_of(settings))
 
+  if contact is :quiet { return none }
+
   (here, other, step) = (spot.color(), color_at(spot.rows, u, v), settings.step)
-  (is_close, is_own_edge) =
-    (is_close_call(here, other, step, settings.drift()), spreads_itself(here, other, step))
-  if not is_close and not is_own_edge { return none }
-
-  (end, in_doubt) = (spot.find_end(other), is_in_doubt(here, other, settings))
-  is_turned = in_doubt and needs_trap(here, end, step) and is_lighter(end, other)
-  var color = if is_turned { end } else { here }
-  var also_under: Shades? = none
-  if is_close {
-    far_spot = Spot(spot.rows, u, v)
-    far_end = far_spot.find_end(here)
-    if not is_boundary(end, far_end, step) { return none }
-
-    if stands_in(end, here, other, far_end, settings) {
-      (color, also_under) = (end, shades_across(end, here, far_spot, far_end, settings.drift()))
-    } else if not is_own_edge {
-      return none
-    }
+  end = spot.find_end(other)
+  (color, also_under) = match contact {
+    :close_call => try settle_close_call(spot, end, u, v, settings)
+    :barely_lighter => (end_if_turned(end, here, other, step), none)
+    else => (here, none)
   }
 
-  inks = if color == here and is_own_edge {
-    own
-  } else {
-    sort_inks(color, spot.rows, spot.x, spot.y, other, step)
-  }
-
-  prove are_inks_of(inks, color, spot.rows, spot.x, spot.y, other, step) by {
-    if color == here and is_own_edge { own_inks_suit(own, spot.rows, spot.x, spot.y, u, v, step) }
-  }
-
-  is_lost = spot.may_be_blend(end, other)
-  ink = if is_lost { inks.whole } else { inks.whole.over(inks.cut.shared_with(end)) }
+  // Deep in a sharp corner the drawn color is out of sight, so the end vouches for no ink.
+  may_be_blend = spot.may_be_blend(end, other)
+  vouched = if may_be_blend { paper } else { end }
+  inks = if color == here { own } else { split_inks(color, spot.rows, spot.x, spot.y, step) }
+  ink = ink_toward(color, inks, other, vouched).in_inks_of(here)
   proof inks_are_offered(inks, color, spot.rows, spot.x, spot.y, other, step)
-  Offer { color, ink: ink.in_inks_of(here), may_be_blend: in_doubt and is_lost, also_under }
+  Offer { color, ink, may_be_blend: may_be_blend and contact.is_in_doubt(), also_under }
+}
+
+// Rounding can make a blend lighter than its own end, so that it would spread the darker side's ink
+// back under the lighter side. Such a pixel is turned, and spreads its end. Any other spreads
+// itself.
+inline fn end_if_turned(end: Color, here: Color, other: Color, step: Step) -> Color {
+  if needs_trap(here, end, step) and is_lighter(end, other) { end } else { here }
+}
+
+// Returns the color that a pixel spreads at a close call with the one at (u, v), and the shades
+// that it also goes under. Only the side with the lighter end spreads.
+inline fn settle_close_call(
+  spot: Spot,
+  end: Color,
+  u: Int,
+  v: Int,
+  settings: Settings,
+) -> (Color, Shades?)? {
+  proved require is_on_page(spot.rows, u, v)
+
+  far_spot = Spot(spot.rows, u, v)
+  (here, other, step) = (spot.color(), far_spot.color(), settings.step)
+  far_end = far_spot.find_end(here)
+  if not is_boundary(end, far_end, step) { return none }
+
+  if stands_in(end, here, other, far_end, settings) {
+    return (end, shades_across(end, here, far_spot, far_end, settings.drift()))
+  }
+
+  if not spreads_itself(here, other, step) { return none }
+  (end_if_turned(end, here, other, step), none)
 }
 
 // Whether the pixel `here`, on the lighter side of a close call, spreads its end in place of its
@@ -146,42 +199,41 @@ inline fn shades_across(
   Shades(far_end, drift, is_flat)
 }
 
-// A color spreads all it has of the inks in `whole`, and at most `cut` of the others.
+// On the smoothed edge of black type, a pixel has some black that mustn't reach a third color. An
+// ink that only rises at the pixel's boundaries may be such an ink, from the darker side. So a
+// color spreads its other inks `whole`, and of those no more than `cut`, which all the lighter
+// pixels around it have.
 data Inks { whole: Color, cut: Color }
 
-spec fn are_inks_of(
-  inks: Inks,
-  color: Color,
-  rows: [Row],
-  x: Int,
-  y: Int,
-  other: Color,
-  step: Int,
-) -> Bool {
+// Returns the ink that a color spreads because of the neighbor `other`. An ink that falls toward
+// that neighbor can't be from there, and spreads whole. One that's cut has to be `vouched` for too.
+inline fn ink_toward(color: Color, inks: Inks, other: Color, vouched: Color) -> Color {
+  falling = color.in_inks_of(color.less(other))
+  inks.whole.over(falling).over(inks.cut.shared_with(vouched))
+}
+
+spec fn are_inks_of(inks: Inks, color: Color, rows: [Row], x: Int, y: Int, step: Int) -> Bool {
   opaque
 
+  neighbors = rules.neighbors_of(rows, x, y)
   every ink: Ink {
-    whole = if only_rises(rows, x, y, color, other, ink, step) { 0 } else { amount(color, ink) }
-    amount(inks.whole, ink) == whole
+    is_cut =
+      rules.rises(ink, color, neighbors, step) and not rules.falls(ink, color, neighbors, step)
+    amount(inks.whole, ink) == (if is_cut { 0 } else { amount(color, ink) })
       and amount(inks.cut, ink) == least_around(rows, x, y, color, ink)
   }
 }
 
-// On a smoothed edge a color is a blend, and what it has from the darker side mustn't reach a third
-// color. So an ink that only rises at the pixel's boundaries, and doesn't fall toward `other`, is
-// cut to what all the lighter pixels around it have.
-inline fn sort_inks(color: Color, rows: [Row], x: Int, y: Int, other: Color, step: Step) -> Inks {
+inline fn split_inks(color: Color, rows: [Row], x: Int, y: Int, step: Step) -> Inks {
   proved require is_on_page(rows, x, y)
-  claim are_inks_of(result, color, rows, x, y, other, step)
+  claim are_inks_of(result, color, rows, x, y, step)
 
   neighbors = neighbors_of(rows, x, y)
-  var least = color.shared_with(other), most = color
+  var least = color, most = color
   for i, neighbor in neighbors {
     invariant has_all_ink_of(color, least) and has_all_ink_of(most, color)
     invariant every ink: Ink {
-      (amount(least, ink) < amount(color, ink))
-          == (amount(other, ink) < amount(color, ink)
-            or rules.falls(ink, color, neighbors[..i], step))
+      (amount(least, ink) < amount(color, ink)) == rules.falls(ink, color, neighbors[..i], step)
         and (amount(most, ink) > amount(color, ink))
           == rules.rises(ink, color, neighbors[..i], step)
     }

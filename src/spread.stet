@@ -4,12 +4,10 @@
 // a span, and the edges near a block nearly always have one color. So each block gathers spans as
 // bit masks, and only looks at its pixels when the color changes or the row is finished.
 import masks
-import ./blends { could_be_rounded_from }
-import ./boundary { can_open_gap, needs_trap }
 import ./color { Color, has_more_of_an_ink, paper }
 import ./edges { Edge }
 import ./limit { add_within_limit }
-import ./offers { Offer }
+import ./offers { Offer, lanes_under }
 import ./row { Block, Lane, Length, Row, block_size }
 import ./rules { goes_under, is_within, reach_of }
 import ./runs { are_within }
@@ -248,26 +246,6 @@ inline fn Pending.settle(edit self, block: Block, step: Step) {
 
   @trap.add_ink(accepted, @offer.ink)
   (@wide, @narrow) = (0, 0)
-}
-
-// Returns a bit for each pixel of the block that the offer goes under, if it reaches it.
-inline fn lanes_under(offer: Offer, block: Block, step: Step) -> u32 {
-  claim every lane in 0..block_size {
-    has_bit32(result, lane) == goes_under(offer, block.color(lane), step)
-  }
-
-  var lanes = masks.bitmask_x32(lane => needs_trap(offer.color, block.color(lane), step))
-  if offer.also_under is some(shades) {
-    lanes |= masks.bitmask_x32(lane => {
-      shades.has(block.color(lane)) & can_open_gap(offer.color, block.color(lane), step)
-    })
-  }
-
-  if offer.may_be_blend {
-    lanes &= ~masks.bitmask_x32(lane => could_be_rounded_from(offer.color, block.color(lane)))
-  }
-
-  lanes
 }
 
 // Returns how far a disc reaches sideways in a row at this distance from its center, or none if it

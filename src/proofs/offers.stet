@@ -1,16 +1,6 @@
 // Why the shortcuts in finding a pixel's offers change none of them.
 part of offers
 
-// An ink that falls to a darker neighbor falls at a boundary, so it's whole already.
-proof fn own_inks_suit(own: Inks, rows: [Row], x: Int, y: Int, u: Int, v: Int, step: Int) {
-  spec (here, other) = (pixel(rows, x, y), pixel(rows, u, v))
-
-  require (u - x).abs() + (v - y).abs() == 1, rules.spreads_itself(here, other, step)
-  require are_inks_of(own, here, rows, x, y, here, step)
-
-  claim are_inks_of(own, here, rows, x, y, other, step)
-}
-
 proof fn inks_are_offered(
   inks: Inks,
   color: Color,
@@ -21,13 +11,10 @@ proof fn inks_are_offered(
   step: Int,
 ) {
   spec end = rules.end_of(rows, x, y, other)
-  spec ink = if rules.may_be_blend(rows, x, y, end, other) {
-    inks.whole
-  } else {
-    inks.whole.over(inks.cut.shared_with(end))
-  }
+  spec vouched = if rules.may_be_blend(rows, x, y, end, other) { paper } else { end }
+  spec ink = ink_toward(color, inks, other, vouched)
 
-  require are_inks_of(inks, color, rows, x, y, other, step)
+  require are_inks_of(inks, color, rows, x, y, step)
 
   claim ink.in_inks_of(pixel(rows, x, y)) == rules.ink_offered(rows, x, y, color, other, step)
 }
@@ -53,8 +40,7 @@ proof fn only_plain_offer(rows: [Row], x: Int, y: Int, own: Inks, settings: Sett
   spec here = pixel(rows, x, y)
 
   require has_no_doubt(rows, x, y, settings), has_edge(rows, x, y, settings.step)
-  require are_inks_of(own, here, rows, x, y, here, settings.step),
-    has_all_ink_of(own.whole, own.cut)
+  require are_inks_of(own, here, rows, x, y, settings.step), has_all_ink_of(own.whole, own.cut)
 
   claim every offer: Offer {
     is_offered(rows, x, y, offer, settings) == (offer == Offer { color: here, ink: own.whole })
@@ -72,7 +58,7 @@ proof fn side_is_plain(rows: [Row], x: Int, y: Int, u: Int, v: Int, own: Inks, s
 
   require (u - x).abs() + (v - y).abs() == 1
   require not rules.is_in_doubt(here, other, step, drift_of(settings))
-  require are_inks_of(own, here, rows, x, y, here, step), has_all_ink_of(own.whole, own.cut)
+  require are_inks_of(own, here, rows, x, y, step), has_all_ink_of(own.whole, own.cut)
 
   claim if rules.spreads_itself(here, other, step) {
     offer == Offer { color: here, ink: own.whole }
