@@ -36,7 +36,7 @@ inline fn keep_pace(a: (Int, Int), b: (Int, Int)) -> Bool {
 }
 
 // Rounding can make a blend this much lighter or darker than it should be: a 255th of every ink.
-const rounding = 30 + 38 + 8 + 85
+const rounding = Color { cyan: 1, magenta: 1, yellow: 1, black: 1 }.density()
 
 // Whether a blend that's a step of the way from one color to the other could be rounded lighter
 // than both.

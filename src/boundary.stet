@@ -1,5 +1,7 @@
 // What two colors alone can say about the place where they meet: whether it's sharp, and whether it
 // needs a trap. offers.stet has the last word on what spreads, since it also sees what's around.
+//
+// The functions that vector loops inline use `&` in place of `and`, which would branch.
 import ./color {
   Color, are_alike, density_between, has_more_of_an_ink, is_lighter, paper, unit_density,
 }

@@ -327,12 +327,15 @@ pub spec fn offer_toward(
 
   (here, other) = (pixel(rows, x, y), pixel(rows, u, v))
   (end, far_end) = (end_of(rows, x, y, other), end_of(rows, u, v, here))
+
+  // Between colors that are about equally dark, only the side with the lighter end spreads.
   is_close = is_close_call(here, other, step, drift)
   if is_close and not is_boundary(end, far_end, step) { return none }
 
   is_standing_in = is_close and stands_in(end, here, other, far_end, step, drift)
   if not is_standing_in and not spreads_itself(here, other, step) { return none }
 
+  // A blend that rounding made lighter than its own end spreads that end.
   in_doubt = is_in_doubt(here, other, step, drift)
   is_turned = in_doubt and needs_trap(here, end, step) and is_lighter(end, other)
   color = if is_standing_in or is_turned { end } else { here }

@@ -128,7 +128,7 @@ inline fn offer_toward(
     else => (here, none)
   }
 
-  // Deep in a sharp corner the drawn color is out of sight, so the end vouches for no ink.
+  // Deep in a sharp corner the drawn color is out of sight, so the end can't vouch for any ink.
   may_be_blend = spot.may_be_blend(end, other)
   vouched = if may_be_blend { paper } else { end }
   inks = if color == here { own } else { split_inks(color, spot.rows, spot.x, spot.y, step) }
@@ -138,8 +138,7 @@ inline fn offer_toward(
 }
 
 // Rounding can make a blend lighter than its own end, so that it would spread the darker side's ink
-// back under the lighter side. Such a pixel is turned, and spreads its end. Any other spreads
-// itself.
+// back under the lighter side. A pixel that's turned like that spreads its end.
 inline fn end_if_turned(end: Color, here: Color, other: Color, step: Step) -> Color {
   if needs_trap(here, end, step) and is_lighter(end, other) { end } else { here }
 }
@@ -169,7 +168,9 @@ inline fn settle_close_call(
 }
 
 // Whether the pixel `here`, on the lighter side of a close call, spreads its end in place of its
-// own color. The colors are in their order across the edge.
+// own color. The colors are in their order across the edge. It does if the drawn colors are about
+// equally dark, if rounding made it darker than its neighbor, or if it needs a trap but is too like
+// its end for that to spread by itself.
 fn stands_in(end: Color, here: Color, other: Color, far_end: Color, settings: Settings) -> Bool {
   claim result == rules.stands_in(end, here, other, far_end, settings.step, drift_of(settings))
 
@@ -206,7 +207,8 @@ inline fn shades_across(
 data Inks { whole: Color, cut: Color }
 
 // Returns the ink that a color spreads because of the neighbor `other`. An ink that falls toward
-// that neighbor can't be from there, and spreads whole. One that's cut has to be `vouched` for too.
+// that neighbor can't be from there, and spreads whole. Of one that's cut, it spreads no more than
+// `vouched`, which the pixel's own side is sure to have.
 inline fn ink_toward(color: Color, inks: Inks, other: Color, vouched: Color) -> Color {
   falling = color.in_inks_of(color.less(other))
   inks.whole.over(falling).over(inks.cut.shared_with(vouched))

@@ -9,6 +9,7 @@ import ./rules { has_black_near, is_rim, is_rim_in, rim_at }
 import ./runs { Run, add_pixel, are_within, covers }
 import ./settings { BlackLevel, Settings }
 
+// `is_sharp` is whether its black ink differs by a step from that of a pixel that it touches.
 // `allows` is how much of each support ink the rim lets the pixels near it keep. `stranded` has
 // the color of each neighbor that the rim strands, or paper, in the order of `side_offsets`.
 pub data Rim { is_sharp: Bool, allows: Color, stranded: [Color; 4] = [paper; 4] }
