@@ -224,10 +224,27 @@ it's also tested on a thin line that runs into a smoothed black.
 |-|-|-|
 | The preview | No two plates' offsets are more than the shift apart, and only bare paper is shown as pure white | Moving the plates by those offsets, and drawing them |
 | 6. A few rows | Trapping holds at most the trap width plus 9 rows of pixels, and the edges found in twice the width plus 10. The preview holds at most the shift plus 1 | The whole command's memory, by test/memory.py. test/large.py also tries 2,400 dpi, if there's 6.5 GB of free disk, and slow/large_keep_away.sh does that with `--keep-away` |
-| 7. Safe saving | Nothing is saved until each input has been checked not to be a file that the run would replace. Nothing is removed from a folder that was found to have plates but no preview, unless it was judged to be an earlier version's unfinished run. The old results stay until the new ones are finished, and are all gone before a new one takes its name | Those checks themselves, and saving through a power cut, a failing disk or a second run, after which the next run can still replace what's left |
+| 7. Safe saving | Nothing is saved until each input has been checked not to be a file that the run would replace. Nothing is removed from a folder that was found to have plates but no preview, unless it was judged to be an earlier version's unfinished run. The old results stay until the new ones are finished, and are all gone before a new one takes its name. The preview is the last of them to go, and the first to come | Those checks themselves, and saving through a power cut, a failing disk or a second run, after which the next run can still replace what's left |
 
 Generated pages are also compared with a slow, plain version, both in the trapper and through the
 whole command. The counts that it prints, refusing damaged plates, a plate that's named for another
 ink or a wrong command line, and `sample` are only tested.
 Nothing proves that a run finishes: indexes and arithmetic are checked at run time where the
 compiler can't show that they're safe.
+
+## Finding your way in the code
+A page passes through these files of src/ in order, a row at a time.
+
+| Files | What they do |
+|-|-|
+| main, settings, plates | They read the command line and the plates |
+| trapper | It holds the few rows that are needed, and calls the next four steps |
+| edges, offers | They find sharp changes, and decide what spreads from each. They rely on boundary, ends, blends and shades |
+| rims, keep_away, give_back | They find a black's edges, and take its support inks away there |
+| spread | It carries each offer to the pixels in its reach |
+| strength, limit | They make a trap fainter, and hold it to the ink limit |
+| preview, output | They draw the preview, and save the results together |
+
+The basic types are in color, row, runs and neighbors. The terms that the claims use are in
+src/rules.stet and its parts, and the longer proofs are in src/proofs/. The tests share the pages in
+src/pictures.tests, the settings in src/jobs.tests and the slow version in src/model.tests.
