@@ -169,8 +169,8 @@ inline fn settle_close_call(
 
 // Whether the pixel `here`, on the lighter side of a close call, spreads its end in place of its
 // own color. The colors are in their order across the edge. It does if the drawn colors are about
-// equally dark, if rounding made it darker than its neighbor, or if it needs a trap but is too like
-// its end for that to spread by itself.
+// equally dark, if rounding made it darker than its neighbor, or if it needs a trap and its end
+// makes no boundary with it, and so wouldn't spread by itself.
 fn stands_in(end: Color, here: Color, other: Color, far_end: Color, settings: Settings) -> Bool {
   claim result == rules.stands_in(end, here, other, far_end, settings.step, drift_of(settings))
 

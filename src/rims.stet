@@ -40,13 +40,13 @@ pub simd fn find_rims(rows: [Row], y: Int, settings: Settings) -> List<RimRun> {
   claim are_rims_of(result, rows, y, settings)
 
   level = settings.black_level else return []
-  width = rows[y].width
+  (above, row, below) = (nearest_row(rows, y - 1), rows[y], nearest_row(rows, y + 1))
   var runs = List<RimRun>()
-  for start in 0..width by block_size {
-    lanes = rim_lanes(rows, start, y, level)
+  for start in 0..row.width by block_size {
+    lanes = rim_lanes(above, row, below, start, level)
     if lanes == 0 { continue }
 
-    for x in start..min(start + block_size, width) {
+    for x in start..min(start + block_size, row.width) {
       invariant are_rims_before(x, runs, rows, y, settings)
 
       if (lanes >> (x - start)) & 1 == 1 {
@@ -58,18 +58,18 @@ pub simd fn find_rims(rows: [Row], y: Int, settings: Settings) -> List<RimRun> {
   runs
 }
 
-// Returns a bit for each rim in the block that starts at pixel `start`.
-inline fn rim_lanes(rows: [Row], start: Int, y: Int, level: BlackLevel) -> u32 {
-  proved require is_on_page(rows, start, y)
+// Returns a bit for each rim in the block that starts at pixel `start`. This runs for every block
+// of the page, so the caller looks the rows up once.
+inline fn rim_lanes(above: Row, row: Row, below: Row, start: Int, level: BlackLevel) -> u32 {
+  proved require above.width == row.width, below.width == row.width, 0 <= start < row.width
   claim every lane in 0..block_size {
-    has_bit32(result, lane)
-      == is_rim_in(nearest_row(rows, y - 1), rows[y], nearest_row(rows, y + 1), start + lane, level)
+    has_bit32(result, lane) == is_rim_in(above, row, below, start + lane, level)
   }
 
-  near_black = lanes_near_black(nearest_row(rows, y - 1), start, level)
-    | lanes_near_black(rows[y], start, level)
-    | lanes_near_black(nearest_row(rows, y + 1), start, level)
-  near_black & ~black_lanes(rows[y], start, level)
+  near_black = lanes_near_black(above, start, level)
+    | lanes_near_black(row, start, level)
+    | lanes_near_black(below, start, level)
+  near_black & ~black_lanes(row, start, level)
 }
 
 // Returns a bit for each pixel of a block that's a black, or beside one.
@@ -106,15 +106,10 @@ inline fn measure_rim(rows: [Row], x: Int, y: Int, settings: Settings) -> Rim {
   prove allows == rim_at(rows, x, y, settings).allows
   prove sides == rules.sides_of(nearest_row(rows, y - 1), rows[y], nearest_row(rows, y + 1), x)
 
-  var stranded = [paper; 4]
-  for i, side in sides {
-    if strands(color, allows, side, settings) { stranded[i] = side }
-  }
-
   Rim {
     is_sharp: sides.any(side => (Int(side.black) - Int(color.black)).abs() >= settings.step),
     allows,
-    stranded,
+    stranded: arrays.map(sides, side => if_stranded(side, color, allows, settings)),
   }
 }
 
@@ -128,12 +123,16 @@ inline fn least_support(color: Color, others: [Color; 4]) -> Color {
   least
 }
 
-// Whether a neighbor relies on sharing support ink with the rim, and the rim allows none of that.
-// A neighbor that's about as dark as the rim can't count on spreading under it.
-inline fn strands(rim: Color, allows: Color, neighbor: Color, settings: Settings) -> Bool {
-  neighbor.black == 0
+// Returns the neighbor's color if the rim strands it, and otherwise paper. A stranded one relies on
+// sharing support ink with the rim, which allows none of that. A neighbor that's about as dark as
+// the rim can't count on spreading under it.
+inline fn if_stranded(neighbor: Color, rim: Color, allows: Color, settings: Settings) -> Color {
+  claim result == rules.if_stranded(neighbor, rim, allows, settings.step, rules.drift_of(settings))
+
+  is_stranded = neighbor.black == 0
     and share_an_ink(neighbor, rim)
     and not share_an_ink(neighbor, allows)
     and has_more_of_an_ink(neighbor, paper, settings.step)
     and (not needs_trap(neighbor, rim, settings.step) or are_close(neighbor, rim, settings.drift()))
+  if is_stranded { neighbor } else { paper }
 }

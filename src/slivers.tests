@@ -267,7 +267,7 @@ test "a gentle gradient opens no white where it crosses another color's density"
   expect not shows_white(page, settings, settings.narrow_width())
 }
 
-test "a gradient that fades past a color that hides a trap shows no white, at a shift of the width" {
+test "a gradient that fades past a very dark color shows no white, at a shift of the whole width" {
   (dark, offset) = (Color { black: 180 }, each(0..12))
   shades = List.filled_by(30, x => cmyk(255, u8(204 - (x + offset) / 4), 0, 0))
   page = side_by_side(List.filled(10, dark) + shades)
