@@ -25,6 +25,7 @@
    - A gentle gradient, of at most one 255th every 4 pixels, opens no white where each of its shades
      alone would open none, as long as the trap reaches no more than 88 pixels. Past that, its
      shades differ by over 24 255ths, which makes them another color, and rule 1 comes first.
+   - With `--keep-away`, it wins only for a color that touches the rim. "Strands", below, says how.
 6. However tall the page is, it takes only a few rows of memory.
 7. A run never harms my input, and never leaves me half a plate, or plates from two different runs.
    It doesn't replace plates that have no preview beside them, and a refused run changes no file.
