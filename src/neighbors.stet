@@ -1,5 +1,4 @@
 // Looks up the pixels around a place on the page. `rows` are those of the page that are in sight.
-import arrays
 import ./color { Color, paper }
 import ./row { Row, block_size }
 import ./rules { nearest, pixel }
@@ -8,6 +7,11 @@ import ./rules { nearest, pixel }
 pub const side_offsets = [(-1, 0), (1, 0), (0, -1), (0, 1)]
 
 pub const corner_offsets = [(-1, -1), (1, -1), (-1, 1), (1, 1)]
+
+// Like `map`, for a pixel's sides or corners, but it allocates nothing.
+pub inline fn map_four<T, U>(items: [T; 4], f: fn(T) -> U) -> [U; 4] {
+  [f(items[0]), f(items[1]), f(items[2]), f(items[3])]
+}
 
 pub spec fn is_on_page(rows: [Row], x: Int, y: Int) -> Bool {
   0 <= y < rows.size and 0 <= x < rows[y].width and every row in rows { row.width == rows[y].width }
@@ -42,5 +46,5 @@ pub inline fn neighbors_of(rows: [Row], x: Int, y: Int) -> [Color; 4] {
   proved require every row in rows { 0 <= x < row.width + block_size - 1 }
   claim result == rules.neighbors_of(rows, x, y)
 
-  arrays.map(side_offsets, ((right, down)) => color_at(rows, x + right, y + down))
+  map_four(side_offsets, ((right, down)) => color_at(rows, x + right, y + down))
 }

@@ -2,7 +2,6 @@
 //
 // At a hard edge, the lighter pixel simply offers its own color. The rest is for smoothed edges,
 // where a pixel is a blend. Its "end" is the color that was drawn on its side (ends.stet).
-import arrays
 import masks
 import ./blends { could_be_rounded_from, rounding_matters }
 import ./boundary {
@@ -10,7 +9,7 @@ import ./boundary {
 }
 import ./color { Color, is_lighter, paper, share_an_ink }
 import ./ends { Spot }
-import ./neighbors { color_at, is_on_page, nearest_row, neighbors_of, side_offsets }
+import ./neighbors { color_at, is_on_page, map_four, nearest_row, neighbors_of, side_offsets }
 import ./row { Block, Ink, Row, block_size }
 import ./rules { amount, drift_of, has_all_ink_of, least_around, pixel, spreads_from }
 import ./settings { Settings, Step }
@@ -83,7 +82,7 @@ pub inline fn offers_from(rows: [Row], x: Int, y: Int, settings: Settings) -> [O
   claim every offer: Offer { result.has(offer) == is_offered(rows, x, y, offer, settings) }
 
   here = color_at(rows, x, y)
-  contacts = arrays.map(neighbors_of(rows, x, y), other => contact_between(here, other, settings))
+  contacts = map_four(neighbors_of(rows, x, y), other => contact_between(here, other, settings))
   if contacts.all(contact => contact is :quiet) {
     proof no_offer(rows, x, y, settings)
     return [none; 4]
@@ -97,10 +96,12 @@ pub inline fn offers_from(rows: [Row], x: Int, y: Int, settings: Settings) -> [O
   }
 
   spot = Spot(rows, x, y)
-  arrays.filled_by(side => {
-    (right, down) = side_offsets[side]
-    offer_toward(spot, own, x + right, y + down, contacts[side], settings)
-  })
+  var offers: [Offer?; 4] = [none; 4]
+  for side, (right, down) in side_offsets {
+    offers[side] = offer_toward(spot, own, x + right, y + down, contacts[side], settings)
+  }
+
+  offers
 }
 
 // Returns what spreads from a pixel, because of its neighbor at (u, v). `own` has its own inks.

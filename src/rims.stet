@@ -1,9 +1,10 @@
 // Finds the rims: the pixels that aren't blacks, but have one among the eight around them.
-import arrays
 import masks
 import ./boundary { are_close, needs_trap }
 import ./color { Color, has_more_of_an_ink, paper, share_an_ink }
-import ./neighbors { corner_offsets, is_on_page, nearest_color, nearest_row, side_offsets }
+import ./neighbors {
+  corner_offsets, is_on_page, map_four, nearest_color, nearest_row, side_offsets,
+}
 import ./row { Row, block_size }
 import ./rules { has_black_near, is_rim, is_rim_in, rim_at }
 import ./runs { Run, add_pixel, are_within, covers }
@@ -100,8 +101,8 @@ inline fn measure_rim(rows: [Row], x: Int, y: Int, settings: Settings) -> Rim {
   claim result == rim_at(rows, x, y, settings)
 
   color = rows[y].color(x)
-  sides = arrays.map(side_offsets, ((right, down)) => nearest_color(rows, x + right, y + down))
-  corners = arrays.map(corner_offsets, ((right, down)) => nearest_color(rows, x + right, y + down))
+  sides = map_four(side_offsets, ((right, down)) => nearest_color(rows, x + right, y + down))
+  corners = map_four(corner_offsets, ((right, down)) => nearest_color(rows, x + right, y + down))
   allows = least_support(color, sides).shared_with(least_support(color, corners))
   prove allows == rim_at(rows, x, y, settings).allows
   prove sides == rules.sides_of(nearest_row(rows, y - 1), rows[y], nearest_row(rows, y + 1), x)
@@ -109,7 +110,7 @@ inline fn measure_rim(rows: [Row], x: Int, y: Int, settings: Settings) -> Rim {
   Rim {
     is_sharp: sides.any(side => (Int(side.black) - Int(color.black)).abs() >= settings.step),
     allows,
-    stranded: arrays.map(sides, side => if_stranded(side, color, allows, settings)),
+    stranded: map_four(sides, side => if_stranded(side, color, allows, settings)),
   }
 }
 
