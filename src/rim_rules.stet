@@ -3,7 +3,7 @@ part of rules
 
 // The pixels to the left and right of pixel x, and above and below it. Nothing off the page counts,
 // so the pixel stands in for a missing one.
-pub spec fn sides_of(above: Row, row: Row, below: Row, x: Int) -> [Color; 4] {
+spec fn sides_of(above: Row, row: Row, below: Row, x: Int) -> [Color; 4] {
   [row.pixel(max(x - 1, 0)), row.pixel(min(x + 1, row.width - 1)), above.pixel(x), below.pixel(x)]
 }
 

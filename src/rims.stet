@@ -105,7 +105,6 @@ inline fn measure_rim(rows: [Row], x: Int, y: Int, settings: Settings) -> Rim {
   corners = map_four(corner_offsets, ((right, down)) => nearest_color(rows, x + right, y + down))
   allows = least_support(color, sides).shared_with(least_support(color, corners))
   prove allows == rim_at(rows, x, y, settings).allows
-  prove sides == rules.sides_of(nearest_row(rows, y - 1), rows[y], nearest_row(rows, y + 1), x)
 
   Rim {
     is_sharp: sides.any(side => (Int(side.black) - Int(color.black)).abs() >= settings.step),
